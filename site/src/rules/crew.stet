@@ -1,0 +1,35 @@
+// The crew's dancers, and the routines that they dance.
+
+pub type DancerId = distinct Int
+pub type RoutineId = distinct Int
+pub type PartId = distinct Int
+
+pub data Dancer { key id: DancerId, name: Text }
+pub data Part { key id: PartId, name: Text }
+
+pub table Stage | label: Str {
+  learning      | "Learning"
+  cleaning      | "Cleaning"
+  ready         | "Ready"
+}
+
+// How long a routine runs, in seconds.
+pub type Length = Int where 1 <= it < 3600
+
+// `marked` is where the captain put the routine. A lineup can slide it back from there, but never
+// changes the mark, so the routine returns as soon as its dancers do.
+pub data Routine { key id: RoutineId, name: Text, length: Length, parts: List<Part>, marked: Stage }
+  where not parts.is_empty()
+
+// Writes seconds as a clock does, as in "3:05".
+pub fn clock_text(seconds: Int) -> Text { "{seconds / 60}:{(seconds % 60).zero_pad(2)}" }
+
+// Reads "3:05", or "3" for three whole minutes.
+pub fn parse_length(text: Str) -> Length? {
+  (before, after) = text.trim().cut(':')
+  seconds_text = after else "00"
+  minutes = try before.parse_digits(10)
+  seconds = try seconds_text.parse_digits(10)
+  if minutes >= 60 or seconds >= 60 or seconds_text.size != 2 { return none }
+  Length.of(minutes * 60 + seconds)
+}

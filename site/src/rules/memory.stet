@@ -1,0 +1,77 @@
+// How well each dancer will know each part on a given day.
+import time { Date }
+import ./crew { DancerId, PartId }
+import ./logbook { LastRun, Outcome, Rehearsal }
+
+// How many days a sharp run stays fresh.
+pub type FreshDays = Int where 2 <= it <= 365, "Give a number of days from 2 to 365."
+
+pub type Grip = fresh | rusty | unknown
+
+pub type Memory {
+  pub readonly log: List<Rehearsal>,
+  pub readonly today: Date,
+  pub readonly day: Date,
+  pub readonly fresh_days: FreshDays,
+  latest: logbook.LastRuns,
+}
+  claim every dancer: DancerId {
+    every part: PartId {
+      @latest.get((dancer, part)) == logbook.last_run(@log, @today, dancer, part)
+    }
+  }
+
+// What will be left on `day` of the rehearsals up to `today`.
+pub fn Memory.new(log: [Rehearsal], today: Date, day: Date, fresh_days: FreshDays) -> Memory {
+  claim result.log == log and result.today == today
+  claim result.day == day and result.fresh_days == fresh_days
+
+  Memory { log, today, day, fresh_days, latest: logbook.last_runs(log, today) }
+}
+
+pub fn Memory.last_run(self, dancer: DancerId, part: PartId) -> LastRun? {
+  @latest.get((dancer, part))
+}
+
+pub fn days_between(from: Date, to: Date) -> Int { to.day_number() - from.day_number() }
+
+// A shaky run wears off twice as fast as a sharp one, and a rough one is never fit for a stage.
+pub fn days_fresh(outcome: Outcome, fresh_days: FreshDays) -> Int? {
+  match outcome {
+    :sharp => fresh_days
+    :shaky => fresh_days / 2
+    :rough => none
+  }
+}
+
+// This goes straight to the log, and shares no code with `grip`.
+pub spec fn Memory.has_practiced(self, dancer: DancerId, part: PartId) -> Bool {
+  any rehearsal in @log {
+    rehearsal.attended.has(dancer)
+      and rehearsal.date <= @today
+      and @day.day_number() - rehearsal.date.day_number() <= @fresh_days
+      and any run in rehearsal.runs {
+        run.dancer == dancer and run.part == part and run.outcome != :rough
+      }
+  }
+}
+
+// Only the latest run counts, so a rough night undoes an earlier sharp one.
+pub fn Memory.grip(self, dancer: DancerId, part: PartId) -> Grip {
+  spec found = logbook.last_run(@log, @today, dancer, part)
+  claim (result == :unknown) == (found is none)
+  claim if found is some(run) {
+    age = @day.day_number() - run.date.day_number()
+    (result == :fresh) == match run.outcome {
+      :sharp => age <= @fresh_days
+      :shaky => 2 * age <= @fresh_days
+      :rough => false
+    }
+  }
+
+  claim if result == :fresh { @has_practiced(dancer, part) }
+
+  last = @last_run(dancer, part) else return :unknown
+  limit = days_fresh(last.outcome, @fresh_days) else return :rusty
+  if days_between(last.date, @day) <= limit { :fresh } else { :rusty }
+}
