@@ -6,7 +6,18 @@ import ./logbook { LastRun, Outcome, Rehearsal }
 // How many days a sharp run stays fresh.
 pub type FreshDays = Int where 2 <= it <= 365, "Give a number of days from 2 to 365."
 
-pub type Grip = fresh | rusty | unknown
+// How well a dancer knows a part, and how long it takes to get them ready to run it with the rest.
+pub table Grip | drill_minutes: Size {
+  unknown      | 25
+  rusty        | 10
+  fresh        | 0
+}
+
+pub fn Grip.reaches(self, needed: Grip) -> Bool {
+  claim result == (self == needed or self == :fresh or needed == :unknown)
+
+  Int(self) >= Int(needed)
+}
 
 pub type Memory {
   pub readonly log: List<Rehearsal>,
@@ -34,6 +45,10 @@ pub fn Memory.last_run(self, dancer: DancerId, part: PartId) -> LastRun? {
 }
 
 pub fn days_between(from: Date, to: Date) -> Int { to.day_number() - from.day_number() }
+
+pub fn Memory.days_since(self, dancer: DancerId, part: PartId) -> Int? {
+  @last_run(dancer, part).map(last => days_between(last.date, @today))
+}
 
 // A shaky run wears off twice as fast as a sharp one, and a rough one is never fit for a stage.
 pub fn days_fresh(outcome: Outcome, fresh_days: FreshDays) -> Int? {

@@ -1,11 +1,5 @@
+import ./fixtures { lead, lerato, march, thabo, wing }
 import ./logbook { RehearsalId, Run }
-
-const thabo = DancerId(1)
-const lerato = DancerId(2)
-const lead = PartId(10)
-const wing = PartId(11)
-
-fn march(day: Int) -> Date { Date.of(2027, 3, day) else panic("March has no such day") }
 
 // Both dancers come, but only Thabo runs a part.
 fn thabo_leads(day: Int, outcome: Outcome) -> Rehearsal {

@@ -1,0 +1,44 @@
+// Who is available for the show, and which of them the captain has pinned to a part.
+import ./crew { DancerId, PartId, Routine }
+
+pub data Lineup { available: Set<DancerId> = Set(), pins: Map<PartId, DancerId> = Map() }
+
+// These are in the order that they joined, so the order of ticking them off never changes a cast.
+pub fn Lineup.dancers(self) -> List<DancerId> {
+  claim result.all_distinct(it => it)
+  claim every dancer: DancerId { result.has(dancer) == @available.has(dancer) }
+
+  @available.keys().sorted_by(dancer => Int(dancer))
+}
+
+pub fn Lineup.set_available(edit self, dancer: DancerId, is_available: Bool) {
+  claim every other: DancerId {
+    @available.has(other)
+      == if other == dancer { is_available } else { (old @available).has(other) }
+  }
+
+  if is_available { @available.add(dancer) } else { @available.swap_remove(dancer) }
+}
+
+// A dancer takes one part in a routine, so pinning them lets go of their other pin there.
+pub fn Lineup.pin(edit self, routine: Routine, part: PartId, dancer: DancerId) {
+  @pins.retain((other, pinned) => pinned != dancer or not routine.has_part(other))
+  @pins[part] = dancer
+}
+
+pub fn Lineup.unpin(edit self, part: PartId) { _ = @pins.swap_remove(part) }
+
+// A pin waits while its dancer is away, so that the part can be recast.
+pub fn Lineup.pinned(self, part: PartId) -> DancerId? {
+  dancer = try @pins.get(part)
+  if @available.has(dancer) { dancer } else { none }
+}
+
+// Whether the dancer may be cast in the part, however well they know it.
+pub fn Lineup.allows(self, routine: Routine, part: PartId, dancer: DancerId) -> Bool {
+  claim if result { @available.has(dancer) }
+  claim if @pins.is_empty() { result == @available.has(dancer) }
+
+  if @pinned(part) is some(pinned) { return dancer == pinned }
+  @available.has(dancer) and not routine.parts.any(other => @pinned(other.id) == dancer)
+}

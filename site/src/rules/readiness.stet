@@ -1,0 +1,137 @@
+// Casts a routine from a lineup, and decides which stage it has really reached.
+import ./assignment
+import ./crew { DancerId, PartId, Routine, Stage }
+import ./lineup { Lineup }
+import ./matching { Bottleneck, Matching }
+import ./memory { Grip, Memory }
+
+// Every part has a different dancer, whom the lineup allows there, and who knows it well enough.
+pub spec fn is_cast(
+  dancers: [DancerId],
+  routine: Routine,
+  lineup: Lineup,
+  memory: Memory,
+  needed: Grip,
+) -> Bool {
+  dancers.size == routine.parts.size
+    and dancers.all_distinct(it => it)
+    and every at in 0..dancers.size {
+      lineup.allows(routine, routine.parts[at].id, dancers[at])
+        and memory.grip(dancers[at], routine.parts[at].id).reaches(needed)
+    }
+}
+
+// Whoever ran the part last comes first.
+fn candidates(
+  routine: Routine,
+  part: PartId,
+  lineup: Lineup,
+  memory: Memory,
+  needed: Grip,
+) -> List<DancerId> {
+  claim every dancer: DancerId {
+    result.has(dancer)
+      == (lineup.allows(routine, part, dancer) and memory.grip(dancer, part).reaches(needed))
+  }
+
+  lineup.dancers()
+    .filter(
+      dancer => lineup.allows(routine, part, dancer) and memory.grip(dancer, part).reaches(needed)
+    )
+    .sorted_by(dancer => memory.days_since(dancer, part) else 0)
+}
+
+fn find_cast(routine: Routine, lineup: Lineup, memory: Memory, needed: Grip) -> Matching<DancerId> {
+  claim if result is :filled(dancers) { is_cast(dancers, routine, lineup, memory, needed) }
+  claim if result is :stuck(_) {
+    every dancers: List<DancerId> { not is_cast(dancers, routine, lineup, memory, needed) }
+  }
+
+  matching.fill(routine.parts.map(part => candidates(routine, part.id, lineup, memory, needed)))
+}
+
+// A routine is never further on than the captain has marked it. A rusty part slides it back to
+// cleaning, and a missing one to learning.
+pub fn stage(routine: Routine, lineup: Lineup, memory: Memory) -> Stage {
+  spec has_fresh_cast = any dancers: List<DancerId> {
+    is_cast(dancers, routine, lineup, memory, :fresh)
+  }
+
+  spec has_any_cast = any dancers: List<DancerId> {
+    is_cast(dancers, routine, lineup, memory, :rusty)
+  }
+
+  claim (result == :ready) == (routine.marked == :ready and has_fresh_cast)
+  claim (result == :learning) == (routine.marked == :learning or not has_any_cast)
+
+  if routine.marked == :ready and find_cast(routine, lineup, memory, :fresh) is :filled(_) {
+    return :ready
+  }
+
+  if routine.marked != :learning and find_cast(routine, lineup, memory, :rusty) is :filled(_) {
+    return :cleaning
+  }
+
+  :learning
+}
+
+// The dancer for each part, or none where a part has to be left empty.
+pub fn cast(routine: Routine, lineup: Lineup, memory: Memory) -> List<DancerId?> {
+  claim result.size == routine.parts.size
+
+  // Nobody is cast who is away, and nobody has to be in two places at once.
+  claim every at in 0..result.size {
+    if result[at] is some(dancer) {
+      lineup.available.has(dancer) and every other in 0..at { result[other] != dancer }
+    }
+  }
+
+  // Nobody is sent on stage in a part that the log doesn't show them practicing recently.
+  claim if stage(routine, lineup, memory) == :ready {
+    every at in 0..result.size {
+      result[at] is some(dancer) and memory.has_practiced(dancer, routine.parts[at].id)
+    }
+  }
+
+  if find_cast(routine, lineup, memory, :fresh) is :filled(dancers) {
+    return dancers.map(dancer => some(dancer))
+  }
+
+  quickest_cast(routine, lineup, memory, (dancer, part) => {
+    memory.grip(dancer, part) != :unknown or lineup.pinned(part) == dancer
+  })
+}
+
+// The fullest cast that needs the least drilling, from the dancers who pass `is_usable`.
+pub fn quickest_cast(
+  routine: Routine,
+  lineup: Lineup,
+  memory: Memory,
+  is_usable: fn(DancerId, PartId) -> Bool,
+) -> List<DancerId?> {
+  claim result.size == routine.parts.size
+  claim every at in 0..result.size {
+    if result[at] is some(dancer) {
+      lineup.available.has(dancer) and every other in 0..at { result[other] != dancer }
+    }
+  }
+
+  dancers = lineup.dancers()
+  costs = routine.parts.map(part => dancers.map(dancer => {
+    can_take = lineup.allows(routine, part.id, dancer) and is_usable(dancer, part.id)
+    if can_take { some(memory.grip(dancer, part.id).drill_minutes) } else { none }
+  }))
+
+  assignment.cheapest(costs).map(pick => pick.map(at => dancers[at]))
+}
+
+// Some parts that too few of the lineup know, if there are any.
+pub fn bottleneck(routine: Routine, lineup: Lineup, memory: Memory) -> Bottleneck<DancerId>? {
+  if find_cast(routine, lineup, memory, :rusty) is :stuck(found) { found } else { none }
+}
+
+pub fn ready_seconds(routines: [Routine], lineup: Lineup, memory: Memory) -> Int {
+  routines
+    .filter(routine => stage(routine, lineup, memory) == :ready)
+    .sum(routine => Int(routine.length))
+}
