@@ -1,0 +1,129 @@
+// Proposes the rehearsal that would add the most to the show, and still fits the evening.
+import ./crew { DancerId, Part, Routine, Stage }
+import ./knapsack { Item }
+import ./lineup { Lineup }
+import ./memory { Grip, Memory }
+import ./readiness
+
+pub type Minutes = Int where 15 <= it <= 360
+
+pub data Evening { minutes: Minutes = 90, absent: Set<DancerId> = Set() }
+
+pub data Call { part: Part, dancer: DancerId, grip: Grip }
+
+// What it takes to get one routine ready. Each rusty or new part is drilled, and then it's run.
+pub data Practice { routine: Routine, calls: List<Call>, minutes: Size }
+
+// Why no practice this evening can get a routine ready.
+pub type Obstacle = too_few_dancers | absent(List<DancerId>)
+pub data Blocked { routine: Routine, obstacle: Obstacle }
+
+// The practices are in order of what they add, with the most first.
+pub data Plan { chosen: List<Practice>, left_out: List<Practice>, blocked: List<Blocked> }
+
+pub fn Plan.minutes(self) -> Int { @chosen.sum(practice => Int(practice.minutes)) }
+pub fn Plan.gain(self) -> Int { @chosen.sum(practice => Int(practice.routine.length)) }
+
+// How many times the cast has to run a routine that's marked with this stage.
+pub table run_throughs(marked: Stage) -> Size {
+  :ready    => 2
+  :cleaning => 5
+  :learning => 10
+}
+
+// This is rounded up to five minutes, which leaves time to breathe between runs.
+pub fn running_minutes(routine: Routine) -> Size {
+  (routine.length * run_throughs(routine.marked)).ceil_div(300) * 5
+}
+
+// A fresh dancer can miss the brush-up of a routine that's marked ready. One that's still being
+// learned or cleaned needs its whole cast in the room.
+pub fn needs_to_come(routine: Routine, grip: Grip) -> Bool {
+  routine.marked != :ready or grip != :fresh
+}
+
+pub fn practice_for(
+  routine: Routine,
+  lineup: Lineup,
+  memory: Memory,
+  evening: Evening,
+) -> Practice? {
+  claim if result is some(practice) {
+    practice.routine == routine and every call in practice.calls {
+      lineup.available.has(call.dancer) and not evening.absent.has(call.dancer)
+    }
+  }
+
+  cast = readiness.quickest_cast(routine, lineup, memory, (dancer, part) => {
+    not (evening.absent.has(dancer) and needs_to_come(routine, memory.grip(dancer, part)))
+  })
+
+  var calls = List<Call>()
+  for at, part in routine.parts {
+    dancer = try cast[at]
+    if not evening.absent.has(dancer) {
+      calls.push(Call { part, dancer, grip: memory.grip(dancer, part.id) })
+    }
+  }
+
+  minutes = calls.sum(call => call.grip.drill_minutes) + running_minutes(routine)
+  Practice { routine, calls, minutes }
+}
+
+fn obstacle_to(routine: Routine, lineup: Lineup, memory: Memory, evening: Evening) -> Obstacle {
+  if_all_came = practice_for(routine, lineup, memory, Evening {}) else return :too_few_dancers
+  missed = if_all_came.calls.filter(
+    call => evening.absent.has(call.dancer) and needs_to_come(routine, call.grip)
+  )
+  :absent(missed.map(call => call.dancer))
+}
+
+pub fn plan(routines: [Routine], lineup: Lineup, memory: Memory, evening: Evening) -> Plan {
+  claim result.minutes() <= evening.minutes
+
+  // No time goes on a routine that's ready, and nobody is called who can't come or can't perform.
+  claim every practice in result.chosen {
+    readiness.stage(practice.routine, lineup, memory) != :ready and every call in practice.calls {
+      lineup.available.has(call.dancer) and not evening.absent.has(call.dancer)
+    }
+  }
+
+  var practices = List<Practice>(), blocked = List<Blocked>()
+  for routine in routines {
+    if readiness.stage(routine, lineup, memory) == :ready { continue }
+    if practice_for(routine, lineup, memory, evening) is some(practice) {
+      practices.push(practice)
+    } else {
+      blocked.push(Blocked { routine, obstacle: obstacle_to(routine, lineup, memory, evening) })
+    }
+  }
+
+  practices.sort_by(practice => (-practice.routine.length, practice.minutes))
+  Plan { ..fit(practices, evening.minutes), blocked }
+}
+
+fn Practice.item(self) -> Item { Item { minutes: @minutes, gain: @routine.length } }
+
+fn fit(practices: [Practice], minutes: Size) -> Plan {
+  spec offered = practices.map(practice => practice.item())
+  claim every practice in result.chosen { practices.has(practice) }
+  claim result.minutes() <= minutes
+  claim every others: List<Bool> {
+    if others.size == offered.size and knapsack.minutes_of(offered, others) <= minutes {
+      knapsack.gain_of(offered, others) <= result.gain()
+    }
+  }
+
+  items = practices.map(practice => practice.item())
+  picks = knapsack.choose(items, minutes)
+  var fitted = Plan { chosen: [], left_out: [], blocked: [] }
+  for at, practice in practices {
+    invariant fitted.chosen.sum(it => Int(it.minutes)) == knapsack.minutes_of(items, picks[..at])
+    invariant fitted.chosen.sum(it => Int(it.routine.length))
+      == knapsack.gain_of(items, picks[..at])
+
+    if picks[at] { fitted.chosen.push(practice) } else { fitted.left_out.push(practice) }
+  }
+
+  fitted
+}
