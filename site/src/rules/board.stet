@@ -1,0 +1,142 @@
+// Everything that the page saves, and every way to change it.
+import json { Json }
+import time { Date }
+import unicode
+import ./crew { Dancer, DancerId, PartId, Routine, RoutineId, Stage }
+import ./lineup { Lineup }
+import ./logbook { Rehearsal, RehearsalId }
+import ./memory { FreshDays, Memory }
+import ./planner { Evening }
+
+pub type SlotMinutes = Int where 1 <= it <= 240, "Give a number of minutes from 1 to 240."
+
+pub data Show {
+  name: Text = "Next show",
+  date: Date? = none,
+  slot_minutes: SlotMinutes = 20,
+  fresh_days: FreshDays = 14,
+}
+
+// The day on which parts have to be fresh. It's today, unless the show is still to come.
+pub fn Show.day(self, today: Date) -> Date {
+  claim result >= today and if @date is some(date) and date >= today { result == date }
+
+  if @date is some(date) and date > today { date } else { today }
+}
+
+pub data PartName { routine: Text, part: Text }
+
+pub type Board {
+  pub readonly dancers: List<Dancer> = [],
+  pub readonly routines: List<Routine> = [],
+  pub readonly log: List<Rehearsal> = [],
+  pub show: Show = Show {},
+  pub lineup: Lineup = Lineup {},
+  pub evening: Evening = Evening {},
+  // The log still names the dancers who have left, and the parts that were dropped.
+  former_dancers: List<Dancer> = [],
+  former_parts: Map<PartId, PartName> = Map(),
+  last_id: Int = 0,
+}
+  // Other files can't write the log, and nothing here does but the two methods that are meant to.
+  claim every method except [record, erase] { identical(@log, old @log) }
+
+pub Board is Json
+
+pub fn Board.new() -> Board { Board {} }
+
+// Ids are never used again, so nobody inherits the practice of someone who has left.
+pub fn Board.new_id(edit self) -> Int {
+  @last_id += 1
+  @last_id
+}
+
+pub fn Board.memory(self, today: Date) -> Memory {
+  claim result.log == @log and result.today == today
+  claim result.day == @show.day(today) and result.fresh_days == @show.fresh_days
+
+  Memory(@log, today, @show.day(today), @show.fresh_days)
+}
+
+pub fn Board.dancer(self, id: DancerId) -> Dancer? {
+  @dancers.first_where(it => it.id == id) else @former_dancers.first_where(it => it.id == id)
+}
+
+pub fn Board.routine(self, id: RoutineId) -> Routine? { @routines.first_where(it => it.id == id) }
+
+pub fn Board.part_name(self, id: PartId) -> PartName? {
+  for routine in @routines {
+    if routine.parts.first_where(it => it.id == id) is some(part) {
+      return PartName { routine: routine.name, part: part.name }
+    }
+  }
+
+  @former_parts.get(id)
+}
+
+pub fn Board.dancer_named(self, name: Str) -> DancerId? {
+  @dancers.first_where(it => unicode.name_key(it.name) == unicode.name_key(name))?.id
+}
+
+pub fn Board.add_dancer(edit self, name: Str) -> ignorable DancerId {
+  id = DancerId(@new_id())
+  @dancers.push(Dancer { id, name })
+  @lineup.set_available(id, true)
+  id
+}
+
+pub fn Board.rename_dancer(edit self, id: DancerId, name: Str) {
+  if edit @dancers.first_where(it => it.id == id) is some(dancer) { dancer.name = name }
+}
+
+pub fn Board.remove_dancer(edit self, id: DancerId) {
+  at = @dancers.find_where(it => it.id == id) else return
+  @former_dancers.push(@dancers.remove(at))
+  @lineup.set_available(id, false)
+}
+
+// Adds the routine, or replaces the one that has its id.
+pub fn Board.save_routine(edit self, routine: Routine) {
+  at = @routines.find_where(it => it.id == routine.id) else @routines.size
+  @remove_routine(routine.id)
+  @former_parts.retain((part, _) => not routine.has_part(part))
+  @routines.insert(at, routine)
+}
+
+pub fn Board.remove_routine(edit self, id: RoutineId) {
+  at = @routines.find_where(it => it.id == id) else return
+  routine = @routines.remove(at)
+  for part in routine.parts {
+    @former_parts[part.id] = PartName { routine: routine.name, part: part.name }
+  }
+}
+
+pub fn Board.mark(edit self, id: RoutineId, stage: Stage) {
+  if edit @routines.first_where(it => it.id == id) is some(routine) { routine.marked = stage }
+}
+
+// Puts a routine just before another, or else last.
+pub fn Board.reorder(edit self, id: RoutineId, before: RoutineId?) {
+  from = @routines.find_where(it => it.id == id) else return
+  routine = @routines.remove(from)
+  @routines.insert(@routines.find_where(it => it.id == before) else @routines.size, routine)
+}
+
+// Adds a rehearsal to the log, or corrects the one that has its id.
+pub fn Board.record(edit self, rehearsal: Rehearsal) {
+  claim @log.has(rehearsal)
+  claim every at, other in old @log { other.id == rehearsal.id or @log[at] == other }
+  claim if (old @log).all(it => it.id != rehearsal.id) { @log == old @log + [rehearsal] }
+
+  if @log.find_where(it => it.id == rehearsal.id) is some(at) {
+    @log[at] = rehearsal
+  } else {
+    @log.push(rehearsal)
+  }
+}
+
+pub fn Board.erase(edit self, id: RehearsalId) {
+  claim @log == (old @log).filter(it => it.id != id)
+
+  @log.retain(it => it.id != id)
+}

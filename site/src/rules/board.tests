@@ -1,0 +1,48 @@
+import ./fixtures { duet, fresh, lead, march, wing }
+
+fn with_three_routines() -> Board {
+  var board = Board()
+  for id in 1..=3 {
+    board.save_routine(Routine { ..duet(:learning), id: RoutineId(id) })
+  }
+
+  board
+}
+
+fn order(board: Board) -> List<Int> { board.routines.map(it => Int(it.id)) }
+
+test "parts are judged on the day of the show, or today once that has passed" {
+  expect Show { date: march(25) }.day(march(20)) == march(25)
+  expect Show { date: march(5) }.day(march(20)) == march(20)
+  expect Show {}.day(march(20)) == march(20)
+}
+
+test "a dancer who leaves is still named, and a namesake doesn't inherit their practice" {
+  var board = Board()
+  first = board.add_dancer("Thabo")
+  board.record(fresh(first, lead))
+  board.remove_dancer(first)
+  expect board.dancer(first)?.name == "Thabo" and board.lineup.dancers().is_empty()
+
+  second = board.add_dancer("Thabo")
+  expect board.dancer_named("THABO") == second
+  expect board.memory(march(20)).grip(second, lead) == :unknown
+}
+
+test "a part that's dropped keeps the name that it last had" {
+  var board = Board()
+  board.save_routine(duet(:ready))
+  board.save_routine(Routine { ..duet(:ready), name: "Solo", parts: [duet(:ready).parts[0]] })
+  expect board.part_name(lead) == PartName { routine: "Solo", part: "Lead" }
+  expect board.part_name(wing) == PartName { routine: "Duet", part: "Wing" }
+}
+
+test "a routine keeps its place when it's edited, and can be moved" {
+  var board = with_three_routines()
+  board.save_routine(Routine { ..duet(:ready), id: RoutineId(2) })
+  expect order(board) == [1, 2, 3]
+  board.reorder(RoutineId(1), RoutineId(3))
+  expect order(board) == [2, 1, 3]
+  board.reorder(RoutineId(2), none)
+  expect order(board) == [1, 3, 2]
+}
