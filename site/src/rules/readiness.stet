@@ -2,7 +2,7 @@
 import ./assignment
 import ./crew { DancerId, PartId, Routine, Stage }
 import ./lineup { Lineup }
-import ./matching { Bottleneck, Matching }
+import ./matching { Matching }
 import ./memory { Grip, Memory }
 
 // Every part has a different dancer, whom the lineup allows there, and who knows it well enough.
@@ -123,11 +123,6 @@ pub fn quickest_cast(
   }))
 
   assignment.cheapest(costs).map(pick => pick.map(at => dancers[at]))
-}
-
-// Some parts that too few of the lineup know, if there are any.
-pub fn bottleneck(routine: Routine, lineup: Lineup, memory: Memory) -> Bottleneck<DancerId>? {
-  if find_cast(routine, lineup, memory, :rusty) is :stuck(found) { found } else { none }
 }
 
 pub fn ready_seconds(routines: [Routine], lineup: Lineup, memory: Memory) -> Int {

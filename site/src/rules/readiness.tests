@@ -28,8 +28,6 @@ test "one dancer who knows both parts can't dance a duet" {
   memory = memory_of([rusty(thabo, lead), fresh(thabo, wing)])
   expect stage(duet(:ready), everyone(), memory) == :learning
   expect cast(duet(:ready), everyone(), memory) == [none, thabo]
-  expect bottleneck(duet(:ready), everyone(), memory)
-    == Bottleneck { parts: [0, 1], dancers: [thabo] }
 }
 
 test "with nobody available, nothing is cast" {

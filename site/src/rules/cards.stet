@@ -1,0 +1,69 @@
+// What the board says about each routine: its stage, its cast, and what's holding it back.
+import ./board { Board }
+import ./crew { Dancer, Part, Routine, Stage }
+import ./memory { Grip, Memory }
+import ./readiness
+
+pub data Spot { part: Part, dancer: Dancer?, grip: Grip, is_pinned: Bool }
+pub data Card { routine: Routine, stage: Stage, spots: List<Spot>, problems: List<Text> }
+
+pub fn Card.has_slid(self) -> Bool { @stage != @routine.marked }
+
+pub fn card(board: Board, memory: Memory, routine: Routine) -> Card {
+  cast = readiness.cast(routine, board.lineup, memory)
+  var spots = List<Spot>()
+  for at, part in routine.parts {
+    spots.push(match cast[at] {
+      some(id) => Spot {
+        part,
+        dancer: board.dancer(id),
+        grip: memory.grip(id, part.id),
+        is_pinned: board.lineup.pinned(part.id) == id,
+      }
+      none => Spot { part, dancer: none, grip: :unknown, is_pinned: false }
+    })
+  }
+
+  var problems = spots.filter_map(spot => weakness(spot, memory))
+  if shortage(board, memory, routine, spots) is some(text) { problems.insert(0, text) }
+  Card { routine, stage: readiness.stage(routine, board.lineup, memory), spots, problems }
+}
+
+// Says why some parts are empty, if they are.
+fn shortage(board: Board, memory: Memory, routine: Routine, spots: [Spot]) -> Text? {
+  empty = spots.filter(spot => spot.dancer is none).map(spot => spot.part)
+  if empty.is_empty() { return none }
+
+  available = board.lineup.dancers()
+  if available.size < spots.size {
+    return "Needs {spots.size.with_noun("dancer", "dancers")}, and the lineup has {available.size}."
+  }
+
+  unknown = empty.filter(part => available.all(dancer => memory.grip(dancer, part.id) == :unknown))
+  if not unknown.is_empty() {
+    return "Nobody available knows {join(unknown.map(it => it.name), "or")}."
+  }
+
+  part = empty[0]
+  busy =
+    board.dancers.filter(it => available.has(it.id) and memory.grip(it.id, part.id) != :unknown)
+  "{part.name} needs {join(busy.map(it => it.name), "or")}, who can’t be in two places."
+}
+
+// Says why the dancer in a spot isn't fit to perform it, if they aren't.
+fn weakness(spot: Spot, memory: Memory) -> Text? {
+  dancer = try spot.dancer
+  match spot.grip {
+    :fresh => none
+    :unknown => "{dancer.name} has never run {spot.part.name}."
+    :rusty if memory.last_run(dancer.id, spot.part.id)?.outcome == :rough =>
+      "{dancer.name} was rough on {spot.part.name}."
+    :rusty => "{dancer.name} is rusty on {spot.part.name}."
+  }
+}
+
+// Joins names as a sentence does, as in "Lead, Heel or Toe".
+pub fn join(names: [Text], word: Str) -> Text {
+  if names.size < 2 { return names.join("") }
+  "{names[..names.size - 1].join(", ")} {word} {names[names.size - 1]}"
+}
