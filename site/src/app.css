@@ -1,0 +1,1 @@
+main { padding: 1.25rem var(--gutter) 3rem; }

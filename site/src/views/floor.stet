@@ -1,0 +1,39 @@
+import icons { Icon }
+import ../rules/cards { Card, Spot }
+import ./figure { Figure, Pose }
+
+fn pose(card: Card, spot: Spot) -> Pose {
+  if card.stage == :ready { :dancing } else if spot.grip == :rusty { :slumped } else { :standing }
+}
+
+// A routine's cast, standing in a V with its middle part at the front.
+pub view Floor(card: Card) {
+  // A new cast gets new figures, so that they all start dancing together.
+  <ul
+    class="floor bare"
+    aria-label="Cast of {card.routine.name}"
+    key={card.spots.map(it => it.dancer?.id)}
+  >
+    for at, spot in card.spots key spot.part.id {
+      steps_back = if card.spots.size <= 5 { (2 * at + 1 - card.spots.size).abs() } else { 0 }
+      <li class="tone-{spot.grip.name}" style.margin-bottom="{steps_back * 3}px">
+        <Figure dancer={spot.dancer?.id} pose={pose(card, spot)}/>
+        <b class="who" class.weak={spot.grip != :fresh}>{spot.dancer?.name else "Nobody"}</b>
+        <small>
+          if spot.is_pinned {
+            <Icon name={icons.pin}/><span class="sr-only">"Pinned to "</span>
+          }
+          {spot.part.name}
+        </small>
+      </li>
+    }
+  </ul>
+}
+
+pub view Problems(card: Card) {
+  if not card.problems.is_empty() {
+    <ul class="problems bare">
+      for at, problem in card.problems key at { <li>{problem}</li> }
+    </ul>
+  }
+}

@@ -1,0 +1,12 @@
+// Reads the page back, for the page tests. They all start from the crew in sample.stet.
+import test_tabs { BrowserTab, css }
+
+pub fn column(tab: BrowserTab, stage: Str) -> List<Text> { tab.texts(css("#stage-{stage} h3")) }
+
+pub fn cast(tab: BrowserTab, routine: Str) -> List<Text> {
+  tab.texts(css(".stages [aria-label='Cast of {routine}'] .who"))
+}
+
+pub fn problems(tab: BrowserTab, stage: Str) -> List<Text> {
+  tab.texts(css("#stage-{stage} .problems li"))
+}
