@@ -22,6 +22,7 @@ h1, h2, h3, .poster {
   font-family: var(--font-poster);
   font-weight: 700;
   letter-spacing: 0.01em;
+  margin: 0;
   line-height: 1.1;
   text-transform: uppercase;
 }

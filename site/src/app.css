@@ -1,1 +1,19 @@
+/* The checked edge is the pattern on a pantsula shirt. */
+.masthead {
+  padding: 0 var(--gutter) 2rem;
+  background:
+    repeating-conic-gradient(var(--sun) 0 25%, var(--night) 0 50%) bottom left / 14px 14px repeat-x,
+    var(--night);
+  color: var(--foreground);
+}
+
+.bar { display: flex; flex-wrap: wrap; align-items: center; gap: 0.25rem 2rem; padding-block: 0.6rem; }
+.logo { display: flex; align-items: center; gap: 0.5rem; color: var(--sun); font-size: 1.25rem; }
+
+.billing { display: grid; grid-template-columns: minmax(0, 10fr) minmax(0, 11fr); gap: 1.25rem 2.5rem; margin-top: 0.5rem; }
+
 main { padding: 1.25rem var(--gutter) 3rem; }
+
+@media (max-width: 56rem) {
+  .billing { grid-template-columns: minmax(0, 1fr); }
+}

@@ -4,6 +4,8 @@ import storage
 import time { Date }
 import ./rules/board { Board }
 import ./rules/cards { card }
+import ./rules/lineup { Lineup }
+import ./rules/readiness
 import ./sample
 
 pub var today = local_today()
@@ -16,6 +18,7 @@ live store = storage.slot("readiness-board", @first_board)
 pub live board: Board = @store.value
 pub live memory = @board.memory(@today)
 pub live cards = @board.routines.map(routine => card(@board, @memory, routine))
+pub live ready_seconds = readiness.ready_seconds(@board.routines, @board.lineup, @memory)
 
 fn local_today() -> Date { locale.local_date(Clock.now()) else time.date(Clock.now()) }
 
@@ -34,4 +37,9 @@ task catch_up_on_waking {
     await Window.wait_for(["focus", "visibilitychange"])
     @today = local_today()
   }
+}
+
+// This is only handed the lineup, so trying one out can't reach the log.
+pub fn change_lineup(make_change: pure fn(edit Lineup)) {
+  @store.change(board => make_change(edit board.lineup))
 }

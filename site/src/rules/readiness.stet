@@ -130,3 +130,12 @@ pub fn ready_seconds(routines: [Routine], lineup: Lineup, memory: Memory) -> Int
     .filter(routine => stage(routine, lineup, memory) == :ready)
     .sum(routine => Int(routine.length))
 }
+
+// How many more seconds are ready with this dancer in the lineup than without them.
+pub fn stake(routines: [Routine], lineup: Lineup, memory: Memory, dancer: DancerId) -> Int {
+  var trial = copy lineup
+  trial.set_available(dancer, true)
+  with_them = ready_seconds(routines, trial, memory)
+  trial.set_available(dancer, false)
+  with_them - ready_seconds(routines, trial, memory)
+}

@@ -10,3 +10,5 @@ pub fn cast(tab: BrowserTab, routine: Str) -> List<Text> {
 pub fn problems(tab: BrowserTab, stage: Str) -> List<Text> {
   tab.texts(css("#stage-{stage} .problems li"))
 }
+
+pub fn ready_total(tab: BrowserTab) -> Text { tab.texts(css("#ready-total")).join("") }

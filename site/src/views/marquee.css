@@ -1,0 +1,22 @@
+.marquee { display: grid; grid-template-columns: minmax(0, 1fr); align-content: space-between; gap: 0.4rem; }
+
+h1 { font-size: 1.7rem; overflow-wrap: anywhere; }
+.when, #gap { color: var(--muted-foreground); }
+
+.total { display: flex; align-items: center; gap: 0.9rem; }
+.total strong { color: var(--sun); font-size: 4.5rem; line-height: 1; }
+.total b { display: block; font-size: 1.1rem; }
+
+.set { display: flex; height: 1.9rem; border-radius: 6px; background: #ffffff14; overflow: hidden; }
+
+.set li {
+  box-shadow: inset -2px 0 var(--night);
+  background: var(--sun);
+  color: var(--night);
+  font-size: 0.72rem;
+  font-weight: 600;
+  line-height: 1.9rem;
+  overflow: hidden;
+}
+
+.set span { display: block; padding-inline: 0.3rem 0.15rem; overflow: hidden; text-overflow: ellipsis; white-space: nowrap; }

@@ -1,0 +1,68 @@
+import locale
+import time { Date }
+import ../rules/board { Show }
+import ../rules/crew { Routine, clock_text }
+import ../rules/memory { days_between }
+import ../state
+
+fn when_text(show: Show, today: Date) -> Text {
+  date = show.date else return "No date yet, so parts are judged as of today"
+  days = days_between(today, date)
+  countdown = if days < 0 {
+    "over, so parts are judged as of today"
+  } else if days == 0 {
+    "today"
+  } else {
+    "in {days.with_noun("day", "days")}"
+  }
+
+  "{locale.date(date, :weekday)}, {locale.date(date, :month_and_day)} · {countdown}"
+}
+
+fn gap_text(ready: Int, slot: Int) -> Text {
+  if ready < slot { return "{clock_text(slot - ready)} short of" }
+  if ready > slot { return "{clock_text(ready - slot)} more than" }
+  "exactly"
+}
+
+// The show, and how much of its slot the crew can fill.
+pub view Marquee() {
+  live show = state.board.show
+
+  <div class="marquee">
+    <div>
+      <h1>{@show.name}</h1>
+      <p class="when">{when_text(@show, state.today)}</p>
+    </div>
+    <p class="total" role="status">
+      <strong class="poster" id="ready-total">{clock_text(state.ready_seconds)}</strong>
+      <span>
+        <b>"minutes ready to perform"</b>
+        <span id="gap">
+          "{gap_text(state.ready_seconds, @show.slot_minutes * 60)} the {@show.slot_minutes}-minute slot"
+        </span>
+      </span>
+    </p>
+    <SetBar slot={@show.slot_minutes * 60}/>
+  </div>
+}
+
+view SetBar(slot: Int) {
+  live whole = max(slot, state.ready_seconds)
+
+  <ol class="set bare" aria-label="The set">
+    for card in state.cards key card.routine.id {
+      if card.stage == :ready { <Segment routine={card.routine} whole={@whole}/> }
+    }
+  </ol>
+}
+
+view Segment(routine: Routine, whole: Int, ...li) {
+  <li
+    style.width="{F64(routine.length) * 100.0 / F64(whole)}%"
+    data-tip="{routine.name}, {clock_text(routine.length)}"
+    ...
+  >
+    <span>{routine.name}</span>
+  </li>
+}

@@ -1,0 +1,15 @@
+import test_tabs { css, open_tab }
+
+test "the bar draws each ready routine as its share of the slot" with test_tabs {
+  tab = open_tab("/")
+  expect tab.is_visible("Friday, Mar 5 · in 4 days")
+  expect tab.is_visible("11:55 short of the 20-minute slot")
+  expect tab.texts(css(".set li")) == ["Staff Rider", "Dice Game", "Two Hats"]
+
+  share = tab.bounding_box(css(".set li", text: "Staff Rider")).width
+    / tab.bounding_box(css(".set")).width
+  expect (share * 1200.0).round() == 210.0
+}
+
+expect gap_text(600, 600) == "exactly"
+expect gap_text(665, 600) == "1:05 more than"
