@@ -9,6 +9,7 @@
 
 .bar { display: flex; flex-wrap: wrap; align-items: center; gap: 0.25rem 2rem; padding-block: 0.6rem; }
 .logo { display: flex; align-items: center; gap: 0.5rem; color: var(--sun); font-size: 1.25rem; }
+.tools { display: flex; margin-left: auto; }
 
 .billing { display: grid; grid-template-columns: minmax(0, 10fr) minmax(0, 11fr); gap: 1.25rem 2.5rem; margin-top: 0.5rem; }
 

@@ -1,15 +1,25 @@
+import widgets/shortcuts
+import widgets/toasts
 import widgets/tooltips
 import ./views/columns { Columns }
 import ./views/marquee { Marquee }
 import ./views/roll_call { RollCall }
+import ./views/undoing { UndoButtons }
 
 view Page() {
-  <div>
+  var listener = shortcuts.Listener()
+
+  <div
+    on.keydown={
+      if @listener.press(event, undoing.commands) is some(command) { undoing.run(command) }
+    }
+  >
     <header class="masthead dark">
       <div class="bar">
         <span class="logo poster">
           <img src="/hat.svg" alt="" width="28" height="28"/>"Sharp Sharp"
         </span>
+        <div class="tools"><UndoButtons/></div>
       </div>
       <div class="billing">
         <Marquee/>
@@ -17,6 +27,7 @@ view Page() {
       </div>
     </header>
     <main><Columns/></main>
+    <toasts.ToastList/>
     <tooltips.Tooltips/>
   </div>
 }

@@ -2,6 +2,7 @@
 import locale
 import storage
 import time { Date }
+import extra/undo { History }
 import ./rules/board { Board }
 import ./rules/cards { card }
 import ./rules/lineup { Lineup }
@@ -13,12 +14,21 @@ pub var today = local_today()
 // The sample is dated once, so that it ages as a real crew would.
 var first_board = sample.crew(local_today())
 
-live store = storage.slot("readiness-board", @first_board)
+// A board, and what was done last to make it.
+data Version { board: Board, step: Text }
+
+var history = History<Version>.new(max_steps: 100)
+var last_step = ""
+
+// Undo would erase another tab's work, so it can't go back past that.
+live store = storage.slot("readiness-board", @first_board, on.outside_change: @history.clear())
 
 pub live board: Board = @store.value
 pub live memory = @board.memory(@today)
 pub live cards = @board.routines.map(routine => card(@board, @memory, routine))
 pub live ready_seconds = readiness.ready_seconds(@board.routines, @board.lineup, @memory)
+pub live can_undo = @history.can_undo()
+pub live can_redo = @history.can_redo()
 
 fn local_today() -> Date { locale.local_date(Clock.now()) else time.date(Clock.now()) }
 
@@ -39,7 +49,36 @@ task catch_up_on_waking {
   }
 }
 
-// This is only handed the lineup, so trying one out can't reach the log.
+// `step` says what the change is, for Undo and Redo to report.
+pub fn change(step: Str, make_change: pure fn(edit Board)) {
+  before = @store.change(saved => {
+    was = copy saved
+    make_change(edit saved)
+    was
+  })
+
+  if before == @store.value { return }
+  @history.record(Version { board: before, step: @last_step })
+  @last_step = step
+}
+
+// The change is only handed the lineup, so trying one out can't reach the log.
 pub fn change_lineup(make_change: pure fn(edit Lineup)) {
-  @store.change(board => make_change(edit board.lineup))
+  change("changing the lineup", saved => make_change(edit saved.lineup))
+}
+
+// Returns the step that was undone, if there was one.
+pub fn undo_step() -> Text? {
+  var version = Version { board: @board, step: @last_step }
+  if not @history.undo(edit version) { return none }
+  @store.set(version.board)
+  replace(edit @last_step, version.step)
+}
+
+pub fn redo_step() -> Text? {
+  var version = Version { board: @board, step: @last_step }
+  if not @history.redo(edit version) { return none }
+  @store.set(version.board)
+  @last_step = version.step
+  version.step
 }

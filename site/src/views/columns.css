@@ -19,17 +19,14 @@ h3 { overflow-wrap: anywhere; }
 
 .cards { display: flex; flex: 1; flex-direction: column; gap: 0.5rem; min-height: 1.5rem; }
 
-.routine {
-  display: grid;
-  grid-template-columns: minmax(0, 1fr);
-  gap: 0.5rem;
-  padding: 0.65rem;
-  border-radius: 8px;
-  background: var(--sheet);
-  box-shadow: 0 1px 2px #0002;
-}
+/* The handle moves up beside the title, so that the cast gets the card's whole width. */
+.cards > :global(li) { position: relative; display: block; padding: 0; background: var(--sheet); }
+.cards > :global(li > button) { position: absolute; top: 0.25rem; left: 0; }
 
+.routine { display: grid; grid-template-columns: minmax(0, 1fr); gap: 0.5rem; padding: 0.6rem; }
+.routine > header { padding-left: 1.4rem; }
 .routine > .tag { justify-self: start; }
+.advance { justify-self: end; margin: -0.25rem; }
 
 @media (max-width: 48rem) {
   .stages { grid-template-columns: minmax(0, 1fr); }

@@ -30,3 +30,35 @@ test "routines go rusty on a page that's left open" {
   wait(25h)
   expect column(tab, "ready") == ["Staff Rider", "Two Hats"]
 }
+
+test "a routine that's moved too far slides back, and the page says why" {
+  tab = open_tab("/")
+  tab.click("Move to Ready: Kwaito Sunday")
+  expect column(tab, "cleaning") == ["S’parapara", "Kwaito Sunday"]
+  expect tab.has_text(
+    css(".toasts"),
+    "is marked Ready, but slides back to Cleaning. Kagiso is rusty on Anchor.",
+  )
+}
+
+test "dragging a routine out of Ready takes it off the total" {
+  tab = open_tab("/")
+  tab.drag("Move Staff Rider", "Move S’parapara")
+  expect column(tab, "cleaning").has("Staff Rider") and reading.ready_total(tab) == "4:35"
+}
+
+test "a move that's canceled changes nothing" {
+  tab = open_tab("/")
+  tab.focus("Move Staff Rider")
+  for key in ["enter", "left", "escape"] { tab.press(key) }
+  expect column(tab, "ready")[0] == "Staff Rider" and tab.is_disabled("Undo")
+}
+
+test "reordering a column doesn't demote a routine that has slid there" {
+  tab = open_tab("/")
+  tab.focus("Move Taxi Rank")
+  for key in ["enter", "down", "enter"] { tab.press(key) }
+  expect column(tab, "learning") == ["All Stars Finale", "Taxi Rank"]
+  tab.click("Bongani is in the show")
+  expect column(tab, "ready").has("Taxi Rank")
+}

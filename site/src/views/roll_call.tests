@@ -25,6 +25,7 @@ test "ticking a dancer out moves others over, and slides back what they can't co
 
 test "ticking a dancer out and in again leaves the page as it was" {
   tab = open_tab("/")
+  tab.click("Bongani is in the show")
   before = tab.screen()
   tab.click("Lerato is in the show")
   expect tab.screen() != before

@@ -1,0 +1,40 @@
+import icons { Icon }
+import widgets/shortcuts { Command }
+import widgets/toasts
+import ../state
+
+pub type Direction = undo | redo
+
+pub const commands: List<Command<Direction>> = [
+  Command { id: Direction.undo, label: "Undo", keys: "mod+z" },
+  Command { id: Direction.redo, label: "Redo", keys: "mod+shift+z" },
+]
+
+// The change may be out of sight, so this says what it was.
+pub fn run(direction: Direction) {
+  match direction {
+    :undo => if state.undo_step() is some(step) { toasts.show("Undid {step}.") }
+    :redo => if state.redo_step() is some(step) { toasts.show("Redid {step}.") }
+  }
+}
+
+pub view UndoButtons() {
+  <button
+    class="ghost icon"
+    aria-label="Undo"
+    data-tip="Undo"
+    disabled={not state.can_undo}
+    on.click={run(:undo)}
+  >
+    <Icon name={icons.undo_2}/>
+  </button>
+  <button
+    class="ghost icon"
+    aria-label="Redo"
+    data-tip="Redo"
+    disabled={not state.can_redo}
+    on.click={run(:redo)}
+  >
+    <Icon name={icons.redo_2}/>
+  </button>
+}
