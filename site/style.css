@@ -11,6 +11,7 @@
   --paper: light-dark(#f6f1e7, #14120f);
   --well: light-dark(#ece5d6, #1e1b17);
   --sheet: light-dark(#fff, #2a2621);
+  --outline: light-dark(#191613, #5c5344);
   --gutter: max(1rem, calc((100% - 86rem) / 2), 2.5%);
 }
 
@@ -27,6 +28,7 @@ h1, h2, h3, .poster {
   text-transform: uppercase;
 }
 
+p { margin: 0; }
 h2 { font-size: 1.35rem; }
 h3 { font-size: 1.15rem; }
 
@@ -60,3 +62,21 @@ h3 { font-size: 1.15rem; }
   font-weight: 600;
   white-space: nowrap;
 }
+
+/* A wrapping row of names to tick. */
+.chips { display: flex; flex-wrap: wrap; gap: 0.35rem; }
+.chips > .caption { flex-basis: 100%; font-weight: 500; }
+
+.chips > label {
+  display: flex;
+  align-items: center;
+  gap: 0.35rem;
+  padding: 0.2rem 0.6rem 0.2rem 0.4rem;
+  border: 1px dashed var(--input);
+  border-radius: 6px;
+  color: var(--muted-foreground);
+  cursor: pointer;
+}
+
+.chips input { margin: 0; }
+.chips > label:has(:checked) { border-color: transparent; background: var(--well); color: inherit; }

@@ -15,6 +15,12 @@
 
 main { padding: 1.25rem var(--gutter) 3rem; }
 
+.workspace { display: grid; grid-template-columns: minmax(0, 1fr) 20rem; align-items: start; gap: 1rem; }
+
+@media (max-width: 74rem) {
+  .workspace { grid-template-columns: minmax(0, 1fr); }
+}
+
 @media (max-width: 56rem) {
   .billing { grid-template-columns: minmax(0, 1fr); }
 }

@@ -3,6 +3,7 @@ import widgets/toasts
 import widgets/tooltips
 import ./views/columns { Columns }
 import ./views/marquee { Marquee }
+import ./views/proposal { Proposal }
 import ./views/roll_call { RollCall }
 import ./views/undoing { UndoButtons }
 
@@ -26,7 +27,7 @@ view Page() {
         <RollCall/>
       </div>
     </header>
-    <main><Columns/></main>
+    <main><div class="workspace"><Columns/><Proposal/></div></main>
     <toasts.ToastList/>
     <tooltips.Tooltips/>
   </div>

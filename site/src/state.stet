@@ -6,6 +6,7 @@ import extra/undo { History }
 import ./rules/board { Board }
 import ./rules/cards { card }
 import ./rules/lineup { Lineup }
+import ./rules/planner
 import ./rules/readiness
 import ./sample
 
@@ -27,6 +28,7 @@ pub live board: Board = @store.value
 pub live memory = @board.memory(@today)
 pub live cards = @board.routines.map(routine => card(@board, @memory, routine))
 pub live ready_seconds = readiness.ready_seconds(@board.routines, @board.lineup, @memory)
+pub live plan = planner.plan(@board.routines, @board.lineup, @memory, @board.evening)
 pub live can_undo = @history.can_undo()
 pub live can_redo = @history.can_redo()
 

@@ -62,6 +62,8 @@ pub fn Board.dancer(self, id: DancerId) -> Dancer? {
   @dancers.first_where(it => it.id == id) else @former_dancers.first_where(it => it.id == id)
 }
 
+pub fn Board.name_of(self, id: DancerId) -> Text { @dancer(id)?.name else "Someone" }
+
 pub fn Board.routine(self, id: RoutineId) -> Routine? { @routines.first_where(it => it.id == id) }
 
 pub fn Board.part_name(self, id: PartId) -> PartName? {

@@ -5,7 +5,7 @@ import ./lineup { Lineup }
 import ./memory { Grip, Memory }
 import ./readiness
 
-pub type Minutes = Int where 15 <= it <= 360
+pub type Minutes = Int where 15 <= it <= 240
 
 pub data Evening { minutes: Minutes = 90, absent: Set<DancerId> = Set() }
 

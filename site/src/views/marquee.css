@@ -7,12 +7,10 @@ h1 { font-size: 1.7rem; overflow-wrap: anywhere; }
 .total strong { color: var(--sun); font-size: 4.5rem; line-height: 1; }
 .total b { display: block; font-size: 1.1rem; }
 
-.set { display: flex; height: 1.9rem; border-radius: 6px; background: #ffffff14; overflow: hidden; }
+.set { position: relative; display: flex; height: 1.9rem; border-radius: 6px; background: #ffffff14; overflow: hidden; }
 
 .set li {
   box-shadow: inset -2px 0 var(--night);
-  background: var(--sun);
-  color: var(--night);
   font-size: 0.72rem;
   font-weight: 600;
   line-height: 1.9rem;
@@ -20,3 +18,10 @@ h1 { font-size: 1.7rem; overflow-wrap: anywhere; }
 }
 
 .set span { display: block; padding-inline: 0.3rem 0.15rem; overflow: hidden; text-overflow: ellipsis; white-space: nowrap; }
+.set .slot-end { position: absolute; inset-block: 0; width: 3px; background: #fff; box-shadow: none; }
+
+.ready { background: var(--sun); color: var(--night); }
+.planned { background: repeating-linear-gradient(-45deg, #6b5410 0 4px, #42360f 4px 8px); color: #fff; }
+
+.key { display: flex; gap: 1rem; color: var(--muted-foreground); font-size: 0.75rem; }
+.key i { display: inline-block; width: 0.9rem; height: 0.6rem; margin-right: 0.35rem; border-radius: 2px; }

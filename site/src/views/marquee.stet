@@ -44,24 +44,37 @@ pub view Marquee() {
       </span>
     </p>
     <SetBar slot={@show.slot_minutes * 60}/>
+    <small class="key">
+      <span><i class="ready"></i>"Ready"</span>
+      <span><i class="planned"></i>"After the next rehearsal"</span>
+    </small>
   </div>
 }
 
+fn percent(seconds: Int, whole: Int) -> F64 { F64(seconds) * 100.0 / F64(whole) }
+
+// What's ready is solid, and what the next rehearsal would add is striped.
 view SetBar(slot: Int) {
-  live whole = max(slot, state.ready_seconds)
+  live whole = max(slot, state.ready_seconds + state.plan.gain())
 
   <ol class="set bare" aria-label="The set">
     for card in state.cards key card.routine.id {
       if card.stage == :ready { <Segment routine={card.routine} whole={@whole}/> }
     }
+    for practice in state.plan.chosen key practice.routine.id {
+      <Segment routine={practice.routine} whole={@whole} is_planned/>
+    }
+    if @whole > slot {
+      <li class="slot-end" style.left="{percent(slot, @whole)}%" aria-hidden="true"></li>
+    }
   </ol>
 }
 
-view Segment(routine: Routine, whole: Int, ...li) {
+view Segment(routine: Routine, whole: Int, is_planned: Bool = false) {
   <li
-    style.width="{F64(routine.length) * 100.0 / F64(whole)}%"
-    data-tip="{routine.name}, {clock_text(routine.length)}"
-    ...
+    class={if is_planned { "planned" } else { "ready" }}
+    style.width="{percent(routine.length, whole)}%"
+    data-tip="{routine.name}, {clock_text(routine.length)}, {if is_planned { "after the next rehearsal" } else { "ready" }}"
   >
     <span>{routine.name}</span>
   </li>

@@ -7,11 +7,12 @@ small { color: var(--muted-foreground); font-weight: 400; }
 .dancers { display: grid; grid-template-columns: repeat(auto-fill, minmax(5rem, 1fr)); gap: 0.35rem; width: 100%; }
 
 label {
-  --figure-width: 3.6rem;
+  --figure-width: 4rem;
   position: relative;
   display: flex;
   flex-direction: column;
   align-items: center;
+  justify-content: center;
   gap: 0;
   padding: 0.6rem 0.2rem 0.45rem;
   border-radius: 10px;

@@ -1,0 +1,1 @@
+.reading { display: flex; justify-content: space-between; }

@@ -1,0 +1,59 @@
+import ../rules/crew { DancerId }
+import ../rules/planner { Minutes }
+import ../state
+
+fn set_minutes(minutes: Minutes) {
+  state.change("changing the evening", board => board.evening.minutes = minutes)
+}
+
+fn set_coming(dancer: DancerId, is_coming: Bool) {
+  state.change("changing the evening", board => {
+    if is_coming {
+      board.evening.absent.swap_remove(dancer)
+    } else {
+      board.evening.absent.add(dancer)
+    }
+  })
+}
+
+// How long the evening is, and who of the lineup can come to it.
+pub view EveningControls() {
+  // While the slider is held, its number follows it. The whole drag is saved as one step.
+  var dragged_to: Minutes? = none
+
+  live evening = state.board.evening
+  live minutes: Minutes = @dragged_to else @evening.minutes
+
+  <label>
+    <span class="reading">"Time in the hall" <b id="hall-minutes">"{@minutes} min"</b></span>
+    <input
+      type="range"
+      aria-label="Minutes in the hall"
+      min="15"
+      max="240"
+      step="5"
+      value={@minutes}
+      on.input={@dragged_to = value}
+      on.change={
+        set_minutes(value)
+        @dragged_to = none
+      }
+      on.blur={@dragged_to = none}
+    />
+  </label>
+  <div class="chips" role="group" aria-label="Who can come">
+    <span class="caption">"Who can come"</span>
+    for dancer in state.board.dancers {
+      if not state.board.lineup.available.has(dancer.id) { continue }
+      <label>
+        <input
+          type="checkbox"
+          aria-label="{dancer.name} can come"
+          checked={not @evening.absent.has(dancer.id)}
+          on.change={set_coming(dancer.id, checked)}
+        />
+        {dancer.name}
+      </label>
+    }
+  </div>
+}
