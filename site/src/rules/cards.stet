@@ -25,12 +25,12 @@ pub fn card(board: Board, memory: Memory, routine: Routine) -> Card {
   }
 
   var problems = spots.filter_map(spot => weakness(spot, memory))
-  if shortage(board, memory, routine, spots) is some(text) { problems.insert(0, text) }
+  if shortage(board, memory, spots) is some(text) { problems.insert(0, text) }
   Card { routine, stage: readiness.stage(routine, board.lineup, memory), spots, problems }
 }
 
 // Says why some parts are empty, if they are.
-fn shortage(board: Board, memory: Memory, routine: Routine, spots: [Spot]) -> Text? {
+fn shortage(board: Board, memory: Memory, spots: [Spot]) -> Text? {
   empty = spots.filter(spot => spot.dancer is none).map(spot => spot.part)
   if empty.is_empty() { return none }
 

@@ -1,0 +1,65 @@
+import ../sample
+import ./fixtures { march }
+import ./planner { Minutes }
+import ./readiness
+
+type Who = Int where 0 <= it < 7
+
+type Twist =
+  | toggle(Who)
+  | absent(Who)
+  | pin(routine: Who, part: Who, dancer: Who)
+  | mark(Who, Stage)
+
+type DaysLater = Int where 0 <= it <= 20
+
+fn twisted_sample(twists: [Twist]) -> Board {
+  var board = sample.crew(march(1))
+  ids = board.dancers.map(it => it.id)
+  for twist in twists {
+    match twist {
+      :toggle(who) => board.lineup.set_available(ids[who], not board.lineup.available.has(ids[who]))
+      :absent(who) => board.evening.absent.add(ids[who])
+      :pin(at, part, who) => {
+        routine = copy board.routines[at]
+        board.lineup.pin(routine, routine.parts[part % routine.parts.size].id, ids[who])
+      }
+      :mark(at, stage) => board.mark(board.routines[at].id, stage)
+    }
+  }
+
+  board
+}
+
+fn ready(board: Board, today: Date) -> Int {
+  readiness.ready_seconds(board.routines, board.lineup, board.memory(today))
+}
+
+test "a rehearsal that goes to plan adds just what was promised" (
+  twists: List<Twist>,
+  minutes: Minutes,
+  later: DaysLater,
+) {
+  var board = twisted_sample(twists)
+  board.evening.minutes = minutes
+  today = march(1 + later)
+  plan = planner.plan(board.routines, board.lineup, board.memory(today), board.evening)
+  promised = ready(board, today) + plan.gain()
+  if not plan.chosen.is_empty() { from_plan(board, plan.chosen, today).save(edit board, today) }
+  expect ready(board, today) == promised
+}
+
+test "reopening a rehearsal and saving it changes nothing, even once its people have gone" {
+  var board = sample.crew(march(1))
+  board.remove_dancer(board.dancers[0].id)
+  board.remove_routine(board.routines[0].id)
+  before = copy board
+  for rehearsal in before.log { from_log(board, rehearsal).save(edit board, march(1)) }
+  expect board == before
+}
+
+test "two casts of one routine are two sections" {
+  board = sample.crew(march(1))
+  staff_rider = board.log[1].runs[..4]
+  expect sections_of(board, staff_rider + staff_rider[..2]).map(it => it.lines.size) == [4, 2]
+}
