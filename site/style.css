@@ -80,3 +80,8 @@ h3 { font-size: 1.15rem; }
 
 .chips input { margin: 0; }
 .chips > label:has(:checked) { border-color: transparent; background: var(--well); color: inherit; }
+
+.field-pair { display: grid; grid-template-columns: minmax(0, 1fr) 10rem; align-items: start; gap: 0.75rem; }
+
+.segmented.toned > button { flex: 1; padding-inline: 0.4rem; }
+.segmented.toned > [aria-pressed="true"] { background: var(--tone); color: var(--sheet); }

@@ -1,9 +1,11 @@
+import widgets/dialog
 import widgets/shortcuts
 import widgets/toasts
 import widgets/tooltips
 import ./views/columns { Columns }
 import ./views/marquee { Marquee }
 import ./views/proposal { Proposal }
+import ./views/rehearsal_form { RehearsalDialog }
 import ./views/roll_call { RollCall }
 import ./views/undoing { UndoButtons }
 
@@ -28,6 +30,8 @@ view Page() {
       </div>
     </header>
     <main><div class="workspace"><Columns/><Proposal/></div></main>
+    <RehearsalDialog/>
+    <dialog.ConfirmDialog/>
     <toasts.ToastList/>
     <tooltips.Tooltips/>
   </div>

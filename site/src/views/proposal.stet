@@ -6,6 +6,7 @@ import ../rules/crew { Routine, clock_text }
 import ../rules/planner { Blocked, Plan, Practice }
 import ../state
 import ./evening { EveningControls }
+import ./rehearsal_form
 
 // The first day on which a sharp run would last until the show, if that's still to come.
 fn earliest_useful_day(board: Board, today: Date) -> Date? {
@@ -53,6 +54,9 @@ pub view Proposal() {
         }
       </ol>
       <Payoff plan={@plan}/>
+      <button class="primary" on.click={rehearsal_form.open_new(@plan.chosen)}>
+        "Log this rehearsal"
+      </button>
     }
     <Waiting plan={@plan}/>
   </aside>

@@ -1,0 +1,75 @@
+import test_tabs { BrowserTab, css, open_tab }
+import ./reading { cast, column, problems, ready_total }
+
+with test_tabs
+
+fn logging_the_plan() -> BrowserTab {
+  tab = open_tab("/")
+  tab.click("Log this rehearsal")
+  tab
+}
+
+test "logging the plan as it stands reaches the total that it promised" {
+  tab = logging_the_plan()
+  tab.click("Save rehearsal")
+  expect tab.is_visible("Saved. Ready time goes from 8:05 to 18:35.")
+  expect ready_total(tab) == "18:35" and column(tab, "learning") == ["All Stars Finale"]
+  expect cast(tab, "Taxi Rank") == ["Zanele", "Sipho", "Thabo", "Lerato"]
+}
+
+test "a dancer who didn't come stays rusty, though the plan had them down" {
+  tab = logging_the_plan()
+  tab.click("Naledi came")
+  expect tab.count(css(".line small", text: "Not logged")) == 2
+  tab.click("Save rehearsal")
+  expect problems(tab, "cleaning") == ["Naledi is rusty on Heel."]
+  expect ready_total(tab) == "14:25"
+}
+
+test "a rough run slides a ready routine back" {
+  tab = logging_the_plan()
+  for routine in ["Taxi Rank", "S’parapara", "Kwaito Sunday"] { tab.click("Leave out {routine}") }
+  tab.click("Add Two Hats")
+  tab.click("Rough: Call in Two Hats")
+  tab.click("Save rehearsal")
+  expect ready_total(tab) == "6:15" and problems(tab, "cleaning")[0] == "Thabo was rough on Call."
+}
+
+test "the captain can swap a dancer, and hold a routine in Cleaning" {
+  tab = logging_the_plan()
+  tab.type("Who ran Driver in Taxi Rank", "Kagiso")
+  tab.type("Stage of Kwaito Sunday", "Keep marked Cleaning")
+  tab.click("Save rehearsal")
+  expect cast(tab, "Taxi Rank")[1] == "Kagiso" and column(tab, "cleaning") == ["Kwaito Sunday"]
+}
+
+test "a rehearsal needs a date that has come, and a part that was run" {
+  tab = logging_the_plan()
+  tab.type("Date", "2099-01-01")
+  tab.click("Save rehearsal")
+  expect tab.is_visible("That date is still to come. Log a rehearsal once it has happened.")
+  tab.type("Date", "")
+  expect tab.is_visible("Give the date of the rehearsal.")
+  tab.type("Date", "2027-02-28")
+  for name in ["Thabo", "Lerato", "Sipho", "Naledi", "Kagiso", "Zanele"] {
+    tab.click("{name} came")
+  }
+
+  expect tab.is_visible("Tick the dancers who came.")
+  tab.click("Bongani came")
+  tab.click("Save rehearsal")
+  expect tab.is_visible("Add a routine, and say who ran at least one part.")
+}
+
+test "a half-written rehearsal isn't lost to a stray Escape, or saved by Cancel" {
+  tab = logging_the_plan()
+  tab.type("Note", "Rained out")
+  tab.press("escape")
+  tab.click("Keep editing")
+  expect tab.value("Note") == "Rained out"
+  tab.click("Cancel")
+  tab.click("Discard")
+  expect ready_total(tab) == "8:05" and tab.is_disabled("Undo")
+  tab.click("Log this rehearsal")
+  expect tab.value("Note") == ""
+}
