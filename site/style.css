@@ -85,3 +85,13 @@ h3 { font-size: 1.15rem; }
 
 .segmented.toned > button { flex: 1; padding-inline: 0.4rem; }
 .segmented.toned > [aria-pressed="true"] { background: var(--tone); color: var(--sheet); }
+
+.panel {
+  display: grid;
+  grid-template-columns: minmax(0, 1fr);
+  gap: 0.9rem;
+  padding: 1rem;
+  border-radius: 12px;
+  background: var(--background);
+  box-shadow: 0 0 0 1px var(--border);
+}

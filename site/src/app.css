@@ -13,7 +13,10 @@
 
 .billing { display: grid; grid-template-columns: minmax(0, 10fr) minmax(0, 11fr); gap: 1.25rem 2.5rem; margin-top: 0.5rem; }
 
-main { padding: 1.25rem var(--gutter) 3rem; }
+main { padding: 0.6rem var(--gutter) 3rem; }
+
+.toolbar { display: flex; flex-wrap: wrap; align-items: center; justify-content: space-between; gap: 0.5rem; }
+.toolbar button { background: var(--sheet); box-shadow: 0 0 0 1px var(--border); }
 
 .workspace { display: grid; grid-template-columns: minmax(0, 1fr) 20rem; align-items: start; gap: 1rem; }
 

@@ -1,13 +1,23 @@
+import icons { Icon }
 import widgets/dialog
 import widgets/shortcuts
+import widgets/tabs
 import widgets/toasts
 import widgets/tooltips
 import ./views/columns { Columns }
+import ./views/history { History }
 import ./views/marquee { Marquee }
 import ./views/proposal { Proposal }
 import ./views/rehearsal_form { RehearsalDialog }
 import ./views/roll_call { RollCall }
 import ./views/undoing { UndoButtons }
+
+table Screen | label: Str {
+  board      | "Board"
+  logbook    | "Logbook"
+}
+
+var screen = Screen.board
 
 view Page() {
   var listener = shortcuts.Listener()
@@ -17,22 +27,53 @@ view Page() {
       if @listener.press(event, undoing.commands) is some(command) { undoing.run(command) }
     }
   >
-    <header class="masthead dark">
-      <div class="bar">
-        <span class="logo poster">
-          <img src="/hat.svg" alt="" width="28" height="28"/>"Sharp Sharp"
-        </span>
-        <div class="tools"><UndoButtons/></div>
-      </div>
-      <div class="billing">
-        <Marquee/>
-        <RollCall/>
-      </div>
-    </header>
-    <main><div class="workspace"><Columns/><Proposal/></div></main>
+    <Masthead/>
+    <main>
+      <Toolbar/>
+      <tabs.Panel id="screens">
+        match @screen {
+          :board => <div class="workspace"><Columns/><Proposal/></div>
+          :logbook => <History/>
+        }
+      </tabs.Panel>
+    </main>
     <RehearsalDialog/>
     <dialog.ConfirmDialog/>
     <toasts.ToastList/>
     <tooltips.Tooltips/>
+  </div>
+}
+
+view Masthead() {
+  <header class="masthead dark">
+    <div class="bar">
+      <span class="logo poster">
+        <img src="/hat.svg" alt="" width="28" height="28"/>"Sharp Sharp"
+      </span>
+      <div class="tools"><UndoButtons/></div>
+    </div>
+    <div class="billing">
+      <Marquee/>
+      <RollCall/>
+    </div>
+  </header>
+}
+
+view Toolbar() {
+  <div class="toolbar">
+    <tabs.Tabs
+      id="screens"
+      aria-label="Screens"
+      items={Screen.all}
+      selected={@screen}
+      on.select={@screen = value}
+    >
+      view label(item) { {item.label} }
+    </tabs.Tabs>
+    <div class="row">
+      <button on.click={rehearsal_form.open_new([])}>
+        <Icon name={icons.notebook_pen}/>"Log a rehearsal"
+      </button>
+    </div>
   </div>
 }

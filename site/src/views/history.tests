@@ -1,0 +1,65 @@
+import test_tabs { BrowserTab, css, open_tab }
+import ./reading { ready_total }
+
+with test_tabs
+
+fn open_logbook() -> BrowserTab {
+  tab = open_tab("/")
+  tab.click("Logbook")
+  tab
+}
+
+fn dates(tab: BrowserTab) -> List<Text> { tab.texts(css("#logbook .day")) }
+
+test "a late entry takes its place by date, with who came and how each part went" {
+  tab = open_logbook()
+  tab.click("Log a rehearsal")
+  tab.type("Date", "2027-02-01")
+  tab.click("Sipho came")
+  tab.click("Add Dice Game")
+  tab.click("Rough: Lookout in Dice Game")
+  tab.click("Save rehearsal")
+  expect dates(tab)
+    == ["Feb 27, 2027", "Feb 24, 2027", "Feb 20, 2027", "Feb 10, 2027", "Feb 1, 2027"]
+  expect tab.texts(css(".came"))[4] == "Thabo, Lerato, Naledi, Kagiso, Zanele"
+  expect tab.texts(css("tbody tr:last-child .tag"))
+    == ["Kagiso: Banker, sharp", "Zanele: Lookout, rough"]
+
+  // Zanele has been sharp on Lookout since then.
+  expect tab.is_visible("Saved. Ready time stays at 8:05.")
+}
+
+test "trying lineups leaves the logbook as it was" {
+  tab = open_logbook()
+  before = tab.texts(css("tbody tr"))
+  for name in ["Thabo", "Bongani", "Sipho", "Naledi"] { tab.click("{name} is in the show") }
+  expect ready_total(tab) == "3:30"
+  expect before.size == 4 and tab.texts(css("tbody tr")) == before
+}
+
+test "a correction replaces the rehearsal" {
+  tab = open_logbook()
+  tab.click("Correct Feb 27, 2027")
+  tab.click("Naledi came")
+  tab.click("Save rehearsal")
+  expect dates(tab).size == 4 and tab.texts(css(".came"))[0] == "Thabo, Lerato, Sipho"
+  expect ready_total(tab) == "2:45"
+}
+
+test "a rehearsal is only deleted after asking, and Undo brings it back" {
+  tab = open_logbook()
+  tab.click("Delete Feb 24, 2027")
+  tab.click("Cancel")
+  expect dates(tab).size == 4
+  tab.click("Delete Feb 24, 2027")
+  tab.click("Delete")
+  expect dates(tab).size == 3 and ready_total(tab) == "5:20"
+  tab.click("Undo")
+  expect dates(tab).size == 4 and ready_total(tab) == "8:05"
+}
+
+test "the search finds the rehearsals of a routine" {
+  tab = open_logbook()
+  tab.type(css("#logbook input[type=search]"), "two hats")
+  expect dates(tab) == ["Feb 27, 2027", "Feb 10, 2027"]
+}
