@@ -10,10 +10,12 @@ import ./views/marquee { Marquee }
 import ./views/proposal { Proposal }
 import ./views/rehearsal_form { RehearsalDialog }
 import ./views/roll_call { RollCall }
+import ./views/roster { Roster }
 import ./views/undoing { UndoButtons }
 
 table Screen | label: Str {
   board      | "Board"
+  crew       | "Crew"
   logbook    | "Logbook"
 }
 
@@ -33,6 +35,7 @@ view Page() {
       <tabs.Panel id="screens">
         match @screen {
           :board => <div class="workspace"><Columns/><Proposal/></div>
+          :crew => <div class="stack"><Roster/></div>
           :logbook => <History/>
         }
       </tabs.Panel>

@@ -80,6 +80,17 @@ pub fn Board.dancer_named(self, name: Str) -> DancerId? {
   @dancers.first_where(it => unicode.name_key(it.name) == unicode.name_key(name))?.id
 }
 
+// Says why a name won't do for this dancer, or for a new one if `id` is none.
+pub fn Board.name_problem(self, name: Str, id: DancerId?) -> Text? {
+  if name.is_empty() { return "A dancer needs a name." }
+  namesake = try @dancer_named(name)
+  if namesake == id {
+    none
+  } else {
+    "{@name_of(namesake)} is already in the crew. Add an initial or a nickname."
+  }
+}
+
 pub fn Board.add_dancer(edit self, name: Str) -> ignorable DancerId {
   id = DancerId(@new_id())
   @dancers.push(Dancer { id, name })

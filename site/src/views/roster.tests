@@ -1,0 +1,41 @@
+import test_tabs { BrowserTab, css, open_tab }
+import ./reading { ready_total }
+
+with test_tabs
+
+fn open_crew() -> BrowserTab {
+  tab = open_tab("/")
+  tab.click("Crew")
+  tab
+}
+
+test "a new dancer joins the lineup, and only once" {
+  tab = open_crew()
+  for name in [" Palesa ", "palesa", "  "] {
+    tab.type("New dancer’s name", name)
+    tab.click("Add dancer")
+  }
+
+  expect tab.is_checked("Palesa is in the show") and tab.count(css(".roster li")) == 8
+  expect tab.is_visible("Palesa is already in the crew. Add an initial or a nickname.")
+  expect tab.is_visible("A dancer needs a name.")
+}
+
+test "a dancer keeps their parts under a new name, but can't take someone else's" {
+  tab = open_crew()
+  tab.type("Rename Thabo", "Sipho")
+  tab.press("tab")
+  expect tab.value("Rename Thabo") == "Thabo"
+  tab.type("Rename Thabo", "Bra T")
+  tab.press("tab")
+  expect tab.is_checked("Bra T is in the show") and ready_total(tab) == "8:05"
+}
+
+test "a dancer who leaves is out of every cast, and still in the logbook" {
+  tab = open_crew()
+  tab.click("Remove Naledi")
+  tab.click("Remove")
+  expect ready_total(tab) == "2:45"
+  tab.click("Logbook")
+  expect tab.texts(css(".came"))[0] == "Thabo, Lerato, Sipho, Naledi"
+}
