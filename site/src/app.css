@@ -15,7 +15,16 @@
 
 main { padding: 0.6rem var(--gutter) 3rem; }
 
-.toolbar { display: flex; flex-wrap: wrap; align-items: center; justify-content: space-between; gap: 0.5rem; }
+.toolbar {
+  display: flex;
+  flex-wrap: wrap;
+  align-items: center;
+  justify-content: space-between;
+  gap: 0.6rem;
+  margin-bottom: 0.8rem;
+}
+
+.toolbar .poster { font-size: 1.1rem; }
 .toolbar button { background: var(--sheet); box-shadow: 0 0 0 1px var(--border); }
 
 .workspace { display: grid; grid-template-columns: minmax(0, 1fr) 20rem; align-items: start; gap: 1rem; }

@@ -11,6 +11,7 @@ import ./views/proposal { Proposal }
 import ./views/rehearsal_form { RehearsalDialog }
 import ./views/roll_call { RollCall }
 import ./views/roster { Roster }
+import ./views/skills { SkillGrid }
 import ./views/undoing { UndoButtons }
 
 table Screen | label: Str {
@@ -35,7 +36,7 @@ view Page() {
       <tabs.Panel id="screens">
         match @screen {
           :board => <div class="workspace"><Columns/><Proposal/></div>
-          :crew => <div class="stack"><Roster/></div>
+          :crew => <div class="stack"><Roster/><SkillGrid/></div>
           :logbook => <History/>
         }
       </tabs.Panel>
@@ -71,7 +72,7 @@ view Toolbar() {
       selected={@screen}
       on.select={@screen = value}
     >
-      view label(item) { {item.label} }
+      view label(item) { <span class="poster">{item.label}</span> }
     </tabs.Tabs>
     <div class="row">
       <button on.click={rehearsal_form.open_new([])}>

@@ -1,7 +1,8 @@
 import ../rules/crew { DancerId }
 
-// Steps of the golden angle keep the colors of neighboring ids far apart.
-fn hue(dancer: DancerId) -> Int { (Int(dancer).floor_mod(360) * 137 + 228) % 360 }
+const hues = [305, 5, 142, 275, 48, 190, 330, 222, 26, 85, 168]
+
+fn hue(dancer: DancerId) -> Int { hues[Int(dancer).floor_mod(hues.size)] }
 
 pub type Pose = standing | dancing | slumped
 
