@@ -11,6 +11,7 @@ import ./views/proposal { Proposal }
 import ./views/rehearsal_form { RehearsalDialog }
 import ./views/roll_call { RollCall }
 import ./views/roster { Roster }
+import ./views/routine_sheet { RoutineSheet }
 import ./views/skills { SkillGrid }
 import ./views/undoing { UndoButtons }
 
@@ -41,6 +42,7 @@ view Page() {
         }
       </tabs.Panel>
     </main>
+    <RoutineSheet/>
     <RehearsalDialog/>
     <dialog.ConfirmDialog/>
     <toasts.ToastList/>

@@ -14,6 +14,9 @@ header { display: flex; align-items: baseline; justify-content: space-between; g
 .stage > header { padding: 0.25rem 0.35rem 0; }
 h2 { color: var(--tone); }
 h3 { overflow-wrap: anywhere; }
+.title { font: inherit; text-transform: inherit; text-align: start; }
+.title:hover { background: none; text-decoration: underline; }
+.title :global(svg) { color: var(--muted-foreground); }
 .sum, .length { color: var(--muted-foreground); font-variant-numeric: tabular-nums; font-weight: 600; }
 .nothing { padding: 1.5rem 0.5rem 0; color: var(--muted-foreground); text-align: center; }
 

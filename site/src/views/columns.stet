@@ -5,6 +5,7 @@ import ../rules/cards { Card }
 import ../rules/crew { RoutineId, Stage, clock_text }
 import ../state
 import ./floor { Floor, Problems }
+import ./routine_sheet
 
 table empty_text(stage: Stage) -> Str {
   :learning => "Nothing is being learned."
@@ -19,7 +20,7 @@ fn warn_if_slid(id: RoutineId) {
   toasts.show("{outcome} {card.problems.first() else ""}", duration: 8s)
 }
 
-pub fn mark(id: RoutineId, stage: Stage) {
+fn mark(id: RoutineId, stage: Stage) {
   state.change("moving a routine", board => board.mark(id, stage))
   warn_if_slid(id)
 }
@@ -61,7 +62,15 @@ pub view Columns() {
 view RoutineCard(card: Card) {
   <article class="routine">
     <header>
-      <h3>{card.routine.name}</h3>
+      <h3>
+        <button
+          class="plain title"
+          aria-label="Open {card.routine.name}"
+          on.click={routine_sheet.open(card.routine.id)}
+        >
+          {card.routine.name}<Icon name={icons.chevron_right}/>
+        </button>
+      </h3>
       <span class="length">{clock_text(card.routine.length)}</span>
     </header>
     <Floor card={card}/>

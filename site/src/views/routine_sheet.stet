@@ -1,0 +1,103 @@
+import icons { Icon }
+import widgets/dialog
+import ../rules/cards { Card, Spot }
+import ../rules/crew { Dancer, DancerId, PartId, Routine, RoutineId, Stage, clock_text }
+import ../state
+import ./floor { Floor, Problems }
+import ./skills { Skill }
+
+var opened: RoutineId? = none
+
+pub fn open(id: RoutineId) { @opened = id }
+
+fn toggle_pin(routine: Routine, part: PartId, dancer: DancerId) {
+  state.change_lineup(lineup => {
+    if lineup.pinned(part) == dancer {
+      lineup.unpin(part)
+    } else {
+      lineup.pin(routine, part, dancer)
+    }
+  })
+}
+
+// One routine up close, where the captain can try other dancers in its parts.
+pub view RoutineSheet() {
+  card = state.cards.first_where(it => it.routine.id == @opened) else return
+
+  <dialog.Sheet
+    side={:right}
+    class="routine-sheet"
+    aria-label={card.routine.name}
+    on.close={@opened = none}
+  >
+    <div class="content tone-{card.stage.name}">
+      <header>
+        <h2>{card.routine.name}</h2>
+        <span class="muted">{clock_text(card.routine.length)}</span>
+        <span class="tag" role="status">
+          if card.has_slid() { "Slid back to " } {card.stage.label}
+        </span>
+        <button class="ghost icon end" aria-label="Close" on.click={@opened = none}>
+          <Icon name={icons.x}/>
+        </button>
+      </header>
+      <Floor card={card}/>
+      <Problems card={card}/>
+      <Marks card={card}/>
+      <hgroup>
+        <h3>"Try a different cast"</h3>
+        <p>
+          "Pick a dancer to pin them to a part, and the rest are recast around them. Pick them again to let go."
+        </p>
+      </hgroup>
+      for spot in card.spots key spot.part.id { <Choices routine={card.routine} spot={spot}/> }
+    </div>
+  </dialog.Sheet>
+}
+
+view Marks(card: Card) {
+  <div class="row">
+    <span>"Marked as"</span>
+    <div class="segmented toned" role="group" aria-label="Marked as">
+      for stage in Stage.all {
+        <button
+          class="tone-{stage.name}"
+          aria-label="Mark as {stage.label}"
+          aria-pressed={card.routine.marked == stage}
+          on.click={state.change("moving a routine", board => board.mark(card.routine.id, stage))}
+        >
+          {stage.label}
+        </button>
+      }
+    </div>
+  </div>
+}
+
+view Choices(routine: Routine, spot: Spot) {
+  <div class="choices" role="group" aria-label={spot.part.name}>
+    <b class="part">{spot.part.name}</b>
+    for dancer in state.board.dancers if state.board.lineup.available.has(dancer.id) {
+      <Choice routine={routine} spot={spot} dancer={dancer}/>
+    }
+  </div>
+}
+
+view Choice(routine: Routine, spot: Spot, dancer: Dancer) {
+  live is_cast = spot.dancer == dancer
+  live is_pinned = @is_cast and spot.is_pinned
+
+  <button
+    class="plain choice"
+    class.cast={@is_cast}
+    aria-label="Pin {dancer.name} to {spot.part.name}"
+    aria-pressed={@is_pinned}
+    on.click={toggle_pin(routine, spot.part.id, dancer.id)}
+  >
+    <span>
+      if @is_pinned { <Icon name={icons.pin}/> } {dancer.name}
+    </span>
+    if state.memory.grip(dancer.id, spot.part.id) != :unknown {
+      <Skill dancer={dancer.id} part={spot.part.id}/>
+    }
+  </button>
+}

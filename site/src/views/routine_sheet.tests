@@ -1,0 +1,34 @@
+import test_tabs { css, open_tab }
+import ./reading { cast, column, ready_total }
+
+with test_tabs
+
+test "a pin recasts the others around it" {
+  tab = open_tab("/")
+  tab.click("Open Staff Rider")
+  tab.click("Pin Lerato to Whistle")
+  tab.click("Close")
+  expect cast(tab, "Staff Rider") == ["Zanele", "Lerato", "Sipho", "Naledi"]
+  expect ready_total(tab) == "8:05"
+}
+
+test "pinning a dancer who isn't fresh slides the routine back until they're let go" {
+  tab = open_tab("/")
+  tab.click("Open Dice Game")
+  tab.click("Pin Thabo to Banker")
+  expect tab.is_visible("Slid back to Cleaning") and ready_total(tab) == "5:20"
+  tab.click("Pin Thabo to Lookout")
+  expect tab.is_visible("Slid back to Learning")
+  expect tab.texts(css("dialog .problems li")) == ["Thabo has never run Lookout."]
+  tab.click("Pin Thabo to Lookout")
+  expect ready_total(tab) == "8:05"
+}
+
+test "a routine that the captain marks down stays down when its dancers return" {
+  tab = open_tab("/")
+  tab.click("Open S’parapara")
+  tab.click("Mark as Cleaning")
+  tab.press("escape")
+  tab.click("Bongani is in the show")
+  expect column(tab, "cleaning") == ["S’parapara", "Kwaito Sunday"] and ready_total(tab) == "11:25"
+}
