@@ -11,6 +11,7 @@ import ./views/proposal { Proposal }
 import ./views/rehearsal_form { RehearsalDialog }
 import ./views/roll_call { RollCall }
 import ./views/roster { Roster }
+import ./views/routine_form { RoutineDialog }
 import ./views/routine_sheet { RoutineSheet }
 import ./views/skills { SkillGrid }
 import ./views/undoing { UndoButtons }
@@ -43,6 +44,7 @@ view Page() {
       </tabs.Panel>
     </main>
     <RoutineSheet/>
+    <RoutineDialog/>
     <RehearsalDialog/>
     <dialog.ConfirmDialog/>
     <toasts.ToastList/>
@@ -77,6 +79,7 @@ view Toolbar() {
       view label(item) { <span class="poster">{item.label}</span> }
     </tabs.Tabs>
     <div class="row">
+      <button on.click={routine_form.open_new()}><Icon name={icons.plus}/>"New routine"</button>
       <button on.click={rehearsal_form.open_new([])}>
         <Icon name={icons.notebook_pen}/>"Log a rehearsal"
       </button>

@@ -4,6 +4,7 @@ import ../rules/cards { Card, Spot }
 import ../rules/crew { Dancer, DancerId, PartId, Routine, RoutineId, Stage, clock_text }
 import ../state
 import ./floor { Floor, Problems }
+import ./routine_form
 import ./skills { Skill }
 
 var opened: RoutineId? = none
@@ -18,6 +19,16 @@ fn toggle_pin(routine: Routine, part: PartId, dancer: DancerId) {
       lineup.pin(routine, part, dancer)
     }
   })
+}
+
+action ask_to_drop(routine: Routine) {
+  skip if running
+
+  detail = "It will leave the board. The logbook will keep its rehearsals."
+  if await dialog.confirm("Drop {routine.name}?", detail, accept: "Drop it", is_destructive: true) {
+    @opened = none
+    state.change("dropping a routine", board => board.remove_routine(routine.id))
+  }
 }
 
 // One routine up close, where the captain can try other dancers in its parts.
@@ -43,7 +54,7 @@ pub view RoutineSheet() {
       </header>
       <Floor card={card}/>
       <Problems card={card}/>
-      <Marks card={card}/>
+      <Controls card={card}/>
       <hgroup>
         <h3>"Try a different cast"</h3>
         <p>
@@ -55,7 +66,7 @@ pub view RoutineSheet() {
   </dialog.Sheet>
 }
 
-view Marks(card: Card) {
+view Controls(card: Card) {
   <div class="row">
     <span>"Marked as"</span>
     <div class="segmented toned" role="group" aria-label="Marked as">
@@ -70,6 +81,12 @@ view Marks(card: Card) {
         </button>
       }
     </div>
+    <button class="ghost end" on.click={routine_form.open(card.routine)}>
+      <Icon name={icons.pencil}/>"Edit"
+    </button>
+    <button class="ghost" on.click={ask_to_drop(card.routine)}>
+      <Icon name={icons.trash_2}/>"Drop"
+    </button>
   </div>
 }
 

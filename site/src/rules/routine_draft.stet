@@ -1,0 +1,61 @@
+// A routine while it's being added or edited.
+import unicode
+import ./board { Board }
+import ./crew { Part, PartId, Routine, RoutineId, Stage }
+
+// A part that has an id keeps it through a change of name, and so keeps its rehearsals.
+pub data PartDraft { id: PartId? = none, name: Text = "" }
+
+pub data RoutineDraft {
+  id: RoutineId? = none,
+  name: Text = "",
+  length: Text = "3:00",
+  parts: List<PartDraft>,
+}
+
+pub fn blank() -> RoutineDraft {
+  RoutineDraft { parts: ["Left", "Lead", "Right"].map(name => PartDraft { name }) }
+}
+
+pub fn from_routine(routine: Routine) -> RoutineDraft {
+  parts = routine.parts.map(part => PartDraft { id: part.id, name: part.name })
+  RoutineDraft {
+    id: routine.id,
+    name: routine.name,
+    length: crew.clock_text(routine.length),
+    parts,
+  }
+}
+
+// Says what has to be put right before this can be saved.
+pub fn RoutineDraft.problem(self, board: Board) -> Text? {
+  name = unicode.name_key(@name)
+  if name.is_empty() { return "Give the routine a name." }
+  if board.routines.any(other => other.id != @id and unicode.name_key(other.name) == name) {
+    return "Another routine has that name."
+  }
+
+  if crew.parse_length(@length) is none {
+    return "Write the length as minutes and seconds, such as 3:30, and keep it under an hour."
+  }
+
+  part_names = @parts.map(part => unicode.name_key(part.name))
+  if part_names.is_empty() { return "A routine needs at least one part." }
+  if part_names.has("") { return "Give each part a name." }
+  if Set.of(part_names).size < part_names.size { return "Give each part a different name." }
+  none
+}
+
+pub fn RoutineDraft.save(self, edit board: Board) {
+  claim identical(board.log, old board.log)
+
+  length = crew.parse_length(@length) else panic("a draft with a problem can't be saved")
+  id = @id else RoutineId(board.new_id())
+  var parts = List<Part>()
+  for part in @parts {
+    parts.push(Part { id: part.id else PartId(board.new_id()), name: unicode.trim(part.name) })
+  }
+
+  marked = board.routine(id)?.marked else Stage.learning
+  board.save_routine(Routine { id, name: unicode.trim(@name), length, parts, marked })
+}
