@@ -13,6 +13,7 @@ import ./views/roll_call { RollCall }
 import ./views/roster { Roster }
 import ./views/routine_form { RoutineDialog }
 import ./views/routine_sheet { RoutineSheet }
+import ./views/show_form { ShowDialog }
 import ./views/skills { SkillGrid }
 import ./views/undoing { UndoButtons }
 
@@ -46,6 +47,7 @@ view Page() {
     <RoutineSheet/>
     <RoutineDialog/>
     <RehearsalDialog/>
+    <ShowDialog/>
     <dialog.ConfirmDialog/>
     <toasts.ToastList/>
     <tooltips.Tooltips/>

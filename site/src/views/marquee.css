@@ -1,5 +1,6 @@
 .marquee { display: grid; grid-template-columns: minmax(0, 1fr); align-content: space-between; gap: 0.4rem; }
 
+header { display: flex; flex-wrap: wrap; align-items: center; gap: 0.25rem 0.75rem; }
 h1 { font-size: 1.7rem; overflow-wrap: anywhere; }
 .when, #gap { color: var(--muted-foreground); }
 

@@ -1,9 +1,11 @@
+import icons { Icon }
 import locale
 import time { Date }
 import ../rules/board { Show }
 import ../rules/crew { Routine, clock_text }
 import ../rules/memory { days_between }
 import ../state
+import ./show_form
 
 fn when_text(show: Show, today: Date) -> Text {
   date = show.date else return "No date yet, so parts are judged as of today"
@@ -31,7 +33,12 @@ pub view Marquee() {
 
   <div class="marquee">
     <div>
-      <h1>{@show.name}</h1>
+      <header>
+        <h1>{@show.name}</h1>
+        <button class="small" on.click={show_form.open()}>
+          <Icon name={icons.pencil}/>"Edit show"
+        </button>
+      </header>
       <p class="when">{when_text(@show, state.today)}</p>
     </div>
     <p class="total" role="status">

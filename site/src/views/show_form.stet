@@ -1,0 +1,45 @@
+import unicode
+import ../rules/board { Show }
+import ../state
+import ./form_dialog { FormDialog }
+
+var opened: Show? = none
+
+pub fn open() { @opened = state.board.show }
+
+fn save(show: Show) {
+  state.change("editing the show", it => it.show = Show { ..show, name: unicode.trim(show.name) })
+  @opened = none
+}
+
+pub view ShowDialog() {
+  if @opened is some(start) { <ShowForm start={start}/> }
+}
+
+view ShowForm(start: Show) {
+  var show = copy start
+
+  <FormDialog
+    title="The show"
+    save_label="Save show"
+    problem={if unicode.trim(@show.name).is_empty() { "Give the show a name." } else { none }}
+    is_changed={@show != start}
+    on.save={save(@show)}
+    on.close={@opened = none}
+  >
+    <div class="field-pair">
+      <label>"Name" <input maxlength="60" value={edit @show.name}/></label>
+      <label>"Date" <input type="date" value={edit @show.date}/></label>
+    </div>
+    <label>
+      "Minutes on stage" <input inputmode="numeric" required value={edit @show.slot_minutes}/>
+    </label>
+    <label>
+      "Days that a sharp run stays fresh"
+      <input id="fresh-days" inputmode="numeric" required value={edit @show.fresh_days}/>
+      <small>
+        "A shaky run lasts half as long. A part has to be fresh on the day of the show."
+      </small>
+    </label>
+  </FormDialog>
+}
