@@ -4,6 +4,8 @@ import widgets/shortcuts
 import widgets/tabs
 import widgets/toasts
 import widgets/tooltips
+import ./state
+import ./views/backups { Backups, SampleNotice }
 import ./views/columns { Columns }
 import ./views/history { History }
 import ./views/marquee { Marquee }
@@ -35,6 +37,11 @@ view Page() {
   >
     <Masthead/>
     <main>
+      if state.is_unreadable {
+        <p class="alert danger">
+          "The board that was saved here can’t be read, so this is the sample. Restore a backup if you have one."
+        </p>
+      }
       <Toolbar/>
       <tabs.Panel id="screens">
         match @screen {
@@ -60,7 +67,8 @@ view Masthead() {
       <span class="logo poster">
         <img src="/hat.svg" alt="" width="28" height="28"/>"Sharp Sharp"
       </span>
-      <div class="tools"><UndoButtons/></div>
+      <SampleNotice/>
+      <div class="tools"><UndoButtons/><Backups/></div>
     </div>
     <div class="billing">
       <Marquee/>

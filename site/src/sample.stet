@@ -16,6 +16,8 @@ pub fn crew(today: Date) -> Board {
   board
 }
 
+pub fn is_sample(board: Board) -> Bool { board.dancers.map(it => it.name) == names }
+
 fn add_routines(edit board: Board) {
   add_routine(edit board, "Staff Rider", 210, :ready, ["Door", "Whistle", "Roof", "Tail"])
   add_routine(edit board, "Dice Game", 165, :ready, ["Banker", "Roller", "Lookout"])

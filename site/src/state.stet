@@ -29,6 +29,7 @@ pub live memory = @board.memory(@today)
 pub live cards = @board.routines.map(routine => card(@board, @memory, routine))
 pub live ready_seconds = readiness.ready_seconds(@board.routines, @board.lineup, @memory)
 pub live plan = planner.plan(@board.routines, @board.lineup, @memory, @board.evening)
+pub live is_unreadable = @store.is_unreadable
 pub live can_undo = @history.can_undo()
 pub live can_redo = @history.can_redo()
 

@@ -4,7 +4,7 @@ import time { Date }
 import unicode
 import ./crew { Dancer, DancerId, PartId, Routine, RoutineId, Stage }
 import ./lineup { Lineup }
-import ./logbook { Rehearsal, RehearsalId }
+import ./logbook { Rehearsal, RehearsalId, Run }
 import ./memory { FreshDays, Memory }
 import ./planner { Evening }
 
@@ -36,14 +36,39 @@ pub type Board {
   // The log still names the dancers who have left, and the parts that were dropped.
   former_dancers: List<Dancer> = [],
   former_parts: Map<PartId, PartName> = Map(),
-  last_id: Int = 0,
+  // This has no default, or any JSON object would read as an empty board.
+  last_id: Size,
 }
   // Other files can't write the log, and nothing here does but the two methods that are meant to.
   claim every method except [record, erase] { identical(@log, old @log) }
 
 pub Board is Json
 
-pub fn Board.new() -> Board { Board {} }
+pub fn Board.new() -> Board { Board { last_id: 0 } }
+
+// Reads a backup, which may have been damaged or edited by hand.
+pub fn from_backup(text: Str) -> Board? {
+  board = try json.try_decode<Board>(text)
+  if board.is_consistent() { board } else { none }
+}
+
+// No two things share an id, and each id that's mentioned belongs to something.
+fn Board.is_consistent(self) -> Bool {
+  ids = (@dancers + @former_dancers).map(it => Int(it.id))
+    + @routines.map(it => Int(it.id))
+    + @routines.flat_map(it => it.parts).map(it => Int(it.id))
+    + @former_parts.keys().map(id => Int(id))
+    + @log.map(it => Int(it.id))
+
+  Set.of(ids).size == ids.size
+    and ids.all(id => id <= @last_id)
+    and @lineup.available.all(id => @dancers.any(it => it.id == id))
+    and @log.all(it => @can_name(it.attended, it.runs))
+}
+
+pub fn Board.can_name(self, attended: [DancerId], runs: [Run]) -> Bool {
+  attended.all(id => @dancer(id) is not none) and runs.all(run => @part_name(run.part) is not none)
+}
 
 // Ids are never used again, so nobody inherits the practice of someone who has left.
 pub fn Board.new_id(edit self) -> Int {

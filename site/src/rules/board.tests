@@ -1,3 +1,4 @@
+import ../sample
 import ./fixtures { duet, fresh, lead, march, wing }
 
 fn with_three_routines() -> Board {
@@ -45,4 +46,20 @@ test "a routine keeps its place when it's edited, and can be moved" {
   expect order(board) == [2, 1, 3]
   board.reorder(RoutineId(2), none)
   expect order(board) == [1, 3, 2]
+}
+
+test "a backup reads back, unless it has been damaged" {
+  board = sample.crew(march(20))
+  text = json.encode(board)
+  expect from_backup(text) == board
+
+  (good, bad) = each(
+    (`"id":2,"name":"Lerato"`, `"id":1,"name":"Lerato"`),
+    (`"available":[1,`, `"available":[99,`),
+    (`"attended":[1,`, `"attended":[`),
+    (`"part":8,`, `"part":999,`),
+    (`"length":210`, `"length":0`),
+    (`"last_id":44`, `"last_id":43`),
+  )
+  expect text.contains(good) and from_backup(text.replace(good, bad)) is none
 }

@@ -1,0 +1,76 @@
+// The ways to copy the whole board, or replace it.
+import browser
+import icons { Icon }
+import json
+import uploads
+import widgets/dialog
+import widgets/menus
+import widgets/toasts
+import ../rules/board { Board }
+import ../sample
+import ../state
+
+fn download() {
+  Files.download(File([json.encode(state.board)], "sharp-sharp-{state.today}.json"))
+  menus.close_popover()
+}
+
+action ask_to_replace(question: Text, next: Board) {
+  skip if running
+
+  menus.close_popover()
+  detail = "This replaces the dancers, routines and rehearsals that are here now."
+  if await dialog.confirm(question, detail, accept: "Replace", is_destructive: true) {
+    state.change("replacing the board", saved => saved = copy next)
+  }
+}
+
+fn start_empty() { ask_to_replace("Start an empty board?", Board()) }
+
+action restore(file: File) {
+  skip if running
+
+  text = (await Files.read_text(file)) else ""
+  if board.from_backup(text) is some(backup) {
+    ask_to_replace("Restore this backup?", backup)
+  } else {
+    toasts.show("That file isn’t a backup of a board, so nothing was changed.", kind: :error)
+  }
+}
+
+pub view Backups() {
+  <menus.Popover class="ghost" aria-label="Backup" popup_label="Backup">
+    view label() {
+      <Icon name={icons.archive}/><span class="wide-only">"Backup"</span>
+    }
+    <div class="options">
+      <p class="muted">
+        "The board is only saved in this browser. A backup also moves it to another."
+      </p>
+      <button on.click={download()}>"Download a backup"</button>
+      <uploads.FileButton
+        accept=".json"
+        multiple={false}
+        on.files={for file in value { restore(file) }}
+      >
+        "Restore a backup"
+      </uploads.FileButton>
+      <button class="ghost" on.click={start_empty()}>"Start an empty board"</button>
+      <button
+        class="ghost"
+        on.click={ask_to_replace("Load the sample crew?", sample.crew(state.today))}
+      >
+        "Load the sample crew"
+      </button>
+    </div>
+  </menus.Popover>
+}
+
+pub view SampleNotice() {
+  if sample.is_sample(state.board) {
+    <p class="sample">
+      "This is a sample crew. "
+      <button class="link" on.click={start_empty()}>"Start your own"</button>
+    </p>
+  }
+}

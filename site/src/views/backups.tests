@@ -1,0 +1,52 @@
+import test_tabs { BrowserTab, css, open_tab }
+import ./reading { ready_total }
+
+with test_tabs
+
+fn download_from(tab: BrowserTab) -> Text {
+  tab.click(css("button[aria-label=Backup]"))
+  tab.click("Download a backup")
+  tab.downloads()[0].text()
+}
+
+fn choose_file(tab: BrowserTab, text: Str) {
+  tab.add_file("backup.json", "application/json", text.bytes)
+  tab.click(css("button[aria-label=Backup]"))
+  tab.type(css("input[type=file]"), "backup.json")
+}
+
+test "a backup carries the board to another browser" {
+  laptop = open_tab("/")
+  laptop.click("Bongani is in the show")
+  phone = open_tab("/", browser: "phone")
+  choose_file(phone, download_from(laptop))
+  expect ready_total(phone) == "8:05"
+  phone.click("Replace")
+  expect ready_total(phone) == "15:35"
+}
+
+test "a file that isn't a backup changes nothing" {
+  tab = open_tab("/")
+  choose_file(tab, `{"name": "something else"}`)
+  expect tab.is_visible("That file isn’t a backup of a board, so nothing was changed.")
+  expect ready_total(tab) == "8:05"
+}
+
+test "starting over asks first, and can be undone" {
+  tab = open_tab("/")
+  tab.click("Start your own")
+  tab.click("Cancel")
+  expect ready_total(tab) == "8:05"
+  tab.click("Start your own")
+  tab.click("Replace")
+  expect ready_total(tab) == "0:00" and not tab.is_visible("Start your own")
+  tab.click("Undo")
+  expect ready_total(tab) == "8:05"
+}
+
+test "the page says so if what was saved can't be read" {
+  tab = open_tab("/")
+  tab.store(:local, "readiness-board", "not a board")
+  tab.reload()
+  expect tab.has_text(css("main > .alert"), "can’t be read")
+}
