@@ -7,6 +7,7 @@ import widgets/tooltips
 import ./state
 import ./views/backups { Backups, SampleNotice }
 import ./views/columns { Columns }
+import ./views/first_steps { FirstSteps }
 import ./views/history { History }
 import ./views/marquee { Marquee }
 import ./views/proposal { Proposal }
@@ -45,7 +46,10 @@ view Page() {
       <Toolbar/>
       <tabs.Panel id="screens">
         match @screen {
-          :board => <div class="workspace"><Columns/><Proposal/></div>
+          :board => {
+            <FirstSteps on.add_dancers={@screen = :crew}/>
+            <div class="workspace"><Columns/><Proposal/></div>
+          }
           :crew => <div class="stack"><Roster/><SkillGrid/></div>
           :logbook => <History/>
         }

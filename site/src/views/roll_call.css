@@ -1,4 +1,4 @@
-.roll-call { min-width: 0; margin: 0; padding: 0; border: 0; }
+.roll-call { --figure-width: 4rem; --tone: #fff6; min-width: 0; margin: 0; padding: 0; border: 0; }
 
 legend { display: flex; flex-wrap: wrap; align-items: baseline; gap: 0 0.75rem; margin-bottom: 0.5rem; padding: 0; }
 legend .poster { font-size: 1.2rem; }
@@ -7,7 +7,6 @@ small { color: var(--muted-foreground); font-weight: 400; }
 .dancers { display: grid; grid-template-columns: repeat(auto-fill, minmax(5rem, 1fr)); gap: 0.35rem; width: 100%; }
 
 label {
-  --figure-width: 4rem;
   position: relative;
   display: flex;
   flex-direction: column;
@@ -29,3 +28,7 @@ input { position: absolute; top: 0.4rem; left: 0.4rem; margin: 0; }
 .name { max-width: 100%; margin-top: 0.25rem; overflow: hidden; text-overflow: ellipsis; white-space: nowrap; }
 .effect { font-size: 0.72rem; }
 .matters { color: var(--sun); }
+
+@media (max-width: 34rem) {
+  .roll-call { --figure-width: 2.2rem; }
+}

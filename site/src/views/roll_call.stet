@@ -8,11 +8,18 @@ pub view RollCall() {
     <legend>
       <span class="poster">"Who’s in the show?"</span>
       <small>
-        "{state.board.lineup.available.size} of {state.board.dancers.size} · tick a dancer to recast"
+        if state.board.dancers.is_empty() {
+          "Nobody yet. Add your dancers under Crew."
+        } else {
+          "{state.board.lineup.available.size} of {state.board.dancers.size} · tick a dancer to recast"
+        }
       </small>
     </legend>
     <div class="dancers">
       for dancer in state.board.dancers { <Toggle dancer={dancer}/> }
+      if state.board.dancers.is_empty() {
+        for _ in 0..4 { <Figure dancer={none}/> }
+      }
     </div>
   </fieldset>
 }
