@@ -15,7 +15,7 @@
   --gutter: max(1rem, calc((100% - 86rem) / 2), 2.5%);
 }
 
-body { background: var(--paper); }
+html, body { background: var(--paper); }
 
 :root:has(:modal) { overflow: hidden; }
 
@@ -82,6 +82,10 @@ h3 { font-size: 1.15rem; }
 .chips > label:has(:checked) { border-color: transparent; background: var(--well); color: inherit; }
 
 .field-pair { display: grid; grid-template-columns: minmax(0, 1fr) 10rem; align-items: start; gap: 0.75rem; }
+
+@media (max-width: 34rem) {
+  .field-pair { grid-template-columns: minmax(0, 1fr); }
+}
 
 .segmented.toned > button { flex: 1; padding-inline: 0.4rem; }
 .segmented.toned > [aria-pressed="true"] { background: var(--tone); color: var(--sheet); }

@@ -30,7 +30,11 @@ main > .alert { margin-block: 0.5rem; }
 
 .workspace { display: grid; grid-template-columns: minmax(0, 1fr) 20rem; align-items: start; gap: 1rem; }
 
+.jump { display: none; margin-bottom: 0.75rem; }
+
+/* The plan drops below the columns, so a link leads to it. */
 @media (max-width: 74rem) {
+  .jump { display: inline-block; }
   .workspace { grid-template-columns: minmax(0, 1fr); }
 }
 

@@ -48,6 +48,9 @@ view Page() {
         match @screen {
           :board => {
             <FirstSteps on.add_dancers={@screen = :crew}/>
+            <a class="jump" href="#next-rehearsal">
+              "See the next rehearsal"<Icon name={icons.arrow_down}/>
+            </a>
             <div class="workspace"><Columns/><Proposal/></div>
           }
           :crew => <div class="stack"><Roster/><SkillGrid/></div>

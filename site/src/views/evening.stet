@@ -41,6 +41,7 @@ pub view EveningControls() {
       on.blur={@dragged_to = none}
     />
   </label>
+  if state.board.lineup.available.is_empty() { return }
   <div class="chips" role="group" aria-label="Who can come">
     <span class="caption">"Who can come"</span>
     for dancer in state.board.dancers {

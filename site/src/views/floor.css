@@ -11,13 +11,13 @@
 
 .floor > li {
   display: flex;
-  flex: 1 1 20%;
   flex-direction: column;
   align-items: center;
   min-width: 0;
-  max-width: 4.5rem;
   line-height: 1.3;
 }
+
+.single-row > li { max-width: 5rem; }
 
 .who, small { max-width: 100%; overflow: hidden; text-overflow: ellipsis; white-space: nowrap; }
 .who { margin-top: 0.15rem; font-size: 0.7rem; letter-spacing: -0.01em; }

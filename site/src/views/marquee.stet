@@ -54,6 +54,9 @@ pub view Marquee() {
     <small class="key">
       <span><i class="ready"></i>"Ready"</span>
       <span><i class="planned"></i>"After the next rehearsal"</span>
+      if state.ready_seconds + state.plan.gain() > @show.slot_minutes * 60 {
+        <span><i class="limit"></i>"End of the slot"</span>
+      }
     </small>
   </div>
 }

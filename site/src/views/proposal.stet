@@ -37,7 +37,7 @@ fn obstacle_text(board: Board, blocked: Blocked) -> Text {
 pub view Proposal() {
   live plan = state.plan
 
-  <aside class="proposal" aria-label="Next rehearsal">
+  <aside class="proposal" id="next-rehearsal" aria-label="Next rehearsal">
     <h2>"Next rehearsal"</h2>
     <EveningControls/>
     if earliest_useful_day(state.board, state.today) is some(day) {

@@ -11,5 +11,7 @@ header select { width: auto; }
 
 @media (max-width: 34rem) {
   .line { grid-template-columns: minmax(0, 1fr) 10.5rem; }
+  header { flex-wrap: wrap; }
+  header select { order: 1; width: 100%; }
   .part { grid-column: 1 / -1; }
 }

@@ -1,4 +1,5 @@
 .roll-call { --figure-width: 4rem; --tone: #fff6; min-width: 0; margin: 0; padding: 0; border: 0; }
+.crowded { --figure-width: 2.2rem; }
 
 legend { display: flex; flex-wrap: wrap; align-items: baseline; gap: 0 0.75rem; margin-bottom: 0.5rem; padding: 0; }
 legend .poster { font-size: 1.2rem; }

@@ -4,7 +4,7 @@ import ../state
 import ./figure { Figure }
 
 pub view RollCall() {
-  <fieldset class="roll-call">
+  <fieldset class="roll-call" class.crowded={state.board.dancers.size > 7}>
     <legend>
       <span class="poster">"Who’s in the show?"</span>
       <small>

@@ -12,6 +12,8 @@ hgroup { padding-top: 0.9rem; border-top: 1px solid var(--border); }
 
 .choice {
   display: grid;
+  flex: 1 0 auto;
+  max-width: 10rem;
   place-content: center;
   width: auto;
   padding: 0.2rem 0.3rem;
