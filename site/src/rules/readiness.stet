@@ -50,6 +50,10 @@ fn find_cast(routine: Routine, lineup: Lineup, memory: Memory, needed: Grip) -> 
   matching.fill(routine.parts.map(part => candidates(routine, part.id, lineup, memory, needed)))
 }
 
+fn is_ready(routine: Routine, lineup: Lineup, memory: Memory) -> Bool {
+  routine.marked == :ready and find_cast(routine, lineup, memory, :fresh) is :filled(_)
+}
+
 // A routine is never further on than the captain has marked it. A rusty part slides it back to
 // cleaning, and a missing one to learning.
 pub fn stage(routine: Routine, lineup: Lineup, memory: Memory) -> Stage {
@@ -64,10 +68,7 @@ pub fn stage(routine: Routine, lineup: Lineup, memory: Memory) -> Stage {
   claim (result == :ready) == (routine.marked == :ready and has_fresh_cast)
   claim (result == :learning) == (routine.marked == :learning or not has_any_cast)
 
-  if routine.marked == :ready and find_cast(routine, lineup, memory, :fresh) is :filled(_) {
-    return :ready
-  }
-
+  if is_ready(routine, lineup, memory) { return :ready }
   if routine.marked != :learning and find_cast(routine, lineup, memory, :rusty) is :filled(_) {
     return :cleaning
   }
@@ -126,9 +127,7 @@ pub fn quickest_cast(
 }
 
 pub fn ready_seconds(routines: [Routine], lineup: Lineup, memory: Memory) -> Int {
-  routines
-    .filter(routine => stage(routine, lineup, memory) == :ready)
-    .sum(routine => Int(routine.length))
+  routines.filter(routine => is_ready(routine, lineup, memory)).sum(routine => Int(routine.length))
 }
 
 // How many more seconds are ready with this dancer in the lineup than without them.
