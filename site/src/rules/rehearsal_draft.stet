@@ -96,7 +96,12 @@ pub fn RehearsalDraft.runs(self) -> List<Run> {
 }
 
 // Says what has to be put right before this can be saved.
-pub fn RehearsalDraft.problem(self, today: Date) -> Text? {
+pub fn RehearsalDraft.problem(self, board: Board, today: Date) -> Text? {
+  was_deleted = @id is some(id) and board.log.all(it => it.id != id)
+  if was_deleted or not board.can_name(@attended.keys(), @runs()) {
+    return "The board has changed in another tab, so this can no longer be saved."
+  }
+
   date = @date else return "Give the date of the rehearsal."
   if date > today {
     return "That date is still to come. Log a rehearsal once it has happened."
@@ -108,7 +113,7 @@ pub fn RehearsalDraft.problem(self, today: Date) -> Text? {
 }
 
 pub fn RehearsalDraft.save(self, edit board: Board, today: Date) {
-  require @problem(today) is none
+  require @problem(board, today) is none
 
   // Whatever the lines say, nothing new is logged for a dancer who isn't ticked.
   claim every rehearsal in board.log {

@@ -29,6 +29,11 @@ pub fn from_routine(routine: Routine) -> RoutineDraft {
 
 // Says what has to be put right before this can be saved.
 pub fn RoutineDraft.problem(self, board: Board) -> Text? {
+  was_dropped = @id is some(id) and board.routine(id) is none
+  if was_dropped or @parts.any(part => part.id is some(id) and board.part_name(id) is none) {
+    return "The board has changed in another tab, so this can no longer be saved."
+  }
+
   name = unicode.name_key(@name)
   if name.is_empty() { return "Give the routine a name." }
   if board.routines.any(other => other.id != @id and unicode.name_key(other.name) == name) {

@@ -43,7 +43,7 @@ view RehearsalForm(start: RehearsalDraft) {
   <FormDialog
     title={if start.id is none { "How did it go?" } else { "Correct a rehearsal" }}
     save_label="Save rehearsal"
-    problem={@draft.problem(state.today)}
+    problem={@draft.problem(state.board, state.today)}
     is_changed={@draft != start}
     on.save={save(@draft)}
     on.close={@opened = none}

@@ -73,3 +73,21 @@ test "a half-written rehearsal isn't lost to a stray Escape, or saved by Cancel"
   tab.click("Log this rehearsal")
   expect tab.value("Note") == ""
 }
+
+test "a rehearsal isn't saved into a board that another tab has replaced" {
+  tab = logging_the_plan()
+  other = open_tab("/")
+  other.click("Start your own")
+  other.click("Replace")
+  tab.click("Save rehearsal")
+  expect tab.is_visible("The board has changed in another tab, so this can no longer be saved.")
+}
+
+test "a lineup that's changed in another tab doesn't change what's being logged" {
+  tab = logging_the_plan()
+  other = open_tab("/")
+  other.click("Naledi is in the show")
+  tab.click("Save rehearsal")
+  other.click("Naledi is in the show")
+  expect ready_total(tab) == "18:35"
+}

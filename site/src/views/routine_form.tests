@@ -64,3 +64,11 @@ test "a routine that's dropped stays in the logbook" {
   tab.click("Logbook")
   expect tab.is_visible("Naledi: Answer, sharp")
 }
+
+test "an edit doesn't bring back a routine that another tab has dropped" {
+  (tab, other) = (open_tab("/"), open_tab("/"))
+  for target in ["Open Two Hats", "Edit"] { tab.click(target) }
+  for target in ["Open Two Hats", "Drop", "Drop it"] { other.click(target) }
+  tab.click("Save routine")
+  expect tab.is_visible("The board has changed in another tab, so this can no longer be saved.")
+}
