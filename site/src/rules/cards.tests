@@ -1,5 +1,6 @@
-import ./fixtures { duet, fresh, lead, lerato, memory_of, rusty, sipho, thabo, wing }
+import ./fixtures { duet, fresh, lead, lerato, march, memory_of, rusty, sipho, thabo, wing }
 import ./logbook { Rehearsal }
+import ./twists { DaysLater, Twist, twisted_sample }
 
 fn trio() -> Board {
   var board = Board()
@@ -25,4 +26,21 @@ test "a card names each dancer who isn't fresh" {
   board.lineup.pin(duet(:ready), lead, sipho)
   expect problems(board, [fresh(thabo, lead), rusty(lerato, wing)])
     == ["Sipho has never run Lead.", "Lerato is rusty on Wing."]
+}
+
+test "a card that has slid always says why, and a ready one has no complaint" (
+  twists: List<Twist>,
+  later: DaysLater,
+) {
+  board = twisted_sample(twists)
+  memory = board.memory(march(1 + later))
+  for routine in board.routines {
+    shown = card(board, memory, routine)
+    if shown.has_slid() { expect not shown.problems.is_empty() }
+    if shown.stage == :ready { expect shown.problems.is_empty() }
+    if shown.stage == :cleaning { expect shown.spots.all(spot => spot.grip != :unknown) }
+    for spot in shown.spots {
+      if board.lineup.pinned(spot.part.id) is some(dancer) { expect spot.dancer?.id == dancer }
+    }
+  }
 }

@@ -29,6 +29,9 @@ pub type LastRuns = Map<(DancerId, PartId), LastRun>
 // How the dancer's final run of the part went, among those of one rehearsal.
 spec fn final_outcome(runs: [Run], dancer: DancerId, part: PartId) -> Outcome? {
   claim if result is some(outcome) { runs.has(Run { dancer, part, outcome }) }
+  claim if result is none {
+    every run in runs { run.dancer != dancer or run.part != part }
+  }
 
   run = runs.last() else return none
   if run.dancer == dancer and run.part == part { return run.outcome }
@@ -95,6 +98,12 @@ fn note_runs(edit latest: LastRuns, runs: [Run], date: Date) {
     if latest.get((run.dancer, run.part)) is some(last) and last.date > date { continue }
     latest[(run.dancer, run.part)] = LastRun { date, outcome: run.outcome }
   }
+}
+
+// A dancer who ran a part today has today as their last run of it.
+pub proof fn a_run_today_counts(log: [Rehearsal], rehearsal: Rehearsal, run: Run) {
+  require rehearsal.runs.has(run)
+  claim last_run(log + [rehearsal], rehearsal.date, run.dancer, run.part)?.date == rehearsal.date
 }
 
 // A rehearsal refreshes only those who attended. It changes nothing for anyone else.

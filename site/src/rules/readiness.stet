@@ -87,6 +87,13 @@ pub fn cast(routine: Routine, lineup: Lineup, memory: Memory) -> List<DancerId?>
     }
   }
 
+  // The cast that's shown for a ready routine is one that makes it ready.
+  claim if stage(routine, lineup, memory) == :ready {
+    every at in 0..result.size {
+      result[at] is some(dancer) and memory.grip(dancer, routine.parts[at].id) == :fresh
+    }
+  }
+
   // Nobody is sent on stage in a part that the log doesn't show them practicing recently.
   claim if stage(routine, lineup, memory) == :ready {
     every at in 0..result.size {
@@ -127,6 +134,9 @@ pub fn quickest_cast(
 }
 
 pub fn ready_seconds(routines: [Routine], lineup: Lineup, memory: Memory) -> Int {
+  claim result
+    == routines.filter(it => stage(it, lineup, memory) == :ready).sum(it => Int(it.length))
+
   routines.filter(routine => is_ready(routine, lineup, memory)).sum(routine => Int(routine.length))
 }
 

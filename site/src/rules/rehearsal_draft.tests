@@ -2,34 +2,7 @@ import ../sample
 import ./fixtures { march }
 import ./planner { Minutes }
 import ./readiness
-
-type Who = Int where 0 <= it < 7
-
-type Twist =
-  | toggle(Who)
-  | absent(Who)
-  | pin(routine: Who, part: Who, dancer: Who)
-  | mark(Who, Stage)
-
-type DaysLater = Int where 0 <= it <= 20
-
-fn twisted_sample(twists: [Twist]) -> Board {
-  var board = sample.crew(march(1))
-  ids = board.dancers.map(it => it.id)
-  for twist in twists {
-    match twist {
-      :toggle(who) => board.lineup.set_available(ids[who], not board.lineup.available.has(ids[who]))
-      :absent(who) => board.evening.absent.add(ids[who])
-      :pin(at, part, who) => {
-        routine = copy board.routines[at]
-        board.lineup.pin(routine, routine.parts[part % routine.parts.size].id, ids[who])
-      }
-      :mark(at, stage) => board.mark(board.routines[at].id, stage)
-    }
-  }
-
-  board
-}
+import ./twists { DaysLater, Twist, twisted_sample }
 
 fn ready(board: Board, today: Date) -> Int {
   readiness.ready_seconds(board.routines, board.lineup, board.memory(today))
