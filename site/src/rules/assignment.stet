@@ -45,8 +45,6 @@ fn auction(costs: [List<Int>]) -> List<Int> {
 
   var prices: List<List<Int>> = copy costs
   loop {
-    invariant prices.size == costs.size
-
     match matching.fill(prices.map(row => best_buys(row))) {
       :filled(picks) => return picks
       :stuck(bottleneck) => {

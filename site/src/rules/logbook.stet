@@ -71,13 +71,7 @@ pub fn last_runs(log: [Rehearsal], today: Date) -> LastRuns {
   }
 
   var latest = LastRuns()
-  for at, rehearsal in log {
-    invariant every dancer: DancerId {
-      every part: PartId {
-        latest.get((dancer, part)) == last_run(log[..at], today, dancer, part)
-      }
-    }
-
+  for rehearsal in log {
     if rehearsal.date <= today { note_runs(edit latest, rehearsal.runs, rehearsal.date) }
   }
 

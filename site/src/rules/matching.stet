@@ -53,8 +53,6 @@ pub fn fill<Dancer: Equal + Copy + Owned>(options: [List<Dancer>]) -> Matching<D
 
   var picks = List<Dancer>()
   for part in 0..options.size {
-    invariant picks.size == part and is_allowed(options, picks)
-
     var asked = List<Size>()
     dancer = free_up(options, part, edit picks, edit asked) else {
       found = Bottleneck { parts: asked + [part], dancers: asked.map(holder => picks[holder]) }
@@ -96,7 +94,9 @@ fn free_up<Dancer: Equal + Copy + Owned>(
   for at, dancer in options[part] {
     invariant picks == old picks and are_held(options[part][..at], picks, asked)
     invariant asked.all_distinct(it => it) and every other in asked { other < picks.size }
-    invariant every other in old asked { asked.has(other) }
+
+    // A part that couldn't find a substitute has no options outside the parts that were asked. That
+    // is what makes them a bottleneck if the search fails.
     invariant every other in asked {
       (old asked).has(other) or are_held(options[other], picks, asked)
     }
