@@ -102,7 +102,11 @@ pub fn plan(routines: [Routine], lineup: Lineup, memory: Memory, evening: Evenin
   Plan { ..fit(practices, evening.minutes), blocked }
 }
 
-fn Practice.item(self) -> Item { Item { minutes: @minutes, gain: @routine.length } }
+fn Practice.item(self) -> Item {
+  claim result.minutes == @minutes and result.gain == @routine.length
+
+  Item { minutes: @minutes, gain: @routine.length }
+}
 
 fn fit(practices: [Practice], minutes: Size) -> Plan {
   spec offered = practices.map(practice => practice.item())

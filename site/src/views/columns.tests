@@ -19,6 +19,9 @@ test "a card shows its cast, and what's holding it back" {
   expect problems(tab, "cleaning") == ["Naledi is rusty on Heel.", "Kagiso is rusty on Anchor."]
   expect problems(tab, "learning")[0] == "Nobody available knows Driver."
   expect problems(tab, "ready").is_empty()
+  expect tab.texts(css("#stage-cleaning .weak")) == ["Naledi", "Kagiso"]
+  expect tab.texts(css("#stage-cleaning .pose-slumped + .who")) == ["Naledi", "Kagiso"]
+  expect tab.count(css(".pose-dancing + .who")) == 4 + 3 + 2
 }
 
 test "routines go rusty on a page that's left open" {

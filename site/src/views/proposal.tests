@@ -13,6 +13,7 @@ fn set_minutes(tab: BrowserTab, minutes: Int) {
 test "the plan lists each step, and totals what would be ready" {
   tab = open_tab("/")
   expect planned(tab) == ["S’parapara", "Taxi Rank", "Kwaito Sunday"]
+  expect tab.texts(css(".practices li:has(.tag) h3")) == ["S’parapara"]
   expect tab.texts(css(".gain")) == ["+4:10", "+3:20", "+3:00"]
   expect tab.texts(css(".step")) == [
     "10 min Naledi brushes up Heel",

@@ -17,6 +17,7 @@ test "ticking a dancer out moves others over, and slides back what they can't co
   tab.click("Thabo is in the show")
   expect cast(tab, "Staff Rider") == ["Zanele", "Lerato", "Sipho", "Naledi"]
   expect column(tab, "ready") == ["Staff Rider", "Dice Game"]
+  expect tab.is_visible("5 of 7 · tick a dancer to recast")
   expect ready_total(tab) == "6:15"
 
   tab.reload()

@@ -7,6 +7,7 @@ test "a pin recasts the others around it" {
   tab = open_tab("/")
   tab.click("Open Staff Rider")
   tab.click("Pin Lerato to Whistle")
+  expect tab.texts(css(".choice[aria-pressed=true] > :first-child")) == ["Lerato"]
   tab.click("Close")
   expect cast(tab, "Staff Rider") == ["Zanele", "Lerato", "Sipho", "Naledi"]
   expect ready_total(tab) == "8:05"
