@@ -54,3 +54,12 @@ test "a slot has to be a number of minutes" {
   tab.click("Save show")
   expect tab.is_visible("0:05 more than the 8-minute slot")
 }
+
+test "with a show three weeks off, logging the plan gives the total that it promised" {
+  tab = open_tab("/")
+  edit_show(tab, "Date", "2027-03-22")
+  promised = tab.texts(css("#planned-total"))
+  tab.click("Log this rehearsal")
+  tab.click("Save rehearsal")
+  expect [ready_total(tab)] == promised
+}
