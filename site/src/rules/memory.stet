@@ -31,9 +31,12 @@ pub type Memory {
       @latest.get((dancer, part)) == logbook.last_run(@log, @today, dancer, part)
     }
   }
+  // A plan counts on practice making a part fresh, so `day` is never out of a sharp run's reach.
+  claim 0 <= days_between(@today, @day) <= @fresh_days
 
 // What will be left on `day` of the rehearsals up to `today`.
 pub fn Memory.new(log: [Rehearsal], today: Date, day: Date, fresh_days: FreshDays) -> Memory {
+  proved require 0 <= days_between(today, day) <= fresh_days
   claim result.log == log and result.today == today
   claim result.day == day and result.fresh_days == fresh_days
 
@@ -85,6 +88,9 @@ pub fn Memory.grip(self, dancer: DancerId, part: PartId) -> Grip {
   }
 
   claim if result == :fresh { @has_practiced(dancer, part) }
+
+  // Running a part sharp today is never in vain.
+  claim if found == LastRun { date: @today, outcome: :sharp } { result == :fresh }
 
   last = @last_run(dancer, part) else return :unknown
   limit = days_fresh(last.outcome, @fresh_days) else return :rusty

@@ -40,5 +40,5 @@ test "a rehearsal that hasn't happened yet doesn't count, even for a later show"
 }
 
 test "a run that's fresh today can be rusty by the show" {
-  expect Memory([thabo_leads(1, :sharp)], march(2), march(20), 14).grip(thabo, lead) == :rusty
+  expect Memory([thabo_leads(1, :sharp)], march(6), march(20), 14).grip(thabo, lead) == :rusty
 }

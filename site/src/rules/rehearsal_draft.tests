@@ -8,6 +8,13 @@ fn ready(board: Board, today: Date) -> Int {
   readiness.ready_seconds(board.routines, board.lineup, board.memory(today))
 }
 
+fn expect_promise_kept(take board: Board, today: Date) {
+  plan = planner.plan(board.routines, board.lineup, board.memory(today), board.evening)
+  promised = ready(board, today) + plan.gain()
+  if not plan.chosen.is_empty() { from_plan(board, plan.chosen, today).save(edit board, today) }
+  expect ready(board, today) == promised
+}
+
 test "a rehearsal that goes to plan adds just what was promised" (
   twists: List<Twist>,
   minutes: Minutes,
@@ -15,11 +22,13 @@ test "a rehearsal that goes to plan adds just what was promised" (
 ) {
   var board = twisted_sample(twists)
   board.evening.minutes = minutes
-  today = march(1 + later)
-  plan = planner.plan(board.routines, board.lineup, board.memory(today), board.evening)
-  promised = ready(board, today) + plan.gain()
-  if not plan.chosen.is_empty() { from_plan(board, plan.chosen, today).save(edit board, today) }
-  expect ready(board, today) == promised
+  expect_promise_kept(board, march(1 + later))
+}
+
+test "the promise holds for a show on either side of a sharp run's last day" {
+  days = each(2, 3, 14, 21, 365)
+  board = twisted_sample([:stay_fresh(days), :move_show(days + each(-1, 0, 1))])
+  expect_promise_kept(board, march(1))
 }
 
 test "reopening a rehearsal and saving it changes nothing, even once its people have gone" {
