@@ -5,8 +5,9 @@ import unicode
 import ./crew { Dancer, DancerId, PartId, Routine, RoutineId, Stage }
 import ./lineup { Lineup }
 import ./logbook { Rehearsal, RehearsalId, Run }
-import ./memory { FreshDays, Memory }
+import ./memory { FreshDays, Memory, days_between }
 import ./planner { Evening }
+import ./readiness
 
 pub type SlotMinutes = Int where 1 <= it <= 240, "Give a number of minutes from 1 to 240."
 
@@ -17,11 +18,22 @@ pub data Show {
   fresh_days: FreshDays = 14,
 }
 
-// The day on which parts have to be fresh. It's today, unless the show is still to come.
-pub fn Show.day(self, today: Date) -> Date {
-  claim result >= today and if @date is some(date) and date >= today { result == date }
+// Whether even a sharp run today would be rusty again by the show.
+pub fn Show.is_far_off(self, today: Date) -> Bool {
+  @date is some(date) and days_between(today, date) > @fresh_days
+}
 
-  if @date is some(date) and date > today { date } else { today }
+// The day on which parts have to be fresh. It's the show's, unless that is undated, over or far
+// off.
+pub fn Show.day(self, today: Date) -> Date {
+  claim result >= today
+  claim if @date is some(date) and 0 <= date.day_number() - today.day_number() <= @fresh_days {
+    result == date
+  } else {
+    result == today
+  }
+
+  if @date is some(date) and date > today and not @is_far_off(today) { date } else { today }
 }
 
 pub data PartName { routine: Text, part: Text }
@@ -81,6 +93,30 @@ pub fn Board.memory(self, today: Date) -> Memory {
   claim result.day == @show.day(today) and result.fresh_days == @show.fresh_days
 
   Memory(@log, today, @show.day(today), @show.fresh_days)
+}
+
+// Once a sharp run today would last until the show, no routine is ready with a part that will be
+// rusty by then. This goes by the log and the show's own date.
+pub proof fn ready_parts_last_until_the_show(
+  board: Board,
+  routine: Routine,
+  today: Date,
+  show: Date,
+) {
+  require board.show.date == show
+  require 0 <= show.day_number() - today.day_number() <= board.show.fresh_days
+  require readiness.stage(routine, board.lineup, board.memory(today)) == :ready
+
+  spec cast = readiness.cast(routine, board.lineup, board.memory(today))
+  claim every at, part in routine.parts {
+    cast[at] is some(dancer)
+      and logbook.last_run(board.log, today, dancer, part.id) is some(run)
+      and match run.outcome {
+        :sharp => show.day_number() - run.date.day_number() <= board.show.fresh_days
+        :shaky => 2 * (show.day_number() - run.date.day_number()) <= board.show.fresh_days
+        :rough => false
+      }
+  }
 }
 
 pub fn Board.dancer(self, id: DancerId) -> Dancer? {

@@ -1,6 +1,6 @@
 import locale
 import time { Date }
-import ../rules/board { Board }
+import ../rules/board { Board, Show }
 import ../rules/cards { join }
 import ../rules/crew { Routine, clock_text }
 import ../rules/planner { Blocked, Plan, Practice }
@@ -9,9 +9,9 @@ import ./evening { EveningControls }
 import ./rehearsal_form
 
 // The first day on which a sharp run would last until the show, if that's still to come.
-fn earliest_useful_day(board: Board, today: Date) -> Date? {
-  day = try board.show.day(today).plus_days(-board.show.fresh_days)
-  if day > today { day } else { none }
+fn earliest_useful_day(show: Show, today: Date) -> Date? {
+  date = try show.date
+  if show.is_far_off(today) { date.plus_days(-show.fresh_days) } else { none }
 }
 
 fn idle_text(board: Board, plan: Plan) -> Text {
@@ -40,7 +40,7 @@ pub view Proposal() {
   <aside class="proposal" id="next-rehearsal" aria-label="Next rehearsal">
     <h2>"Next rehearsal"</h2>
     <EveningControls/>
-    if earliest_useful_day(state.board, state.today) is some(day) {
+    if earliest_useful_day(state.board.show, state.today) is some(day) {
       <p class="alert warning">
         "Runs before {locale.date(day, :month_and_day)} will be rusty again by the show."
       </p>

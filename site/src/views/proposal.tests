@@ -1,9 +1,7 @@
 import test_tabs { BrowserTab, css, open_tab }
-import ./reading { ready_total }
+import ./reading { planned, ready_total }
 
 with test_tabs
-
-fn planned(tab: BrowserTab) -> List<Text> { tab.texts(css(".practices h3")) }
 
 fn set_minutes(tab: BrowserTab, minutes: Int) {
   tab.type("Minutes in the hall", "{minutes}")

@@ -11,4 +11,6 @@ pub fn problems(tab: BrowserTab, stage: Str) -> List<Text> {
   tab.texts(css("#stage-{stage} .problems li"))
 }
 
+pub fn planned(tab: BrowserTab) -> List<Text> { tab.texts(css(".practices h3")) }
+
 pub fn ready_total(tab: BrowserTab) -> Text { tab.texts(css("#ready-total")).join("") }

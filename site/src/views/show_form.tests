@@ -1,5 +1,5 @@
 import test_tabs { BrowserTab, css, open_tab }
-import ./reading { column, ready_total }
+import ./reading { column, planned, ready_total }
 
 with test_tabs
 
@@ -58,8 +58,37 @@ test "a slot has to be a number of minutes" {
 test "with a show three weeks off, logging the plan gives the total that it promised" {
   tab = open_tab("/")
   edit_show(tab, "Date", "2027-03-22")
-  promised = tab.texts(css("#planned-total"))
+  expect planned(tab) == ["S’parapara", "Taxi Rank", "Kwaito Sunday"]
+  expect tab.is_visible("Uses 70 of your 90 minutes")
+  expect tab.texts(css("#planned-total")) == ["18:35"]
   tab.click("Log this rehearsal")
   tab.click("Save rehearsal")
-  expect [ready_total(tab)] == promised
+  expect ready_total(tab) == "18:35"
+  expect tab.is_visible("Nothing fits. The shortest practice takes 130 minutes.")
+}
+
+test "with a show just in a sharp run's reach, the plan brushes up what would wear off" {
+  tab = open_tab("/")
+  edit_show(tab, "Date", "2027-03-15")
+  expect ready_total(tab) == "0:00" and planned(tab) == ["Staff Rider", "Dice Game"]
+  expect tab.texts(css("#planned-total")) == ["6:15"]
+  tab.click("Log this rehearsal")
+  tab.click("Save rehearsal")
+  expect ready_total(tab) == "6:15"
+}
+
+test "a show that's far off is judged as of today, all over the board" {
+  tab = open_tab("/")
+  edit_show(tab, "Date", "2027-03-22")
+  expect ready_total(tab) == "8:05"
+  expect column(tab, "ready") == ["Staff Rider", "Dice Game", "Two Hats"]
+  expect tab.texts(css(".set .ready")) == ["Staff Rider", "Dice Game", "Two Hats"]
+  expect tab.texts(css("#stage-cleaning .weak")) == ["Naledi"]
+  expect tab.texts(css("label:has([aria-label^=Naledi]) .effect")) == ["−5:20 if out"]
+  expect tab.texts(css("label:has([aria-label^=Bongani]) .effect")) == ["+7:30 if in"]
+
+  // These are the cells of Dice Game's Banker.
+  tab.click("Crew")
+  expect tab.texts(css("#skills .skill"))[35..42]
+    == ["Rusty sharp 19 days ago", "–", "–", "–", "Fresh sharp 5 days ago", "–", "–"]
 }
