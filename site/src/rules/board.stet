@@ -36,6 +36,8 @@ pub fn Show.day(self, today: Date) -> Date {
   if @date is some(date) and date > today and not @is_far_off(today) { date } else { today }
 }
 
+pub fn Show.is_judged_on_its_day(self, today: Date) -> Bool { @date == @day(today) }
+
 pub data PartName { routine: Text, part: Text }
 
 pub type Board {

@@ -14,6 +14,8 @@ fn when_text(show: Show, today: Date) -> Text {
     "over, so parts are judged as of today"
   } else if days == 0 {
     "today"
+  } else if show.is_far_off(today) {
+    "in {days} days, so parts are judged as of today"
   } else {
     "in {days.with_noun("day", "days")}"
   }
@@ -44,7 +46,7 @@ pub view Marquee() {
     <p class="total" role="status">
       <strong class="poster" id="ready-total">{clock_text(state.ready_seconds)}</strong>
       <span>
-        <b>"minutes ready to perform"</b>
+        <b>"minutes ready {if @show.is_far_off(state.today) { "today" } else { "to perform" }}"</b>
         <span id="gap">
           "{gap_text(state.ready_seconds, @show.slot_minutes * 60)} the {@show.slot_minutes}-minute slot"
         </span>

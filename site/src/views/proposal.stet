@@ -41,8 +41,9 @@ pub view Proposal() {
     <h2>"Next rehearsal"</h2>
     <EveningControls/>
     if earliest_useful_day(state.board.show, state.today) is some(day) {
+      date = locale.date(day, :month_and_day)
       <p class="alert warning">
-        "Runs before {locale.date(day, :month_and_day)} will be rusty again by the show."
+        "Runs before {date} will be rusty again by the show. From {date}, parts are judged on the day of the show."
       </p>
     }
     if @plan.chosen.is_empty() {

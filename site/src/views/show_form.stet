@@ -19,6 +19,12 @@ pub view ShowDialog() {
 view ShowForm(start: Show) {
   var show = copy start
 
+  live judged_day = if @show.is_judged_on_its_day(state.today) {
+    "on the day of the show"
+  } else {
+    "today"
+  }
+
   <FormDialog
     title="The show"
     save_label="Save show"
@@ -37,9 +43,7 @@ view ShowForm(start: Show) {
     <label>
       "Days that a sharp run stays fresh"
       <input id="fresh-days" inputmode="numeric" required value={edit @show.fresh_days}/>
-      <small>
-        "A shaky run lasts half as long. A part has to be fresh on the day of the show."
-      </small>
+      <small>"A shaky run lasts half as long. A part has to be fresh {@judged_day}."</small>
     </label>
   </FormDialog>
 }

@@ -1,4 +1,4 @@
-import test_tabs { BrowserTab, css, open_tab }
+import test_tabs { BrowserTab, css, open_tab, wait }
 import ./reading { column, planned, ready_total }
 
 with test_tabs
@@ -8,6 +8,8 @@ fn edit_show(tab: BrowserTab, field: Str, text: Str) {
   tab.type(field, text)
   tab.click("Save show")
 }
+
+fn headline(tab: BrowserTab) -> Text { tab.texts(css("#ready-total, .total b")).join(" ") }
 
 // Today is March 1. Dice Game was last run on February 24, and the other two on February 27.
 test "parts are judged on the day of the show" {
@@ -32,8 +34,9 @@ test "the plan warns when a rehearsal today would wear off before the show" {
   edit_show(tab, "Date", "2027-03-15")
   expect tab.count(css(".proposal .alert")) == 0
   edit_show(tab, "Date", "2027-03-16")
-  expect tab.texts(css(".proposal .alert"))
-    == ["Runs before Mar 2 will be rusty again by the show."]
+  expect tab.texts(css(".proposal .alert")) == [
+    "Runs before Mar 2 will be rusty again by the show. From Mar 2, parts are judged on the day of the show.",
+  ]
 }
 
 test "the captain decides how recent is recent enough" {
@@ -70,7 +73,9 @@ test "with a show three weeks off, logging the plan gives the total that it prom
 test "with a show just in a sharp run's reach, the plan brushes up what would wear off" {
   tab = open_tab("/")
   edit_show(tab, "Date", "2027-03-15")
-  expect ready_total(tab) == "0:00" and planned(tab) == ["Staff Rider", "Dice Game"]
+  expect headline(tab) == "0:00 minutes ready to perform"
+  expect tab.is_visible("Monday, Mar 15 · in 14 days")
+  expect planned(tab) == ["Staff Rider", "Dice Game"]
   expect tab.texts(css("#planned-total")) == ["6:15"]
   tab.click("Log this rehearsal")
   tab.click("Save rehearsal")
@@ -80,7 +85,11 @@ test "with a show just in a sharp run's reach, the plan brushes up what would we
 test "a show that's far off is judged as of today, all over the board" {
   tab = open_tab("/")
   edit_show(tab, "Date", "2027-03-22")
-  expect ready_total(tab) == "8:05"
+  expect tab.is_visible("Monday, Mar 22 · in 21 days, so parts are judged as of today")
+  expect headline(tab) == "8:05 minutes ready today"
+  expect tab.texts(css(".proposal .alert")) == [
+    "Runs before Mar 8 will be rusty again by the show. From Mar 8, parts are judged on the day of the show.",
+  ]
   expect column(tab, "ready") == ["Staff Rider", "Dice Game", "Two Hats"]
   expect tab.texts(css(".set .ready")) == ["Staff Rider", "Dice Game", "Two Hats"]
   expect tab.texts(css("#stage-cleaning .weak")) == ["Naledi"]
@@ -91,4 +100,45 @@ test "a show that's far off is judged as of today, all over the board" {
   tab.click("Crew")
   expect tab.texts(css("#skills .skill"))[35..42]
     == ["Rusty sharp 19 days ago", "–", "–", "–", "Fresh sharp 5 days ago", "–", "–"]
+}
+
+test "a page that's left open starts judging on the day of the show, and keeps its log" {
+  tab = open_tab("/")
+  edit_show(tab, "Date", "2027-03-16")
+  expect headline(tab) == "8:05 minutes ready today"
+  saved = tab.stored(:local, "readiness-board")
+  wait(24h)
+  expect headline(tab) == "0:00 minutes ready to perform"
+  expect tab.count(css(".proposal .alert")) == 0
+  expect saved is not none and tab.stored(:local, "readiness-board") == saved
+}
+
+test "the fresh days decide whether a show is far off" {
+  tab = open_tab("/")
+  edit_show(tab, "Date", "2027-03-22")
+
+  // Naledi last ran Heel 19 days ago.
+  edit_show(tab, css("#fresh-days"), "20")
+  expect headline(tab) == "12:15 minutes ready today"
+  edit_show(tab, css("#fresh-days"), "21")
+  expect headline(tab) == "0:00 minutes ready to perform"
+}
+
+test "the form, the total and the grid each name the day that parts are judged on" {
+  tab = open_tab("/")
+  tab.click("Crew")
+  for (date, in_form, caption, in_grid) in [
+    ("2027-03-01", "on the day of the show", "to perform", "the show"),
+    ("2027-03-15", "on the day of the show", "to perform", "the show"),
+    ("2027-03-16", "today", "today", "today"),
+    ("2027-02-28", "today", "to perform", "today"),
+    ("", "today", "to perform", "today"),
+  ] {
+    tab.click("Edit show")
+    tab.type("Date", date)
+    expect tab.is_visible("A shaky run lasts half as long. A part has to be fresh {in_form}.")
+    tab.click("Save show")
+    expect tab.is_visible("minutes ready {caption}")
+    expect tab.has_text(css("#skills"), "within 14 days of {in_grid}, or shaky and within 7.")
+  }
 }

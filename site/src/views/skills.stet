@@ -11,7 +11,7 @@ fn ago_text(days: Int) -> Text {
   if days == 0 { "today" } else { "{days.with_noun("day", "days")} ago" }
 }
 
-// How well a dancer will know a part at the show, and the run that this goes by.
+// How well a dancer knows a part on the day that it's judged, and the run that this goes by.
 pub view Skill(dancer: DancerId, part: PartId) {
   live grip = state.memory.grip(dancer, part)
 
@@ -42,12 +42,13 @@ pub view SkillGrid() {
     )
   live table = data_table.table(@rows, row => "{row.id}", @columns, is_paged: false)
   live days = state.board.show.fresh_days
+  live judged_day = if state.board.show.is_judged_on_its_day(state.today) { "the show" } else { "today" }
 
   <section class="panel" id="skills">
     <hgroup>
       <h2>"Who knows what"</h2>
       <p>
-        "Only a dancer’s latest run of a part counts. To be fresh, it has to be sharp and within {@days} days of the show, or shaky and within {@days / 2}."
+        "Only a dancer’s latest run of a part counts. To be fresh, it has to be sharp and within {@days} days of {@judged_day}, or shaky and within {@days / 2}."
       </p>
     </hgroup>
     <data_table.GroupedTable
