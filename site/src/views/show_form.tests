@@ -1,5 +1,5 @@
 import test_tabs { BrowserTab, css, open_tab, wait }
-import ./reading { column, planned, ready_total }
+import ./reading { column, planned, problems, ready_total }
 
 with test_tabs
 
@@ -141,4 +141,10 @@ test "the form, the total and the grid each name the day that parts are judged o
     expect tab.is_visible("minutes ready {caption}")
     expect tab.has_text(css("#skills"), "within 14 days of {in_grid}, or shaky and within 7.")
   }
+}
+
+test "a card doesn't call a dancer rusty two days after a sharp run" {
+  tab = open_tab("/")
+  edit_show(tab, "Date", "2027-03-15")
+  expect problems(tab, "cleaning")[0] == "Lerato will be rusty on Door by the show."
 }
