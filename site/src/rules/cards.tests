@@ -44,3 +44,25 @@ test "a card that has slid always says why, and a ready one has no complaint" (
     }
   }
 }
+
+// A board with no show date says how each dancer stands today.
+test "what a card says of a dancer is true today" (twists: List<Twist>, later: DaysLater) {
+  var board = twisted_sample(twists)
+  judged = board.memory(march(1 + later))
+  shown = board.routines.map(routine => card(board, judged, routine))
+  board.show.date = none
+  now = board.memory(march(1 + later))
+  for it in shown {
+    for spot in it.spots {
+      dancer = spot.dancer else continue
+      (who, part) = (dancer.name, spot.part.name)
+      grip = now.grip(dancer.id, spot.part.id)
+      was_rough = now.last_run(dancer.id, spot.part.id)?.outcome == :rough
+      expect it.problems.has("{who} has never run {part}.") == (grip == :unknown)
+      expect it.problems.has("{who} was rough on {part}.") == was_rough
+      expect it.problems.has("{who} is rusty on {part}.") == (grip == :rusty and not was_rough)
+      expect it.problems.has("{who} will be rusty on {part} by the show.")
+        == (grip == :fresh and spot.grip != :fresh)
+    }
+  }
+}
