@@ -58,6 +58,8 @@ fn weakness(spot: Spot, memory: Memory) -> Text? {
     :unknown => "{dancer.name} has never run {spot.part.name}."
     :rusty if memory.last_run(dancer.id, spot.part.id)?.outcome == :rough =>
       "{dancer.name} was rough on {spot.part.name}."
+    :rusty if memory.is_fresh_today(dancer.id, spot.part.id) =>
+      "{dancer.name} will be rusty on {spot.part.name} by the show."
     :rusty => "{dancer.name} is rusty on {spot.part.name}."
   }
 }

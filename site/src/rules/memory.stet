@@ -62,6 +62,10 @@ pub fn days_fresh(outcome: Outcome, fresh_days: FreshDays) -> Int? {
   }
 }
 
+fn lasts_until(run: LastRun, day: Date, fresh_days: FreshDays) -> Bool {
+  days_fresh(run.outcome, fresh_days) is some(limit) and days_between(run.date, day) <= limit
+}
+
 // This goes straight to the log, and shares no code with `grip`.
 pub spec fn Memory.has_practiced(self, dancer: DancerId, part: PartId) -> Bool {
   any rehearsal in @log {
@@ -93,6 +97,10 @@ pub fn Memory.grip(self, dancer: DancerId, part: PartId) -> Grip {
   claim if found == LastRun { date: @today, outcome: :sharp } { result == :fresh }
 
   last = @last_run(dancer, part) else return :unknown
-  limit = days_fresh(last.outcome, @fresh_days) else return :rusty
-  if days_between(last.date, @day) <= limit { :fresh } else { :rusty }
+  if lasts_until(last, @day, @fresh_days) { :fresh } else { :rusty }
+}
+
+// A part can be fresh today, and still be rusty on the day that it's judged.
+pub fn Memory.is_fresh_today(self, dancer: DancerId, part: PartId) -> Bool {
+  @last_run(dancer, part) is some(last) and lasts_until(last, @today, @fresh_days)
 }

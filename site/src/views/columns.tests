@@ -16,8 +16,10 @@ test "a card shows its cast, and what's holding it back" {
   tab = open_tab("/")
   expect cast(tab, "Staff Rider") == ["Lerato", "Thabo", "Sipho", "Naledi"]
   expect cast(tab, "Taxi Rank") == ["Zanele", "Nobody", "Thabo", "Lerato"]
-  expect problems(tab, "cleaning") == ["Naledi is rusty on Heel.", "Kagiso is rusty on Anchor."]
+  expect problems(tab, "cleaning")
+    == ["Naledi is rusty on Heel.", "Kagiso will be rusty on Anchor by the show."]
   expect problems(tab, "learning")[0] == "Nobody available knows Driver."
+  expect problems(tab, "learning").has("Sipho was rough on Left.")
   expect problems(tab, "ready").is_empty()
   expect tab.texts(css("#stage-cleaning .weak")) == ["Naledi", "Kagiso"]
   expect tab.texts(css("#stage-cleaning .pose-slumped + .who")) == ["Naledi", "Kagiso"]
@@ -40,7 +42,7 @@ test "a routine that's moved too far slides back, and the page says why" {
   expect column(tab, "cleaning") == ["S’parapara", "Kwaito Sunday"]
   expect tab.has_text(
     css(".toasts"),
-    "is marked Ready, but slides back to Cleaning. Kagiso is rusty on Anchor.",
+    "is marked Ready, but slides back to Cleaning. Kagiso will be rusty on Anchor by the show.",
   )
 }
 

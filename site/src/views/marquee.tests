@@ -3,6 +3,7 @@ import test_tabs { css, open_tab }
 test "the bar draws each ready routine as its share of the slot" with test_tabs {
   tab = open_tab("/")
   expect tab.is_visible("Friday, Mar 5 · in 4 days")
+  expect tab.is_visible("minutes ready to perform")
   expect tab.is_visible("11:55 short of the 20-minute slot")
   expect tab.texts(css(".set .ready")) == ["Staff Rider", "Dice Game", "Two Hats"]
   expect tab.texts(css(".set .planned")) == ["S’parapara", "Taxi Rank", "Kwaito Sunday"]

@@ -42,7 +42,11 @@ pub view SkillGrid() {
     )
   live table = data_table.table(@rows, row => "{row.id}", @columns, is_paged: false)
   live days = state.board.show.fresh_days
-  live judged_day = if state.board.show.is_judged_on_its_day(state.today) { "the show" } else { "today" }
+  live judged_day = if state.board.show.is_judged_on_its_day(state.today) {
+    "the show"
+  } else {
+    "today"
+  }
 
   <section class="panel" id="skills">
     <hgroup>
