@@ -21,7 +21,11 @@ pub type Length = Int where 1 <= it < 3600
 pub data Routine { key id: RoutineId, name: Text, length: Length, parts: List<Part>, marked: Stage }
   where not parts.is_empty()
 
-pub fn Routine.has_part(self, id: PartId) -> Bool { @parts.any(part => part.id == id) }
+pub fn Routine.has_part(self, id: PartId) -> Bool {
+  claim result == any part in @parts { part.id == id }
+
+  @parts.any(part => part.id == id)
+}
 
 // Writes seconds as a clock does, as in "3:05".
 pub fn clock_text(seconds: Int) -> Text { "{seconds / 60}:{(seconds % 60).zero_pad(2)}" }

@@ -17,19 +17,37 @@ pub fn Lineup.set_available(edit self, dancer: DancerId, is_available: Bool) {
       == if other == dancer { is_available } else { (old @available).has(other) }
   }
 
+  claim identical(@pins, old @pins)
+
   if is_available { @available.add(dancer) } else { @available.swap_remove(dancer) }
 }
 
 // A dancer takes one part in a routine, so pinning them lets go of their other pin there.
 pub fn Lineup.pin(edit self, routine: Routine, part: PartId, dancer: DancerId) {
+  claim identical(@available, old @available) and @pins.get(part) == dancer
+  claim every other: PartId {
+    was = (old @pins).get(other)
+    other == part
+      or @pins.get(other) == if was == dancer and routine.has_part(other) { none } else { was }
+  }
+
   @pins.retain((other, pinned) => pinned != dancer or not routine.has_part(other))
   @pins[part] = dancer
 }
 
-pub fn Lineup.unpin(edit self, part: PartId) { _ = @pins.swap_remove(part) }
+pub fn Lineup.unpin(edit self, part: PartId) {
+  claim identical(@available, old @available) and not @pins.has(part)
+  claim every other: PartId { other == part or @pins.get(other) == (old @pins).get(other) }
+
+  _ = @pins.swap_remove(part)
+}
 
 // A pin waits while its dancer is away, so that the part can be recast.
 pub fn Lineup.pinned(self, part: PartId) -> DancerId? {
+  claim every dancer: DancerId {
+    (result == dancer) == (@pins.get(part) == dancer and @available.has(dancer))
+  }
+
   dancer = try @pins.get(part)
   if @available.has(dancer) { dancer } else { none }
 }
@@ -38,6 +56,15 @@ pub fn Lineup.pinned(self, part: PartId) -> DancerId? {
 pub fn Lineup.allows(self, routine: Routine, part: PartId, dancer: DancerId) -> Bool {
   claim if result { @available.has(dancer) }
   claim if @pins.is_empty() { result == @available.has(dancer) }
+
+  // A part that's pinned to someone in the show is theirs alone. Any other is open to everyone in
+  // the show who isn't pinned to a part of this routine.
+  claim if @pins.get(part) is some(holder) and @available.has(holder) {
+    result == (dancer == holder)
+  } else {
+    result
+      == (@available.has(dancer) and every other in routine.parts { @pins.get(other.id) != dancer })
+  }
 
   if @pinned(part) is some(pinned) { return dancer == pinned }
   @available.has(dancer) and not routine.parts.any(other => @pinned(other.id) == dancer)

@@ -101,6 +101,13 @@ pub fn cast(routine: Routine, lineup: Lineup, memory: Memory) -> List<DancerId?>
     }
   }
 
+  // Nobody takes a part that's pinned to someone else who is in the show.
+  claim every at, part in routine.parts {
+    if result[at] is some(dancer) and lineup.pins.get(part.id) is some(holder) {
+      dancer == holder or not lineup.available.has(holder)
+    }
+  }
+
   if find_cast(routine, lineup, memory, :fresh) is :filled(dancers) {
     return dancers.map(dancer => some(dancer))
   }
@@ -121,6 +128,12 @@ pub fn quickest_cast(
   claim every at in 0..result.size {
     if result[at] is some(dancer) {
       lineup.available.has(dancer) and every other in 0..at { result[other] != dancer }
+    }
+  }
+
+  claim every at, part in routine.parts {
+    if result[at] is some(dancer) {
+      lineup.allows(routine, part.id, dancer) and is_usable(dancer, part.id)
     }
   }
 
@@ -147,4 +160,27 @@ pub fn stake(routines: [Routine], lineup: Lineup, memory: Memory, dancer: Dancer
   with_them = ready_seconds(routines, trial, memory)
   trial.set_available(dancer, false)
   with_them - ready_seconds(routines, trial, memory)
+}
+
+// A pin costs a routine nothing if it's in another routine, if its dancer is away, or if it names
+// the dancer whom a fresh cast has there anyway. This doesn't go by `Lineup.allows`.
+pub proof fn only_a_pin_in_the_way_holds_a_routine_back(
+  routine: Routine,
+  lineup: Lineup,
+  memory: Memory,
+  dancers: [DancerId],
+) {
+  require routine.marked == :ready
+  require dancers.size == routine.parts.size and dancers.all_distinct(it => it)
+  require every at, part in routine.parts {
+    lineup.available.has(dancers[at])
+      and memory.grip(dancers[at], part.id) == :fresh
+      and if lineup.pins.get(part.id) is some(holder) {
+        holder == dancers[at] or not lineup.available.has(holder)
+      }
+  }
+
+  claim stage(routine, lineup, memory) == :ready
+
+  prove is_cast(dancers, routine, lineup, memory, :fresh)
 }

@@ -55,3 +55,15 @@ test "pinning a dancer to a second part moves their pin" {
   lineup.pin(duet(:ready), wing, sipho)
   expect lineup.pinned(lead) is none and lineup.pinned(wing) == sipho
 }
+
+test "a pin in one routine leaves its dancer free for the others" {
+  memory = memory_of([fresh(thabo, lead), fresh(lerato, wing)])
+  solo = Routine { ..duet(:ready), parts: [crew.Part { id: PartId(12), name: "Solo" }] }
+  var lineup = everyone()
+  lineup.pin(duet(:ready), lead, thabo)
+  lineup.pin(solo, PartId(12), thabo)
+  lineup.pin(solo, PartId(12), lerato)
+  expect lineup.pinned(lead) == thabo
+  expect stage(duet(:ready), lineup, memory) == :ready
+  expect cast(duet(:ready), lineup, memory) == [thabo, lerato]
+}
