@@ -80,6 +80,12 @@ fn Board.is_consistent(self) -> Bool {
     and @log.all(it => @can_name(it.attended, it.runs))
 }
 
+pub spec fn Board.has_only_crew_in_lineup(self) -> Bool {
+  every id in @lineup.available {
+    any dancer in @dancers { dancer.id == id }
+  }
+}
+
 pub fn Board.can_name(self, attended: [DancerId], runs: [Run]) -> Bool {
   attended.all(id => @dancer(id) is not none) and runs.all(run => @part_name(run.part) is not none)
 }
@@ -122,6 +128,14 @@ pub proof fn ready_parts_last_until_the_show(
 }
 
 pub fn Board.dancer(self, id: DancerId) -> Dancer? {
+  claim if result is some(dancer) {
+    dancer.id == id and (@dancers.has(dancer) or @former_dancers.has(dancer))
+  }
+
+  claim if any dancer in @dancers { dancer.id == id } {
+    result is some(dancer) and @dancers.has(dancer)
+  }
+
   @dancers.first_where(it => it.id == id) else @former_dancers.first_where(it => it.id == id)
 }
 

@@ -1,6 +1,6 @@
 // What the board says about each routine: its stage, its cast, and what's holding it back.
 import ./board { Board }
-import ./crew { Dancer, Part, Routine, Stage }
+import ./crew { Dancer, DancerId, Part, Routine, Stage }
 import ./memory { Grip, Memory }
 import ./readiness
 
@@ -9,7 +9,33 @@ pub data Card { routine: Routine, stage: Stage, spots: List<Spot>, problems: Lis
 
 pub fn Card.has_slid(self) -> Bool { @stage != @routine.marked }
 
+// The spot has this part, and the dancer who was cast in it, with how well they know it.
+spec fn Spot.shows(self, part: Part, pick: DancerId?, board: Board, memory: Memory) -> Bool {
+  @part == part and match pick {
+    some(id) => @dancer == board.dancer(id)
+      and @grip == memory.grip(id, part.id)
+      and @is_pinned == (board.lineup.pins.get(part.id) == id)
+    none => @dancer is none and @grip == :unknown and not @is_pinned
+  }
+}
+
 pub fn card(board: Board, memory: Memory, routine: Routine) -> Card {
+  spec picks = readiness.cast(routine, board.lineup, memory)
+  claim result.routine == routine
+  claim result.stage == readiness.stage(routine, board.lineup, memory)
+  claim result.spots.size == routine.parts.size
+  claim every at, spot in result.spots { spot.shows(routine.parts[at], picks[at], board, memory) }
+
+  // A card in Ready names a fresh dancer in every spot, and has no complaint.
+  claim if result.stage == :ready and board.has_only_crew_in_lineup() {
+    result.problems.is_empty() and every spot in result.spots {
+      spot.dancer is some(dancer)
+        and board.dancers.has(dancer)
+        and board.lineup.available.has(dancer.id)
+        and memory.grip(dancer.id, spot.part.id) == :fresh
+    }
+  }
+
   cast = readiness.cast(routine, board.lineup, memory)
   var spots = List<Spot>()
   for at, part in routine.parts {
@@ -31,6 +57,8 @@ pub fn card(board: Board, memory: Memory, routine: Routine) -> Card {
 
 // Says why some parts are empty, if they are.
 fn shortage(board: Board, memory: Memory, spots: [Spot]) -> Text? {
+  claim (result is none) == every spot in spots { spot.dancer is not none }
+
   empty = spots.filter(spot => spot.dancer is none).map(spot => spot.part)
   if empty.is_empty() { return none }
 
@@ -52,6 +80,8 @@ fn shortage(board: Board, memory: Memory, spots: [Spot]) -> Text? {
 
 // Says why the dancer in a spot isn't fit to perform it, if they aren't.
 fn weakness(spot: Spot, memory: Memory) -> Text? {
+  claim (result is none) == (spot.dancer is none or spot.grip == :fresh)
+
   dancer = try spot.dancer
   match spot.grip {
     :fresh => none

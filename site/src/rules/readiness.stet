@@ -5,6 +5,8 @@ import ./lineup { Lineup }
 import ./matching { Matching }
 import ./memory { Grip, Memory }
 
+part proofs/readiness
+
 // Every part has a different dancer, whom the lineup allows there, and who knows it well enough.
 pub spec fn is_cast(
   dancers: [DancerId],
@@ -19,6 +21,16 @@ pub spec fn is_cast(
       lineup.allows(routine, routine.parts[at].id, dancers[at])
         and memory.grip(dancers[at], routine.parts[at].id).reaches(needed)
     }
+}
+
+pub spec fn can_perform(routine: Routine, lineup: Lineup, memory: Memory) -> Bool {
+  routine.marked == :ready
+    and any dancers: List<DancerId> { is_cast(dancers, routine, lineup, memory, :fresh) }
+}
+
+// What the total has to be, without any search.
+pub spec fn performable_seconds(routines: [Routine], lineup: Lineup, memory: Memory) -> Int {
+  routines.sum(it => if can_perform(it, lineup, memory) { Int(it.length) } else { 0 })
 }
 
 // Whoever ran the part last comes first.
@@ -51,6 +63,8 @@ fn find_cast(routine: Routine, lineup: Lineup, memory: Memory, needed: Grip) -> 
 }
 
 fn is_ready(routine: Routine, lineup: Lineup, memory: Memory) -> Bool {
+  claim result == can_perform(routine, lineup, memory)
+
   routine.marked == :ready and find_cast(routine, lineup, memory, :fresh) is :filled(_)
 }
 
@@ -149,16 +163,34 @@ pub fn quickest_cast(
 pub fn ready_seconds(routines: [Routine], lineup: Lineup, memory: Memory) -> Int {
   claim result
     == routines.filter(it => stage(it, lineup, memory) == :ready).sum(it => Int(it.length))
+  claim result == performable_seconds(routines, lineup, memory)
 
   routines.filter(routine => is_ready(routine, lineup, memory)).sum(routine => Int(routine.length))
 }
 
+// The second lineup is the first, with only this dancer's tick changed.
+spec fn is_toggled(lineup: Lineup, ticked: Lineup, dancer: DancerId) -> Bool {
+  ticked.pins == lineup.pins and every other: DancerId {
+    (ticked.available.has(other) == lineup.available.has(other)) == (other != dancer)
+  }
+}
+
 // How many more seconds are ready with this dancer in the lineup than without them.
 pub fn stake(routines: [Routine], lineup: Lineup, memory: Memory, dancer: DancerId) -> Int {
+  // It's just what the total gains by ticking them in, or loses by ticking them out.
+  claim every ticked: Lineup {
+    if is_toggled(lineup, ticked, dancer) {
+      performable_seconds(routines, ticked, memory) - performable_seconds(routines, lineup, memory)
+        == if lineup.available.has(dancer) { -result } else { result }
+    }
+  }
+
   var trial = copy lineup
   trial.set_available(dancer, true)
   with_them = ready_seconds(routines, trial, memory)
+  spec ticked_in = trial
   trial.set_available(dancer, false)
+  proof trials_stand_for_ticks(routines, lineup, ticked_in, trial, memory, dancer)
   with_them - ready_seconds(routines, trial, memory)
 }
 
