@@ -1,5 +1,7 @@
 import ../sample
 import ./fixtures { duet, fresh, lead, march, wing }
+import ./rehearsal_draft { RehearsalDraft }
+import ./twists { Story }
 
 fn with_three_routines() -> Board {
   var board = Board()
@@ -69,4 +71,54 @@ test "a backup reads back, unless it has been damaged" {
     (`"last_id":44`, `"last_id":43`),
   )
   expect text.contains(good) and from_backup(text.replace(good, bad)) is none
+}
+
+test "a backup reads back after every change that the page can make" (story: Story) {
+  var board = story.start.board()
+  for twist in story.twists {
+    twists.apply(edit board, twist)
+    expect from_backup(json.encode(board)) == board
+  }
+}
+
+test "only logging, correcting and deleting change the log, and each by one rehearsal" (
+  story: Story,
+) {
+  var board = story.start.board()
+  for twist in story.twists {
+    var expected = copy board.log
+    at = match twist {
+      :correct(which, _) | :delete(which) => which % max(expected.size, 1)
+      else => expected.size
+    }
+
+    draft = twists.draft_for(board, twist)
+    twists.apply(edit board, twist)
+    if twist is :delete(_) and at < expected.size { _ = expected.remove(at) }
+    if draft is some(written) {
+      saved = board.log[at]
+      expect saved.date == written.date and Set.of(saved.attended) == written.attended
+      expect saved.runs == runs_of_those_who_came(written)
+      if at < expected.size {
+        expected[at] = Rehearsal { ..saved, id: expected[at].id }
+      } else {
+        expected.push(saved)
+      }
+    }
+
+    expect board.log == expected
+  }
+}
+
+fn runs_of_those_who_came(draft: RehearsalDraft) -> List<Run> {
+  var runs = List<Run>()
+  for section in draft.sections {
+    for line in section.lines {
+      if line.dancer is some(dancer) and draft.attended.has(dancer) {
+        runs.push(Run { dancer, part: line.part, outcome: line.outcome })
+      }
+    }
+  }
+
+  runs
 }

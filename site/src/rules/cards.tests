@@ -1,6 +1,6 @@
 import ./fixtures { duet, fresh, lead, lerato, march, memory_of, rusty, sipho, thabo, wing }
 import ./logbook { Rehearsal }
-import ./twists { DaysLater, Twist, twisted_sample }
+import ./twists { DaysLater, Story }
 
 fn trio() -> Board {
   var board = Board()
@@ -29,10 +29,10 @@ test "a card names each dancer who isn't fresh" {
 }
 
 test "a card that has slid always says why, and a ready one has no complaint" (
-  twists: List<Twist>,
+  story: Story,
   later: DaysLater,
 ) {
-  board = twisted_sample(twists)
+  board = story.board()
   memory = board.memory(march(1 + later))
   for routine in board.routines {
     shown = card(board, memory, routine)
@@ -46,8 +46,8 @@ test "a card that has slid always says why, and a ready one has no complaint" (
 }
 
 // A board with no show date says how each dancer stands today.
-test "what a card says of a dancer is true today" (twists: List<Twist>, later: DaysLater) {
-  var board = twisted_sample(twists)
+test "what a card says of a dancer is true today" (story: Story, later: DaysLater) {
+  var board = story.board()
   judged = board.memory(march(1 + later))
   shown = board.routines.map(routine => card(board, judged, routine))
   board.show.date = none

@@ -2,7 +2,7 @@ import ../sample
 import ./fixtures { march }
 import ./planner { Minutes }
 import ./readiness
-import ./twists { DaysLater, Twist, twisted_sample }
+import ./twists { DaysLater, Story, twisted_sample }
 
 fn ready(board: Board, today: Date) -> Int {
   readiness.ready_seconds(board.routines, board.lineup, board.memory(today))
@@ -16,11 +16,11 @@ fn expect_promise_kept(take board: Board, today: Date) {
 }
 
 test "a rehearsal that goes to plan adds just what was promised" (
-  twists: List<Twist>,
+  story: Story,
   minutes: Minutes,
   later: DaysLater,
 ) {
-  var board = twisted_sample(twists)
+  var board = story.board()
   board.evening.minutes = minutes
   expect_promise_kept(board, march(1 + later))
 }
