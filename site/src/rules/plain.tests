@@ -1,0 +1,170 @@
+// The board's figures, worked out slowly from README.md's rules by trying every cast and every
+// plan. This calls none of the code that it checks, and has to stay that way.
+import time { Date }
+import ./board { Board }
+import ./cards
+import ./crew { DancerId, PartId, Routine, Stage }
+import ./fixtures { march }
+import ./logbook { Outcome }
+import ./planner { Minutes }
+import ./readiness
+import ./twists { DaysLater, Story }
+
+const to_learn = 25
+const to_brush_up = 10
+
+// The minutes of drilling that the dancer needs, which are 0 if they're fresh.
+fn drill(board: Board, today: Date, dancer: DancerId, part: PartId) -> Int {
+  var latest: (Date, Outcome)? = none
+  for rehearsal in board.log.sorted_by(it => it.date) {
+    if rehearsal.date > today or not rehearsal.attended.has(dancer) { continue }
+    for run in rehearsal.runs {
+      if run.dancer == dancer and run.part == part { latest = (rehearsal.date, run.outcome) }
+    }
+  }
+
+  (date, outcome) = latest else return to_learn
+  span = board.show.fresh_days
+  wait = (board.show.date else today).day_number() - today.day_number()
+  age = today.day_number() - date.day_number() + if 0 <= wait <= span { wait } else { 0 }
+  is_fresh = (outcome == :sharp and age <= span) or (outcome == :shaky and 2 * age <= span)
+  if is_fresh { 0 } else { to_brush_up }
+}
+
+data Option { dancer: DancerId, drill: Int }
+
+// For each part, the dancers in the show who may take it.
+fn options(board: Board, today: Date, routine: Routine) -> List<List<Option>> {
+  in_show = board.dancers.map(it => it.id).filter(id => board.lineup.available.has(id))
+  pins = routine.parts.map(part => in_show.first_where(id => board.lineup.pins.get(part.id) == id))
+  List.filled_by(routine.parts.size, at => {
+    in_show
+      .filter(id => if pins[at] is some(holder) { id == holder } else { not pins.has(id) })
+      .map(dancer => Option { dancer, drill: drill(board, today, dancer, routine.parts[at].id) })
+  })
+}
+
+// The least drilling that any whole cast needs, or none if there's no such cast.
+fn least_drill(parts: [List<Option>], taken: [DancerId] = []) -> Int? {
+  choices = parts.first() else return 0
+  var least: Int? = none
+  for choice in choices {
+    if taken.has(choice.dancer) or (least is some(best) and choice.drill >= best) { continue }
+    rest = least_drill(parts[1..], taken + [choice.dancer]) else continue
+    least = min(choice.drill + rest, least else Int.max_value())
+  }
+
+  least
+}
+
+fn has_cast(parts: [List<Option>], most_drill: Int) -> Bool {
+  least_drill(parts.map(choices => choices.filter(it => it.drill <= most_drill))) is not none
+}
+
+pub fn stage(board: Board, today: Date, routine: Routine) -> Stage {
+  parts = options(board, today, routine)
+  if routine.marked == :learning or not has_cast(parts, to_brush_up) { return :learning }
+  if routine.marked == :ready and has_cast(parts, 0) { :ready } else { :cleaning }
+}
+
+pub fn total(board: Board, today: Date) -> Int {
+  board.routines.filter(it => stage(board, today, it) == :ready).sum(it => Int(it.length))
+}
+
+// How the total would move if the dancer's tick were changed.
+pub fn effect_of_tick(board: Board, today: Date, dancer: DancerId) -> Int {
+  var ticked = copy board
+  if board.lineup.available.has(dancer) {
+    ticked.lineup.available.swap_remove(dancer)
+  } else {
+    ticked.lineup.available.add(dancer)
+  }
+
+  total(ticked, today) - total(board, today)
+}
+
+// How long the quickest practice of a routine takes, or none if it's ready or can't be got there.
+fn practice_minutes(board: Board, today: Date, routine: Routine) -> Int? {
+  if stage(board, today, routine) == :ready { return none }
+  parts = options(board, today, routine).map(choices => choices.filter(it => {
+    not board.evening.absent.has(it.dancer) or (routine.marked == :ready and it.drill == 0)
+  }))
+
+  seconds = routine.length * match routine.marked {
+    :ready => 2
+    :cleaning => 5
+    :learning => 10
+  }
+
+  var running = 0
+  while running * 60 < seconds { running += 5 }
+  (try least_drill(parts)) + running
+}
+
+fn most_gain(practices: [(Int, Int)], minutes_left: Int) -> Int {
+  (minutes, gain) = practices.first() else return 0
+  without = most_gain(practices[1..], minutes_left)
+  if minutes > minutes_left { return without }
+  max(without, gain + most_gain(practices[1..], minutes_left - minutes))
+}
+
+pub fn best_gain(board: Board, today: Date) -> Int {
+  practices = board.routines.filter_map(routine => {
+    practice_minutes(board, today, routine).map(minutes => (minutes, Int(routine.length)))
+  })
+
+  most_gain(practices, board.evening.minutes)
+}
+
+test "the cards, the total and the stakes agree with trying every cast" (
+  story: Story,
+  later: DaysLater,
+) {
+  (board, today) = (story.board(), march(1 + later))
+  memory = board.memory(today)
+  expect readiness.ready_seconds(board.routines, board.lineup, memory) == total(board, today)
+  for routine in board.routines {
+    card = cards.card(board, memory, routine)
+    expect card.stage == stage(board, today, routine)
+    for spot in card.spots {
+      dancer = spot.dancer else continue
+      expect spot.grip.drill_minutes == drill(board, today, dancer.id, spot.part.id)
+    }
+  }
+
+  for dancer in board.dancers {
+    stake = readiness.stake(board.routines, board.lineup, memory, dancer.id)
+    expect effect_of_tick(board, today, dancer.id)
+      == if board.lineup.available.has(dancer.id) { -stake } else { stake }
+  }
+}
+
+test "the plan agrees with trying every cast and every choice of routines" (
+  story: Story,
+  minutes: Minutes,
+  later: DaysLater,
+) {
+  var board = story.board()
+  board.evening.minutes = minutes
+  today = march(1 + later)
+  plan = planner.plan(board.routines, board.lineup, board.memory(today), board.evening)
+  expect plan.gain() == best_gain(board, today)
+
+  for routine in board.routines {
+    listed =
+      (plan.chosen + plan.left_out).filter(it => it.routine == routine).map(it => Int(it.minutes))
+    obstacles = plan.blocked.filter(it => it.routine == routine).map(it => it.obstacle)
+    if practice_minutes(board, today, routine) is some(quickest) {
+      expect listed == [quickest] and obstacles.is_empty()
+    } else if stage(board, today, routine) == :ready {
+      expect listed.is_empty() and obstacles.is_empty()
+    } else if board.lineup.available.size < routine.parts.size {
+      expect listed.is_empty() and obstacles == [:too_few_dancers]
+    } else {
+      expect listed.is_empty()
+        and obstacles is [:absent(dancers)]
+        and not dancers.is_empty()
+        and dancers.all(it => board.evening.absent.has(it))
+    }
+  }
+}
