@@ -27,10 +27,16 @@ pub fn from_routine(routine: Routine) -> RoutineDraft {
   }
 }
 
+// Whether the routine is still on the board, with each of the parts that this draft keeps.
+fn RoutineDraft.is_up_to_date(self, board: Board) -> Bool {
+  id = @id else return @parts.all(part => part.id is none)
+  routine = board.routine(id) else return false
+  @parts.all(part => if part.id is some(kept) { routine.has_part(kept) } else { true })
+}
+
 // Says what has to be put right before this can be saved.
 pub fn RoutineDraft.problem(self, board: Board) -> Text? {
-  was_dropped = @id is some(id) and board.routine(id) is none
-  if was_dropped or @parts.any(part => part.id is some(id) and board.part_name(id) is none) {
+  if not @is_up_to_date(board) {
     return "The board has changed in another tab, so this can no longer be saved."
   }
 

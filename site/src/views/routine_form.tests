@@ -72,3 +72,15 @@ test "an edit doesn't bring back a routine that another tab has dropped" {
   tab.click("Save routine")
   expect tab.is_visible("The board has changed in another tab, so this can no longer be saved.")
 }
+
+test "an edit doesn't bring back a part that another tab has dropped, with its old pin" {
+  (tab, other) = (open_tab("/"), open_tab("/"))
+  for target in ["Open Two Hats", "Pin Thabo to Call", "Edit"] { tab.click(target) }
+  for target in ["Open Two Hats", "Edit", "Remove part 1", "Save routine", "Pin Thabo to Answer"] {
+    other.click(target)
+  }
+
+  tab.click("Save routine")
+  expect cast(other, "Two Hats") == ["Thabo"]
+  expect tab.is_visible("The board has changed in another tab, so this can no longer be saved.")
+}
