@@ -7,6 +7,8 @@ import ./rules/logbook { Outcome, Rehearsal, RehearsalId, Run }
 const names: List<Text> = ["Thabo", "Lerato", "Sipho", "Naledi", "Kagiso", "Zanele", "Bongani"]
 
 pub fn crew(today: Date) -> Board {
+  claim result.has_sound_ids()
+
   var board = Board()
   for name in names { board.add_dancer(name) }
   add_routines(edit board)
@@ -19,6 +21,8 @@ pub fn crew(today: Date) -> Board {
 pub fn is_sample(board: Board) -> Bool { board.dancers.map(it => it.name) == names }
 
 fn add_routines(edit board: Board) {
+  claim if old board.has_sound_ids() { board.has_sound_ids() }
+
   add_routine(edit board, "Staff Rider", 210, :ready, ["Door", "Whistle", "Roof", "Tail"])
   add_routine(edit board, "Dice Game", 165, :ready, ["Banker", "Roller", "Lookout"])
   add_routine(edit board, "Two Hats", 110, :ready, ["Call", "Answer"])
@@ -31,6 +35,8 @@ fn add_routines(edit board: Board) {
 }
 
 fn add_rehearsals(edit board: Board, today: Date) {
+  claim if old board.has_sound_ids() { board.has_sound_ids() }
+
   add_rehearsal(edit board, today, 19, "Full call at the community hall.", [
     ran("S’parapara", :sharp, ["Sipho", "Naledi", "Thabo", "Lerato", "Kagiso"]),
     ran("Dice Game", :sharp, ["Thabo", "Kagiso", "Zanele"]),
@@ -54,8 +60,18 @@ fn add_rehearsals(edit board: Board, today: Date) {
 }
 
 fn add_routine(edit board: Board, name: Str, length: Length, marked: Stage, part_names: [Str]) {
+  claim if old board.has_sound_ids() { board.has_sound_ids() }
+
   var parts = List<Part>()
-  for part in part_names { parts.push(Part { id: PartId(board.new_id()), name: part }) }
+  spec start = board
+  for part in part_names {
+    invariant board.routines == start.routines and identical(board.log, start.log)
+    invariant start.last_id <= board.last_id and parts.all_distinct(it => it.id)
+    invariant every made in parts { start.last_id < Int(made.id) <= board.last_id }
+
+    parts.push(Part { id: PartId(board.new_id()), name: part })
+  }
+
   id = RoutineId(board.new_id())
   board.save_routine(Routine { id, name, length, parts, marked })
 }
@@ -68,6 +84,8 @@ fn ran(routine: Str, outcome: Outcome, dancers: [Text]) -> RunThrough {
 }
 
 fn add_rehearsal(edit board: Board, today: Date, days_ago: Int, note: Str, throughs: [RunThrough]) {
+  claim if old board.has_sound_ids() { board.has_sound_ids() }
+
   var runs = List<Run>()
   for through in throughs {
     routine =

@@ -9,6 +9,8 @@ import ./memory { FreshDays, Memory, days_between }
 import ./planner { Evening }
 import ./readiness
 
+part proofs/board
+
 pub type SlotMinutes = Int where 1 <= it <= 240, "Give a number of minutes from 1 to 240."
 
 pub data Show {
@@ -51,28 +53,61 @@ pub type Board {
   former_dancers: List<Dancer> = [],
   former_parts: Map<PartId, PartName> = Map(),
   // This has no default, or any JSON object would read as an empty board.
-  last_id: Size,
+  pub readonly last_id: Size,
 }
   // Other files can't write the log, and nothing here does but the two methods that are meant to.
   claim every method except [record, erase] { identical(@log, old @log) }
+  // The two methods that are handed new ids say what those have to be.
+  claim every method except [save_routine, record] {
+    if are_sound(old @routines, old @log, old @last_id) { are_sound(@routines, @log, @last_id) }
+  }
+
+spec fn are_sound(routines: [Routine], log: [Rehearsal], last_id: Int) -> Bool {
+  crew.are_separate(routines)
+    and log.all_distinct(it => it.id)
+    and (every routine in routines { has_ids_up_to(routine, last_id) })
+    and every rehearsal in log { Int(rehearsal.id) <= last_id }
+}
+
+pub spec fn has_ids_up_to(routine: Routine, last_id: Int) -> Bool {
+  Int(routine.id) <= last_id and every part in routine.parts { Int(part.id) <= last_id }
+}
+
+// No two routines, parts or rehearsals share an id, and `new_id` won't give out one of theirs. It
+// isn't a claim on the type, since a saved board that broke one would be thrown away as unreadable.
+pub spec fn Board.has_sound_ids(self) -> Bool { are_sound(@routines, @log, @last_id) }
 
 pub Board is Json
 
-pub fn Board.new() -> Board { Board { last_id: 0 } }
+pub fn Board.new() -> Board {
+  claim result.has_sound_ids()
+
+  Board { last_id: 0 }
+}
 
 // Reads a backup, which may have been damaged or edited by hand.
 pub fn from_backup(text: Str) -> Board? {
+  claim if result is some(restored) {
+    restored.has_sound_ids() and restored.has_only_crew_in_lineup()
+  }
+
   board = try json.try_decode<Board>(text)
   if board.is_consistent() { board } else { none }
 }
 
 // No two things share an id, and each id that's mentioned belongs to something.
 fn Board.is_consistent(self) -> Bool {
+  claim if result { @has_sound_ids() and @has_only_crew_in_lineup() }
+
   ids = (@dancers + @former_dancers).map(it => Int(it.id))
     + @routines.map(it => Int(it.id))
     + @routines.flat_map(it => it.parts).map(it => Int(it.id))
     + @former_parts.keys().map(id => Int(id))
     + @log.map(it => Int(it.id))
+
+  proof if ids.all_distinct(it => it) and every id in ids { id <= @last_id } {
+    listed_ids_are_sound(@routines, @log, @last_id)
+  }
 
   Set.of(ids).size == ids.size
     and ids.all(id => id <= @last_id)
@@ -187,6 +222,12 @@ pub fn Board.remove_dancer(edit self, id: DancerId) {
 
 // Adds the routine, or replaces the one that has its id.
 pub fn Board.save_routine(edit self, routine: Routine) {
+  claim if old @has_sound_ids()
+      and routine.stands_apart(old @routines)
+      and has_ids_up_to(routine, old @last_id) {
+    @has_sound_ids()
+  }
+
   at = @routines.find_where(it => it.id == routine.id) else @routines.size
   @remove_routine(routine.id)
   @former_parts.retain((part, _) => not routine.has_part(part))
@@ -217,6 +258,7 @@ pub fn Board.record(edit self, rehearsal: Rehearsal) {
   claim @log.has(rehearsal)
   claim every at, other in old @log { other.id == rehearsal.id or @log[at] == other }
   claim if (old @log).all(it => it.id != rehearsal.id) { @log == old @log + [rehearsal] }
+  claim if old @has_sound_ids() and Int(rehearsal.id) <= @last_id { @has_sound_ids() }
 
   if @log.find_where(it => it.id == rehearsal.id) is some(at) {
     @log[at] = rehearsal

@@ -27,6 +27,21 @@ pub fn Routine.has_part(self, id: PartId) -> Bool {
   @parts.any(part => part.id == id)
 }
 
+// No two routines share an id or a part, so running one of them does nothing for another.
+pub spec fn are_separate(routines: [Routine]) -> Bool {
+  routines.all_distinct(it => it.id)
+    and every routine in routines { routine.stands_apart(routines) }
+}
+
+// Its parts are all different, and no routine with another id has any of them.
+pub spec fn Routine.stands_apart(self, routines: [Routine]) -> Bool {
+  @parts.all_distinct(it => it.id) and every other in routines {
+    other.id == @id or every part in @parts {
+      every theirs in other.parts { part.id != theirs.id }
+    }
+  }
+}
+
 // Writes seconds as a clock does, as in "3:05".
 pub fn clock_text(seconds: Int) -> Text { "{seconds / 60}:{(seconds % 60).zero_pad(2)}" }
 

@@ -120,6 +120,13 @@ pub fn RehearsalDraft.save(self, edit board: Board, today: Date) {
     (old board.log).has(rehearsal) or every run in rehearsal.runs { @attended.has(run.dancer) }
   }
 
+  claim if old board.has_sound_ids() { board.has_sound_ids() }
+
+  // A new rehearsal never takes the place of an old one.
+  claim if old board.has_sound_ids() and @id is none {
+    board.log.size == old board.log.size + 1 and (old board.log).is_prefix_of(board.log)
+  }
+
   id = @id else RehearsalId(board.new_id())
   attended = @attended.keys().sorted_by(dancer => Int(dancer))
   board.record(Rehearsal {

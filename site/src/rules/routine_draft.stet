@@ -34,6 +34,12 @@ fn RoutineDraft.is_up_to_date(self, board: Board) -> Bool {
   @parts.all(part => if part.id is some(kept) { routine.has_part(kept) } else { true })
 }
 
+fn RoutineDraft.keeps_no_part_twice(self) -> Bool {
+  every at, part in @parts {
+    part.id is none or every earlier in 0..at { @parts[earlier].id != part.id }
+  }
+}
+
 // Says what has to be put right before this can be saved.
 pub fn RoutineDraft.problem(self, board: Board) -> Text? {
   if not @is_up_to_date(board) {
@@ -58,12 +64,28 @@ pub fn RoutineDraft.problem(self, board: Board) -> Text? {
 }
 
 pub fn RoutineDraft.save(self, edit board: Board) {
+  require @is_up_to_date(board) and @keeps_no_part_twice()
   claim identical(board.log, old board.log)
+  claim if old board.has_sound_ids() { board.has_sound_ids() }
 
   length = crew.parse_length(@length) else panic("a draft with a problem can't be saved")
   id = @id else RoutineId(board.new_id())
   var parts = List<Part>()
-  for part in @parts {
+  spec start = board
+  for at, part in @parts {
+    invariant board.routines == start.routines
+      and identical(board.log, start.log)
+      and board.last_id >= start.last_id
+    invariant parts.size == at and every done in 0..at {
+      if @parts[done].id is some(kept) {
+        parts[done].id == kept
+      } else {
+        start.last_id < Int(parts[done].id) <= board.last_id
+      }
+    }
+
+    invariant if start.has_sound_ids() { parts.all_distinct(it => it.id) }
+
     parts.push(Part { id: part.id else PartId(board.new_id()), name: unicode.trim(part.name) })
   }
 
