@@ -20,6 +20,31 @@ import ./views/show_form { ShowDialog }
 import ./views/skills { SkillGrid }
 import ./views/undoing { UndoButtons }
 
+// Nothing is saved but through these. The first is proved to leave the log as it was.
+claim never uses Storage.set except [
+  state.change,
+  state.save_rehearsal,
+  state.delete_rehearsal,
+  state.replace_board,
+  state.undo_step,
+  state.redo_step,
+]
+
+// The others can change the log, so only their own controls lead to them, and two ask first.
+claim never uses state.rewrite except [
+  state.save_rehearsal,
+  state.delete_rehearsal,
+  state.replace_board,
+]
+
+claim never uses state.save_rehearsal except [RehearsalDialog]
+claim never uses state.delete_rehearsal except [History]
+claim never uses state.replace_board except [Backups, SampleNotice]
+claim never uses state.undo_step except [UndoButtons, run_shortcut]
+claim never uses state.redo_step except [UndoButtons, run_shortcut]
+claim before state.delete_rehearsal(_) { dialog.confirm returned true }
+claim before state.replace_board(_) { dialog.confirm returned true }
+
 table Screen | label: Str {
   board      | "Board"
   crew       | "Crew"
@@ -28,14 +53,14 @@ table Screen | label: Str {
 
 var screen = Screen.board
 
+fn run_shortcut(pressed: undoing.Direction?) {
+  if pressed is some(direction) { undoing.run(direction) }
+}
+
 view Page() {
   var listener = shortcuts.Listener()
 
-  <div
-    on.keydown={
-      if @listener.press(event, undoing.commands) is some(command) { undoing.run(command) }
-    }
-  >
+  <div on.keydown={run_shortcut(@listener.press(event, undoing.commands))}>
     <Masthead/>
     <main>
       if state.is_unreadable {

@@ -6,8 +6,10 @@ import extra/undo { History }
 import ./rules/board { Board }
 import ./rules/cards { card }
 import ./rules/lineup { Lineup }
+import ./rules/logbook { RehearsalId }
 import ./rules/planner
 import ./rules/readiness
+import ./rules/rehearsal_draft { RehearsalDraft }
 import ./sample
 
 pub var today = local_today()
@@ -52,14 +54,24 @@ task catch_up_on_waking {
   }
 }
 
-// `step` says what the change is, for Undo and Redo to report.
+// Every change that isn't about the log goes through here. `step` says what it is, for Undo and
+// Redo to report.
 pub fn change(step: Str, make_change: pure fn(edit Board)) {
-  before = @store.change(saved => {
-    was = copy saved
-    make_change(edit saved)
-    was
-  })
+  remember(step, @store.change(saved => keeping_the_log(edit saved, make_change)))
+}
 
+// Returns the board as it was. The claims are proved of each change that any handler passes.
+fn keeping_the_log(edit saved: Board, make_change: pure fn(edit Board)) -> Board {
+  claim identical(saved.log, old saved.log)
+  claim if old saved.has_sound_ids() { saved.has_sound_ids() }
+  claim identical(result, old saved)
+
+  was = copy saved
+  make_change(edit saved)
+  was
+}
+
+fn remember(step: Str, before: Board) {
   if before == @store.value { return }
   @history.record(Version { board: before, step: @last_step })
   @last_step = step
@@ -68,6 +80,31 @@ pub fn change(step: Str, make_change: pure fn(edit Board)) {
 // The change is only handed the lineup, so trying one out can't reach the log.
 pub fn change_lineup(make_change: pure fn(edit Lineup)) {
   change("changing the lineup", saved => make_change(edit saved.lineup))
+}
+
+// This can change the log. app.stet says which controls lead to the three functions that call it.
+fn rewrite(step: Str, make_change: pure fn(edit Board)) {
+  remember(step, @store.change(saved => {
+    was = copy saved
+    make_change(edit saved)
+    was
+  }))
+}
+
+pub fn save_rehearsal(draft: RehearsalDraft) {
+  date = @today
+  step = if draft.id is none { "logging a rehearsal" } else { "correcting a rehearsal" }
+  rewrite(step, saved => draft.save(edit saved, date))
+}
+
+pub fn delete_rehearsal(id: RehearsalId) {
+  rewrite("deleting a rehearsal", saved => saved.erase(id))
+}
+
+pub fn replace_board(next: Board) {
+  proved require next.has_sound_ids()
+
+  rewrite("replacing the board", saved => saved = copy next)
 }
 
 // Returns the step that was undone, if there was one.

@@ -18,10 +18,12 @@ fn download() {
 action ask_to_replace(question: Text, next: Board) {
   skip if running
 
+  proved require next.has_sound_ids()
+
   menus.close_popover()
   detail = "This replaces the dancers, routines and rehearsals that are here now."
   if await dialog.confirm(question, detail, accept: "Replace", is_destructive: true) {
-    state.change("replacing the board", saved => saved = copy next)
+    state.replace_board(next)
   }
 }
 

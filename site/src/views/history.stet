@@ -35,7 +35,7 @@ action ask_to_delete(id: RehearsalId, date: Text) {
     accept: "Delete",
     is_destructive: true,
   ) {
-    state.change("deleting a rehearsal", board => board.erase(id))
+    state.delete_rehearsal(id)
   }
 }
 

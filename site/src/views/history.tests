@@ -11,6 +11,11 @@ fn open_logbook() -> BrowserTab {
 
 fn dates(tab: BrowserTab) -> List<Text> { tab.texts(css("#logbook .day")) }
 
+fn saved_log(tab: BrowserTab) -> List<Rehearsal> {
+  saved = board.from_backup(tab.stored(:local, "readiness-board") else "")
+  saved?.log else panic("no board is saved")
+}
+
 test "a late entry takes its place by date, with who came and how each part went" {
   tab = open_logbook()
   tab.click("Log a rehearsal")
@@ -35,6 +40,27 @@ test "trying lineups leaves the logbook as it was" {
   for name in ["Thabo", "Bongani", "Sipho", "Naledi"] { tab.click("{name} is in the show") }
   expect ready_total(tab) == "3:30"
   expect before.size == 4 and tab.texts(css("tbody tr")) == before
+}
+
+test "no control that tries a lineup changes the saved log, and nor does undoing it" {
+  tab = open_tab("/")
+  tab.click("Log this rehearsal")
+  tab.click("Save rehearsal")
+  before = saved_log(tab)
+  for target in [
+    "Thabo is in the show", "Lerato can come", "Open Two Hats", "Pin Sipho to Call",
+    "Pin Sipho to Call", "Mark as Cleaning", "Close",
+  ] {
+    tab.click(target)
+    expect saved_log(tab) == before
+  }
+
+  for target in List.filled(5, "Undo") + List.filled(5, "Redo") {
+    tab.click(target)
+    expect saved_log(tab) == before
+  }
+
+  expect before.size == 5
 }
 
 test "a correction replaces the rehearsal" {

@@ -16,9 +16,8 @@ pub fn open_new(practices: [Practice]) {
 pub fn open(rehearsal: Rehearsal) { @opened = rehearsal_draft.from_log(state.board, rehearsal) }
 
 fn save(draft: RehearsalDraft) {
-  (today, before) = (state.today, state.ready_seconds)
-  step = if draft.id is none { "logging a rehearsal" } else { "correcting a rehearsal" }
-  state.change(step, board => draft.save(edit board, today))
+  before = state.ready_seconds
+  state.save_rehearsal(draft)
   @opened = none
 
   effect = if state.ready_seconds == before {
