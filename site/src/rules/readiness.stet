@@ -122,13 +122,87 @@ pub fn cast(routine: Routine, lineup: Lineup, memory: Memory) -> List<DancerId?>
     }
   }
 
+  // A pin holds, unless its dancer is away or is pinned to another of these parts as well.
+  claim every at, part in routine.parts {
+    if lineup.pinned(part.id) is some(holder) and is_pinned_only_at(at, holder, routine, lineup) {
+      result[at] == holder
+    }
+  }
+
+  // A routine in Cleaning is shown with a whole cast, who have all run their parts.
+  claim if stage(routine, lineup, memory) == :cleaning {
+    every at in 0..result.size {
+      result[at] is some(dancer) and memory.grip(dancer, routine.parts[at].id) != :unknown
+    }
+  }
+
   if find_cast(routine, lineup, memory, :fresh) is :filled(dancers) {
     return dancers.map(dancer => some(dancer))
   }
 
-  quickest_cast(routine, lineup, memory, (dancer, part) => {
-    memory.grip(dancer, part) != :unknown or lineup.pinned(part) == dancer
-  })
+  picks = quickest_cast(
+    routine,
+    lineup,
+    memory,
+    (dancer, part) => can_stand_in(dancer, part, lineup, memory),
+  )
+  proof {
+    pins_are_filled(picks, routine, lineup, memory)
+    a_whole_cast_is_found(picks, routine, lineup, memory)
+  }
+
+  picks
+}
+
+fn can_stand_in(dancer: DancerId, part: PartId, lineup: Lineup, memory: Memory) -> Bool {
+  memory.grip(dancer, part) != :unknown or lineup.pinned(part) == dancer
+}
+
+spec fn is_pinned_only_at(at: Int, dancer: DancerId, routine: Routine, lineup: Lineup) -> Bool {
+  every other, part in routine.parts { other == at or lineup.pins.get(part.id) != dancer }
+}
+
+// Each part is empty, or has a different dancer whom the lineup allows and who passes `is_usable`.
+pub spec fn is_partial_cast(
+  picks: [DancerId?],
+  routine: Routine,
+  lineup: Lineup,
+  is_usable: fn(DancerId, PartId) -> Bool,
+) -> Bool {
+  picks.size == routine.parts.size and every at in 0..picks.size {
+    if picks[at] is some(dancer) {
+      lineup.allows(routine, routine.parts[at].id, dancer)
+        and is_usable(dancer, routine.parts[at].id)
+        and every other in 0..at { picks[other] != dancer }
+    }
+  }
+}
+
+pub spec fn gaps(picks: [DancerId?]) -> Int { picks.count(pick => pick is none) }
+
+// The minutes that it takes to drill each dancer in their part.
+pub spec fn drilling(picks: [DancerId?], routine: Routine, memory: Memory) -> Int {
+  require picks.size == routine.parts.size
+
+  range_list(0, picks.size).sum(at => drill_for(picks[at], routine.parts[at].id, memory))
+}
+
+pub spec fn drill_for(pick: DancerId?, part: PartId, memory: Memory) -> Int {
+  if pick is some(dancer) { memory.grip(dancer, part).drill_minutes } else { 0 }
+}
+
+// The picks leave fewer parts empty than the rival does, or as many with no more drilling.
+pub spec fn is_as_quick(
+  picks: [DancerId?],
+  rival: [DancerId?],
+  routine: Routine,
+  memory: Memory,
+) -> Bool {
+  require picks.size == rival.size == routine.parts.size
+
+  gaps(picks) < gaps(rival)
+    or (gaps(picks) == gaps(rival)
+      and drilling(picks, routine, memory) <= drilling(rival, routine, memory))
 }
 
 // The fullest cast that needs the least drilling, from the dancers who pass `is_usable`.
@@ -145,9 +219,10 @@ pub fn quickest_cast(
     }
   }
 
-  claim every at, part in routine.parts {
-    if result[at] is some(dancer) {
-      lineup.allows(routine, part.id, dancer) and is_usable(dancer, part.id)
+  claim is_partial_cast(result, routine, lineup, is_usable)
+  claim every rival: List<DancerId?> {
+    if is_partial_cast(rival, routine, lineup, is_usable) {
+      is_as_quick(result, rival, routine, memory)
     }
   }
 
@@ -157,7 +232,22 @@ pub fn quickest_cast(
     if can_take { some(memory.grip(dancer, part.id).drill_minutes) } else { none }
   }))
 
-  assignment.cheapest(costs).map(pick => pick.map(at => dancers[at]))
+  prove is_priced(costs, dancers, routine, memory)
+  positions = assignment.cheapest(costs)
+  picks = positions.map(pick => pick.map(at => dancers[at]))
+  proof positions_stand_for_dancers(costs, dancers, positions, picks, routine, memory)
+  prove every rival: List<DancerId?> {
+    if is_partial_cast(rival, routine, lineup, is_usable) {
+      is_as_quick(picks, rival, routine, memory)
+    }
+  } by {
+    theirs = positions_of(rival, dancers)
+    prove assignment.is_allowed(costs, theirs)
+    positions_stand_for_dancers(costs, dancers, theirs, rival, routine, memory)
+    prove assignment.is_as_good(costs, positions, theirs)
+  }
+
+  picks
 }
 
 pub fn ready_seconds(routines: [Routine], lineup: Lineup, memory: Memory) -> Int {

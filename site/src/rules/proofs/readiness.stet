@@ -66,3 +66,122 @@ proof fn trials_stand_for_ticks(
 
   order_of_ticks_is_ignored(routines, as_is, lineup, memory)
 }
+
+spec fn is_priced(
+  costs: [List<Size?>],
+  dancers: [DancerId],
+  routine: Routine,
+  memory: Memory,
+) -> Bool {
+  costs.size == routine.parts.size and every at, row in costs {
+    row.size == dancers.size and every position in 0..row.size {
+      if row[position] is some(cost) {
+        cost == memory.grip(dancers[position], routine.parts[at].id).drill_minutes
+      }
+    }
+  }
+}
+
+spec fn are_at(picks: [DancerId?], positions: [Int?], dancers: [DancerId]) -> Bool {
+  picks.size == positions.size and every at in 0..picks.size {
+    match positions[at] {
+      some(position) => 0 <= position < dancers.size and picks[at] == dancers[position]
+      none => picks[at] is none
+    }
+  }
+}
+
+spec fn position_of(pick: DancerId?, dancers: [DancerId]) -> Int? {
+  Int(try dancers.find(try pick))
+}
+
+spec fn positions_of(picks: [DancerId?], dancers: [DancerId]) -> [Int?] {
+  claim if every pick in picks {
+    if pick is some(dancer) { dancers.has(dancer) }
+  } {
+    are_at(picks, result, dancers)
+  }
+
+  picks.map(pick => position_of(pick, dancers))
+}
+
+proof fn positions_stand_for_dancers(
+  costs: [List<Size?>],
+  dancers: [DancerId],
+  positions: [Int?],
+  picks: [DancerId?],
+  routine: Routine,
+  memory: Memory,
+) {
+  require is_priced(costs, dancers, routine, memory) and assignment.is_allowed(costs, positions)
+  require are_at(picks, positions, dancers)
+  claim assignment.gaps(positions) == gaps(picks)
+  claim assignment.cost_of(costs, positions) == drilling(picks, routine, memory)
+
+  prove every count in 0..picks.size + 1 {
+    assignment.gaps(positions[..count]) == gaps(picks[..count])
+  }
+
+  sum_same(
+    range_list(0, picks.size),
+    at => assignment.paid(costs[at], positions[at]),
+    at => drill_for(picks[at], routine.parts[at].id, memory),
+  )
+}
+
+spec fn is_shown_cast(
+  picks: [DancerId?],
+  routine: Routine,
+  lineup: Lineup,
+  memory: Memory,
+) -> Bool {
+  is_partial_cast(
+    picks,
+    routine,
+    lineup,
+    (dancer, part) => can_stand_in(dancer, part, lineup, memory),
+  )
+}
+
+spec fn is_fullest(picks: [DancerId?], routine: Routine, lineup: Lineup, memory: Memory) -> Bool {
+  is_shown_cast(picks, routine, lineup, memory) and every rival: List<DancerId?> {
+    if is_shown_cast(rival, routine, lineup, memory) { gaps(picks) <= gaps(rival) }
+  }
+}
+
+// A pinned dancer can't be in any other part, so a cast that left theirs empty could be fuller.
+proof fn pins_are_filled(picks: [DancerId?], routine: Routine, lineup: Lineup, memory: Memory) {
+  require is_fullest(picks, routine, lineup, memory)
+  claim every at, part in routine.parts {
+    if lineup.pinned(part.id) is some(holder) and is_pinned_only_at(at, holder, routine, lineup) {
+      picks[at] == holder
+    }
+  } by {
+    if lineup.pinned(part.id) is some(holder) and picks[at] is none {
+      prove every other in 0..picks.size { picks[other] != holder }
+      prove is_shown_cast(picks.with_item_at(at, holder), routine, lineup, memory)
+      prove gaps(picks.with_item_at(at, holder)) < gaps(picks)
+    }
+  }
+}
+
+proof fn a_whole_cast_is_found(
+  picks: [DancerId?],
+  routine: Routine,
+  lineup: Lineup,
+  memory: Memory,
+) {
+  require is_fullest(picks, routine, lineup, memory)
+  claim every dancers: List<DancerId> {
+    if is_cast(dancers, routine, lineup, memory, :rusty) {
+      every at in 0..picks.size {
+        picks[at] is some(dancer) and memory.grip(dancer, routine.parts[at].id) != :unknown
+      }
+    }
+  } by {
+    whole = dancers.map(dancer => some(dancer))
+    prove is_shown_cast(whole, routine, lineup, memory)
+    prove gaps(whole) == 0
+    prove every pick in picks { pick is not none }
+  }
+}
