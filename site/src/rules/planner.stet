@@ -1,9 +1,11 @@
 // Proposes the rehearsal that would add the most to the show, and still fits the evening.
-import ./crew { DancerId, Part, Routine, Stage }
+import ./crew { DancerId, Part, PartId, Routine, Stage }
 import ./knapsack { Item }
 import ./lineup { Lineup }
 import ./memory { Grip, Memory }
 import ./readiness
+
+part proofs/planner
 
 pub type Minutes = Int where 15 <= it <= 240
 
@@ -33,6 +35,9 @@ pub table run_throughs(marked: Stage) -> Size {
 
 // This is rounded up to five minutes, which leaves time to breathe between runs.
 pub fn running_minutes(routine: Routine) -> Size {
+  spec seconds = routine.length * run_throughs(routine.marked)
+  claim result % 5 == 0 and (result - 5) * 60 < seconds <= result * 60
+
   (routine.length * run_throughs(routine.marked)).ceil_div(300) * 5
 }
 
@@ -40,6 +45,74 @@ pub fn running_minutes(routine: Routine) -> Size {
 // learned or cleaned needs its whole cast in the room.
 pub fn needs_to_come(routine: Routine, grip: Grip) -> Bool {
   routine.marked != :ready or grip != :fresh
+}
+
+// These dancers could get the routine ready this evening, given the time. One of them may only be
+// absent if they're fresh, and the routine is marked ready.
+pub spec fn can_practice(
+  dancers: [DancerId],
+  routine: Routine,
+  lineup: Lineup,
+  memory: Memory,
+  evening: Evening,
+) -> Bool {
+  readiness.is_cast(dancers, routine, lineup, memory, :unknown) and every at, dancer in dancers {
+    not evening.absent.has(dancer)
+      or (routine.marked == :ready and memory.grip(dancer, routine.parts[at].id) == :fresh)
+  }
+}
+
+pub spec fn minutes_with(dancers: [DancerId], routine: Routine, memory: Memory) -> Int {
+  running_minutes(routine) + range_list(0, min(dancers.size, routine.parts.size))
+    .sum(at => Int(memory.grip(dancers[at], routine.parts[at].id).drill_minutes))
+}
+
+// The calls are of just those dancers who can come, each for their own part.
+pub spec fn are_calls_of(
+  calls: [Call],
+  dancers: [DancerId],
+  routine: Routine,
+  memory: Memory,
+  evening: Evening,
+) -> Bool {
+  dancers.size <= routine.parts.size
+    and (every at, dancer in dancers {
+      evening.absent.has(dancer) or calls.has(call_of(dancer, routine.parts[at], memory))
+    })
+    and every call in calls {
+      not evening.absent.has(call.dancer)
+        and any at, dancer in dancers { call == call_of(dancer, routine.parts[at], memory) }
+    }
+}
+
+pub spec fn call_of(dancer: DancerId, part: Part, memory: Memory) -> Call {
+  Call { part, dancer, grip: memory.grip(dancer, part.id) }
+}
+
+// It calls a cast that can get its routine ready, and takes the time that this cast needs.
+pub spec fn Practice.is_workable(self, lineup: Lineup, memory: Memory, evening: Evening) -> Bool {
+  any dancers: List<DancerId> {
+    can_practice(dancers, @routine, lineup, memory, evening)
+      and are_calls_of(@calls, dancers, @routine, memory, evening)
+      and @minutes == minutes_with(dancers, @routine, memory)
+  }
+}
+
+pub spec fn Practice.is_quickest(self, lineup: Lineup, memory: Memory, evening: Evening) -> Bool {
+  every dancers: List<DancerId> {
+    if can_practice(dancers, @routine, lineup, memory, evening) {
+      @minutes <= minutes_with(dancers, @routine, memory)
+    }
+  }
+}
+
+pub spec fn is_out_of_reach(
+  routine: Routine,
+  lineup: Lineup,
+  memory: Memory,
+  evening: Evening,
+) -> Bool {
+  every dancers: List<DancerId> { not can_practice(dancers, routine, lineup, memory, evening) }
 }
 
 pub fn practice_for(
@@ -54,20 +127,47 @@ pub fn practice_for(
     }
   }
 
+  claim (result is none) == is_out_of_reach(routine, lineup, memory, evening)
+  claim if result is some(practice) {
+    practice.is_workable(lineup, memory, evening) and practice.is_quickest(lineup, memory, evening)
+  }
+
   cast = readiness.quickest_cast(routine, lineup, memory, (dancer, part) => {
-    not (evening.absent.has(dancer) and needs_to_come(routine, memory.grip(dancer, part)))
+    can_be_counted_on(dancer, part, routine, memory, evening)
   })
 
+  proof no_cast_is_quicker(cast, routine, lineup, memory, evening)
+
   var calls = List<Call>()
+  spec var dancers = List<DancerId>()
   for at, part in routine.parts {
+    invariant dancers.size == at and every done in 0..at { cast[done] == dancers[done] }
+    invariant are_calls_of(calls, dancers, routine, memory, evening)
+    invariant calls.sum(call => call.grip.drill_minutes) == range_list(0, at)
+      .sum(done => readiness.drill_for(cast[done], routine.parts[done].id, memory))
+
     dancer = try cast[at]
+    spec dancers = dancers + [dancer]
     if not evening.absent.has(dancer) {
       calls.push(Call { part, dancer, grip: memory.grip(dancer, part.id) })
     }
   }
 
   minutes = calls.sum(call => call.grip.drill_minutes) + running_minutes(routine)
+  proof drilling_of_a_whole_cast(cast, dancers, routine, memory)
+  prove can_practice(dancers, routine, lineup, memory, evening)
+    and minutes == minutes_with(dancers, routine, memory)
   Practice { routine, calls, minutes }
+}
+
+fn can_be_counted_on(
+  dancer: DancerId,
+  part: PartId,
+  routine: Routine,
+  memory: Memory,
+  evening: Evening,
+) -> Bool {
+  not (evening.absent.has(dancer) and needs_to_come(routine, memory.grip(dancer, part)))
 }
 
 fn obstacle_to(routine: Routine, lineup: Lineup, memory: Memory, evening: Evening) -> Obstacle {
