@@ -170,12 +170,49 @@ fn can_be_counted_on(
   not (evening.absent.has(dancer) and needs_to_come(routine, memory.grip(dancer, part)))
 }
 
+// Either the lineup has no whole cast at all, or the obstacle names some who can't come.
+spec fn Blocked.is_true(self, lineup: Lineup, memory: Memory, evening: Evening) -> Bool {
+  has_whole_cast = any dancers: List<DancerId> {
+    readiness.is_cast(dancers, @routine, lineup, memory, :unknown)
+  }
+
+  is_out_of_reach(@routine, lineup, memory, evening) and match @obstacle {
+    :too_few_dancers => not has_whole_cast
+    :absent(missed) => has_whole_cast
+      and not missed.is_empty()
+      and every dancer in missed { evening.absent.has(dancer) and lineup.available.has(dancer) }
+  }
+}
+
 fn obstacle_to(routine: Routine, lineup: Lineup, memory: Memory, evening: Evening) -> Obstacle {
+  proved require is_out_of_reach(routine, lineup, memory, evening)
+  claim Blocked { routine, obstacle: result }.is_true(lineup, memory, evening)
+
   if_all_came = practice_for(routine, lineup, memory, Evening {}) else return :too_few_dancers
   missed = if_all_came.calls.filter(
     call => evening.absent.has(call.dancer) and needs_to_come(routine, call.grip)
   )
   :absent(missed.map(call => call.dancer))
+}
+
+// A routine that some other plan might practice, with any cast.
+pub spec data Attempt { routine: Routine, dancers: List<DancerId> }
+
+// Another way to spend the evening, on different routines that aren't ready.
+pub spec fn is_rival(
+  attempts: [Attempt],
+  routines: [Routine],
+  lineup: Lineup,
+  memory: Memory,
+  evening: Evening,
+) -> Bool {
+  attempts.all_distinct(it => it.routine)
+    and attempts.sum(it => minutes_with(it.dancers, it.routine, memory)) <= evening.minutes
+    and every attempt in attempts {
+      routines.has(attempt.routine)
+        and not readiness.can_perform(attempt.routine, lineup, memory)
+        and can_practice(attempt.dancers, attempt.routine, lineup, memory, evening)
+    }
 }
 
 pub fn plan(routines: [Routine], lineup: Lineup, memory: Memory, evening: Evening) -> Plan {
@@ -188,8 +225,42 @@ pub fn plan(routines: [Routine], lineup: Lineup, memory: Memory, evening: Evenin
     }
   }
 
+  // No choice of routines and casts that fits the evening adds more.
+  claim every rival: List<Attempt> {
+    if is_rival(rival, routines, lineup, memory, evening) {
+      rival.sum(it => Int(it.routine.length)) <= result.gain()
+    }
+  }
+
+  // Each routine that isn't ready is listed once: with its quickest practice, or as out of reach.
+  claim is_permutation(
+    (result.chosen + result.left_out).map(it => it.routine) + result.blocked.map(it => it.routine),
+    routines.filter(it => not readiness.can_perform(it, lineup, memory)),
+  )
+  claim every practice in result.chosen + result.left_out {
+    practice.is_workable(lineup, memory, evening) and practice.is_quickest(lineup, memory, evening)
+  }
+
+  claim every waiting in result.blocked { waiting.is_true(lineup, memory, evening) }
+
+  // The first practice is the one that adds the most.
+  claim every practice in result.chosen {
+    practice.routine.length <= result.chosen[0].routine.length
+  }
+
   var practices = List<Practice>(), blocked = List<Blocked>()
-  for routine in routines {
+  for at, routine in routines {
+    invariant is_permutation(
+      practices.map(it => it.routine) + blocked.map(it => it.routine),
+      routines[..at].filter(it => not readiness.can_perform(it, lineup, memory)),
+    )
+    invariant every practice in practices {
+      practice.is_workable(lineup, memory, evening)
+        and practice.is_quickest(lineup, memory, evening)
+    }
+
+    invariant every waiting in blocked { waiting.is_true(lineup, memory, evening) }
+
     if readiness.stage(routine, lineup, memory) == :ready { continue }
     if practice_for(routine, lineup, memory, evening) is some(practice) {
       practices.push(practice)
@@ -198,8 +269,20 @@ pub fn plan(routines: [Routine], lineup: Lineup, memory: Memory, evening: Evenin
     }
   }
 
+  spec unsorted = practices
   practices.sort_by(practice => (-practice.routine.length, practice.minutes))
-  Plan { ..fit(practices, evening.minutes), blocked }
+  fitted = fit(practices, evening.minutes)
+  proof {
+    permutation_map(practices, unsorted, it => it.routine)
+    permutation_map(fitted.chosen + fitted.left_out, practices, it => it.routine)
+    prove is_permutation(
+      practices.map(it => it.routine) + blocked.map(it => it.routine),
+      routines.filter(it => not readiness.can_perform(it, lineup, memory)),
+    )
+    no_rival_gains_more(practices, blocked, fitted.gain(), routines, lineup, memory, evening)
+  }
+
+  Plan { ..fitted, blocked }
 }
 
 fn Practice.item(self) -> Item {
@@ -211,6 +294,8 @@ fn Practice.item(self) -> Item {
 fn fit(practices: [Practice], minutes: Size) -> Plan {
   spec offered = practices.map(practice => practice.item())
   claim every practice in result.chosen { practices.has(practice) }
+  claim is_permutation(result.chosen + result.left_out, practices)
+  claim if is_longest_first(practices) { is_longest_first(result.chosen) }
   claim result.minutes() <= minutes
   claim every others: List<Bool> {
     if others.size == offered.size and knapsack.minutes_of(offered, others) <= minutes {
@@ -225,6 +310,14 @@ fn fit(practices: [Practice], minutes: Size) -> Plan {
     invariant fitted.chosen.sum(it => Int(it.minutes)) == knapsack.minutes_of(items, picks[..at])
     invariant fitted.chosen.sum(it => Int(it.routine.length))
       == knapsack.gain_of(items, picks[..at])
+    invariant is_permutation(fitted.chosen + fitted.left_out, practices[..at])
+    invariant if is_longest_first(practices) {
+      is_longest_first(fitted.chosen) and every taken in fitted.chosen {
+        every later in at..practices.size {
+          practices[later].routine.length <= taken.routine.length
+        }
+      }
+    }
 
     if picks[at] { fitted.chosen.push(practice) } else { fitted.left_out.push(practice) }
   }

@@ -54,3 +54,97 @@ proof fn no_cast_is_quicker(
     drilling_of_a_whole_cast(whole, dancers, routine, memory)
   }
 }
+
+spec fn is_longest_first(practices: [Practice]) -> Bool {
+  every later in 0..practices.size {
+    every earlier in 0..later {
+      practices[later].routine.length <= practices[earlier].routine.length
+    }
+  }
+}
+
+spec fn items_of(practices: [Practice]) -> [Item] { practices.map(practice => practice.item()) }
+
+// Each attempt's routine has a practice, which is at least as quick.
+spec fn are_matched(attempts: [Attempt], practices: [Practice], memory: Memory) -> Bool {
+  attempts.all_distinct(it => it.routine) and every attempt in attempts {
+    practices.find_where(it => it.routine == attempt.routine) is some(at)
+      and practices[at].minutes <= minutes_with(attempt.dancers, attempt.routine, memory)
+  }
+}
+
+// Picks the practices of the attempts' routines.
+spec fn picks_for(attempts: [Attempt], practices: [Practice]) -> [Bool] {
+  claim result.size == practices.size
+  claim every at in 0..result.size {
+    if result[at] {
+      any attempt in attempts { attempt.routine == practices[at].routine }
+    }
+  }
+
+  last = attempts.last() else return practices.map(_ => false)
+  picks = picks_for(attempts[..attempts.size - 1], practices)
+  at = practices.find_where(it => it.routine == last.routine) else return picks
+  picks.with_item_at(at, true)
+}
+
+proof fn picks_do_as_well(attempts: [Attempt], practices: [Practice], memory: Memory) {
+  spec picks = picks_for(attempts, practices)
+
+  require are_matched(attempts, practices, memory)
+
+  claim knapsack.minutes_of(items_of(practices), picks)
+    <= attempts.sum(it => minutes_with(it.dancers, it.routine, memory))
+  claim knapsack.gain_of(items_of(practices), picks) == attempts.sum(it => Int(it.routine.length))
+
+  if attempts.last() is some(last) {
+    rest = attempts[..attempts.size - 1]
+    picks_do_as_well(rest, practices, memory)
+    if practices.find_where(it => it.routine == last.routine) is some(at) {
+      knapsack.taking_one_more(items_of(practices), picks_for(rest, practices), at)
+    }
+  } else {
+    knapsack.taking_nothing(items_of(practices), picks)
+  }
+}
+
+proof fn no_rival_gains_more(
+  practices: [Practice],
+  blocked: [Blocked],
+  gain: Int,
+  routines: [Routine],
+  lineup: Lineup,
+  memory: Memory,
+  evening: Evening,
+) {
+  spec listed = practices.map(it => it.routine) + blocked.map(it => it.routine)
+
+  require is_permutation(
+    listed,
+    routines.filter(it => not readiness.can_perform(it, lineup, memory)),
+  )
+  require every practice in practices { practice.is_quickest(lineup, memory, evening) }
+  require every waiting in blocked { is_out_of_reach(waiting.routine, lineup, memory, evening) }
+  require every others: List<Bool> {
+    if others.size == practices.size
+        and knapsack.minutes_of(items_of(practices), others) <= evening.minutes {
+      knapsack.gain_of(items_of(practices), others) <= gain
+    }
+  }
+
+  claim every rival: List<Attempt> {
+    if is_rival(rival, routines, lineup, memory, evening) {
+      rival.sum(it => Int(it.routine.length)) <= gain
+    }
+  } by {
+    prove every attempt in rival { listed.has(attempt.routine) }
+    prove every attempt in rival {
+      any practice in practices { practice.routine == attempt.routine }
+    }
+
+    prove are_matched(rival, practices, memory)
+    picks_do_as_well(rival, practices, memory)
+    prove knapsack.minutes_of(items_of(practices), picks_for(rival, practices)) <= evening.minutes
+    prove knapsack.gain_of(items_of(practices), picks_for(rival, practices)) <= gain
+  }
+}
