@@ -179,6 +179,8 @@ pub fn Board.name_of(self, id: DancerId) -> Text { @dancer(id)?.name else "Someo
 pub fn Board.routine(self, id: RoutineId) -> Routine? { @routines.first_where(it => it.id == id) }
 
 pub fn Board.part_name(self, id: PartId) -> PartName? {
+  claim if any routine in @routines { routine.has_part(id) } { result is not none }
+
   for routine in @routines {
     if routine.parts.first_where(it => it.id == id) is some(part) {
       return PartName { routine: routine.name, part: part.name }
@@ -243,6 +245,14 @@ pub fn Board.remove_routine(edit self, id: RoutineId) {
 }
 
 pub fn Board.mark(edit self, id: RoutineId, stage: Stage) {
+  claim identical(self, Board { ..old self, routines: @routines })
+    and @routines.size == old @routines.size
+  claim if (old @routines).all_distinct(it => it.id) {
+    every at, was in old @routines {
+      @routines[at] == if was.id == id { Routine { ..was, marked: stage } } else { was }
+    }
+  }
+
   if edit @routines.first_where(it => it.id == id) is some(routine) { routine.marked = stage }
 }
 

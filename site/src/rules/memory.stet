@@ -104,3 +104,17 @@ pub fn Memory.grip(self, dancer: DancerId, part: PartId) -> Grip {
 pub fn Memory.is_fresh_today(self, dancer: DancerId, part: PartId) -> Bool {
   @last_run(dancer, part) is some(last) and lasts_until(last, @today, @fresh_days)
 }
+
+// A rehearsal today that's all sharp makes fresh just what was run, and changes nothing else.
+pub proof fn a_sharp_night_refreshes(before: Memory, after: Memory, rehearsal: Rehearsal) {
+  require after.log == before.log + [rehearsal] and rehearsal.date == before.today
+  require after.today == before.today and after.day == before.day
+  require after.fresh_days == before.fresh_days
+  require every run in rehearsal.runs { run.outcome == :sharp }
+  claim every dancer: DancerId {
+    every part: PartId {
+      was_run = rehearsal.runs.has(logbook.Run { dancer, part, outcome: :sharp })
+      after.grip(dancer, part) == if was_run { :fresh } else { before.grip(dancer, part) }
+    }
+  }
+}

@@ -2,9 +2,12 @@
 import time { Date }
 import ./board { Board }
 import ./cards { Card }
-import ./crew { DancerId, PartId, RoutineId, Stage }
+import ./crew { DancerId, PartId, Routine, RoutineId, Stage }
 import ./logbook { Outcome, Rehearsal, RehearsalId, Run }
 import ./planner { Practice }
+import ./readiness
+
+part proofs/rehearsal_draft
 
 pub data Line { part: PartId, dancer: DancerId?, outcome: Outcome = :sharp }
 
@@ -24,13 +27,41 @@ pub data RehearsalDraft {
   note: Text = "",
 }
 
+// It has those who can come, and a section for each practice.
+spec fn RehearsalDraft.follows(self, practices: [Practice], board: Board) -> Bool {
+  (every dancer: DancerId {
+    @attended.has(dancer)
+      == (board.lineup.available.has(dancer) and not board.evening.absent.has(dancer))
+  })
+    and @sections.size == practices.size
+    and every at, practice in practices { @sections[at].follows(practice) }
+}
+
+// Each part is run sharp by whoever is called for it, and the routine ends up marked ready.
+spec fn Section.follows(self, practice: Practice) -> Bool {
+  @routine == practice.routine.id
+    and (if practice.routine.marked == :ready { @move_to is none } else { @move_to == :ready })
+    and @lines.size == practice.routine.parts.size
+    and every at, part in practice.routine.parts {
+      @lines[at] == Line {
+        part: part.id,
+        dancer: practice.calls.first_where(call => call.part == part)?.dancer,
+        outcome: :sharp,
+      }
+    }
+}
+
 // Today's rehearsal, as it would be if these practices all went to plan.
 pub fn from_plan(board: Board, practices: [Practice], today: Date) -> RehearsalDraft {
+  claim result.id is none and result.date == today and result.follows(practices, board)
+
   attended = board.lineup.available.difference(board.evening.absent)
   RehearsalDraft { date: today, attended, sections: practices.map(planned_section) }
 }
 
 fn planned_section(practice: Practice) -> Section {
+  claim result.follows(practice)
+
   routine = practice.routine
   lines = routine.parts.map(part => {
     Line { part: part.id, dancer: practice.calls.first_where(call => call.part == part)?.dancer }
@@ -89,14 +120,46 @@ pub fn Line.run(self, attended: Set<DancerId>) -> Run? {
   if attended.has(dancer) { Run { dancer, part: @part, outcome: @outcome } } else { none }
 }
 
+spec fn RehearsalDraft.has_line_for(self, run: Run) -> Bool {
+  any section in @sections {
+    section.lines.has(Line { part: run.part, dancer: run.dancer, outcome: run.outcome })
+  }
+}
+
 pub fn RehearsalDraft.runs(self) -> List<Run> {
   claim every run in result { @attended.has(run.dancer) }
+  claim every run: Run {
+    result.has(run) == (@attended.has(run.dancer) and @has_line_for(run))
+  }
 
   @sections.flat_map(section => section.lines).filter_map(line => line.run(@attended))
 }
 
+// It's dated, somebody ran something, and its dancers and parts are all on the board.
+spec fn RehearsalDraft.is_new_and_complete(self, board: Board, today: Date) -> Bool {
+  @id is none
+    and (@date is some(date) and date <= today)
+    and (any run: Run { @attended.has(run.dancer) and @has_line_for(run) })
+    and (every id in @attended {
+      any dancer in board.dancers { dancer.id == id }
+    })
+    and every run: Run {
+      if @has_line_for(run) {
+        any routine in board.routines { routine.has_part(run.part) }
+      }
+    }
+}
+
 // Says what has to be put right before this can be saved.
 pub fn RehearsalDraft.problem(self, board: Board, today: Date) -> Text? {
+  // A rehearsal can't be logged ahead of its day.
+  claim if result is none { @date is some(date) and date <= today }
+  claim if result is none and @id is some(id) {
+    any rehearsal in board.log { rehearsal.id == id }
+  }
+
+  claim if @is_new_and_complete(board, today) { result is none }
+
   was_deleted = @id is some(id) and board.log.all(it => it.id != id)
   if was_deleted or not board.can_name(@attended.keys(), @runs()) {
     return "The board has changed in another tab, so this can no longer be saved."
@@ -110,6 +173,17 @@ pub fn RehearsalDraft.problem(self, board: Board, today: Date) -> Text? {
   if @attended.is_empty() { return "Tick the dancers who came." }
   if @runs().is_empty() { return "Add a routine, and say who ran at least one part." }
   none
+}
+
+// Only a routine's mark changes, and it does just if a section moves it.
+spec fn are_moved(before: [Routine], after: [Routine], sections: [Section]) -> Bool {
+  after.size == before.size and every at, was in before {
+    now = after[at]
+    now == Routine { ..was, marked: now.marked }
+      and ((any section in sections { section.routine == was.id and section.move_to == now.marked })
+        or (now == was
+          and every section in sections { section.routine != was.id or section.move_to is none }))
+  }
 }
 
 pub fn RehearsalDraft.save(self, edit board: Board, today: Date) {
@@ -127,6 +201,15 @@ pub fn RehearsalDraft.save(self, edit board: Board, today: Date) {
     board.log.size == old board.log.size + 1 and (old board.log).is_prefix_of(board.log)
   }
 
+  // What's logged is what the form has.
+  claim if old board.has_sound_ids() and @id is none {
+    board.log.last() is some(added) and added.date == @date and added.runs == @runs()
+  }
+
+  claim identical(board.lineup, old board.lineup) and board.show == old board.show
+  claim if old board.has_sound_ids() { are_moved(old board.routines, board.routines, @sections) }
+
+  spec start = board
   id = @id else RehearsalId(board.new_id())
   attended = @attended.keys().sorted_by(dancer => Int(dancer))
   board.record(Rehearsal {
@@ -137,9 +220,49 @@ pub fn RehearsalDraft.save(self, edit board: Board, today: Date) {
     note: @note.trim(),
   })
 
-  for section in @sections {
+  spec logged = board
+  for at, section in @sections {
+    invariant identical(board.log, logged.log)
+      and identical(board.lineup, start.lineup)
+      and board.show == start.show
+    invariant if start.has_sound_ids() {
+      board.has_sound_ids() and are_moved(start.routines, board.routines, @sections[..at])
+    }
+
     if section.routine is some(routine) and section.move_to is some(stage) {
       board.mark(routine, stage)
     }
   }
+}
+
+// Logging the plan as it stands, all sharp, is accepted, and gives exactly the total that it
+// promised. This makes the calls that the page does, and is only here to be proved.
+pub fn is_promise_kept(before: Board, today: Date) -> Bool {
+  proved require before.has_sound_ids() and before.has_only_crew_in_lineup()
+  claim result
+
+  memory = before.memory(today)
+  plan = planner.plan(before.routines, before.lineup, memory, before.evening)
+  promised = readiness.ready_seconds(before.routines, before.lineup, memory) + plan.gain()
+  var after = copy before
+  if not plan.chosen.is_empty() {
+    draft = from_plan(before, plan.chosen, today)
+    proof {
+      chosen_are_planned(plan, before, memory)
+      the_form_has_the_calls(draft, plan.chosen, before, memory)
+    }
+
+    if draft.problem(before, today) is not none { return false }
+    draft.save(edit after, today)
+    proof practices_add_their_lengths(
+      draft,
+      plan.chosen,
+      before,
+      after,
+      memory,
+      after.memory(today),
+    )
+  }
+
+  readiness.ready_seconds(after.routines, after.lineup, after.memory(today)) == promised
 }
