@@ -1,6 +1,12 @@
+import json
 import test_tabs { css, open_tab }
 import ./rules/board
-import ./views/reading { column, ready_total }
+import ./rules/crew { Stage, clock_text }
+import ./rules/fixtures { march }
+import ./rules/plain
+import ./rules/readiness
+import ./rules/twists { ShortStory }
+import ./views/reading { cast, column, ready_total }
 
 with test_tabs
 
@@ -35,6 +41,60 @@ test "a captain takes a new crew from an empty board to a ready routine" {
   expect column(tab, "ready") == ["Shoeshine"] and ready_total(tab) == "3:00"
   expect tab.is_visible("Every routine is ready. Sharp sharp!")
     and not tab.is_visible("Add your dancers")
+}
+
+// The claims stop at the rules. This checks that the page hands them the right things, and draws
+// what they answer.
+test "on any board, the page shows the plain model's figures and keeps its promise" (
+  story: ShortStory,
+) {
+  set_time_limit(120s)
+  (saved, today) = (story.board(), march(1))
+  tab = open_tab("/")
+  tab.store(:local, "readiness-board", json.encode(saved))
+  tab.reload()
+
+  total = plain.total(saved, today)
+  expect ready_total(tab) == clock_text(total)
+  for stage in Stage.all {
+    routines = saved.routines.filter(it => plain.stage(saved, today, it) == stage)
+    expect column(tab, stage.name) == routines.map(it => it.name)
+  }
+
+  for routine in saved.routines {
+    picks = readiness.cast(routine, saved.lineup, saved.memory(today))
+    expect cast(tab, routine.name)
+      == picks.map(pick => if pick is some(id) { saved.name_of(id) } else { "Nobody" })
+  }
+
+  expect tab.texts(css(".effect")) == saved.dancers.map(dancer => {
+    effect_text(
+      plain.effect_of_tick(saved, today, dancer.id),
+      saved.lineup.available.has(dancer.id),
+    )
+  })
+
+  gain = plain.best_gain(saved, today)
+  expect tab.is_visible("Log this rehearsal") == (gain > 0)
+  if gain > 0 {
+    expect tab.texts(css("#planned-total")) == [clock_text(total + gain)]
+    tab.click("Log this rehearsal")
+    tab.click("Save rehearsal")
+    expect ready_total(tab) == clock_text(total + gain)
+  }
+}
+
+fn effect_text(seconds: Int, is_in: Bool) -> Text {
+  match (seconds, is_in) {
+    (0, true) => "covered"
+    (0, false) => "no gain"
+    (_, true) => "{signed(seconds)} if out"
+    (_, false) => "{signed(seconds)} if in"
+  }
+}
+
+fn signed(seconds: Int) -> Text {
+  if seconds < 0 { "−{clock_text(-seconds)}" } else { "+{clock_text(seconds)}" }
 }
 
 test "every screen fits a small phone" {

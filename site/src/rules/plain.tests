@@ -8,7 +8,7 @@ import ./fixtures { march }
 import ./logbook { Outcome }
 import ./planner { Minutes }
 import ./readiness
-import ./twists { DaysLater, Story }
+import ./twists { DaysLater, ShortStory }
 
 const to_learn = 25
 const to_brush_up = 10
@@ -117,7 +117,7 @@ pub fn best_gain(board: Board, today: Date) -> Int {
 }
 
 test "the cards, the total and the stakes agree with trying every cast" (
-  story: Story,
+  story: ShortStory,
   later: DaysLater,
 ) {
   (board, today) = (story.board(), march(1 + later))
@@ -140,7 +140,7 @@ test "the cards, the total and the stakes agree with trying every cast" (
 }
 
 test "the plan agrees with trying every cast and every choice of routines" (
-  story: Story,
+  story: ShortStory,
   minutes: Minutes,
   later: DaysLater,
 ) {

@@ -48,6 +48,9 @@ pub type Twist =
 pub type Start = sample | own(dancers: Which, numbers: [Number; 3], nights: [Night; 4])
 pub data Story { start: Start, twists: List<Twist> }
 
+// Trying every cast and every plan would take too long on a board that has grown large.
+pub type ShortStory = Story where it.twists.size <= 16
+
 pub fn Story.board(self) -> Board {
   var board = @start.board()
   for twist in @twists { apply(edit board, twist) }
