@@ -217,6 +217,10 @@ pub fn Board.rename_dancer(edit self, id: DancerId, name: Str) {
 }
 
 pub fn Board.remove_dancer(edit self, id: DancerId) {
+  // A dancer who has left can't be cast.
+  claim if (old @dancers).any(it => it.id == id) { not @lineup.available.has(id) }
+  claim if old @has_only_crew_in_lineup() { @has_only_crew_in_lineup() }
+
   at = @dancers.find_where(it => it.id == id) else return
   @former_dancers.push(@dancers.remove(at))
   @lineup.set_available(id, false)
@@ -224,6 +228,8 @@ pub fn Board.remove_dancer(edit self, id: DancerId) {
 
 // Adds the routine, or replaces the one that has its id.
 pub fn Board.save_routine(edit self, routine: Routine) {
+  claim @routines.has(routine)
+  claim every other in old @routines { other.id == routine.id or @routines.has(other) }
   claim if old @has_sound_ids()
       and routine.stands_apart(old @routines)
       and has_ids_up_to(routine, old @last_id) {

@@ -68,6 +68,18 @@ pub fn RoutineDraft.save(self, edit board: Board) {
   claim identical(board.log, old board.log)
   claim if old board.has_sound_ids() { board.has_sound_ids() }
 
+  // Editing a routine never moves it. A part that's kept has its id, and so its rehearsals, and any
+  // other has an id that this board has never given out.
+  claim any saved in board.routines {
+    (@id is none or saved.id == @id)
+      and saved.length == crew.parse_length(@length)
+      and saved.marked == ((old board).routine(saved.id)?.marked else Stage.learning)
+      and saved.parts.size == @parts.size
+      and every at, part in saved.parts {
+        if @parts[at].id is some(kept) { part.id == kept } else { Int(part.id) > old board.last_id }
+      }
+  }
+
   length = crew.parse_length(@length) else panic("a draft with a problem can't be saved")
   id = @id else RoutineId(board.new_id())
   var parts = List<Part>()
