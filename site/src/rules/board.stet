@@ -264,6 +264,8 @@ pub fn Board.mark(edit self, id: RoutineId, stage: Stage) {
 
 // Puts a routine just before another, or else last.
 pub fn Board.reorder(edit self, id: RoutineId, before: RoutineId?) {
+  claim is_permutation(@routines, old @routines)
+
   from = @routines.find_where(it => it.id == id) else return
   routine = @routines.remove(from)
   @routines.insert(@routines.find_where(it => it.id == before) else @routines.size, routine)

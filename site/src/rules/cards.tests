@@ -19,6 +19,13 @@ test "a card says why a part is empty" {
     == ["Wing needs Thabo, who can’t be in two places."]
 }
 
+test "a dancer who is away isn't named as being in two places" {
+  var board = trio()
+  board.lineup.set_available(sipho, false)
+  expect problems(board, [fresh(thabo, lead), rusty(thabo, wing), fresh(sipho, wing)])
+    == ["Wing needs Thabo, who can’t be in two places."]
+}
+
 test "a card names each dancer who isn't fresh" {
   var board = trio()
   expect problems(board, [fresh(thabo, lead), fresh(lerato, wing)]).is_empty()
@@ -63,6 +70,29 @@ test "what a card says of a dancer is true today" (story: Story, later: DaysLate
       expect it.problems.has("{who} is rusty on {part}.") == (grip == :rusty and not was_rough)
       expect it.problems.has("{who} will be rusty on {part} by the show.")
         == (grip == :fresh and spot.grip != :fresh)
+    }
+  }
+}
+
+test "what a card says of an empty part is true" (story: Story, later: DaysLater) {
+  board = story.board()
+  memory = board.memory(march(1 + later))
+  in_show = board.dancers.filter(it => board.lineup.available.has(it.id))
+  for routine in board.routines {
+    shown = card(board, memory, routine)
+    empty = shown.spots.filter(spot => spot.dancer is none).map(spot => spot.part)
+    first = empty.first() else continue
+    unknown = empty.filter(part => in_show.all(it => memory.last_run(it.id, part.id) is none))
+    if in_show.size < routine.parts.size {
+      needed = routine.parts.size.with_noun("dancer", "dancers")
+      expect shown.problems[0] == "Needs {needed}, and the lineup has {in_show.size}."
+    } else if not unknown.is_empty() {
+      expect shown.problems[0] == "Nobody available knows {join(unknown.map(it => it.name), "or")}."
+    } else {
+      knowing = in_show.filter(it => memory.last_run(it.id, first.id) is not none)
+      names = join(knowing.map(it => it.name), "or")
+      expect shown.problems[0] == "{first.name} needs {names}, who can’t be in two places."
+      expect knowing.all(dancer => shown.spots.any(spot => spot.dancer == dancer))
     }
   }
 }
