@@ -65,7 +65,6 @@ fn add_routine(edit board: Board, name: Str, length: Length, marked: Stage, part
   var parts = List<Part>()
   spec start = board
   for part in part_names {
-    invariant board.routines == start.routines and identical(board.log, start.log)
     invariant start.last_id <= board.last_id and parts.all_distinct(it => it.id)
     invariant every made in parts { start.last_id < Int(made.id) <= board.last_id }
 

@@ -53,8 +53,6 @@ pub fn cheapest(costs: [List<Size?>]) -> List<Int?> {
     if cost_at(costs, part, picks[part]) is none { none } else { some(picks[part]) }
   })
 
-  prove is_real_part(costs, picks, found)
-  prove is_allowed(costs, found)
   prove every others: List<Int?> {
     if is_allowed(costs, others) { is_as_good(costs, found, others) }
   } by {
@@ -93,6 +91,7 @@ fn auction(costs: [List<Int>]) -> List<Int> {
 
   var prices: List<List<Int>> = copy costs
   loop {
+    // However long the auction runs, a dancer's price rises equally for every part.
     invariant is_marked_up(costs, prices)
 
     match matching.fill(prices.map(row => best_buys(row))) {
@@ -118,11 +117,7 @@ fn raise(edit prices: List<List<Int>>, dancers: [Int], rise: Int) {
 fn raise_row(edit row: List<Int>, dancers: [Int], rise: Int) {
   claim is_raised(old row, row, dancers, rise)
 
-  for at, dancer in dancers {
-    invariant is_raised(old row, row, dancers[..at], rise)
-
-    row[dancer] += rise
-  }
+  for dancer in dancers { row[dancer] += rise }
 }
 
 fn best_buys(prices: [Int]) -> List<Int> {

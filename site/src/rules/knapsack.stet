@@ -67,11 +67,6 @@ fn take_or_leave(items: [Item], at: Size, best: [Choice], limit: Size) -> Choice
   Choice { picks: best[limit].picks + [false], gain: best[limit].gain }
 }
 
-pub proof fn taking_nothing(items: [Item], picks: [Bool]) {
-  require picks.size <= items.size and every pick in picks { not pick }
-  claim minutes_of(items, picks) == 0 and gain_of(items, picks) == 0
-}
-
 pub proof fn taking_one_more(items: [Item], picks: [Bool], at: Int) {
   spec more = picks.with_item_at(at, true)
 

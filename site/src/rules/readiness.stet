@@ -232,7 +232,6 @@ pub fn quickest_cast(
     if can_take { some(memory.grip(dancer, part.id).drill_minutes) } else { none }
   }))
 
-  prove is_priced(costs, dancers, routine, memory)
   positions = assignment.cheapest(costs)
   picks = positions.map(pick => pick.map(at => dancers[at]))
   proof positions_stand_for_dancers(costs, dancers, positions, picks, routine, memory)
@@ -242,7 +241,6 @@ pub fn quickest_cast(
     }
   } by {
     theirs = positions_of(rival, dancers)
-    prove assignment.is_allowed(costs, theirs)
     positions_stand_for_dancers(costs, dancers, theirs, rival, routine, memory)
     prove assignment.is_as_good(costs, positions, theirs)
   }

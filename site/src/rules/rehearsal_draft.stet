@@ -220,11 +220,7 @@ pub fn RehearsalDraft.save(self, edit board: Board, today: Date) {
     note: @note.trim(),
   })
 
-  spec logged = board
   for at, section in @sections {
-    invariant identical(board.log, logged.log)
-      and identical(board.lineup, start.lineup)
-      and board.show == start.show
     invariant if start.has_sound_ids() {
       board.has_sound_ids() and are_moved(start.routines, board.routines, @sections[..at])
     }

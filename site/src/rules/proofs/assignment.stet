@@ -55,11 +55,9 @@ proof fn best_buys_cost_least(costs: [List<Int>], prices: [List<Int>], picks: [I
   require every part in 0..picks.size { is_best_buy(prices[part], picks[part]) }
   claim sells_all(picks, costs.size) and is_best_sale(costs, picks)
 
-  prove sells_all(picks, costs.size)
   prove every others: List<Int> {
     if sells_all(others, costs.size) { total(costs, picks) <= total(costs, others) }
   } by {
-    markups_add_up(costs, prices, picks, picks.size)
     markups_add_up(costs, prices, others, picks.size)
     pigeonhole_in_range(picks, it => it, 0, costs.size)
     pigeonhole_in_range(others, it => it, 0, costs.size)
@@ -137,10 +135,7 @@ proof fn penalty_outweighs(costs: [List<Size?>], picks: [Int?], count: Int) {
     <= range_list(0, count).sum(part => paid(costs[part], picks[part]))
     < penalty_of(costs[..count])
 
-  if count > 0 {
-    penalty_outweighs(costs, picks, count - 1)
-    prove 0 <= paid(costs[count - 1], picks[count - 1]) <= costs[count - 1].sum(cost => cost else 0)
-  }
+  if count > 0 { penalty_outweighs(costs, picks, count - 1) }
 }
 
 // What the picks cost in the square, where each empty or imaginary part pays the penalty.
@@ -180,7 +175,6 @@ proof fn best_sale_is_best_cast(
   parts = range_list(0, square.size)
   rival = completed(others, square.size)
   sum_same(parts, part => charge(costs, found, part), part => entry(square, part, sale[part]))
-  prove total(square, sale) <= total(square, rival)
   prove every part in parts {
     entry(square, part, rival[part]) <= charge(costs, others, part)
   } by {
@@ -190,17 +184,13 @@ proof fn best_sale_is_best_cast(
   sum_le(parts, part => entry(square, part, rival[part]), part => charge(costs, others, part))
   charges_add_up(costs, found, square.size)
   charges_add_up(costs, others, square.size)
-  penalty_outweighs(costs, found, costs.size)
-  penalty_outweighs(costs, others, costs.size)
+
+  // So `found` is no dearer with its penalties, and one more of those would outweigh any saving.
   prove cost_of(costs, found) + penalty_of(costs) * gaps(found)
     <= cost_of(costs, others) + penalty_of(costs) * gaps(others)
+  penalty_outweighs(costs, others, costs.size)
 }
 
 proof fn no_pairing_costs_more(costs: [List<Size?>], part: Int, dancer: Int) {
   claim padded_cost(costs, part, dancer) <= penalty_of(costs)
-
-  if real_cost(costs, part, dancer) is some(real) {
-    prove real <= costs[part].sum(cost => cost else 0)
-    prove every row in costs { row.sum(cost => cost else 0) >= 0 }
-  }
 }

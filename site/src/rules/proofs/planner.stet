@@ -50,7 +50,6 @@ proof fn no_cast_is_quicker(
     whole = dancers.map(dancer => some(dancer))
     prove is_tonights_cast(whole, routine, lineup, memory, evening)
     prove readiness.gaps(whole) == 0
-    prove readiness.is_as_quick(picks, whole, routine, memory)
     drilling_of_a_whole_cast(whole, dancers, routine, memory)
   }
 }
@@ -103,8 +102,6 @@ proof fn picks_do_as_well(attempts: [Attempt], practices: [Practice], memory: Me
     if practices.find_where(it => it.routine == last.routine) is some(at) {
       knapsack.taking_one_more(items_of(practices), picks_for(rest, practices), at)
     }
-  } else {
-    knapsack.taking_nothing(items_of(practices), picks)
   }
 }
 
@@ -138,13 +135,9 @@ proof fn no_rival_gains_more(
     }
   } by {
     prove every attempt in rival { listed.has(attempt.routine) }
-    prove every attempt in rival {
-      any practice in practices { practice.routine == attempt.routine }
-    }
 
+    // The rival is no better than a choice among the plan's own practices, and `fit` tried those.
     prove are_matched(rival, practices, memory)
     picks_do_as_well(rival, practices, memory)
-    prove knapsack.minutes_of(items_of(practices), picks_for(rival, practices)) <= evening.minutes
-    prove knapsack.gain_of(items_of(practices), picks_for(rival, practices)) <= gain
   }
 }

@@ -31,11 +31,6 @@ proof fn casts_carry_over(routine: Routine, from: Lineup, to: Lineup, memory: Me
   }
 
   prove every part: PartId { from.pins.get(part) == to.pins.get(part) }
-  prove every part: PartId {
-    every dancer: DancerId {
-      from.allows(routine, part, dancer) == to.allows(routine, part, dancer)
-    }
-  }
 }
 
 // One of `stake`'s two trials is like the lineup, and the other is like it with the tick changed.
@@ -118,10 +113,6 @@ proof fn positions_stand_for_dancers(
   claim assignment.gaps(positions) == gaps(picks)
   claim assignment.cost_of(costs, positions) == drilling(picks, routine, memory)
 
-  prove every count in 0..picks.size + 1 {
-    assignment.gaps(positions[..count]) == gaps(picks[..count])
-  }
-
   sum_same(
     range_list(0, picks.size),
     at => assignment.paid(costs[at], positions[at]),
@@ -158,9 +149,7 @@ proof fn pins_are_filled(picks: [DancerId?], routine: Routine, lineup: Lineup, m
     }
   } by {
     if lineup.pinned(part.id) is some(holder) and picks[at] is none {
-      prove every other in 0..picks.size { picks[other] != holder }
       prove is_shown_cast(picks.with_item_at(at, holder), routine, lineup, memory)
-      prove gaps(picks.with_item_at(at, holder)) < gaps(picks)
     }
   }
 }
@@ -181,7 +170,5 @@ proof fn a_whole_cast_is_found(
   } by {
     whole = dancers.map(dancer => some(dancer))
     prove is_shown_cast(whole, routine, lineup, memory)
-    prove gaps(whole) == 0
-    prove every pick in picks { pick is not none }
   }
 }

@@ -25,13 +25,8 @@ proof fn chosen_are_planned(plan: planner.Plan, board: Board, memory: Memory) {
 
   claim are_planned(plan.chosen, board, memory)
 
-  prove waiting.all_distinct(it => it)
   permutation_distinct(listed, waiting, it => it)
-  prove every at, practice in plan.chosen {
-    offered[at] == practice and listed[at] == practice.routine
-  }
 
-  prove plan.chosen.all_distinct(it => it.routine)
   prove every practice in plan.chosen { waiting.has(practice.routine) }
 }
 
@@ -54,10 +49,6 @@ proof fn section_has_each_call(section: Section, practice: Practice, board: Boar
     section.lines.has(Line { part: call.part.id, dancer: call.dancer, outcome: :sharp })
       and board.lineup.available.has(call.dancer)
       and not board.evening.absent.has(call.dancer)
-  }
-
-  prove every one in practice.calls {
-    every other in practice.calls { one.part != other.part or one.dancer == other.dancer }
   }
 
   prove every call in practice.calls { practice.routine.parts.has(call.part) }
@@ -97,11 +88,6 @@ proof fn somebody_is_called(practice: Practice, board: Board, memory: Memory) {
   prove every dancers: List<DancerId> {
     if planner.can_practice(dancers, practice.routine, board.lineup, memory, board.evening) {
       any dancer in dancers { not board.evening.absent.has(dancer) }
-    }
-  } by {
-    prove if every dancer in dancers { board.evening.absent.has(dancer) } {
-      board.evening.absent.has(dancers[0])
-        and readiness.is_cast(dancers, practice.routine, board.lineup, memory, :fresh)
     }
   }
 }
@@ -170,7 +156,6 @@ proof fn a_practiced_routine_is_ready(
       readiness.is_cast(dancers, now, board.lineup, later, :fresh)
     }
   } by {
-    prove every at in 0..dancers.size { later.grip(dancers[at], now.parts[at].id) == :fresh }
     prove every at in 0..dancers.size { board.lineup.allows(now, now.parts[at].id, dancers[at]) }
   }
 }
@@ -221,11 +206,8 @@ proof fn each_routine_adds_its_part(
 
   prove every practice in practices { practice.routine.id != was.id or practice.routine == was }
   if practices.find_where(it => it.routine == was) is some(found) {
-    prove draft.sections[found].follows(practices[found])
-    prove now[at].marked == :ready
     a_practiced_routine_is_ready(practices[found], now[at], runs, board, memory, later)
   } else {
-    prove every section in draft.sections { section.routine != was.id }
     prove every practice in practices {
       every part in was.parts { not practice.routine.has_part(part.id) }
     }
@@ -271,7 +253,6 @@ proof fn practices_add_their_lengths(
 
   chosen = practices.map(it => it.routine)
   a_sharp_night_refreshes(memory, later, night)
-  prove is_refreshed(memory, later, night.runs)
   prove every count in 0..after.routines.size + 1 {
     readiness.performable_seconds(after.routines[..count], before.lineup, later)
       == readiness.performable_seconds(before.routines[..count], before.lineup, memory)
