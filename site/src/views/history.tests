@@ -89,3 +89,14 @@ test "the search finds the rehearsals of a routine" {
   tab.type(css("#logbook input[type=search]"), "two hats")
   expect dates(tab) == ["Feb 27, 2027", "Feb 10, 2027"]
 }
+
+test "a correction doesn't bring back a dancer whom another tab has marked as absent" {
+  (tab, other) = (open_logbook(), open_logbook())
+  tab.click("Correct Feb 27, 2027")
+  for target in ["Correct Feb 27, 2027", "Naledi came", "Save rehearsal"] { other.click(target) }
+
+  tab.type("Note", "Short night")
+  tab.click("Save rehearsal")
+  expect other.texts(css(".came"))[0] == "Thabo, Lerato, Sipho" and ready_total(other) == "2:45"
+  expect tab.is_visible("The board has changed in another tab, so this can no longer be saved.")
+}

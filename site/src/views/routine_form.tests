@@ -84,3 +84,16 @@ test "an edit doesn't bring back a part that another tab has dropped, with its o
   expect cast(other, "Two Hats") == ["Thabo"]
   expect tab.is_visible("The board has changed in another tab, so this can no longer be saved.")
 }
+
+test "an edit doesn't drop a part that another tab has added" {
+  (tab, other) = (open_tab("/"), open_tab("/"))
+  for target in ["Open Two Hats", "Edit"] { tab.click(target) }
+  for target in ["Open Two Hats", "Edit", "Add a part"] { other.click(target) }
+  other.type("Part 3", "Echo")
+  other.click("Save routine")
+
+  tab.type("Length (m:ss)", "2:00")
+  tab.click("Save routine")
+  expect cast(other, "Two Hats") == ["Thabo", "Naledi", "Nobody"]
+  expect tab.is_visible("The board has changed in another tab, so this can no longer be saved.")
+}

@@ -148,3 +148,14 @@ test "a card doesn't call a dancer rusty two days after a sharp run" {
   edit_show(tab, "Date", "2027-03-15")
   expect problems(tab, "cleaning")[0] == "Lerato will be rusty on Door by the show."
 }
+
+test "renaming the show doesn't put back a date that another tab has changed" {
+  (tab, other) = (open_tab("/"), open_tab("/"))
+  tab.click("Edit show")
+  edit_show(other, "Date", "2027-03-12")
+
+  tab.type("Name", "Street Jam")
+  tab.click("Save show")
+  expect other.is_visible("Friday, Mar 12 · in 11 days")
+  expect tab.is_visible("The board has changed in another tab, so this can no longer be saved.")
+}
