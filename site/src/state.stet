@@ -93,7 +93,7 @@ fn rewrite(step: Str, make_change: pure fn(edit Board)) {
 
 pub fn save_rehearsal(draft: RehearsalDraft) {
   date = @today
-  step = if draft.id is none { "logging a rehearsal" } else { "correcting a rehearsal" }
+  step = if draft.original is none { "logging a rehearsal" } else { "correcting a rehearsal" }
   rewrite(step, saved => draft.save(edit saved, date))
 }
 

@@ -11,6 +11,9 @@ import ./readiness
 
 part proofs/board
 
+pub const changed_elsewhere =
+  "The board has changed in another tab, so this can no longer be saved."
+
 pub type SlotMinutes = Int where 1 <= it <= 240, "Give a number of minutes from 1 to 240."
 
 pub data Show {

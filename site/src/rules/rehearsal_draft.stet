@@ -1,6 +1,6 @@
 // A rehearsal while it's being written up. Nothing reaches the log until it's saved.
 import time { Date }
-import ./board { Board }
+import ./board { Board, changed_elsewhere }
 import ./cards { Card }
 import ./crew { DancerId, PartId, Routine, RoutineId, Stage }
 import ./logbook { Outcome, Rehearsal, RehearsalId, Run }
@@ -20,7 +20,8 @@ pub data Section {
 }
 
 pub data RehearsalDraft {
-  id: RehearsalId? = none,
+  // The rehearsal that's being corrected, as it was when the form was opened.
+  original: Rehearsal? = none,
   date: Date?,
   attended: Set<DancerId>,
   sections: List<Section>,
@@ -53,7 +54,7 @@ spec fn Section.follows(self, practice: Practice) -> Bool {
 
 // Today's rehearsal, as it would be if these practices all went to plan.
 pub fn from_plan(board: Board, practices: [Practice], today: Date) -> RehearsalDraft {
-  claim result.id is none and result.date == today and result.follows(practices, board)
+  claim result.original is none and result.date == today and result.follows(practices, board)
 
   attended = board.lineup.available.difference(board.evening.absent)
   RehearsalDraft { date: today, attended, sections: practices.map(planned_section) }
@@ -74,7 +75,7 @@ fn planned_section(practice: Practice) -> Section {
 // Reopens a rehearsal, to correct it.
 pub fn from_log(board: Board, rehearsal: Rehearsal) -> RehearsalDraft {
   RehearsalDraft {
-    id: rehearsal.id,
+    original: rehearsal,
     date: rehearsal.date,
     attended: Set.of(rehearsal.attended),
     sections: sections_of(board, rehearsal.runs),
@@ -137,7 +138,7 @@ pub fn RehearsalDraft.runs(self) -> List<Run> {
 
 // It's dated, somebody ran something, and its dancers and parts are all on the board.
 spec fn RehearsalDraft.is_new_and_complete(self, board: Board, today: Date) -> Bool {
-  @id is none
+  @original is none
     and (@date is some(date) and date <= today)
     and (any run: Run { @attended.has(run.dancer) and @has_line_for(run) })
     and (every id in @attended {
@@ -154,16 +155,12 @@ spec fn RehearsalDraft.is_new_and_complete(self, board: Board, today: Date) -> B
 pub fn RehearsalDraft.problem(self, board: Board, today: Date) -> Text? {
   // A rehearsal can't be logged ahead of its day.
   claim if result is none { @date is some(date) and date <= today }
-  claim if result is none and @id is some(id) {
-    any rehearsal in board.log { rehearsal.id == id }
-  }
+  claim if result is none and @original is some(original) { board.log.has(original) }
 
   claim if @is_new_and_complete(board, today) { result is none }
 
-  was_deleted = @id is some(id) and board.log.all(it => it.id != id)
-  if was_deleted or not board.can_name(@attended.keys(), @runs()) {
-    return "The board has changed in another tab, so this can no longer be saved."
-  }
+  is_stale = @original is some(original) and not board.log.has(original)
+  if is_stale or not board.can_name(@attended.keys(), @runs()) { return changed_elsewhere }
 
   date = @date else return "Give the date of the rehearsal."
   if date > today {
@@ -196,13 +193,18 @@ pub fn RehearsalDraft.save(self, edit board: Board, today: Date) {
 
   claim if old board.has_sound_ids() { board.has_sound_ids() }
 
+  // A correction writes over nothing but what its form was opened with.
+  claim if old board.has_sound_ids() {
+    every was in old board.log { board.log.has(was) or was == @original }
+  }
+
   // A new rehearsal never takes the place of an old one.
-  claim if old board.has_sound_ids() and @id is none {
+  claim if old board.has_sound_ids() and @original is none {
     board.log.size == old board.log.size + 1 and (old board.log).is_prefix_of(board.log)
   }
 
   // What's logged is what the form has.
-  claim if old board.has_sound_ids() and @id is none {
+  claim if old board.has_sound_ids() and @original is none {
     board.log.last() is some(added) and added.date == @date and added.runs == @runs()
   }
 
@@ -210,7 +212,7 @@ pub fn RehearsalDraft.save(self, edit board: Board, today: Date) {
   claim if old board.has_sound_ids() { are_moved(old board.routines, board.routines, @sections) }
 
   spec start = board
-  id = @id else RehearsalId(board.new_id())
+  id = @original?.id else RehearsalId(board.new_id())
   attended = @attended.keys().sorted_by(dancer => Int(dancer))
   board.record(Rehearsal {
     id,

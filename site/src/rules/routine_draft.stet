@@ -1,13 +1,14 @@
 // A routine while it's being added or edited.
 import unicode
-import ./board { Board }
+import ./board { Board, changed_elsewhere }
 import ./crew { Part, PartId, Routine, RoutineId, Stage }
 
 // A part that has an id keeps it through a change of name, and so keeps its rehearsals.
 pub data PartDraft { id: PartId? = none, name: Text = "" }
 
 pub data RoutineDraft {
-  id: RoutineId? = none,
+  // The routine as it was when the form was opened, or none for a new one.
+  original: Routine? = none,
   name: Text = "",
   length: Text = "3:00",
   parts: List<PartDraft>,
@@ -20,18 +21,20 @@ pub fn blank() -> RoutineDraft {
 pub fn from_routine(routine: Routine) -> RoutineDraft {
   parts = routine.parts.map(part => PartDraft { id: part.id, name: part.name })
   RoutineDraft {
-    id: routine.id,
+    original: routine,
     name: routine.name,
     length: crew.clock_text(routine.length),
     parts,
   }
 }
 
-// Whether the routine is still on the board, with each of the parts that this draft keeps.
+// Whether the routine is still on the board as it was, with each of the parts that this draft
+// keeps. It may have been moved, since saving leaves its mark alone.
 fn RoutineDraft.is_up_to_date(self, board: Board) -> Bool {
-  id = @id else return @parts.all(part => part.id is none)
-  routine = board.routine(id) else return false
-  @parts.all(part => if part.id is some(kept) { routine.has_part(kept) } else { true })
+  original = @original else return @parts.all(part => part.id is none)
+  routine = board.routine(original.id) else return false
+  routine == Routine { ..original, marked: routine.marked }
+    and @parts.all(part => if part.id is some(kept) { routine.has_part(kept) } else { true })
 }
 
 fn RoutineDraft.keeps_no_part_twice(self) -> Bool {
@@ -42,13 +45,13 @@ fn RoutineDraft.keeps_no_part_twice(self) -> Bool {
 
 // Says what has to be put right before this can be saved.
 pub fn RoutineDraft.problem(self, board: Board) -> Text? {
-  if not @is_up_to_date(board) {
-    return "The board has changed in another tab, so this can no longer be saved."
-  }
+  if not @is_up_to_date(board) { return changed_elsewhere }
 
   name = unicode.name_key(@name)
   if name.is_empty() { return "Give the routine a name." }
-  if board.routines.any(other => other.id != @id and unicode.name_key(other.name) == name) {
+  if board.routines.any(
+    other => other.id != @original?.id and unicode.name_key(other.name) == name
+  ) {
     return "Another routine has that name."
   }
 
@@ -68,10 +71,18 @@ pub fn RoutineDraft.save(self, edit board: Board) {
   claim identical(board.log, old board.log)
   claim if old board.has_sound_ids() { board.has_sound_ids() }
 
+  // It writes over nothing but what its form was opened with.
+  claim if old board.has_sound_ids() {
+    every was in old board.routines {
+      board.routines.has(was)
+        or (@original is some(original) and was == Routine { ..original, marked: was.marked })
+    }
+  }
+
   // Editing a routine never moves it. A part that's kept has its id, and so its rehearsals, and any
   // other has an id that this board has never given out.
   claim any saved in board.routines {
-    (@id is none or saved.id == @id)
+    (@original is none or saved.id == @original?.id)
       and saved.length == crew.parse_length(@length)
       and saved.marked == ((old board).routine(saved.id)?.marked else Stage.learning)
       and saved.parts.size == @parts.size
@@ -81,7 +92,7 @@ pub fn RoutineDraft.save(self, edit board: Board) {
   }
 
   length = crew.parse_length(@length) else panic("a draft with a problem can't be saved")
-  id = @id else RoutineId(board.new_id())
+  id = @original?.id else RoutineId(board.new_id())
   var parts = List<Part>()
   spec start = board
   for at, part in @parts {

@@ -40,7 +40,7 @@ view RehearsalForm(start: RehearsalDraft) {
   live dancers = Set.of(state.board.dancers.map(it => it.id)).union(start.attended).keys()
 
   <FormDialog
-    title={if start.id is none { "How did it go?" } else { "Correct a rehearsal" }}
+    title={if start.original is none { "How did it go?" } else { "Correct a rehearsal" }}
     save_label="Save rehearsal"
     problem={@draft.problem(state.board, state.today)}
     is_changed={@draft != start}

@@ -10,7 +10,7 @@ pub fn open_new() { @opened = routine_draft.blank() }
 pub fn open(routine: Routine) { @opened = routine_draft.from_routine(routine) }
 
 fn save(draft: RoutineDraft) {
-  step = if draft.id is none { "adding a routine" } else { "editing a routine" }
+  step = if draft.original is none { "adding a routine" } else { "editing a routine" }
   state.change(step, board => draft.save(edit board))
   @opened = none
 }
@@ -28,7 +28,7 @@ view RoutineForm(start: RoutineDraft) {
   }
 
   <FormDialog
-    title={if start.id is none { "Add a routine" } else { "Edit the routine" }}
+    title={if start.original is none { "Add a routine" } else { "Edit the routine" }}
     save_label="Save routine"
     problem={@draft.problem(state.board)}
     is_changed={@draft != start}
@@ -62,7 +62,7 @@ view RoutineForm(start: RoutineDraft) {
       <button type="button" class="small add" on.click={add_part()}>
         <Icon name={icons.plus}/>"Add a part"
       </button>
-      if start.id is not none {
+      if start.original is not none {
         <small class="muted">
           "A part that you rename keeps its rehearsals. A new one has to be learned."
         </small>

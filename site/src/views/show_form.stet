@@ -1,5 +1,5 @@
-import unicode
 import ../rules/board { Show }
+import ../rules/show_draft { ShowDraft }
 import ../state
 import ./form_dialog { FormDialog }
 
@@ -7,8 +7,8 @@ var opened: Show? = none
 
 pub fn open() { @opened = state.board.show }
 
-fn save(show: Show) {
-  state.change("editing the show", it => it.show = Show { ..show, name: unicode.trim(show.name) })
+fn save(draft: ShowDraft) {
+  state.change("editing the show", board => draft.save(edit board))
   @opened = none
 }
 
@@ -19,6 +19,7 @@ pub view ShowDialog() {
 view ShowForm(start: Show) {
   var show = copy start
 
+  live draft = ShowDraft { original: start, show: @show }
   live judged_day = if @show.is_judged_on_its_day(state.today) {
     "on the day of the show"
   } else {
@@ -28,9 +29,9 @@ view ShowForm(start: Show) {
   <FormDialog
     title="The show"
     save_label="Save show"
-    problem={if unicode.trim(@show.name).is_empty() { "Give the show a name." } else { none }}
+    problem={@draft.problem(state.board)}
     is_changed={@show != start}
-    on.save={save(@show)}
+    on.save={save(@draft)}
     on.close={@opened = none}
   >
     <div class="field-pair">
