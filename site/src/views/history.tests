@@ -100,3 +100,17 @@ test "a correction doesn't bring back a dancer whom another tab has marked as ab
   expect other.texts(css(".came"))[0] == "Thabo, Lerato, Sipho" and ready_total(other) == "2:45"
   expect tab.is_visible("The board has changed in another tab, so this can no longer be saved.")
 }
+
+// Undo hands the first rehearsal's id back, so the second one gets it.
+test "a yes doesn't delete a different rehearsal, which another tab has logged meanwhile" {
+  (tab, other) = (open_logbook(), open_tab("/"))
+  for target in ["Log this rehearsal", "Save rehearsal"] { other.click(target) }
+  tab.click("Delete Mar 1, 2027")
+  for target in ["Undo", "Log this rehearsal"] { other.click(target) }
+  other.type("Date", "2027-02-28")
+  other.click("Save rehearsal")
+
+  tab.click("Delete")
+  expect dates(tab)[0] == "Feb 28, 2027"
+  expect tab.is_visible("The board has changed in another tab, so nothing was removed.")
+}

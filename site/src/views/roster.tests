@@ -39,3 +39,17 @@ test "a dancer who leaves is out of every cast, and still in the logbook" {
   tab.click("Logbook")
   expect tab.texts(css(".came"))[0] == "Thabo, Lerato, Sipho, Naledi"
 }
+
+test "a yes doesn't remove a different dancer, whom another tab has added meanwhile" {
+  (tab, other) = (open_crew(), open_crew())
+  other.type("New dancer’s name", "Palesa")
+  other.click("Add dancer")
+  tab.click("Remove Palesa")
+  other.click("Undo")
+  other.type("New dancer’s name", "Ayanda")
+  other.click("Add dancer")
+
+  tab.click("Remove")
+  expect tab.count(css(".roster li")) == 8 and tab.is_checked("Ayanda is in the show")
+  expect tab.is_visible("The board has changed in another tab, so nothing was removed.")
+}
