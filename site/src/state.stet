@@ -6,7 +6,7 @@ import extra/undo { History }
 import ./rules/board { Board }
 import ./rules/cards { card }
 import ./rules/lineup { Lineup }
-import ./rules/logbook { RehearsalId }
+import ./rules/logbook { Rehearsal }
 import ./rules/planner
 import ./rules/readiness
 import ./rules/rehearsal_draft { RehearsalDraft }
@@ -97,8 +97,8 @@ pub fn save_rehearsal(draft: RehearsalDraft) {
   rewrite(step, saved => draft.save(edit saved, date))
 }
 
-pub fn delete_rehearsal(id: RehearsalId) {
-  rewrite("deleting a rehearsal", saved => saved.erase(id))
+pub fn delete_rehearsal(rehearsal: Rehearsal) {
+  rewrite("deleting a rehearsal", saved => saved.erase(rehearsal))
 }
 
 pub fn replace_board(next: Board) {

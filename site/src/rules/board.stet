@@ -219,14 +219,16 @@ pub fn Board.rename_dancer(edit self, id: DancerId, name: Str) {
   if edit @dancers.first_where(it => it.id == id) is some(dancer) { dancer.name = name }
 }
 
-pub fn Board.remove_dancer(edit self, id: DancerId) {
+pub fn Board.remove_dancer(edit self, dancer: Dancer) {
+  claim every other in old @dancers { other == dancer or @dancers.has(other) }
+
   // A dancer who has left can't be cast.
-  claim if (old @dancers).any(it => it.id == id) { not @lineup.available.has(id) }
+  claim if (old @dancers).has(dancer) { not @lineup.available.has(dancer.id) }
   claim if old @has_only_crew_in_lineup() { @has_only_crew_in_lineup() }
 
-  at = @dancers.find_where(it => it.id == id) else return
+  at = @dancers.find_where(it => it.id == dancer.id) else return
   @former_dancers.push(@dancers.remove(at))
-  @lineup.set_available(id, false)
+  @lineup.set_available(dancer.id, false)
 }
 
 // Adds the routine, or replaces the one that has its id.
@@ -240,14 +242,16 @@ pub fn Board.save_routine(edit self, routine: Routine) {
   }
 
   at = @routines.find_where(it => it.id == routine.id) else @routines.size
-  @remove_routine(routine.id)
+  if @routine(routine.id) is some(replaced) { @remove_routine(replaced) }
   @former_parts.retain((part, _) => not routine.has_part(part))
   @routines.insert(at, routine)
 }
 
-pub fn Board.remove_routine(edit self, id: RoutineId) {
-  at = @routines.find_where(it => it.id == id) else return
-  routine = @routines.remove(at)
+pub fn Board.remove_routine(edit self, routine: Routine) {
+  claim every other in old @routines { other == routine or @routines.has(other) }
+
+  at = @routines.find_where(it => it.id == routine.id) else return
+  _ = @routines.remove(at)
   for part in routine.parts {
     @former_parts[part.id] = PartName { routine: routine.name, part: part.name }
   }
@@ -288,8 +292,8 @@ pub fn Board.record(edit self, rehearsal: Rehearsal) {
   }
 }
 
-pub fn Board.erase(edit self, id: RehearsalId) {
-  claim @log == (old @log).filter(it => it.id != id)
+pub fn Board.erase(edit self, rehearsal: Rehearsal) {
+  claim @log == (old @log).filter(it => it != rehearsal)
 
-  @log.retain(it => it.id != id)
+  @log.retain(it => it.id != rehearsal.id)
 }

@@ -31,7 +31,7 @@ test "a dancer who leaves is still named, and a namesake doesn't inherit their p
   var board = Board()
   first = board.add_dancer("Thabo")
   board.record(fresh(first, lead))
-  board.remove_dancer(first)
+  board.remove_dancer(Dancer { id: first, name: "Thabo" })
   expect board.dancer(first)?.name == "Thabo" and board.lineup.dancers().is_empty()
 
   second = board.add_dancer("Thabo")

@@ -33,8 +33,8 @@ test "the promise holds for a show on either side of a sharp run's last day" {
 
 test "reopening a rehearsal and saving it changes nothing, even once its people have gone" {
   var board = sample.crew(march(1))
-  board.remove_dancer(board.dancers[0].id)
-  board.remove_routine(board.routines[0].id)
+  board.remove_dancer(board.dancers[0])
+  board.remove_routine(board.routines[0])
   before = copy board
   for rehearsal in before.log { from_log(board, rehearsal).save(edit board, march(1)) }
   expect board == before

@@ -101,7 +101,9 @@ pub fn apply(edit board: Board, twist: Twist) {
     :rename_dancer(who) => if pick(dancers, who) is some(id) {
       board.rename_dancer(id, new_name(board))
     }
-    :remove_dancer(who) => if pick(dancers, who) is some(id) { board.remove_dancer(id) }
+    :remove_dancer(who) => if pick(board.dancers, who) is some(dancer) {
+      board.remove_dancer(dancer)
+    }
     :add_routine(number) => add_routine(edit board, number)
     :edit_routine(at, length, dropped_part, adds_part) => if pick(routines, at) is some(routine) {
       var draft = RoutineDraft { ..routine_draft.from_routine(routine), length: clock_text(length) }
@@ -112,8 +114,8 @@ pub fn apply(edit board: Board, twist: Twist) {
 
       if draft.problem(board) is none { draft.save(edit board) }
     }
-    :drop_routine(at) => if pick(routines, at) is some(routine) { board.remove_routine(routine.id) }
-    :delete(at) => if pick(board.log, at)?.id is some(id) { board.erase(id) }
+    :drop_routine(at) => if pick(routines, at) is some(routine) { board.remove_routine(routine) }
+    :delete(at) => if pick(board.log, at) is some(rehearsal) { board.erase(rehearsal) }
     :log(_) | :log_plan | :correct(_, _) => if draft_for(board, twist) is some(draft) {
       draft.save(edit board, march(21))
     }

@@ -5,7 +5,7 @@ import time { Date }
 import extra/data_table { DataTable }
 import widgets/dialog
 import ../rules/board { Board }
-import ../rules/logbook { Rehearsal, RehearsalId }
+import ../rules/logbook { Rehearsal }
 import ../rules/rehearsal_draft { sections_of }
 import ../state
 import ./rehearsal_form
@@ -25,7 +25,7 @@ fn entry_for(board: Board, rehearsal: Rehearsal) -> Entry {
   }
 }
 
-action ask_to_delete(id: RehearsalId, date: Text) {
+action ask_to_delete(rehearsal: Rehearsal, date: Text) {
   skip if running
 
   detail = "Its runs will stop counting, so routines may slide back."
@@ -35,7 +35,7 @@ action ask_to_delete(id: RehearsalId, date: Text) {
     accept: "Delete",
     is_destructive: true,
   ) {
-    state.delete_rehearsal(id)
+    state.delete_rehearsal(rehearsal)
   }
 }
 
@@ -102,7 +102,7 @@ view Actions(rehearsal: Rehearsal) {
     class="ghost icon"
     aria-label="Delete {@date}"
     data-tip="Delete"
-    on.click={ask_to_delete(rehearsal.id, @date)}
+    on.click={ask_to_delete(rehearsal, @date)}
   >
     <Icon name={icons.trash_2}/>
   </button>

@@ -25,7 +25,7 @@ action ask_to_remove(dancer: Dancer) {
     accept: "Remove",
     is_destructive: true,
   ) {
-    state.change("removing a dancer", board => board.remove_dancer(dancer.id))
+    state.change("removing a dancer", board => board.remove_dancer(dancer))
   }
 }
 

@@ -27,7 +27,7 @@ action ask_to_drop(routine: Routine) {
   detail = "It will leave the board. The logbook will keep its rehearsals."
   if await dialog.confirm("Drop {routine.name}?", detail, accept: "Drop it", is_destructive: true) {
     @opened = none
-    state.change("dropping a routine", board => board.remove_routine(routine.id))
+    state.change("dropping a routine", board => board.remove_routine(routine))
   }
 }
 
