@@ -55,8 +55,8 @@ task catch_up_on_waking {
 }
 
 // Every change that isn't about the log goes through here. `step` says what it is, for Undo and
-// Redo to report.
-pub fn change(step: Str, make_change: pure fn(edit Board)) {
+// Redo to report. Returns false if it changed nothing.
+pub fn change(step: Str, make_change: pure fn(edit Board)) -> ignorable Bool {
   remember(step, @store.change(saved => keeping_the_log(edit saved, make_change)))
 }
 
@@ -71,10 +71,11 @@ fn keeping_the_log(edit saved: Board, make_change: pure fn(edit Board)) -> Board
   was
 }
 
-fn remember(step: Str, before: Board) {
-  if before == @store.value { return }
+fn remember(step: Str, before: Board) -> Bool {
+  if before == @store.value { return false }
   @history.record(Version { board: before, step: @last_step })
   @last_step = step
+  true
 }
 
 // The change is only handed the lineup, so trying one out can't reach the log.
@@ -83,7 +84,7 @@ pub fn change_lineup(make_change: pure fn(edit Lineup)) {
 }
 
 // This can change the log. app.stet says which controls lead to the three functions that call it.
-fn rewrite(step: Str, make_change: pure fn(edit Board)) {
+fn rewrite(step: Str, make_change: pure fn(edit Board)) -> ignorable Bool {
   remember(step, @store.change(saved => {
     was = copy saved
     make_change(edit saved)
@@ -97,7 +98,7 @@ pub fn save_rehearsal(draft: RehearsalDraft) {
   rewrite(step, saved => draft.save(edit saved, date))
 }
 
-pub fn delete_rehearsal(rehearsal: Rehearsal) {
+pub fn delete_rehearsal(rehearsal: Rehearsal) -> Bool {
   rewrite("deleting a rehearsal", saved => saved.erase(rehearsal))
 }
 

@@ -128,7 +128,8 @@ pub fn Board.can_name(self, attended: [DancerId], runs: [Run]) -> Bool {
   attended.all(id => @dancer(id) is not none) and runs.all(run => @part_name(run.part) is not none)
 }
 
-// Ids are never used again, so nobody inherits the practice of someone who has left.
+// A board never gives out an id twice, so nobody inherits the practice of someone who has left. But
+// after Undo or a restore an id can name something else, so it isn't enough to keep through a wait.
 pub fn Board.new_id(edit self) -> Int {
   @last_id += 1
   @last_id
@@ -226,7 +227,7 @@ pub fn Board.remove_dancer(edit self, dancer: Dancer) {
   claim if (old @dancers).has(dancer) { not @lineup.available.has(dancer.id) }
   claim if old @has_only_crew_in_lineup() { @has_only_crew_in_lineup() }
 
-  at = @dancers.find_where(it => it.id == dancer.id) else return
+  at = @dancers.find(dancer) else return
   @former_dancers.push(@dancers.remove(at))
   @lineup.set_available(dancer.id, false)
 }
@@ -250,7 +251,7 @@ pub fn Board.save_routine(edit self, routine: Routine) {
 pub fn Board.remove_routine(edit self, routine: Routine) {
   claim every other in old @routines { other == routine or @routines.has(other) }
 
-  at = @routines.find_where(it => it.id == routine.id) else return
+  at = @routines.find(routine) else return
   _ = @routines.remove(at)
   for part in routine.parts {
     @former_parts[part.id] = PartName { routine: routine.name, part: part.name }
@@ -295,5 +296,5 @@ pub fn Board.record(edit self, rehearsal: Rehearsal) {
 pub fn Board.erase(edit self, rehearsal: Rehearsal) {
   claim @log == (old @log).filter(it => it != rehearsal)
 
-  @log.retain(it => it.id != rehearsal.id)
+  @log.retain(it => it != rehearsal)
 }

@@ -9,6 +9,7 @@ import ../rules/logbook { Rehearsal }
 import ../rules/rehearsal_draft { sections_of }
 import ../state
 import ./rehearsal_form
+import ./removing
 
 // A rehearsal as text, for the table to search and sort.
 data Entry { id: Int, date: Date, came: Text, runs: Text, note: Text }
@@ -35,7 +36,7 @@ action ask_to_delete(rehearsal: Rehearsal, date: Text) {
     accept: "Delete",
     is_destructive: true,
   ) {
-    state.delete_rehearsal(rehearsal)
+    removing.warn_unless(state.delete_rehearsal(rehearsal))
   }
 }
 

@@ -5,6 +5,7 @@ import widgets/toasts
 import ../rules/crew { Dancer, DancerId }
 import ../state
 import ./figure { Figure }
+import ./removing
 
 fn rename(id: DancerId, typed: Str) {
   name = unicode.trim(typed)
@@ -25,7 +26,7 @@ action ask_to_remove(dancer: Dancer) {
     accept: "Remove",
     is_destructive: true,
   ) {
-    state.change("removing a dancer", board => board.remove_dancer(dancer))
+    removing.warn_unless(state.change("removing a dancer", board => board.remove_dancer(dancer)))
   }
 }
 

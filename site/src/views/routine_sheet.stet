@@ -4,6 +4,7 @@ import ../rules/cards { Card, Spot }
 import ../rules/crew { Dancer, DancerId, PartId, Routine, RoutineId, Stage, clock_text }
 import ../state
 import ./floor { Floor, Problems }
+import ./removing
 import ./routine_form
 import ./skills { Skill }
 
@@ -27,7 +28,7 @@ action ask_to_drop(routine: Routine) {
   detail = "It will leave the board. The logbook will keep its rehearsals."
   if await dialog.confirm("Drop {routine.name}?", detail, accept: "Drop it", is_destructive: true) {
     @opened = none
-    state.change("dropping a routine", board => board.remove_routine(routine))
+    removing.warn_unless(state.change("dropping a routine", board => board.remove_routine(routine)))
   }
 }
 

@@ -33,3 +33,15 @@ test "a routine that the captain marks down stays down when its dancers return" 
   tab.click("Bongani is in the show")
   expect column(tab, "cleaning") == ["S’parapara", "Kwaito Sunday"] and ready_total(tab) == "11:25"
 }
+
+test "a yes doesn't drop a routine that another tab has changed meanwhile" {
+  (tab, other) = (open_tab("/"), open_tab("/"))
+  for target in ["Open Two Hats", "Drop"] { tab.click(target) }
+  for target in ["Open Two Hats", "Edit"] { other.click(target) }
+  other.type("Name", "Shoeshine")
+  other.click("Save routine")
+
+  tab.click("Drop it")
+  expect column(tab, "ready").has("Shoeshine")
+  expect tab.is_visible("The board has changed in another tab, so nothing was removed.")
+}
