@@ -1,4 +1,5 @@
 import test_tabs { BrowserTab, css, open_tab }
+import ../rules/routine_draft { PartDraft, RoutineDraft }
 import ./reading { ready_total }
 
 with test_tabs
@@ -49,4 +50,26 @@ test "the page says so if what was saved can't be read" {
   tab.store(:local, "readiness-board", "not a board")
   tab.reload()
   expect tab.has_text(css("main > .alert"), "can’t be read")
+}
+
+// Its dancers and parts have the same ids as the sample's, since every board counts from 1.
+fn another_crew() -> Text {
+  var other = Board()
+  for name in ["Ayanda", "Busi", "Tumi", "Palesa", "Neo", "Vusi"] { other.add_dancer(name) }
+  parts = ["Brush", "Cloth", "Box", "Stool"].map(name => PartDraft { name })
+  RoutineDraft { name: "Shoeshine", parts }.save(edit other)
+  other.lineup.pin(other.routines[0], other.routines[0].parts[0].id, other.dancers[0].id)
+  json.encode(other)
+}
+
+test "a rehearsal isn't logged for the dancers of a backup that another tab has restored" {
+  (tab, other) = (open_tab("/"), open_tab("/"))
+  for target in ["Log a rehearsal", "Add Staff Rider"] { tab.click(target) }
+  choose_file(other, another_crew())
+  other.click("Replace")
+
+  tab.click("Save rehearsal")
+  other.click("Logbook")
+  expect other.is_visible("No rehearsals have been logged yet.")
+  expect tab.is_visible("The board has changed in another tab, so this can no longer be saved.")
 }
