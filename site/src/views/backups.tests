@@ -73,3 +73,34 @@ test "a rehearsal isn't logged for the dancers of a backup that another tab has 
   expect other.is_visible("No rehearsals have been logged yet.")
   expect tab.is_visible("The board has changed in another tab, so this can no longer be saved.")
 }
+
+// Each case has what the other tab does first, the routine that's then run, and what it does next.
+test "however the board is swapped, a rehearsal is only saved into the one that it was begun on" {
+  (first, routine, next, is_same_board) = each(
+    ("", "Shoeshine", "Undo", false),
+    ("", "Shoeshine", "Load the sample crew,Replace", false),
+    ("Undo", "Staff Rider", "Redo", false),
+    ("", "Shoeshine", "Undo,Load the sample crew,Replace", false),
+    ("", "Shoeshine", "Undo,Redo", true),
+    ("Busi is in the show", "Shoeshine", "Undo", true),
+  )
+
+  (tab, other) = (open_tab("/"), open_tab("/"))
+  choose_file(other, another_crew())
+  other.click("Replace")
+  click_each(other, first)
+  for target in ["Log a rehearsal", "Add {routine}"] { tab.click(target) }
+  click_each(other, next)
+
+  before = tab.stored(:local, "readiness-board")
+  tab.click("Save rehearsal")
+  expect (tab.stored(:local, "readiness-board") != before) == is_same_board
+}
+
+fn click_each(tab: BrowserTab, targets: Str) {
+  for target in targets.split(',') {
+    if target.is_empty() { continue }
+    if target == "Load the sample crew" { tab.click(css("button[aria-label=Backup]")) }
+    tab.click(target)
+  }
+}
