@@ -1,4 +1,5 @@
 // The saved board, and what follows from it today.
+import clock
 import locale
 import storage
 import time { Date }
@@ -105,7 +106,11 @@ pub fn delete_rehearsal(rehearsal: Rehearsal) -> Bool {
 pub fn replace_board(next: Board) {
   proved require next.has_sound_ids()
 
-  rewrite("replacing the board", saved => saved = copy next)
+  edition = 1 + clock.random_id(1 << 48)
+  rewrite("replacing the board", saved => {
+    saved = copy next
+    saved.edition = edition
+  })
 }
 
 // Returns the step that was undone, if there was one.

@@ -55,6 +55,8 @@ pub type Board {
   // The log still names the dancers who have left, and the parts that were dropped.
   former_dancers: List<Dancer> = [],
   former_parts: Map<PartId, PartName> = Map(),
+  // Every board counts its ids from 1, so this tells one from the board that it replaced.
+  pub edition: Int = 0,
   // This has no default, or any JSON object would read as an empty board.
   pub readonly last_id: Size,
 }

@@ -20,6 +20,8 @@ pub data Section {
 }
 
 pub data RehearsalDraft {
+  // The edition of the board whose dancers and parts it names.
+  edition: Int,
   // The rehearsal that's being corrected, as it was when the form was opened.
   original: Rehearsal? = none,
   date: Date?,
@@ -54,10 +56,12 @@ spec fn Section.follows(self, practice: Practice) -> Bool {
 
 // Today's rehearsal, as it would be if these practices all went to plan.
 pub fn from_plan(board: Board, practices: [Practice], today: Date) -> RehearsalDraft {
-  claim result.original is none and result.date == today and result.follows(practices, board)
+  claim result.original is none and result.edition == board.edition
+  claim result.date == today and result.follows(practices, board)
 
   attended = board.lineup.available.difference(board.evening.absent)
-  RehearsalDraft { date: today, attended, sections: practices.map(planned_section) }
+  sections = practices.map(planned_section)
+  RehearsalDraft { edition: board.edition, date: today, attended, sections }
 }
 
 fn planned_section(practice: Practice) -> Section {
@@ -75,6 +79,7 @@ fn planned_section(practice: Practice) -> Section {
 // Reopens a rehearsal, to correct it.
 pub fn from_log(board: Board, rehearsal: Rehearsal) -> RehearsalDraft {
   RehearsalDraft {
+    edition: board.edition,
     original: rehearsal,
     date: rehearsal.date,
     attended: Set.of(rehearsal.attended),
@@ -139,6 +144,7 @@ pub fn RehearsalDraft.runs(self) -> List<Run> {
 // It's dated, somebody ran something, and its dancers and parts are all on the board.
 spec fn RehearsalDraft.is_new_and_complete(self, board: Board, today: Date) -> Bool {
   @original is none
+    and @edition == board.edition
     and (@date is some(date) and date <= today)
     and (any run: Run { @attended.has(run.dancer) and @has_line_for(run) })
     and (every id in @attended {
@@ -155,11 +161,13 @@ spec fn RehearsalDraft.is_new_and_complete(self, board: Board, today: Date) -> B
 pub fn RehearsalDraft.problem(self, board: Board, today: Date) -> Text? {
   // A rehearsal can't be logged ahead of its day.
   claim if result is none { @date is some(date) and date <= today }
+  claim if result is none { @edition == board.edition }
   claim if result is none and @original is some(original) { board.log.has(original) }
 
   claim if @is_new_and_complete(board, today) { result is none }
 
-  is_stale = @original is some(original) and not board.log.has(original)
+  is_stale =
+    @edition != board.edition or (@original is some(original) and not board.log.has(original))
   if is_stale or not board.can_name(@attended.keys(), @runs()) { return changed_elsewhere }
 
   date = @date else return "Give the date of the rehearsal."

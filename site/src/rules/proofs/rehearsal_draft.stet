@@ -100,7 +100,7 @@ proof fn the_form_has_the_calls(
 ) {
   require are_planned(practices, board, memory) and draft.follows(practices, board)
   require board.has_only_crew_in_lineup() and not practices.is_empty()
-  require draft.original is none and draft.date == memory.today
+  require draft.original is none and draft.edition == board.edition and draft.date == memory.today
   claim draft.is_new_and_complete(board, memory.today)
   claim every runs: List<Run> {
     if are_runs_in(runs, draft) { are_runs_of(runs, practices) }
