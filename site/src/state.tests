@@ -1,0 +1,36 @@
+// A tab may save before it has heard of another's change, as when it has just been woken.
+import test_tabs { BrowserTab, open_tab }
+import ./views/reading { cast, ready_total }
+
+with test_tabs
+
+fn saved_text(tab: BrowserTab) -> Text { tab.stored(:local, "readiness-board") else "" }
+
+// Another tab, with the same board, makes these clicks. This one isn't told.
+fn miss(tab: BrowserTab, targets: [Str]) {
+  other = open_tab("/", browser: "elsewhere")
+  other.store(:local, "readiness-board", tab.stored(:local, "readiness-board"))
+  for target in targets { other.click(target) }
+  tab.store(:local, "readiness-board", saved_text(other), is_heard: false)
+}
+
+test "a dancer who has just left the crew can't be ticked into the show" {
+  tab = open_tab("/")
+  miss(tab, ["Crew", "Remove Bongani", "Remove"])
+  tab.click("Bongani is in the show")
+  expect cast(tab, "Taxi Rank")[1] == "Nobody" and ready_total(tab) == "8:05"
+  expect board.from_backup(saved_text(tab)) is not none
+}
+
+test "a pin lets go of the dancer's other pin, even on a part that has just been added" {
+  tab = open_tab("/")
+  tab.click("Open Two Hats")
+  other = open_tab("/", browser: "elsewhere")
+  for target in ["Open Two Hats", "Edit", "Add a part"] { other.click(target) }
+  other.type("Part 3", "Echo")
+  for target in ["Save routine", "Pin Thabo to Echo"] { other.click(target) }
+  tab.store(:local, "readiness-board", saved_text(other), is_heard: false)
+
+  tab.click("Pin Thabo to Call")
+  expect board.from_backup(saved_text(tab))?.lineup.pins.size == 1
+}
