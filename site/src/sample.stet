@@ -7,7 +7,7 @@ import ./rules/logbook { Outcome, Rehearsal, RehearsalId, Run }
 const names: List<Text> = ["Thabo", "Lerato", "Sipho", "Naledi", "Kagiso", "Zanele", "Bongani"]
 
 pub fn crew(today: Date) -> Board {
-  claim result.has_sound_ids()
+  claim result.has_sound_ids() and result.has_only_crew_in_lineup()
 
   var board = Board()
   for name in names { board.add_dancer(name) }

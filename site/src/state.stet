@@ -65,6 +65,7 @@ pub fn change(step: Str, make_change: pure fn(edit Board)) -> ignorable Bool {
 fn keeping_the_log(edit saved: Board, make_change: pure fn(edit Board)) -> Board {
   claim identical(saved.log, old saved.log)
   claim if old saved.has_sound_ids() { saved.has_sound_ids() }
+  claim if old saved.has_only_crew_in_lineup() { saved.has_only_crew_in_lineup() }
   claim identical(result, old saved)
 
   was = copy saved
@@ -104,7 +105,7 @@ pub fn delete_rehearsal(rehearsal: Rehearsal) -> Bool {
 }
 
 pub fn replace_board(next: Board) {
-  proved require next.has_sound_ids()
+  proved require next.has_sound_ids() and next.has_only_crew_in_lineup()
 
   edition = 1 + clock.random_id(1 << 48)
   rewrite("replacing the board", saved => {

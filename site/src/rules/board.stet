@@ -85,7 +85,7 @@ pub spec fn Board.has_sound_ids(self) -> Bool { are_sound(@routines, @log, @last
 pub Board is Json
 
 pub fn Board.new() -> Board {
-  claim result.has_sound_ids()
+  claim result.has_sound_ids() and result.has_only_crew_in_lineup()
 
   Board { last_id: 0 }
 }

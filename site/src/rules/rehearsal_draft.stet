@@ -200,6 +200,7 @@ pub fn RehearsalDraft.save(self, edit board: Board, today: Date) {
   }
 
   claim if old board.has_sound_ids() { board.has_sound_ids() }
+  claim if old board.has_only_crew_in_lineup() { board.has_only_crew_in_lineup() }
 
   // A correction writes over nothing but what its form was opened with.
   claim if old board.has_sound_ids() {

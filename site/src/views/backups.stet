@@ -18,7 +18,7 @@ fn download() {
 action ask_to_replace(question: Text, next: Board) {
   skip if running
 
-  proved require next.has_sound_ids()
+  proved require next.has_sound_ids() and next.has_only_crew_in_lineup()
 
   menus.close_popover()
   detail = "This replaces the dancers, routines and rehearsals that are here now."
