@@ -6,7 +6,6 @@ import time { Date }
 import extra/undo { History }
 import ./rules/board { Board }
 import ./rules/cards { card }
-import ./rules/lineup { Lineup }
 import ./rules/logbook { Rehearsal }
 import ./rules/planner
 import ./rules/readiness
@@ -78,11 +77,6 @@ fn remember(step: Str, before: Board) -> Bool {
   @history.record(Version { board: before, step: @last_step })
   @last_step = step
   true
-}
-
-// The change is only handed the lineup, so trying one out can't reach the log.
-pub fn change_lineup(make_change: pure fn(edit Lineup)) {
-  change("changing the lineup", saved => make_change(edit saved.lineup))
 }
 
 // This can change the log. app.stet says which controls lead to the three functions that call it.

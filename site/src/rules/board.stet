@@ -234,6 +234,26 @@ pub fn Board.remove_dancer(edit self, dancer: Dancer) {
   @lineup.set_available(dancer.id, false)
 }
 
+// Ticks a dancer in or out of the show, unless they've left the crew.
+pub fn Board.tick(edit self, id: DancerId, is_available: Bool) {
+  claim if @dancers.any(it => it.id == id) { @lineup.available.has(id) == is_available }
+
+  if @dancers.any(it => it.id == id) { @lineup.set_available(id, is_available) }
+}
+
+// Pins a dancer to a part, unless it has been dropped.
+pub fn Board.pin(edit self, part: PartId, dancer: DancerId) {
+  // That's then their only pin in its routine.
+  claim every routine in @routines {
+    if @has_sound_ids() and routine.has_part(part) {
+      every other in routine.parts { (@lineup.pins.get(other.id) == dancer) == (other.id == part) }
+    }
+  }
+
+  routine = @routines.first_where(it => it.has_part(part)) else return
+  @lineup.pin(routine, part, dancer)
+}
+
 // Adds the routine, or replaces the one that has its id.
 pub fn Board.save_routine(edit self, routine: Routine) {
   claim @routines.has(routine)

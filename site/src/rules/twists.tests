@@ -78,12 +78,12 @@ pub fn apply(edit board: Board, twist: Twist) {
   routines = copy board.routines
   match twist {
     :toggle(who) => if pick(dancers, who) is some(id) {
-      board.lineup.set_available(id, not board.lineup.available.has(id))
+      board.tick(id, not board.lineup.available.has(id))
     }
     :absent(who) => if pick(dancers, who) is some(id) { board.evening.absent.add(id) }
     :pin(at, part, who) => if pick(routines, at) is some(routine)
         and pick(dancers, who) is some(id) {
-      board.lineup.pin(routine, routine.parts[part % routine.parts.size].id, id)
+      board.pin(routine.parts[part % routine.parts.size].id, id)
     }
     :unpin(at, part) => if pick(routines, at) is some(routine) {
       board.lineup.unpin(routine.parts[part % routine.parts.size].id)

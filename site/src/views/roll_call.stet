@@ -45,7 +45,7 @@ view Toggle(dancer: Dancer) {
         type="checkbox"
         aria-label="{dancer.name} is in the show"
         checked={@is_in}
-        on.change={state.change_lineup(lineup => lineup.set_available(dancer.id, checked))}
+        on.change={state.change("changing the lineup", board => board.tick(dancer.id, checked))}
       />
       <b>{dancer.name}</b>
     </span>

@@ -12,12 +12,12 @@ var opened: RoutineId? = none
 
 pub fn open(id: RoutineId) { @opened = id }
 
-fn toggle_pin(routine: Routine, part: PartId, dancer: DancerId) {
-  state.change_lineup(lineup => {
-    if lineup.pinned(part) == dancer {
-      lineup.unpin(part)
+fn toggle_pin(part: PartId, dancer: DancerId) {
+  state.change("changing the lineup", board => {
+    if board.lineup.pinned(part) == dancer {
+      board.lineup.unpin(part)
     } else {
-      lineup.pin(routine, part, dancer)
+      board.pin(part, dancer)
     }
   })
 }
@@ -62,7 +62,7 @@ pub view RoutineSheet() {
           "Pick a dancer to pin them to a part, and the rest are recast around them. Pick them again to let go."
         </p>
       </hgroup>
-      for spot in card.spots key spot.part.id { <Choices routine={card.routine} spot={spot}/> }
+      for spot in card.spots key spot.part.id { <Choices spot={spot}/> }
     </div>
   </dialog.Sheet>
 }
@@ -91,16 +91,16 @@ view Controls(card: Card) {
   </div>
 }
 
-view Choices(routine: Routine, spot: Spot) {
+view Choices(spot: Spot) {
   <div class="choices" role="group" aria-label={spot.part.name}>
     <b class="part">{spot.part.name}</b>
     for dancer in state.board.dancers if state.board.lineup.available.has(dancer.id) {
-      <Choice routine={routine} spot={spot} dancer={dancer}/>
+      <Choice spot={spot} dancer={dancer}/>
     }
   </div>
 }
 
-view Choice(routine: Routine, spot: Spot, dancer: Dancer) {
+view Choice(spot: Spot, dancer: Dancer) {
   live is_cast = spot.dancer == dancer
   live is_pinned = @is_cast and spot.is_pinned
 
@@ -109,7 +109,7 @@ view Choice(routine: Routine, spot: Spot, dancer: Dancer) {
     class.cast={@is_cast}
     aria-label="Pin {dancer.name} to {spot.part.name}"
     aria-pressed={@is_pinned}
-    on.click={toggle_pin(routine, spot.part.id, dancer.id)}
+    on.click={toggle_pin(spot.part.id, dancer.id)}
   >
     <span>
       if @is_pinned { <Icon name={icons.pin}/> } {dancer.name}
