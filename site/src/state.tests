@@ -34,3 +34,14 @@ test "a pin lets go of the dancer's other pin, even on a part that has just been
   tab.click("Pin Thabo to Call")
   expect board.from_backup(saved_text(tab))?.lineup.pins.size == 1
 }
+
+test "Undo doesn't erase a rehearsal that another tab has just logged" {
+  tab = open_tab("/")
+  tab.click("Thabo is in the show")
+  miss(tab, ["Log this rehearsal", "Save rehearsal"])
+  theirs = saved_text(tab)
+
+  tab.click("Undo")
+  expect saved_text(tab) == theirs and tab.is_disabled("Undo")
+  expect tab.is_visible("The board has changed in another tab, so nothing was undone.")
+}
