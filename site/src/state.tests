@@ -1,6 +1,6 @@
 // A tab may save before it has heard of another's change, as when it has just been woken.
 import test_tabs { BrowserTab, open_tab }
-import ./views/reading { cast, ready_total }
+import ./views/reading { cast, ready_total, saved_log }
 
 with test_tabs
 
@@ -44,4 +44,23 @@ test "Undo doesn't erase a rehearsal that another tab has just logged" {
   tab.click("Undo")
   expect saved_text(tab) == theirs and tab.is_disabled("Undo")
   expect tab.is_visible("The board has changed in another tab, so nothing was undone.")
+}
+
+test "no control that doesn't ask about the log loses a rehearsal that it hasn't heard of" {
+  targets: List<Text> = each(
+    ["Undo"],
+    ["Redo"],
+    ["Sipho is in the show", "Undo"],
+    ["Lerato can come"],
+    ["Move to Cleaning: All Stars Finale"],
+    ["Open Two Hats", "Pin Sipho to Call"],
+    ["Log a rehearsal", "Add Two Hats", "Save rehearsal"],
+  )
+
+  tab = open_tab("/")
+  for target in ["Bongani is in the show", "Zanele can come", "Undo"] { tab.click(target) }
+  miss(tab, ["Log a rehearsal", "Add Dice Game", "Save rehearsal"])
+  theirs = saved_log(tab)
+  for target in targets { tab.click(target) }
+  expect theirs.size == 5 and saved_log(tab).starts_with(theirs)
 }

@@ -1,5 +1,5 @@
 import test_tabs { BrowserTab, css, open_tab }
-import ./reading { ready_total }
+import ./reading { ready_total, saved_log }
 
 with test_tabs
 
@@ -10,11 +10,6 @@ fn open_logbook() -> BrowserTab {
 }
 
 fn dates(tab: BrowserTab) -> List<Text> { tab.texts(css("#logbook .day")) }
-
-fn saved_log(tab: BrowserTab) -> List<Rehearsal> {
-  saved = board.from_backup(tab.stored(:local, "readiness-board") else "")
-  saved?.log else panic("no board is saved")
-}
 
 test "a late entry takes its place by date, with who came and how each part went" {
   tab = open_logbook()
