@@ -108,18 +108,29 @@ pub fn replace_board(next: Board) {
   })
 }
 
-// Returns the step that was undone, if there was one.
+// Saves an earlier or later board, unless another tab has saved one that this tab hadn't heard of.
+fn step_to(next: Board) -> Bool {
+  shown = copy @board
+  was_current = @store.change(saved => {
+    if saved != shown { return false }
+    saved = copy next
+    true
+  })
+
+  if not was_current { @history.clear() }
+  was_current
+}
+
+// Returns the step that was undone, if one could be.
 pub fn undo_step() -> Text? {
   var version = Version { board: @board, step: @last_step }
-  if not @history.undo(edit version) { return none }
-  @store.set(version.board)
+  if not (@history.undo(edit version) and step_to(version.board)) { return none }
   replace(edit @last_step, version.step)
 }
 
 pub fn redo_step() -> Text? {
   var version = Version { board: @board, step: @last_step }
-  if not @history.redo(edit version) { return none }
-  @store.set(version.board)
+  if not (@history.redo(edit version) and step_to(version.board)) { return none }
   @last_step = version.step
   version.step
 }

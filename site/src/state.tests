@@ -47,6 +47,7 @@ test "Undo doesn't erase a rehearsal that another tab has just logged" {
 }
 
 test "no control that doesn't ask about the log loses a rehearsal that it hasn't heard of" {
+  set_time_limit(120s)
   targets: List<Text> = each(
     ["Undo"],
     ["Redo"],

@@ -13,8 +13,16 @@ pub const commands: List<Command<Direction>> = [
 // The change may be out of sight, so this says what it was.
 pub fn run(direction: Direction) {
   match direction {
-    :undo => if state.undo_step() is some(step) { toasts.show("Undid {step}.") }
-    :redo => if state.redo_step() is some(step) { toasts.show("Redid {step}.") }
+    :undo => if state.can_undo { report(state.undo_step(), "Undid", "undone") }
+    :redo => if state.can_redo { report(state.redo_step(), "Redid", "redone") }
+  }
+}
+
+fn report(step: Text?, did: Str, done: Str) {
+  if step is some(change) {
+    toasts.show("{did} {change}.")
+  } else {
+    toasts.show("The board has changed in another tab, so nothing was {done}.", kind: :warning)
   }
 }
 
