@@ -91,3 +91,31 @@ test "a lineup that's changed in another tab doesn't change what's being logged"
   other.click("Naledi is in the show")
   expect ready_total(tab) == "18:35"
 }
+
+test "the browser asks before a reload loses a half-written rehearsal, and only then" {
+  tab = logging_the_plan()
+  tab.reload()
+  tab.click("Log this rehearsal")
+  tab.type("Note", "Rained out")
+  tab.click("Save rehearsal")
+  tab.reload()
+  expect tab.browser_messages().is_empty()
+
+  tab.click("Log a rehearsal")
+  tab.click("Add Two Hats")
+  tab.reload()
+  expect tab.browser_messages() == ["Leave site?"]
+}
+
+test "a rehearsal that the browser has no room for isn't called saved, or dropped unasked" {
+  tab = logging_the_plan()
+  tab.set_storage_full(true)
+  tab.click("Save rehearsal")
+  expect tab.has_text(css(".toasts"), "Not saved")
+  expect not tab.has_text(css(".toasts"), "Saved.") and ready_total(tab) == "18:35"
+  tab.click("Undo")
+  expect ready_total(tab) == "8:05"
+  tab.click("Redo")
+  tab.reload()
+  expect tab.browser_messages() == ["Leave site?"]
+}
