@@ -1,6 +1,7 @@
 // The saved board, and what follows from it today.
 import clock
 import locale
+import router
 import storage
 import time { Date }
 import extra/undo { History }
@@ -32,6 +33,7 @@ pub live cards = @board.routines.map(routine => card(@board, @memory, routine))
 pub live ready_seconds = readiness.ready_seconds(@board.routines, @board.lineup, @memory)
 pub live plan = planner.plan(@board.routines, @board.lineup, @memory, @board.evening)
 pub live is_unreadable = @store.is_unreadable
+pub live is_unsaved = @store.has_failed
 pub live can_undo = @history.can_undo()
 pub live can_redo = @history.can_redo()
 
@@ -52,6 +54,13 @@ task catch_up_on_waking {
     await Window.wait_for(["focus", "visibilitychange"])
     @today = local_today()
   }
+}
+
+// While the browser won't save the board, this tab has the only copy of its latest changes.
+task guard_unsaved_board {
+  run while @is_unsaved
+
+  await router.ask_before_leaving("Leave without saving?")
 }
 
 // Every change that isn't about the log goes through here. `step` says what it is, for Undo and

@@ -1,3 +1,4 @@
+import router
 import widgets/dialog
 
 // A form in a dialog. It says what's wrong when someone tries to save it, and asks before it
@@ -12,6 +13,12 @@ pub view FormDialog(
   on.close,
 ) {
   var has_tried = false
+
+  task guard_changes {
+    run while is_changed
+
+    await router.ask_before_leaving("Leave without saving?")
+  }
 
   action leave() {
     skip if running

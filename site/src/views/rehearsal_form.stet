@@ -19,6 +19,9 @@ fn save(draft: RehearsalDraft) {
   before = state.ready_seconds
   state.save_rehearsal(draft)
   @opened = none
+  if state.is_unsaved {
+    return toasts.show("Not saved in this browser. Download a backup to keep it.", kind: :error)
+  }
 
   effect = if state.ready_seconds == before {
     "stays at"
