@@ -53,3 +53,16 @@ test "no practice makes up for too few dancers" {
   tab.click("Sipho is in the show")
   expect tab.texts(css(".waiting p")).has("S’parapara (+4:10) needs 5 in the show")
 }
+
+// Kwaito Sunday has three parts, and Sipho and Zanele can come.
+test "a routine that one more dancer would unblock doesn't ask for three" {
+  tab = open_tab("/")
+  for name in ["Thabo", "Lerato", "Naledi", "Kagiso"] { tab.click("{name} can come") }
+  expect tab.texts(css(".waiting p")) == [
+    "Kwaito Sunday (+3:00) needs Kagiso to come",
+    "All Stars Finale (+5:00) needs Thabo, Lerato and Kagiso to come",
+  ]
+
+  tab.click("Kagiso can come")
+  expect tab.texts(css(".waiting p")).has("Kwaito Sunday (+3:00) needs 60 min")
+}
