@@ -101,6 +101,12 @@ fn practice_minutes(board: Board, today: Date, routine: Routine) -> Int? {
   (try least_drill(parts)) + running
 }
 
+fn can_practice_with(comers: [DancerId], board: Board, today: Date, routine: Routine) -> Bool {
+  var fuller = copy board
+  for dancer in comers { fuller.evening.absent.swap_remove(dancer) }
+  practice_minutes(fuller, today, routine) is not none
+}
+
 fn most_gain(practices: [(Int, Int)], minutes_left: Int) -> Int {
   (minutes, gain) = practices.first() else return 0
   without = most_gain(practices[1..], minutes_left)
@@ -165,6 +171,10 @@ test "the plan agrees with trying every cast and every choice of routines" (
         and obstacles is [:absent(dancers)]
         and not dancers.is_empty()
         and dancers.all(it => board.evening.absent.has(it))
+        and can_practice_with(dancers, board, today, routine)
+        and dancers.all(
+          one => not can_practice_with(dancers.filter(it => it != one), board, today, routine)
+        )
     }
   }
 }

@@ -170,7 +170,25 @@ fn can_be_counted_on(
   not (evening.absent.has(dancer) and needs_to_come(routine, memory.grip(dancer, part)))
 }
 
-// Either the lineup has no whole cast at all, or the obstacle names some who can't come.
+// Some cast could get the routine ready this evening, if these dancers came after all.
+spec fn is_in_reach_with(
+  comers: [DancerId],
+  routine: Routine,
+  lineup: Lineup,
+  memory: Memory,
+  evening: Evening,
+) -> Bool {
+  any dancers: List<DancerId> {
+    readiness.is_cast(dancers, routine, lineup, memory, :unknown) and every at, dancer in dancers {
+      comers.has(dancer)
+        or not evening.absent.has(dancer)
+        or (routine.marked == :ready and memory.grip(dancer, routine.parts[at].id) == :fresh)
+    }
+  }
+}
+
+// Either the lineup has no whole cast at all, or the obstacle names some who can't come. It would be
+// enough if they all came, and not if one of them still stayed away.
 spec fn Blocked.is_true(self, lineup: Lineup, memory: Memory, evening: Evening) -> Bool {
   has_whole_cast = any dancers: List<DancerId> {
     readiness.is_cast(dancers, @routine, lineup, memory, :unknown)
@@ -181,6 +199,10 @@ spec fn Blocked.is_true(self, lineup: Lineup, memory: Memory, evening: Evening) 
     :absent(missed) => has_whole_cast
       and not missed.is_empty()
       and every dancer in missed { evening.absent.has(dancer) and lineup.available.has(dancer) }
+      and is_in_reach_with(missed, @routine, lineup, memory, evening)
+      and every dancer in missed {
+        not is_in_reach_with(missed.filter(it => it != dancer), @routine, lineup, memory, evening)
+      }
   }
 }
 
