@@ -2,6 +2,7 @@
 import ./crew { DancerId, Part, PartId, Routine, Stage }
 import ./knapsack { Item }
 import ./lineup { Lineup }
+import ./matching
 import ./memory { Grip, Memory }
 import ./readiness
 
@@ -187,8 +188,8 @@ spec fn is_in_reach_with(
   }
 }
 
-// Either the lineup has no whole cast at all, or the obstacle names some who can't come. It would be
-// enough if they all came, and not if one of them still stayed away.
+// Either the lineup has no whole cast at all, or the obstacle names some who can't come. It would
+// be enough if they all came, and not if one of them still stayed away.
 spec fn Blocked.is_true(self, lineup: Lineup, memory: Memory, evening: Evening) -> Bool {
   has_whole_cast = any dancers: List<DancerId> {
     readiness.is_cast(dancers, @routine, lineup, memory, :unknown)
@@ -211,10 +212,57 @@ fn obstacle_to(routine: Routine, lineup: Lineup, memory: Memory, evening: Evenin
   claim Blocked { routine, obstacle: result }.is_true(lineup, memory, evening)
 
   if_all_came = practice_for(routine, lineup, memory, Evening {}) else return :too_few_dancers
-  missed = if_all_came.calls.filter(
-    call => evening.absent.has(call.dancer) and needs_to_come(routine, call.grip)
-  )
-  :absent(missed.map(call => call.dancer))
+  missed = if_all_came.calls.map(call => call.dancer).filter(it => evening.absent.has(it))
+  proof the_missed_are_enough(if_all_came, missed, lineup, memory, evening)
+  :absent(fewest_needed(missed, routine, lineup, memory, evening))
+}
+
+// Lets off each of these dancers in turn, if the rest would still be enough.
+fn fewest_needed(
+  missed: [DancerId],
+  routine: Routine,
+  lineup: Lineup,
+  memory: Memory,
+  evening: Evening,
+) -> List<DancerId> {
+  proved require is_in_reach_with(missed, routine, lineup, memory, evening)
+  claim is_in_reach_with(result, routine, lineup, memory, evening)
+  claim every dancer in result {
+    missed.has(dancer)
+      and not is_in_reach_with(result.filter(it => it != dancer), routine, lineup, memory, evening)
+  }
+
+  var needed: List<DancerId> = copy missed
+  for at, dancer in missed {
+    invariant is_in_reach_with(needed, routine, lineup, memory, evening)
+    invariant every kept in needed { missed.has(kept) }
+    invariant every kept in missed[..at] {
+      not needed.has(kept)
+        or not is_in_reach_with(needed.filter(it => it != kept), routine, lineup, memory, evening)
+    }
+
+    rest = needed.filter(it => it != dancer)
+    if are_enough(rest, routine, lineup, memory, evening) { needed = rest }
+  }
+
+  needed
+}
+
+fn are_enough(
+  comers: [DancerId],
+  routine: Routine,
+  lineup: Lineup,
+  memory: Memory,
+  evening: Evening,
+) -> Bool {
+  claim result == is_in_reach_with(comers, routine, lineup, memory, evening)
+
+  options = routine.parts.map(part => lineup.dancers().filter(dancer => {
+    lineup.allows(routine, part.id, dancer)
+      and (comers.has(dancer) or can_be_counted_on(dancer, part.id, routine, memory, evening))
+  }))
+
+  matching.fill(options) is :filled(_)
 }
 
 // A routine that some other plan might practice, with any cast.

@@ -141,3 +141,24 @@ proof fn no_rival_gains_more(
     picks_do_as_well(rival, practices, memory)
   }
 }
+
+proof fn the_missed_are_enough(
+  practice: Practice,
+  missed: [DancerId],
+  lineup: Lineup,
+  memory: Memory,
+  evening: Evening,
+) {
+  require practice.is_workable(lineup, memory, Evening {})
+  require every call in practice.calls {
+    not evening.absent.has(call.dancer) or missed.has(call.dancer)
+  }
+
+  claim is_in_reach_with(missed, practice.routine, lineup, memory, evening)
+
+  prove every dancers: List<DancerId> {
+    if are_calls_of(practice.calls, dancers, practice.routine, memory, Evening {}) {
+      every dancer in dancers { not evening.absent.has(dancer) or missed.has(dancer) }
+    }
+  }
+}
