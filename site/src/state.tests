@@ -1,12 +1,14 @@
-// A tab may save before it has heard of another's change, as when it has just been woken.
+import json
 import test_tabs { BrowserTab, open_tab }
+import ./rules/fixtures { march }
 import ./views/reading { cast, ready_total, saved_log }
 
 with test_tabs
 
 fn saved_text(tab: BrowserTab) -> Text { tab.stored(:local, "readiness-board") else "" }
 
-// Another tab, with the same board, makes these clicks. This one isn't told.
+// Another tab, with the same board, makes these clicks. This one hasn't heard yet, as when it has
+// just been woken.
 fn miss(tab: BrowserTab, targets: [Str]) {
   other = open_tab("/", browser: "elsewhere")
   other.store(:local, "readiness-board", tab.stored(:local, "readiness-board"))
@@ -64,4 +66,26 @@ test "no control that doesn't ask about the log loses a rehearsal that it hasn't
   theirs = saved_log(tab)
   for target in targets { tab.click(target) }
   expect theirs.size == 5 and saved_log(tab).starts_with(theirs)
+}
+
+fn open_damaged(good: Str, bad: Str) -> BrowserTab {
+  text = json.encode(sample.crew(march(1)))
+  expect text.contains(good)
+  tab = open_tab("/")
+  tab.store(:local, "readiness-board", text.replace(good, bad))
+  tab.reload()
+  tab
+}
+
+test "a new rehearsal replaces no old one, even if the saved board has lost count of its ids" {
+  tab = open_damaged(`"last_id":44`, `"last_id":43`)
+  for target in ["Log this rehearsal", "Save rehearsal"] { tab.click(target) }
+  expect saved_log(tab).size == 5
+}
+
+test "a saved lineup that has someone from outside the crew still gives a backup that restores" {
+  tab = open_damaged(`"available":[1,`, `"available":[99,1,`)
+  expect tab.is_visible("6 of 7 · tick a dancer to recast")
+  tab.click("Thabo is in the show")
+  expect board.from_backup(saved_text(tab)) is not none
 }
