@@ -5,7 +5,7 @@ import router
 import storage
 import time { Date }
 import extra/undo { History }
-import ./rules/board { Board }
+import ./rules/board { Board, from_saved }
 import ./rules/cards { card }
 import ./rules/logbook { Rehearsal }
 import ./rules/planner
@@ -25,7 +25,12 @@ var history = History<Version>.new(max_steps: 100)
 var last_step = ""
 
 // Undo would erase another tab's work, so it can't go back past that.
-live store = storage.slot("readiness-board", @first_board, on.outside_change: @history.clear())
+live store = storage.slot(
+  "readiness-board",
+  @first_board,
+  from_text: from_saved,
+  on.outside_change: @history.clear(),
+)
 
 pub live board: Board = @store.value
 pub live memory = @board.memory(@today)

@@ -100,6 +100,24 @@ pub fn from_backup(text: Str) -> Board? {
   if board.is_consistent() { board } else { none }
 }
 
+// Reads the board that's saved in the browser.
+pub fn from_saved(text: Str) -> Board? {
+  spec found = json.try_decode<Board>(text)
+  claim if found is some(was) and was.is_consistent() { result == was }
+  claim if result is some(board) and found is some(was) {
+    board.log == was.log and board.routines == was.routines and board.dancers == was.dancers
+  }
+
+  claim if result is some(board) {
+    board.has_only_crew_in_lineup()
+      and (every routine in board.routines { has_ids_up_to(routine, board.last_id) })
+      and (every rehearsal in board.log { Int(rehearsal.id) <= board.last_id })
+      and every dancer in board.dancers + board.former_dancers { Int(dancer.id) <= board.last_id }
+  }
+
+  json.try_decode<Board>(text)
+}
+
 // No two things share an id, and each id that's mentioned belongs to something.
 fn Board.is_consistent(self) -> Bool {
   claim if result { @has_sound_ids() and @has_only_crew_in_lineup() }
