@@ -100,34 +100,54 @@ pub fn from_backup(text: Str) -> Board? {
   if board.is_consistent() { board } else { none }
 }
 
-// Reads the board that's saved in the browser.
+// Reads the board that's saved in the browser. It may be the only copy, so a wrong count of ids or
+// a stranger in the lineup is put right, where a backup would be refused.
 pub fn from_saved(text: Str) -> Board? {
   spec found = json.try_decode<Board>(text)
   claim if found is some(was) and was.is_consistent() { result == was }
-  claim if result is some(board) and found is some(was) {
-    board.log == was.log and board.routines == was.routines and board.dancers == was.dancers
+  claim if result is some(now) and found is some(was) {
+    now.log == was.log and now.routines == was.routines and now.dancers == was.dancers
   }
 
-  claim if result is some(board) {
-    board.has_only_crew_in_lineup()
-      and (every routine in board.routines { has_ids_up_to(routine, board.last_id) })
-      and (every rehearsal in board.log { Int(rehearsal.id) <= board.last_id })
-      and every dancer in board.dancers + board.former_dancers { Int(dancer.id) <= board.last_id }
+  claim if result is some(now) {
+    now.has_only_crew_in_lineup()
+      and (every routine in now.routines { has_ids_up_to(routine, now.last_id) })
+      and (every rehearsal in now.log { Int(rehearsal.id) <= now.last_id })
+      and every dancer in now.dancers + now.former_dancers { Int(dancer.id) <= now.last_id }
   }
 
-  json.try_decode<Board>(text)
+  var board = try json.try_decode<Board>(text)
+  board.last_id = try Size.of(max(board.last_id, board.ids().max() else 0))
+  crew_ids = board.dancers.map(it => it.id)
+  board.lineup.available.retain(id => crew_ids.has(id))
+  board
+}
+
+fn Board.ids(self) -> List<Int> {
+  claim every dancer in @dancers + @former_dancers { result.has(Int(dancer.id)) }
+  claim every routine in @routines {
+    result.has(Int(routine.id)) and every part in routine.parts { result.has(Int(part.id)) }
+  }
+
+  claim every rehearsal in @log { result.has(Int(rehearsal.id)) }
+  claim if result.all_distinct(it => it) {
+    @routines.map(it => Int(it.id)).all_distinct(it => it)
+      and part_ids(@routines).all_distinct(it => it)
+      and @log.map(it => Int(it.id)).all_distinct(it => it)
+  }
+
+  (@dancers + @former_dancers).map(it => Int(it.id))
+    + @routines.map(it => Int(it.id))
+    + @routines.flat_map(it => it.parts).map(it => Int(it.id))
+    + @former_parts.keys().map(id => Int(id))
+    + @log.map(it => Int(it.id))
 }
 
 // No two things share an id, and each id that's mentioned belongs to something.
 fn Board.is_consistent(self) -> Bool {
   claim if result { @has_sound_ids() and @has_only_crew_in_lineup() }
 
-  ids = (@dancers + @former_dancers).map(it => Int(it.id))
-    + @routines.map(it => Int(it.id))
-    + @routines.flat_map(it => it.parts).map(it => Int(it.id))
-    + @former_parts.keys().map(id => Int(id))
-    + @log.map(it => Int(it.id))
-
+  ids = @ids()
   proof if ids.all_distinct(it => it) and every id in ids { id <= @last_id } {
     listed_ids_are_sound(@routines, @log, @last_id)
   }
