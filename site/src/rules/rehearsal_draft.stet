@@ -225,7 +225,7 @@ pub fn RehearsalDraft.save(self, edit board: Board, today: Date) {
   attended = @attended.keys().sorted_by(dancer => Int(dancer))
   board.record(Rehearsal {
     id,
-    date: @date else today,
+    date: @date else panic("a draft with no date can't be saved"),
     attended,
     runs: @runs(),
     note: @note.trim(),
