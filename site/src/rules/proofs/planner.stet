@@ -155,10 +155,4 @@ proof fn the_missed_are_enough(
   }
 
   claim is_in_reach_with(missed, practice.routine, lineup, memory, evening)
-
-  prove every dancers: List<DancerId> {
-    if are_calls_of(practice.calls, dancers, practice.routine, memory, Evening {}) {
-      every dancer in dancers { not evening.absent.has(dancer) or missed.has(dancer) }
-    }
-  }
 }
