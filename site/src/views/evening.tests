@@ -1,0 +1,78 @@
+import test_tabs { BrowserTab, css, open_tab }
+import ./reading { planned, ready_total }
+
+with test_tabs
+
+const in_the_show: List<Text> = ["Thabo", "Lerato", "Sipho", "Naledi", "Kagiso", "Zanele"]
+
+fn without_naledi() -> BrowserTab {
+  tab = open_tab("/")
+  tab.click("Naledi can come")
+  tab
+}
+
+fn log_two_hats(tab: BrowserTab, date: Str) {
+  for target in ["Log a rehearsal", "Add Two Hats"] { tab.click(target) }
+  tab.type("Date", date)
+  tab.click("Save rehearsal")
+}
+
+test "logging the plan ticks everyone again, and one Undo takes back both" {
+  tab = without_naledi()
+  for target in ["Log this rehearsal", "Save rehearsal"] { tab.click(target) }
+  expect ready_total(tab) == "15:35" and in_the_show.all(name => tab.is_checked("{name} can come"))
+  expect planned(tab) == ["Kwaito Sunday"] and tab.texts(css("#planned-total")) == ["18:35"]
+  expect tab.is_visible("Uses 25 of your 90 minutes")
+
+  tab.click("Logbook")
+  expect tab.texts(css(".day"))[0] == "Mar 1, 2027"
+  expect tab.texts(css(".came"))[0] == "Thabo, Lerato, Sipho, Kagiso, Zanele"
+  for target in ["Board", "Log a rehearsal"] { tab.click(target) }
+  expect in_the_show.all(name => tab.is_checked("{name} came"))
+
+  for target in ["Cancel", "Undo"] { tab.click(target) }
+  expect ready_total(tab) == "8:05" and not tab.is_checked("Naledi can come")
+  expect tab.texts(css("#planned-total")) == ["15:35"]
+  expect tab.is_visible("Uses 70 of your 90 minutes")
+}
+
+test "a late entry or a correction leaves the ticks, but a second one for the last day doesn't" {
+  tab = without_naledi()
+  tab.click("Log this rehearsal")
+  tab.type("Date", "2027-02-26")
+  tab.click("Save rehearsal")
+  expect not tab.is_checked("Naledi can come")
+
+  for target in ["Logbook", "Correct Feb 27, 2027"] { tab.click(target) }
+  tab.type("Note", "Short night")
+  for target in ["Save rehearsal", "Board"] { tab.click(target) }
+  expect not tab.is_checked("Naledi can come")
+
+  log_two_hats(tab, "2027-02-27")
+  expect tab.is_checked("Naledi can come")
+}
+
+test "a dancer who is out of the show is ticked again too, and stays out of it" {
+  tab = without_naledi()
+  tab.click("Naledi is in the show")
+  log_two_hats(tab, "2027-03-01")
+  expect not tab.is_checked("Naledi is in the show")
+  tab.click("Naledi is in the show")
+  expect tab.is_checked("Naledi can come")
+}
+
+test "canceling the form or deleting a rehearsal leaves the ticks" {
+  tab = without_naledi()
+  for target in [
+    "Log this rehearsal",
+    "Cancel",
+    "Logbook",
+    "Delete Feb 27, 2027",
+    "Delete",
+    "Board",
+  ] {
+    tab.click(target)
+  }
+
+  expect not tab.is_checked("Naledi can come")
+}
