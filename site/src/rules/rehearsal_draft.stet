@@ -214,7 +214,19 @@ pub fn RehearsalDraft.save(self, edit board: Board, today: Date) {
 
   // What's logged is what the form has.
   claim if old board.has_sound_ids() and @original is none {
-    board.log.last() is some(added) and added.date == @date and added.runs == @runs()
+    board.log.last() is some(added)
+      and added.date == @date
+      and added.runs == @runs()
+      and every dancer: DancerId { added.attended.has(dancer) == @attended.has(dancer) }
+  }
+
+  // After a new rehearsal everyone can come again, unless it's a late entry. Nothing else about the
+  // evening changes.
+  spec is_late = @date is some(date) and any was in old board.log { was.date > date }
+  claim if @original is none and not is_late {
+    board.evening.absent.is_empty() and board.evening.minutes == old board.evening.minutes
+  } else {
+    identical(board.evening, old board.evening)
   }
 
   claim identical(board.lineup, old board.lineup) and board.show == old board.show
