@@ -233,15 +233,11 @@ pub fn RehearsalDraft.save(self, edit board: Board, today: Date) {
   claim if old board.has_sound_ids() { are_moved(old board.routines, board.routines, @sections) }
 
   spec start = board
+  date = @date else panic("a draft with no date can't be saved")
+  if @original is none and board.log.all(it => it.date <= date) { board.evening.absent.clear() }
   id = @original?.id else RehearsalId(board.new_id())
   attended = @attended.keys().sorted_by(dancer => Int(dancer))
-  board.record(Rehearsal {
-    id,
-    date: @date else panic("a draft with no date can't be saved"),
-    attended,
-    runs: @runs(),
-    note: @note.trim(),
-  })
+  board.record(Rehearsal { id, date, attended, runs: @runs(), note: @note.trim() })
 
   for at, section in @sections {
     invariant if start.has_sound_ids() {
