@@ -1,5 +1,5 @@
 // Reads the page back, for the page tests. They all start from the crew in sample.stet.
-import test_tabs { BrowserTab, css }
+import test_tabs { BrowserTab, becomes_true, css }
 import ../rules/board
 import ../rules/logbook { Rehearsal }
 
@@ -20,4 +20,15 @@ pub fn ready_total(tab: BrowserTab) -> Text { tab.texts(css("#ready-total")).joi
 pub fn saved_log(tab: BrowserTab) -> List<Rehearsal> {
   saved = board.from_backup(tab.stored(:local, "readiness-board") else "")
   saved?.log else panic("no board is saved")
+}
+
+// What the warning about an unreadable board downloads, or none if there's no warning.
+pub fn offered(tab: BrowserTab) -> Text? {
+  if tab.count(css("main > .alert")) == 0 { return none }
+  before = tab.downloads().size
+  tab.click("Download it")
+
+  // A browser only starts so many downloads a second.
+  expect becomes_true(2s, () => tab.downloads().size > before)
+  tab.downloads()[before].text()
 }

@@ -1,0 +1,100 @@
+import json
+import test_tabs { BrowserTab, css, open_tab }
+import ./rules/fixtures { march }
+import ./sample
+import ./views/reading { offered, ready_total }
+
+with test_tabs
+
+fn open_with(text: Str) -> BrowserTab {
+  tab = open_tab("/")
+  tab.store(:local, "readiness-board", text)
+  tab.reload()
+  tab
+}
+
+fn discard(tab: BrowserTab) {
+  for target in ["Discard it", "Discard"] { tab.click(target) }
+}
+
+test "a board that can't be read is offered through a change and a reload, until it's discarded" {
+  whole = json.encode(sample.crew(march(1)))
+  shortened = whole[..whole.size - 20]
+  tab = open_with(shortened)
+  expect ready_total(tab) == "8:05" and tab.has_text(css("main > .alert"), "can’t be read")
+  tab.click("Bongani is in the show")
+  tab.reload()
+  expect ready_total(tab) == "15:35" and offered(tab) == shortened
+
+  for target in ["Discard it", "Cancel"] { tab.click(target) }
+  expect offered(tab) == shortened
+  discard(tab)
+  expect offered(tab) is none and ready_total(tab) == "15:35"
+  tab.reload()
+  expect offered(tab) is none and ready_total(tab) == "15:35"
+}
+
+test "the warning outlasts a new board, and doesn't call that the sample" {
+  tab = open_with("not a board")
+  for target in ["Start your own", "Replace"] { tab.click(target) }
+  expect offered(tab) == "not a board" and not tab.has_text(css("main > .alert"), "sample")
+}
+
+// An earlier build kept every one, each under the next of these keys.
+test "of the boards that were already set aside, the latest is offered, and one yes ends it" {
+  count = each(1, 2, 11)
+  tab = open_tab("/")
+  tab.store(:local, "readiness-board.unread", "board 1")
+  for at in 2..=count {
+    tab.store(:local, "readiness-board.unread.{at}", "board {at}")
+  }
+
+  tab.reload()
+  expect offered(tab) == "board {count}"
+  discard(tab)
+  tab.reload()
+  expect offered(tab) is none
+}
+
+test "the latest is offered even if the same text has turned up before" {
+  tab = open_tab("/")
+  for text in ["first", "second", "first"] {
+    tab.store(:local, "readiness-board", text)
+    expect offered(tab) == text
+    tab.click("Bongani is in the show")
+    expect offered(tab) == text
+  }
+}
+
+test "a yes doesn't discard a newer board than the one that it was asked about" {
+  tab = open_with("first")
+  tab.click("Discard it")
+  tab.store(:local, "readiness-board", "second", is_heard: each(true, false))
+  tab.click("Discard")
+  expect offered(tab) == "second"
+  expect tab.is_visible("The board has changed in another tab, so nothing was removed.")
+}
+
+test "a yes keeps what another tab has saved meanwhile, and ends the warning in both" {
+  (tab, other) = (open_with("not a board"), open_tab("/"))
+  tab.click("Discard it")
+  other.click("Bongani is in the show")
+  expect offered(other) == "not a board"
+  tab.click("Discard")
+  expect offered(tab) is none and offered(other) is none
+  tab.reload()
+  expect ready_total(tab) == "15:35"
+}
+
+// A browser has room for about 5 MB. Taking a measurement moves the test to a real one.
+test "a board that's too large to set aside is kept, and discarding it saves the one on show" {
+  large = "x".repeat(3_000_000)
+  tab = open_with(large)
+  tab.resize(340, 700)
+  expect not tab.overflows_horizontally(css("html"))
+  tab.click("Bongani is in the show")
+  expect offered(tab) == large
+  discard(tab)
+  tab.reload()
+  expect offered(tab) is none and ready_total(tab) == "15:35"
+}
