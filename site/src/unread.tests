@@ -98,3 +98,55 @@ test "a board that's too large to set aside is kept, and discarding it saves the
   tab.reload()
   expect offered(tab) is none and ready_total(tab) == "15:35"
 }
+
+table Damage | text: Str {
+  empty      | ""
+  cut_short  | `{"dancers":[{"id":1,"name":"S’pho`
+  other_json | "\u{feff} \{\}\r\n"
+}
+
+// The page hears of damage at once, or only finds it when it next saves or loads.
+type Found = heard | on_saving | on_loading
+type Step = damage(Damage, Found) | tick | undo | replace | reload | fill_storage(Bool) | no | yes
+
+test "whatever is done, the latest unreadable board is offered exactly, until a yes" (
+  steps: [Step; 12],
+) {
+  set_time_limit(120s)
+  tab = open_tab("/")
+  var latest: Text? = none
+  var is_full = false
+  for step in steps {
+    match step {
+      :damage(damage, found) => {
+        if is_full { continue }
+        tab.store(:local, "readiness-board", damage.text, is_heard: found == :heard)
+        if found == :on_saving { tab.click("Thabo is in the show") }
+        if found == :on_loading { tab.reload() }
+        latest = damage.text
+      }
+      :tick => tab.click("Bongani is in the show")
+      :undo => if tab.is_enabled("Undo") { tab.click("Undo") }
+      :replace => {
+        tab.click(css("button[aria-label=Backup]"))
+        for target in ["Load the sample crew", "Replace"] { tab.click(target) }
+      }
+      :reload => tab.reload()
+      :fill_storage(is_now_full) => {
+        tab.set_storage_full(is_now_full)
+        is_full = is_now_full
+      }
+      :no => if latest is not none {
+        for target in ["Discard it", "Cancel"] { tab.click(target) }
+      }
+      :yes => if latest is not none {
+        before = (tab.texts(css(".stages")), tab.is_enabled("Undo"))
+        discard(tab)
+        expect (tab.texts(css(".stages")), tab.is_enabled("Undo")) == before
+        latest = none
+      }
+    }
+
+    expect offered(tab) == latest
+  }
+}
