@@ -14,7 +14,6 @@
 .billing { display: grid; grid-template-columns: minmax(0, 10fr) minmax(0, 11fr); gap: 1.25rem 2.5rem; margin-top: 0.5rem; }
 
 main { padding: 0.6rem var(--gutter) 3rem; }
-main > .alert { margin-block: 0.5rem; }
 
 .toolbar {
   display: flex;

@@ -5,7 +5,7 @@ import widgets/tabs
 import widgets/toasts
 import widgets/tooltips
 import ./state
-import ./views/backups { Backups, SampleNotice }
+import ./views/backups { Backups, SampleNotice, UnreadWarning }
 import ./views/columns { Columns }
 import ./views/first_steps { FirstSteps }
 import ./views/history { History }
@@ -28,9 +28,10 @@ claim never uses Storage.set except [
   state.replace_board,
   state.undo_step,
   state.redo_step,
+  state.discard_unread,
 ]
 
-// The others can change the log, so only their own controls lead to them, and two ask first.
+// The others can change the log, so only their own controls lead to them, and three ask first.
 claim never uses state.rewrite except [
   state.save_rehearsal,
   state.delete_rehearsal,
@@ -42,8 +43,10 @@ claim never uses state.delete_rehearsal except [History]
 claim never uses state.replace_board except [Backups, SampleNotice]
 claim never uses state.undo_step except [UndoButtons, run_shortcut]
 claim never uses state.redo_step except [UndoButtons, run_shortcut]
+claim never uses state.discard_unread except [UnreadWarning]
 claim before state.delete_rehearsal(_) { dialog.confirm returned true }
 claim before state.replace_board(_) { dialog.confirm returned true }
+claim before state.discard_unread(_) { dialog.confirm returned true }
 
 table Screen | label: Str {
   board      | "Board"
@@ -63,11 +66,7 @@ view Page() {
   <div on.keydown={run_shortcut(@listener.press(event, undoing.commands))}>
     <Masthead/>
     <main>
-      if state.is_unreadable {
-        <p class="alert danger">
-          "The board that was saved here can’t be read, so this is the sample. Restore a backup if you have one."
-        </p>
-      }
+      <UnreadWarning/>
       <Toolbar/>
       <tabs.Panel id="screens">
         match @screen {

@@ -12,6 +12,7 @@ import ./rules/planner
 import ./rules/readiness
 import ./rules/rehearsal_draft { RehearsalDraft }
 import ./sample
+import ./unread { board_key }
 
 pub var today = local_today()
 
@@ -25,19 +26,19 @@ var history = History<Version>.new(max_steps: 100)
 var last_step = ""
 
 // Undo would erase another tab's work, so it can't go back past that.
-live store = storage.slot(
-  "readiness-board",
-  @first_board,
-  from_text: from_saved,
-  on.outside_change: @history.clear(),
-)
+live store =
+  storage.slot(board_key, @first_board, from_text: from_saved, on.outside_change: @history.clear())
+
+// The text of the latest saved board that couldn't be read, until it's discarded.
+pub var unread_text = unread.latest()
+
+live other_tabs = storage.watch(board_key, on.outside_change: @unread_text = unread.latest())
 
 pub live board: Board = @store.value
 pub live memory = @board.memory(@today)
 pub live cards = @board.routines.map(routine => card(@board, @memory, routine))
 pub live ready_seconds = readiness.ready_seconds(@board.routines, @board.lineup, @memory)
 pub live plan = planner.plan(@board.routines, @board.lineup, @memory, @board.evening)
-pub live is_unreadable = @store.is_unreadable
 pub live is_unsaved = @store.has_failed
 pub live can_undo = @history.can_undo()
 pub live can_redo = @history.can_redo()
@@ -68,10 +69,18 @@ task guard_unsaved_board {
   await router.ask_before_leaving("Leave without saving?")
 }
 
+fn save<R: Owned>(make_change: pure fn(edit Board) -> R) -> R {
+  // The slot doesn't set the same text aside twice, so an older board could pass for the latest.
+  if unread.is_in_place() { unread.erase_set_aside() }
+  outcome = @store.change(make_change)
+  @unread_text = unread.latest()
+  outcome
+}
+
 // Every change that isn't about the log goes through here. `step` says what it is, for Undo and
 // Redo to report. Returns false if it changed nothing.
 pub fn change(step: Str, make_change: pure fn(edit Board)) -> ignorable Bool {
-  remember(step, @store.change(saved => keeping_the_log(edit saved, make_change)))
+  remember(step, save(saved => keeping_the_log(edit saved, make_change)))
 }
 
 // Returns the board as it was. The claims are proved of each change that any handler passes.
@@ -95,7 +104,7 @@ fn remember(step: Str, before: Board) -> Bool {
 
 // This can change the log. app.stet says which controls lead to the three functions that call it.
 fn rewrite(step: Str, make_change: pure fn(edit Board)) -> ignorable Bool {
-  remember(step, @store.change(saved => {
+  remember(step, save(saved => {
     was = copy saved
     make_change(edit saved)
     was
@@ -125,7 +134,7 @@ pub fn replace_board(next: Board) {
 // Saves an earlier or later board, unless another tab has saved one that this tab hadn't heard of.
 fn step_to(next: Board) -> Bool {
   shown = copy @board
-  was_current = @store.change(saved => {
+  was_current = save(saved => {
     if saved != shown { return false }
     saved = copy next
     true
@@ -147,4 +156,21 @@ pub fn redo_step() -> Text? {
   if not (@history.redo(edit version) and step_to(version.board)) { return none }
   @last_step = version.step
   version.step
+}
+
+// Returns false, and discards nothing, if `text` is no longer the latest unreadable board.
+pub fn discard_unread(text: Str) -> Bool {
+  is_latest = unread.latest() == text
+  if is_latest {
+    unread.erase_set_aside()
+    if unread.is_in_place() {
+      // The board on show takes its place, since this tab may have the only copy of that.
+      shown = copy @board
+      _ = Storage.set(:local, board_key, none)
+      @store.set(shown)
+    }
+  }
+
+  @unread_text = unread.latest()
+  is_latest
 }

@@ -1,4 +1,5 @@
 import json
+import random
 import test_tabs { BrowserTab, css, open_tab }
 import ./rules/fixtures { march }
 import ./sample
@@ -99,31 +100,36 @@ test "a board that's too large to set aside is kept, and discarding it saves the
   expect offered(tab) is none and ready_total(tab) == "15:35"
 }
 
-table Damage | text: Str {
-  empty      | ""
-  cut_short  | `{"dancers":[{"id":1,"name":"S’pho`
-  other_json | "\u{feff} \{\}\r\n"
-}
+const damaged: List<Text> = ["", `{"dancers":[{"id":1,"name":"S’pho`, "\u{feff} \{\}\r\n"]
 
 // The page hears of damage at once, or only finds it when it next saves or loads.
-type Found = heard | on_saving | on_loading
-type Step = damage(Damage, Found) | tick | undo | replace | reload | fill_storage(Bool) | no | yes
+type Step =
+  | damage_heard
+  | damage_then_save
+  | damage_then_load
+  | tick
+  | undo
+  | replace
+  | reload
+  | fill_or_free_storage
+  | no
+  | yes
 
-test "whatever is done, the latest unreadable board is offered exactly, until a yes" (
-  steps: [Step; 12],
-) {
+// A step takes too long for hundreds of generated sessions, so this draws a few long ones.
+test "whatever is done, the latest unreadable board is offered exactly, until a yes" {
   set_time_limit(120s)
+  var rng = random.new(each(0..6))
   tab = open_tab("/")
   var latest: Text? = none
   var is_full = false
-  for step in steps {
+  for _ in 0..40 {
+    step = Step.all[rng.below(Step.all.size)]
     match step {
-      :damage(damage, found) => {
-        if is_full { continue }
-        tab.store(:local, "readiness-board", damage.text, is_heard: found == :heard)
-        if found == :on_saving { tab.click("Thabo is in the show") }
-        if found == :on_loading { tab.reload() }
-        latest = damage.text
+      :damage_heard | :damage_then_save | :damage_then_load => if not is_full {
+        latest = rng.choice(damaged)
+        tab.store(:local, "readiness-board", latest, is_heard: step == :damage_heard)
+        if step == :damage_then_save { tab.click("Thabo is in the show") }
+        if step == :damage_then_load { tab.reload() }
       }
       :tick => tab.click("Bongani is in the show")
       :undo => if tab.is_enabled("Undo") { tab.click("Undo") }
@@ -132,9 +138,9 @@ test "whatever is done, the latest unreadable board is offered exactly, until a 
         for target in ["Load the sample crew", "Replace"] { tab.click(target) }
       }
       :reload => tab.reload()
-      :fill_storage(is_now_full) => {
-        tab.set_storage_full(is_now_full)
-        is_full = is_now_full
+      :fill_or_free_storage => {
+        is_full = not is_full
+        tab.set_storage_full(is_full)
       }
       :no => if latest is not none {
         for target in ["Discard it", "Cancel"] { tab.click(target) }

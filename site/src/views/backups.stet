@@ -1,4 +1,4 @@
-// The ways to copy the whole board, or replace it.
+// The ways to copy the whole board, or replace it, and to rescue one that can't be read.
 import browser
 import icons { Icon }
 import json
@@ -9,6 +9,7 @@ import widgets/toasts
 import ../rules/board { Board }
 import ../sample
 import ../state
+import ./removing
 
 fn download() {
   Files.download(File([json.encode(state.board)], "sharp-sharp-{state.today}.json"))
@@ -75,4 +76,34 @@ pub view SampleNotice() {
       <button class="link" on.click={start_empty()}>"Start your own"</button>
     </p>
   }
+}
+
+action ask_to_discard(text: Text) {
+  skip if running
+
+  detail = "Undo won’t bring it back, so download it first if you may need it. The board on show stays as it is."
+  if await dialog.confirm(
+    "Discard the board that can’t be read?",
+    detail,
+    accept: "Discard",
+    is_destructive: true,
+  ) {
+    removing.warn_unless(state.discard_unread(text))
+  }
+}
+
+pub view UnreadWarning() {
+  text = state.unread_text else return
+
+  <div class="alert danger unread">
+    <p>
+      "A board that was saved here can’t be read. It’s kept until you discard it. If work is missing, restore a backup."
+    </p>
+    <div class="row">
+      <button on.click={Files.download(File([text], "sharp-sharp-unreadable-{state.today}.json"))}>
+        "Download it"
+      </button>
+      <button on.click={ask_to_discard(text)}>"Discard it"</button>
+    </div>
+  </div>
 }
