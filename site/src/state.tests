@@ -1,7 +1,7 @@
 import json
 import test_tabs { BrowserTab, open_tab }
 import ./rules/fixtures { march }
-import ./views/reading { cast, ready_total, saved_log }
+import ./views/reading { cast, offered, ready_total, saved_log }
 
 with test_tabs
 
@@ -88,4 +88,12 @@ test "a saved lineup that has someone from outside the crew still gives a backup
   expect tab.is_visible("6 of 7 · tick a dancer to recast")
   tab.click("Thabo is in the show")
   expect board.from_backup(saved_text(tab)) is not none
+}
+
+test "a saved board in which two rehearsals share an id is offered as unreadable" {
+  tab = open_damaged(`"id":44,`, `"id":43,`)
+  expect ready_total(tab) == "8:05" and offered(tab) == saved_text(tab)
+  for target in ["Discard it", "Discard"] { tab.click(target) }
+  tab.reload()
+  expect offered(tab) is none and ready_total(tab) == "8:05"
 }
