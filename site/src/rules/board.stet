@@ -105,14 +105,17 @@ pub fn from_backup(text: Str) -> Board? {
 pub fn from_saved(text: Str) -> Board? {
   spec found = json.try_decode<Board>(text)
   claim if found is some(was) and was.is_consistent() { result == was }
+  claim (result is not none)
+    == (found is some(was)
+      and was.ids().all_distinct(it => it)
+      and every id in was.ids() { id <= Size.largest() })
   claim if result is some(now) and found is some(was) {
     now.log == was.log and now.routines == was.routines and now.dancers == was.dancers
   }
 
   claim if result is some(now) {
-    now.has_only_crew_in_lineup()
-      and (every routine in now.routines { has_ids_up_to(routine, now.last_id) })
-      and (every rehearsal in now.log { Int(rehearsal.id) <= now.last_id })
+    now.has_sound_ids()
+      and now.has_only_crew_in_lineup()
       and every dancer in now.dancers + now.former_dancers { Int(dancer.id) <= now.last_id }
   }
 

@@ -73,6 +73,18 @@ test "a backup reads back, unless it has been damaged" {
   expect text.contains(good) and from_backup(text.replace(good, bad)) is none
 }
 
+// The sample's ids run from 1 to 44. Thabo has left, and Staff Rider has dropped its first part, so
+// ids 1 and 8 are those of a former dancer and a former part.
+test "a board in which any two things share an id isn't read, as saved or as a backup" {
+  (changed, shared) = (each(1, 2, 9, 12, 40, 41, 44), each(1..=44))
+  board = twists.twisted_sample([:remove_dancer(0), :edit_routine(0, 210, 0, false)])
+  text = json.encode(board)
+  expect text.contains("\"id\":{changed},")
+  edited = text.replace("\"id\":{changed},", "\"id\":{shared},")
+  expected: Board? = if changed == shared { board } else { none }
+  expect from_saved(edited) == expected and from_backup(edited) == expected
+}
+
 test "a backup reads back after every change that the page can make" (story: Story) {
   var board = story.start.board()
   for twist in story.twists {
