@@ -79,7 +79,7 @@ pub spec fn has_ids_up_to(routine: Routine, last_id: Int) -> Bool {
 }
 
 // No two routines, parts or rehearsals share an id, and `new_id` won't give out one of theirs. It
-// isn't a claim on the type, since a saved board that broke one would be thrown away as unreadable.
+// isn't a claim on the type, since a saved board with too low a count would then be unreadable.
 pub spec fn Board.has_sound_ids(self) -> Bool { are_sound(@routines, @log, @last_id) }
 
 pub Board is Json
@@ -101,7 +101,7 @@ pub fn from_backup(text: Str) -> Board? {
 }
 
 // Reads the board that's saved in the browser. It may be the only copy, so a wrong count of ids or
-// a stranger in the lineup is put right, where a backup would be refused.
+// a stranger in the lineup is put right, where a backup would be refused. A shared id can't be.
 pub fn from_saved(text: Str) -> Board? {
   spec found = json.try_decode<Board>(text)
   claim if found is some(was) and was.is_consistent() { result == was }
@@ -120,7 +120,10 @@ pub fn from_saved(text: Str) -> Board? {
   }
 
   var board = try json.try_decode<Board>(text)
-  board.last_id = try Size.of(max(board.last_id, board.ids().max() else 0))
+  ids = board.ids()
+  if Set.of(ids).size < ids.size { return none }
+  board.last_id = try Size.of(max(board.last_id, ids.max() else 0))
+  proof listed_ids_are_sound(board.routines, board.log, board.last_id)
   crew_ids = board.dancers.map(it => it.id)
   board.lineup.available.retain(id => crew_ids.has(id))
   board
