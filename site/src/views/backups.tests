@@ -1,6 +1,7 @@
 import test_tabs { BrowserTab, css, open_tab }
+import ../rules/fixtures { march }
 import ../rules/routine_draft { PartDraft, RoutineDraft }
-import ./reading { ready_total }
+import ./reading { cast, column, ready_total }
 
 with test_tabs
 
@@ -50,6 +51,27 @@ test "the page says so if what was saved can't be read" {
   tab.store(:local, "readiness-board", "not a board")
   tab.reload()
   expect tab.has_text(css("main > .alert"), "can’t be read")
+}
+
+test "a dancer who is pinned twice, in the saved board or a backup, keeps the first part" {
+  var pinned = sample.crew(march(1))
+  for part in pinned.routines[2].parts.reversed() {
+    pinned.lineup.pins[part.id] = pinned.dancers[0].id
+  }
+
+  tab = open_tab("/")
+  if each(true, false) {
+    tab.store(:local, "readiness-board", json.encode(pinned))
+    tab.reload()
+  } else {
+    choose_file(tab, json.encode(pinned))
+    tab.click("Replace")
+  }
+
+  expect column(tab, "ready").has("Two Hats") and cast(tab, "Two Hats") == ["Thabo", "Naledi"]
+  expect ready_total(tab) == "8:05"
+  tab.click("Open Two Hats")
+  expect tab.attribute(css(".choice[aria-pressed=true]"), "aria-label") == "Pin Thabo to Call"
 }
 
 // Its dancers and parts have the same ids as the sample's, since every board counts from 1.
