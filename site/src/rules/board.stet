@@ -93,7 +93,13 @@ pub fn Board.new() -> Board {
 // Reads a backup, which may have been damaged or edited by hand.
 pub fn from_backup(text: Str) -> Board? {
   claim if result is some(restored) {
-    restored.has_sound_ids() and restored.has_only_crew_in_lineup()
+    restored.has_sound_ids()
+      and restored.has_only_crew_in_lineup()
+      and restored.lineup.pins_nobody_twice(restored.routines)
+  }
+
+  claim if result is some(restored) and json.try_decode<Board>(text) is some(was) {
+    restored.lineup.has_first_pins_of(was.lineup, was.routines) and restored.is_but_for_pins(was)
   }
 
   board = try json.try_decode<Board>(text)
@@ -104,18 +110,25 @@ pub fn from_backup(text: Str) -> Board? {
 // a stranger in the lineup is put right, where a backup would be refused. A shared id can't be.
 pub fn from_saved(text: Str) -> Board? {
   spec found = json.try_decode<Board>(text)
-  claim if found is some(was) and was.is_consistent() { result == was }
+  claim if found is some(was) and was.is_consistent() {
+    result is some(now) and now.is_but_for_pins(was)
+  }
+
   claim (result is not none)
     == (found is some(was)
       and was.ids().all_distinct(it => it)
       and every id in was.ids() { id <= Size.largest() })
   claim if result is some(now) and found is some(was) {
-    now.log == was.log and now.routines == was.routines and now.dancers == was.dancers
+    now.log == was.log
+      and now.routines == was.routines
+      and now.dancers == was.dancers
+      and now.lineup.has_first_pins_of(was.lineup, was.routines)
   }
 
   claim if result is some(now) {
     now.has_sound_ids()
       and now.has_only_crew_in_lineup()
+      and now.lineup.pins_nobody_twice(now.routines)
       and every dancer in now.dancers + now.former_dancers { Int(dancer.id) <= now.last_id }
   }
 
@@ -127,6 +140,10 @@ pub fn from_saved(text: Str) -> Board? {
   crew_ids = board.dancers.map(it => it.id)
   board.lineup.available.retain(id => crew_ids.has(id))
   board
+}
+
+spec fn Board.is_but_for_pins(self, other: Board) -> Bool {
+  self == Board { ..other, lineup: Lineup { ..other.lineup, pins: @lineup.pins } }
 }
 
 fn Board.ids(self) -> List<Int> {

@@ -1,7 +1,7 @@
 import ../sample
 import ./fixtures { duet, fresh, lead, march, wing }
 import ./rehearsal_draft { RehearsalDraft }
-import ./twists { Story }
+import ./twists { Story, Which, pick }
 
 fn with_three_routines() -> Board {
   var board = Board()
@@ -83,6 +83,28 @@ test "a board in which any two things share an id isn't read, as saved or as a b
   edited = text.replace("\"id\":{changed},", "\"id\":{shared},")
   expected: Board? = if changed == shared { board } else { none }
   expect from_saved(edited) == expected and from_backup(edited) == expected
+}
+
+test "however a board is pinned, it's read with each dancer's first pin in each routine" (
+  story: Story,
+  pins: List<(Which, Which, Which)>,
+) {
+  var board = story.board()
+  for (at, part, who) in pins {
+    routine = pick(board.routines, at % 2) else continue
+    dancer = pick(board.dancers, who % 3) else continue
+    board.lineup.pins[routine.parts[part % routine.parts.size].id] = dancer.id
+  }
+
+  // Pinning lets go of a dancer's other pin in that routine, so the last part has to go first.
+  var expected = copy board
+  for routine in board.routines {
+    for part in reverse routine.parts {
+      if board.lineup.pins.get(part.id) is some(dancer) { expected.pin(part.id, dancer) }
+    }
+  }
+
+  expect from_saved(json.encode(board)) == expected and from_backup(json.encode(board)) == expected
 }
 
 test "a backup reads back after every change that the page can make" (story: Story) {

@@ -42,6 +42,29 @@ pub fn Lineup.unpin(edit self, part: PartId) {
   _ = @pins.swap_remove(part)
 }
 
+pub spec fn Lineup.pins_nobody_twice(self, routines: [Routine]) -> Bool {
+  every routine in routines {
+    every at, part in routine.parts {
+      not @pins.has(part.id)
+        or every earlier in 0..at { @pins.get(routine.parts[earlier].id) != @pins.get(part.id) }
+    }
+  }
+}
+
+// Each part has the pin that it had, unless that dancer had an earlier part of its routine too.
+pub spec fn Lineup.has_first_pins_of(self, was: Lineup, routines: [Routine]) -> Bool {
+  (every routine in routines {
+    every at, part in routine.parts {
+      pin = was.pins.get(part.id)
+      is_first = every earlier in 0..at { was.pins.get(routine.parts[earlier].id) != pin }
+      @pins.get(part.id) == if is_first { pin } else { none }
+    }
+  })
+    and every part: PartId {
+      @pins.get(part) == was.pins.get(part) or any routine in routines { routine.has_part(part) }
+    }
+}
+
 // A pin waits while its dancer is away, so that the part can be recast.
 pub fn Lineup.pinned(self, part: PartId) -> DancerId? {
   claim every dancer: DancerId {
