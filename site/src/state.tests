@@ -34,7 +34,8 @@ test "a pin lets go of the dancer's other pin, even on a part that has just been
   tab.store(:local, "readiness-board", saved_text(other), is_heard: false)
 
   tab.click("Pin Thabo to Call")
-  expect board.from_backup(saved_text(tab))?.lineup.pins.size == 1
+  expect board.from_backup(saved_text(tab)) is not none
+  expect json.decode<board.Board>(saved_text(tab)).lineup.pins.size == 1
 }
 
 test "Undo doesn't erase a rehearsal that another tab has just logged" {

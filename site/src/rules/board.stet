@@ -102,8 +102,10 @@ pub fn from_backup(text: Str) -> Board? {
     restored.lineup.has_first_pins_of(was.lineup, was.routines) and restored.is_but_for_pins(was)
   }
 
-  board = try json.try_decode<Board>(text)
-  if board.is_consistent() { board } else { none }
+  var board = try json.try_decode<Board>(text)
+  if not board.is_consistent() { return none }
+  board.lineup.keep_first_pins(board.routines)
+  board
 }
 
 // Reads the board that's saved in the browser. It may be the only copy, so a wrong count of ids or
@@ -139,6 +141,7 @@ pub fn from_saved(text: Str) -> Board? {
   proof listed_ids_are_sound(board.routines, board.log, board.last_id)
   crew_ids = board.dancers.map(it => it.id)
   board.lineup.available.retain(id => crew_ids.has(id))
+  board.lineup.keep_first_pins(board.routines)
   board
 }
 

@@ -65,6 +65,29 @@ pub spec fn Lineup.has_first_pins_of(self, was: Lineup, routines: [Routine]) -> 
     }
 }
 
+// Only a board that was edited by hand can have a dancer pinned twice in one routine.
+pub fn Lineup.keep_first_pins(edit self, routines: [Routine]) {
+  claim identical(@available, old @available)
+  claim if crew.are_separate(routines) {
+    @has_first_pins_of(old self, routines) and @pins_nobody_twice(routines)
+  }
+
+  was = copy self
+  @pins.retain((part, _) => not routines.any(routine => was.is_later_pin(routine, part)))
+}
+
+fn Lineup.is_later_pin(self, routine: Routine, part: PartId) -> Bool {
+  claim if result { routine.has_part(part) }
+  claim every at, it in routine.parts {
+    if it.id == part and routine.parts.all_distinct(other => other.id) {
+      result == any earlier in 0..at { @pins.get(routine.parts[earlier].id) == @pins.get(part) }
+    }
+  }
+
+  at = routine.parts.find_where(it => it.id == part) else return false
+  routine.parts[..at].any(earlier => @pins.get(earlier.id) == @pins.get(part))
+}
+
 // A pin waits while its dancer is away, so that the part can be recast.
 pub fn Lineup.pinned(self, part: PartId) -> DancerId? {
   claim every dancer: DancerId {
