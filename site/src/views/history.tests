@@ -85,6 +85,17 @@ test "the search finds the rehearsals of a routine" {
   expect dates(tab) == ["Feb 27, 2027", "Feb 10, 2027"]
 }
 
+test "the search finds the rehearsals that have a rough, shaky or sharp run" {
+  tab = open_logbook()
+  all = dates(tab)
+  for (word, found) in [("rough", all[..1]), ("shaky", all[1..2]), ("sharp", all[..])] {
+    tab.type(css("#logbook input[type=search]"), word)
+    expect dates(tab) == found
+  }
+
+  expect all == ["Feb 27, 2027", "Feb 24, 2027", "Feb 20, 2027", "Feb 10, 2027"]
+}
+
 test "a correction doesn't bring back a dancer whom another tab has marked as absent" {
   (tab, other) = (open_logbook(), open_logbook())
   tab.click("Correct Feb 27, 2027")
