@@ -1,4 +1,5 @@
 import test_tabs { BrowserTab, css, open_tab }
+import unicode
 import ./reading { ready_total, saved_log }
 
 with test_tabs
@@ -94,6 +95,24 @@ test "the search finds the rehearsals that have a rough, shaky or sharp run" {
   }
 
   expect all == ["Feb 27, 2027", "Feb 24, 2027", "Feb 20, 2027", "Feb 10, 2027"]
+}
+
+test "each word that the logbook shows finds just the rehearsals that show it" {
+  set_time_limit(120s)
+  tab = open_logbook()
+  var rows = List<(Text, Text)>()
+  for at, date in dates(tab) {
+    shown = tab.texts(css("tbody tr:nth-child({at + 1}) td :not(:has(*))"))
+    rows.push((date, unicode.lower(shown.join(" "))))
+  }
+
+  words = Set.of(rows.flat_map(row => unicode.split_where(row.1, c => not unicode.is_letter(c))))
+  expect words.has("whistles") and words.has("rough")
+  for word in words {
+    tab.type(css("#logbook input[type=search]"), word)
+    expected = rows.filter(row => row.1.contains(word)).map(row => row.0)
+    expect dates(tab) == expected
+  }
 }
 
 test "a correction doesn't bring back a dancer whom another tab has marked as absent" {
