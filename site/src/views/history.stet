@@ -16,12 +16,14 @@ data Entry { id: Int, date: Date, came: Text, runs: Text, note: Text }
 pub Entry is fields.Fields
 
 fn entry_for(board: Board, rehearsal: Rehearsal) -> Entry {
-  parts = rehearsal.runs.filter_map(run => board.part_name(run.part))
+  names = rehearsal.runs.filter_map(run => board.part_name(run.part))
+  parts = names.map(name => "{name.routine} {name.part}")
+  outcomes: List<Text> = rehearsal.runs.map(run => run.outcome.name)
   Entry {
     id: Int(rehearsal.id),
     date: rehearsal.date,
     came: rehearsal.attended.map(id => board.name_of(id)).join(", "),
-    runs: parts.map(name => "{name.routine} {name.part}").join(" "),
+    runs: (parts + outcomes).join(" "),
     note: rehearsal.note,
   }
 }
