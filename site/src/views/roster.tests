@@ -31,6 +31,17 @@ test "a dancer keeps their parts under a new name, but can't take someone else's
   expect tab.is_checked("Bra T is in the show") and ready_total(tab) == "8:05"
 }
 
+test "an invisible character doesn't make a name, or a different one" {
+  tab = open_crew()
+  for name in ["\u{200b}", "Thabo\u{200b}"] {
+    tab.type("New dancer’s name", name)
+    tab.click("Add dancer")
+  }
+
+  expect tab.count(css(".roster li")) == 7 and tab.is_visible("A dancer needs a name.")
+  expect tab.is_visible("Thabo is already in the crew. Add an initial or a nickname.")
+}
+
 test "a dancer who leaves is out of every cast, and still in the logbook" {
   tab = open_crew()
   tab.click("Remove Naledi")
