@@ -1,11 +1,11 @@
 // Everything that the page saves, and every way to change it.
 import json { Json }
 import time { Date }
-import unicode
 import ./crew { Dancer, DancerId, PartId, Routine, RoutineId, Stage }
 import ./lineup { Lineup }
 import ./logbook { Rehearsal, RehearsalId, Run }
 import ./memory { FreshDays, Memory, days_between }
+import ./names { name_key }
 import ./planner { Evening }
 import ./readiness
 
@@ -261,18 +261,15 @@ pub fn Board.part_name(self, id: PartId) -> PartName? {
 }
 
 pub fn Board.dancer_named(self, name: Str) -> DancerId? {
-  @dancers.first_where(it => unicode.name_key(it.name) == unicode.name_key(name))?.id
+  @dancers.first_where(it => name_key(it.name) == name_key(name))?.id
 }
 
 // Says why a name won't do for this dancer, or for a new one if `id` is none.
 pub fn Board.name_problem(self, name: Str, id: DancerId?) -> Text? {
-  if name.is_empty() { return "A dancer needs a name." }
-  namesake = try @dancer_named(name)
-  if namesake == id {
-    none
-  } else {
-    "{@name_of(namesake)} is already in the crew. Add an initial or a nickname."
-  }
+  key = name_key(name)
+  if key.is_empty() { return "A dancer needs a name." }
+  namesake = try @dancers.first_where(it => it.id != id and name_key(it.name) == key)
+  "{namesake.name} is already in the crew. Add an initial or a nickname."
 }
 
 pub fn Board.add_dancer(edit self, name: Str) -> ignorable DancerId {

@@ -2,6 +2,7 @@
 import unicode
 import ./board { Board, changed_elsewhere }
 import ./crew { Part, PartId, Routine, RoutineId, Stage }
+import ./names { name_key }
 
 // A part that has an id keeps it through a change of name, and so keeps its rehearsals.
 pub data PartDraft { id: PartId? = none, name: Text = "" }
@@ -47,10 +48,10 @@ fn RoutineDraft.keeps_no_part_twice(self) -> Bool {
 pub fn RoutineDraft.problem(self, board: Board) -> Text? {
   if not @is_up_to_date(board) { return changed_elsewhere }
 
-  name = unicode.name_key(@name)
+  name = name_key(@name)
   if name.is_empty() { return "Give the routine a name." }
   if board.routines.any(
-    other => other.id != @original?.id and unicode.name_key(other.name) == name
+    other => other.id != @original?.id and name_key(other.name) == name
   ) {
     return "Another routine has that name."
   }
@@ -59,7 +60,7 @@ pub fn RoutineDraft.problem(self, board: Board) -> Text? {
     return "Write the length as minutes and seconds, such as 3:30, and keep it under an hour."
   }
 
-  part_names = @parts.map(part => unicode.name_key(part.name))
+  part_names = @parts.map(part => name_key(part.name))
   if part_names.is_empty() { return "A routine needs at least one part." }
   if part_names.has("") { return "Give each part a name." }
   if Set.of(part_names).size < part_names.size { return "Give each part a different name." }

@@ -1,0 +1,15 @@
+// A name is saved as it was typed, and judged by what can be seen of it.
+import unicode
+
+const blank_braille = '\u{2800}'
+
+fn is_invisible(letter: Char) -> Bool {
+  unicode.is_default_ignorable(letter)
+    or (unicode.category(letter) == :control and not letter.is_space())
+    or letter == blank_braille
+}
+
+// Two names with the same key count as one, and a blank name's key is empty.
+pub fn name_key(name: Str) -> Text {
+  unicode.name_key(unicode.split_where(name, is_invisible).join(""))
+}
