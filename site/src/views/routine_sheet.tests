@@ -45,3 +45,14 @@ test "a yes doesn't drop a routine that another tab has changed meanwhile" {
   expect column(tab, "ready").has("Shoeshine")
   expect tab.is_visible("The board has changed in another tab, so nothing was removed.")
 }
+
+test "a sheet stays closed when another tab drops its routine and undoes that" {
+  (tab, other) = (open_tab("/"), open_tab("/"))
+  tab.click("Open Two Hats")
+  expect tab.is_visible(css(".routine-sheet"))
+  is_hidden = each(false, true)
+  if is_hidden { tab.hide() }
+  for target in ["Open Two Hats", "Drop", "Drop it", "Undo"] { other.click(target) }
+  if is_hidden { tab.show() }
+  expect column(tab, "ready").has("Two Hats") and not tab.is_visible(css(".routine-sheet"))
+}
