@@ -1,4 +1,4 @@
-import test_tabs { css, open_tab }
+import test_tabs { BrowserTab, css, open_tab }
 import ./reading { cast, column, ready_total }
 
 with test_tabs
@@ -55,4 +55,35 @@ test "a sheet stays closed when another tab drops its routine and undoes that" {
   for target in ["Open Two Hats", "Drop", "Drop it", "Undo"] { other.click(target) }
   if is_hidden { tab.show() }
   expect column(tab, "ready").has("Two Hats") and not tab.is_visible(css(".routine-sheet"))
+}
+
+fn act(tab: BrowserTab, steps: [Text]) {
+  for step in steps {
+    tab.click(step)
+    if step == "New routine" {
+      tab.type("Name", "Shoeshine")
+      tab.click("Save routine")
+    }
+  }
+}
+
+// Undo hands a routine's id back, so the next one that's added gets it.
+test "however its routine goes and comes back, a sheet is only open once it's been opened" {
+  set_time_limit(120s)
+  (going, returning): (List<Text>, List<Text>) = each(
+    (["Undo"], ["Redo"]),
+    (["Undo"], ["New routine"]),
+    (["Open Shoeshine", "Drop", "Drop it"], ["Undo"]),
+    (["Start your own", "Replace"], ["Undo"]),
+  )
+
+  (tab, other) = (open_tab("/"), open_tab("/"))
+  act(other, ["New routine"])
+  tab.click("Open Shoeshine")
+  act(other, going)
+  expect not tab.is_visible(css(".routine-sheet"))
+  act(other, returning)
+  expect not tab.is_visible(css(".routine-sheet"))
+  tab.click("Open Shoeshine")
+  expect tab.is_visible(css(".routine-sheet"))
 }
