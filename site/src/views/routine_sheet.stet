@@ -12,6 +12,13 @@ var opened: RoutineId? = none
 
 pub fn open(id: RoutineId) { @opened = id }
 
+// The routine may come back, or another may get its id, and neither should open the sheet again.
+task close_once_gone {
+  run while @opened is some(id) and state.board.routine(id) is none
+
+  @opened = none
+}
+
 fn toggle_pin(part: PartId, dancer: DancerId) {
   state.change("changing the lineup", board => {
     if board.lineup.pinned(part) == dancer {
