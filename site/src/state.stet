@@ -71,9 +71,12 @@ task guard_unsaved_board {
 
 fn save<R: Owned>(make_change: pure fn(edit Board) -> R) -> R {
   // The slot doesn't set the same text aside twice, so an older board could pass for the latest.
-  if unread.is_in_place() { unread.erase_set_aside() }
+  if unread.set_aside() is not none and unread.in_place() is not none { unread.erase_set_aside() }
   outcome = @store.change(make_change)
-  @unread_text = unread.latest()
+
+  // After a save has failed, the slot stops looking at what others write.
+  may_be_in_place = @store.is_unreadable or @store.has_failed
+  @unread_text = if may_be_in_place { unread.latest() } else { unread.set_aside() }
   outcome
 }
 
@@ -163,7 +166,7 @@ pub fn discard_unread(text: Str) -> Bool {
   is_latest = unread.latest() == text
   if is_latest {
     unread.erase_set_aside()
-    if unread.is_in_place() {
+    if unread.in_place() is not none {
       // The board on show takes its place, since this tab may have the only copy of that.
       shown = copy @board
       _ = Storage.set(:local, board_key, none)

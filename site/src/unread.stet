@@ -10,14 +10,15 @@ fn aside_keys() -> List<Text> {
   keys.sorted_by(key => (key.size, key[..]))
 }
 
-fn in_place() -> Text? {
+// This decodes the whole board, so an ordinary save doesn't call it.
+pub fn in_place() -> Text? {
   text = try Storage.get(:local, board_key)
   if from_saved(text) is none { text } else { none }
 }
 
-pub fn latest() -> Text? { in_place() else Storage.get(:local, try aside_keys().last()) }
+pub fn set_aside() -> Text? { Storage.get(:local, try aside_keys().last()) }
 
-pub fn is_in_place() -> Bool { in_place() is not none }
+pub fn latest() -> Text? { in_place() else set_aside() }
 
 pub fn erase_set_aside() {
   for key in aside_keys() { _ = Storage.set(:local, key, none) }

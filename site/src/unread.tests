@@ -67,6 +67,16 @@ test "the latest is offered even if the same text has turned up before" {
   }
 }
 
+test "a board is still offered after a save that changes nothing, or that fails" {
+  tab = open_tab("/")
+  tab.click("Bongani is in the show")
+  (is_heard, is_full, stage) = (each(true, false), each(true, false), each("Ready", "Cleaning"))
+  tab.store(:local, "readiness-board", "not a board", is_heard: is_heard)
+  tab.set_storage_full(is_full)
+  for target in ["Open Two Hats", "Mark as {stage}", "Close"] { tab.click(target) }
+  expect offered(tab) == "not a board"
+}
+
 test "a yes doesn't discard a newer board than the one that it was asked about" {
   tab = open_with("first")
   tab.click("Discard it")
