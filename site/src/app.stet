@@ -31,7 +31,8 @@ claim never uses Storage.set except [
   state.discard_unread,
 ]
 
-// The others can change the log, so only their own controls lead to them, and three ask first.
+// The others can change the log or erase a board, so only their own controls lead to them, and
+// three ask first.
 claim never uses state.rewrite except [
   state.save_rehearsal,
   state.delete_rehearsal,

@@ -50,9 +50,7 @@ pub fn RoutineDraft.problem(self, board: Board) -> Text? {
 
   name = name_key(@name)
   if name.is_empty() { return "Give the routine a name." }
-  if board.routines.any(
-    other => other.id != @original?.id and name_key(other.name) == name
-  ) {
+  if board.routines.any(other => other.id != @original?.id and name_key(other.name) == name) {
     return "Another routine has that name."
   }
 
