@@ -1,6 +1,7 @@
 // Everything that the page saves, and every way to change it.
 import json { Json }
 import time { Date }
+import ./bookings { Bookings }
 import ./crew { Dancer, DancerId, PartId, Routine, RoutineId, Stage }
 import ./lineup { Lineup }
 import ./logbook { Rehearsal, RehearsalId, Run }
@@ -51,7 +52,11 @@ pub type Board {
   pub readonly log: List<Rehearsal> = [],
   pub show: Show = Show {},
   pub lineup: Lineup = Lineup {},
+  // The next rehearsal's time and ticks, when no evening is planned for today.
   pub evening: Evening = Evening {},
+  pub bookings: Bookings = Bookings(),
+  // It gets its time before any other, on every booked evening.
+  pub readonly first_routine: RoutineId? = none,
   // The log still names the dancers who have left, and the parts that were dropped.
   former_dancers: List<Dancer> = [],
   former_parts: Map<PartId, PartName> = Map(),
@@ -108,8 +113,9 @@ pub fn from_backup(text: Str) -> Board? {
   board
 }
 
-// Reads the board that's saved in the browser. It may be the only copy, so a wrong count of ids or
-// a stranger in the lineup is put right, where a backup would be refused. A shared id can't be.
+// Reads the board that's saved in the browser. It may be the only copy, so a wrong count of ids, a
+// stranger in the lineup or a missing first routine is put right, where a backup would be refused.
+// A shared id can't be.
 pub fn from_saved(text: Str) -> Board? {
   spec found = json.try_decode<Board>(text)
   claim if found is some(was) and was.is_consistent() {
@@ -141,6 +147,7 @@ pub fn from_saved(text: Str) -> Board? {
   proof listed_ids_are_sound(board.routines, board.log, board.last_id)
   crew_ids = board.dancers.map(it => it.id)
   board.lineup.available.retain(id => crew_ids.has(id))
+  if not board.has_routine_or_none(board.first_routine) { board.first_routine = none }
   board.lineup.keep_first_pins(board.routines)
   board
 }
@@ -182,6 +189,11 @@ fn Board.is_consistent(self) -> Bool {
     and ids.all(id => id <= @last_id)
     and @lineup.available.all(id => @dancers.any(it => it.id == id))
     and @log.all(it => @can_name(it.attended, it.runs))
+    and @has_routine_or_none(@first_routine)
+}
+
+fn Board.has_routine_or_none(self, id: RoutineId?) -> Bool {
+  id is none or @routines.any(it => it.id == id)
 }
 
 pub spec fn Board.has_only_crew_in_lineup(self) -> Bool {
@@ -317,7 +329,7 @@ pub fn Board.pin(edit self, part: PartId, dancer: DancerId) {
 
 // Adds the routine, or replaces the one that has its id.
 pub fn Board.save_routine(edit self, routine: Routine) {
-  claim @routines.has(routine)
+  claim @routines.has(routine) and @first_routine == old @first_routine
   claim every other in old @routines { other.id == routine.id or @routines.has(other) }
   claim if old @has_sound_ids()
       and routine.stands_apart(old @routines)
@@ -326,12 +338,25 @@ pub fn Board.save_routine(edit self, routine: Routine) {
   }
 
   at = @routines.find_where(it => it.id == routine.id) else @routines.size
-  if @routine(routine.id) is some(replaced) { @remove_routine(replaced) }
+  if @routine(routine.id) is some(replaced) { @take_out(replaced) }
   @former_parts.retain((part, _) => not routine.has_part(part))
   @routines.insert(at, routine)
 }
 
 pub fn Board.remove_routine(edit self, routine: Routine) {
+  claim every other in old @routines { other == routine or @routines.has(other) }
+  claim @first_routine
+    == if (old @routines).has(routine) and old @first_routine == routine.id {
+      none
+    } else {
+      old @first_routine
+    }
+
+  if @routines.has(routine) and @first_routine == routine.id { @first_routine = none }
+  @take_out(routine)
+}
+
+fn Board.take_out(edit self, routine: Routine) {
   claim every other in old @routines { other == routine or @routines.has(other) }
 
   at = @routines.find(routine) else return
@@ -339,6 +364,13 @@ pub fn Board.remove_routine(edit self, routine: Routine) {
   for part in routine.parts {
     @former_parts[part.id] = PartName { routine: routine.name, part: part.name }
   }
+}
+
+// Puts a routine first, unless it has been dropped. None leaves no routine first.
+pub fn Board.put_first(edit self, id: RoutineId?) {
+  claim identical(self, Board { ..old self, first_routine: @first_routine })
+
+  if @has_routine_or_none(id) { @first_routine = id }
 }
 
 pub fn Board.mark(edit self, id: RoutineId, stage: Stage) {

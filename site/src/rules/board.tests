@@ -57,6 +57,46 @@ test "a routine keeps its place when it's edited, and can be moved" {
   expect order(board) == [1, 3, 2]
 }
 
+test "the first routine stays first when it's edited, and not when it's dropped" {
+  var board = with_three_routines()
+  board.put_first(RoutineId(2))
+  board.save_routine(Routine { ..duet(:ready), id: RoutineId(2) })
+  board.remove_routine(board.routines[0])
+  expect board.first_routine == RoutineId(2)
+  board.put_first(RoutineId(1))
+  expect board.first_routine == RoutineId(2)
+  board.remove_routine(board.routines[0])
+  expect board.first_routine is none
+}
+
+test "a board from before the run-up opens with no bookings and no routine first" {
+  older = `{"evening":{"minutes":60,"absent":[]},"edition":7,"last_id":0}`
+  expected = Board { last_id: 0, edition: 7, evening: Evening { minutes: 60 } }
+  expect from_saved(older) == expected and from_backup(older) == expected
+  expect expected.bookings.upcoming(march(1)).is_empty() and expected.first_routine is none
+}
+
+test "a first routine that isn't on the board is let go, or refused in a backup" {
+  board = sample.crew(march(1))
+  text = json.encode(Board { ..board, first_routine: RoutineId(45) })
+  expect from_saved(text) == board and from_backup(text) is none
+}
+
+test "a booking that the form would never save can't be read" {
+  text =
+    json.encode(twists.twisted_sample([:book(twists.Slot { day: 2, fives: 7, missing: none })]))
+  others = List.filled_by(20, at => "\"{march(10 + at)}\":\{},").join("")
+  (good, bad) = each(
+    (`"minutes":35`, `"minutes":36`),
+    (`"minutes":35`, `"minutes":245`),
+    (`"2027-03-03":`, `"2027-03-32":`),
+    (`"2027-03-03":`, others + `"2027-03-03":`),
+  )
+  expect text.contains(good) and from_backup(text) is not none
+  expect from_backup(text.replace(good, bad)) is none
+    and from_saved(text.replace(good, bad)) is none
+}
+
 test "a backup reads back, unless it has been damaged" {
   board = sample.crew(march(20))
   text = json.encode(board)

@@ -12,6 +12,10 @@ pub type Minutes = Int where 15 <= it <= 240
 
 pub data Evening { minutes: Minutes = 90, absent: Set<DancerId> = Set() }
 
+pub fn Evening.set_coming(edit self, dancer: DancerId, is_coming: Bool) {
+  if is_coming { @absent.swap_remove(dancer) } else { @absent.add(dancer) }
+}
+
 pub data Call { part: Part, dancer: DancerId, grip: Grip }
 
 // What it takes to get one routine ready. Each rusty or new part is drilled, and then it's run.

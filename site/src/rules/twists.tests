@@ -3,6 +3,7 @@
 import time { Date }
 import ../sample
 import ./board { Board }
+import ./booking_draft { BookingDraft }
 import ./cards
 import ./crew { Length, Stage, clock_text }
 import ./fixtures { march }
@@ -16,6 +17,7 @@ import ./routine_draft { PartDraft, RoutineDraft }
 pub type Which = Int where 0 <= it < 7
 pub type DaysAway = Int where -30 <= it <= 400
 pub type DaysLater = Int where 0 <= it <= 20
+pub type Fives = Int where 3 <= it <= 48
 pub type PartCount = Int where 1 <= it <= 4
 
 // The dancers take the routine's parts in order, beginning with `first`.
@@ -23,6 +25,7 @@ pub data Go { routine: Which, first: Which, outcome: Outcome, move_to: Stage? }
 
 // It may be dated after the day that a test takes as today, as when a clock is put back.
 pub data Night { days_before: DaysLater, is_ahead: Bool, missing: Which?, goes: [Go; 2] }
+pub data Slot { day: Which, fives: Fives, missing: Which? }
 pub data Number { length: Length, parts: PartCount, marked: Stage }
 
 pub type Twist =
@@ -44,6 +47,9 @@ pub type Twist =
   | log_plan
   | correct(Which, Night)
   | delete(Which)
+  | book(Slot)
+  | unbook(Which)
+  | put_first(Which?)
 
 pub type Start = sample | own(dancers: Which, numbers: [Number; 3], nights: [Night; 4])
 pub data Story { start: Start, twists: List<Twist> }
@@ -116,10 +122,25 @@ pub fn apply(edit board: Board, twist: Twist) {
     }
     :drop_routine(at) => if pick(routines, at) is some(routine) { board.remove_routine(routine) }
     :delete(at) => if pick(board.log, at) is some(rehearsal) { board.erase(rehearsal) }
+    :book(slot) => book(edit board, slot, march(1 + slot.day))
+    :unbook(at) => if pick(board.bookings.upcoming(march(1)), at) is some(booking) {
+      board.bookings.cancel(booking)
+    }
+    :put_first(at) => board.put_first(if at is some(one) { pick(routines, one)?.id } else { none })
     :log(_) | :log_plan | :correct(_, _) => if draft_for(board, twist) is some(draft) {
       draft.save(edit board, march(21))
     }
   }
+}
+
+fn book(edit board: Board, slot: Slot, date: Date) {
+  var draft = BookingDraft { ..booking_draft.blank(board), date }
+  draft.evening.minutes = 5 * slot.fives
+  if slot.missing is some(who) and pick(board.dancers, who) is some(dancer) {
+    draft.evening.set_coming(dancer.id, false)
+  }
+
+  if draft.problem(board, march(1)) is none { draft.save(edit board, march(1)) }
 }
 
 // The rehearsal that a twist would save.
