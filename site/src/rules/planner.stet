@@ -25,10 +25,26 @@ pub data Practice { routine: Routine, calls: List<Call>, minutes: Size }
 pub type Obstacle = too_few_dancers | absent(List<DancerId>)
 pub data Blocked { routine: Routine, obstacle: Obstacle }
 
-// The practices are in order of what they add, with the most first.
-pub data Plan { chosen: List<Practice>, left_out: List<Practice>, blocked: List<Blocked> }
+// Some of the drills of a practice that doesn't fit, with no run-throughs.
+pub data Start { routine: Routine, drills: List<Call> }
 
-pub fn Plan.minutes(self) -> Int { @chosen.sum(practice => Int(practice.minutes)) }
+pub fn Start.minutes(self) -> Int { @drills.sum(drill => Int(drill.grip.drill_minutes)) }
+
+// The practices are in order of what they add, with the most first, unless the captain has put a
+// routine before them. Only a booked evening has starts, each on a practice that's left out.
+pub data Plan {
+  chosen: List<Practice>,
+  left_out: List<Practice>,
+  blocked: List<Blocked>,
+  starts: List<Start> = [],
+}
+
+pub fn Plan.is_empty(self) -> Bool { @chosen.is_empty() and @starts.is_empty() }
+
+pub fn Plan.minutes(self) -> Int {
+  @chosen.sum(practice => Int(practice.minutes)) + @starts.sum(start => start.minutes())
+}
+
 pub fn Plan.gain(self) -> Int { @chosen.sum(practice => Int(practice.routine.length)) }
 
 // How many times the cast has to run a routine that's marked with this stage.
@@ -279,9 +295,10 @@ pub spec fn is_rival(
   lineup: Lineup,
   memory: Memory,
   evening: Evening,
+  spent: Int,
 ) -> Bool {
   attempts.all_distinct(it => it.routine)
-    and attempts.sum(it => minutes_with(it.dancers, it.routine, memory)) <= evening.minutes
+    and spent + attempts.sum(it => minutes_with(it.dancers, it.routine, memory)) <= evening.minutes
     and every attempt in attempts {
       routines.has(attempt.routine)
         and not readiness.can_perform(attempt.routine, lineup, memory)
@@ -289,8 +306,16 @@ pub spec fn is_rival(
     }
 }
 
-pub fn plan(routines: [Routine], lineup: Lineup, memory: Memory, evening: Evening) -> Plan {
-  claim result.minutes() <= evening.minutes
+// `spent` is how many of the evening's minutes have already gone to another routine.
+pub fn plan(
+  routines: [Routine],
+  lineup: Lineup,
+  memory: Memory,
+  evening: Evening,
+  spent: Size = 0,
+) -> Plan {
+  proved require spent <= evening.minutes
+  claim spent + result.minutes() <= evening.minutes and result.starts.is_empty()
 
   // No time goes on a routine that's ready, and nobody is called who can't come or can't perform.
   claim every practice in result.chosen {
@@ -301,7 +326,7 @@ pub fn plan(routines: [Routine], lineup: Lineup, memory: Memory, evening: Evenin
 
   // No choice of routines and casts that fits the evening adds more.
   claim every rival: List<Attempt> {
-    if is_rival(rival, routines, lineup, memory, evening) {
+    if is_rival(rival, routines, lineup, memory, evening, spent) {
       rival.sum(it => Int(it.routine.length)) <= result.gain()
     }
   }
@@ -345,7 +370,7 @@ pub fn plan(routines: [Routine], lineup: Lineup, memory: Memory, evening: Evenin
 
   spec unsorted = practices
   practices.sort_by(practice => (-practice.routine.length, practice.minutes))
-  fitted = fit(practices, evening.minutes)
+  fitted = fit(practices, evening.minutes - spent)
   proof {
     permutation_map(practices, unsorted, it => it.routine)
     permutation_map(fitted.chosen + fitted.left_out, practices, it => it.routine)
@@ -353,7 +378,7 @@ pub fn plan(routines: [Routine], lineup: Lineup, memory: Memory, evening: Evenin
       practices.map(it => it.routine) + blocked.map(it => it.routine),
       routines.filter(it => not readiness.can_perform(it, lineup, memory)),
     )
-    no_rival_gains_more(practices, blocked, fitted.gain(), routines, lineup, memory, evening)
+    no_rival_gains_more(practices, blocked, fitted.gain(), routines, lineup, memory, evening, spent)
   }
 
   Plan { ..fitted, blocked }
@@ -370,7 +395,7 @@ fn fit(practices: [Practice], minutes: Size) -> Plan {
   claim every practice in result.chosen { practices.has(practice) }
   claim is_permutation(result.chosen + result.left_out, practices)
   claim if is_longest_first(practices) { is_longest_first(result.chosen) }
-  claim result.minutes() <= minutes
+  claim result.minutes() <= minutes and result.starts.is_empty()
   claim every others: List<Bool> {
     if others.size == offered.size and knapsack.minutes_of(offered, others) <= minutes {
       knapsack.gain_of(offered, others) <= result.gain()

@@ -113,6 +113,7 @@ proof fn no_rival_gains_more(
   lineup: Lineup,
   memory: Memory,
   evening: Evening,
+  spent: Int,
 ) {
   spec listed = practices.map(it => it.routine) + blocked.map(it => it.routine)
 
@@ -124,13 +125,13 @@ proof fn no_rival_gains_more(
   require every waiting in blocked { is_out_of_reach(waiting.routine, lineup, memory, evening) }
   require every others: List<Bool> {
     if others.size == practices.size
-        and knapsack.minutes_of(items_of(practices), others) <= evening.minutes {
+        and knapsack.minutes_of(items_of(practices), others) <= evening.minutes - spent {
       knapsack.gain_of(items_of(practices), others) <= gain
     }
   }
 
   claim every rival: List<Attempt> {
-    if is_rival(rival, routines, lineup, memory, evening) {
+    if is_rival(rival, routines, lineup, memory, evening, spent) {
       rival.sum(it => Int(it.routine.length)) <= gain
     }
   } by {
