@@ -122,7 +122,7 @@ view Toolbar() {
     </tabs.Tabs>
     <div class="row">
       <button on.click={routine_form.open_new()}><Icon name={icons.plus}/>"New routine"</button>
-      <button on.click={rehearsal_form.open_new([])}>
+      <button on.click={rehearsal_form.open_new()}>
         <Icon name={icons.notebook_pen}/>"Log a rehearsal"
       </button>
     </div>

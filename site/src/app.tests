@@ -74,9 +74,17 @@ test "on any board, the page shows the plain model's figures and keeps its promi
     )
   })
 
-  gain = plain.best_gain(saved, today)
-  expect tab.is_visible("Log this rehearsal") == (gain > 0)
-  if gain > 0 {
+  plan = saved.next_plan(saved.memory(today))
+  is_booked = plain.planned_evening(saved, today) is not none
+  gain = if is_booked {
+    plain.checked_gain(saved, today, plan)
+  } else {
+    plain.best_gain(saved, today)
+  }
+
+  has_steps = gain > 0 or (is_booked and not plan.starts.is_empty())
+  expect tab.is_visible("Log this rehearsal") == has_steps
+  if has_steps {
     expect tab.texts(css("#planned-total")) == [clock_text(total + gain)]
     tab.click("Log this rehearsal")
     tab.click("Save rehearsal")

@@ -1,13 +1,14 @@
 // Everything that the page saves, and every way to change it.
 import json { Json }
 import time { Date }
+import ./booked_plan
 import ./bookings { Bookings }
 import ./crew { Dancer, DancerId, PartId, Routine, RoutineId, Stage }
 import ./lineup { Lineup }
 import ./logbook { Rehearsal, RehearsalId, Run }
 import ./memory { FreshDays, Memory, days_between }
 import ./names { name_key }
-import ./planner { Evening }
+import ./planner { Evening, Plan }
 import ./readiness
 
 part proofs/board
@@ -218,6 +219,27 @@ pub fn Board.memory(self, today: Date) -> Memory {
   claim result.day == @show.day(today) and result.fresh_days == @show.fresh_days
 
   Memory(@log, today, @show.day(today), @show.fresh_days)
+}
+
+// An evening is only planned if it's on or before the day of the show.
+pub fn Board.planned_evening(self, day: Date) -> Evening? {
+  if @show.date is some(show) and day <= show { @bookings.evenings.get(day) } else { none }
+}
+
+pub fn Board.has_planned_evening_after(self, day: Date) -> Bool {
+  @bookings.evenings.any((date, _) => date > day and @planned_evening(date) is not none)
+}
+
+pub fn Board.next_evening(self, today: Date) -> Evening { @planned_evening(today) else @evening }
+
+// What "Next rehearsal" shows on the memory's day.
+pub fn Board.next_plan(self, memory: Memory) -> Plan {
+  if @planned_evening(memory.today) is some(evening) {
+    is_last = not @has_planned_evening_after(memory.today)
+    booked_plan.plan(@routines, @first_routine, @lineup, memory, evening, is_last)
+  } else {
+    planner.plan(@routines, @lineup, memory, @evening)
+  }
 }
 
 // Once a sharp run today would last until the show, no routine is ready with a part that will be

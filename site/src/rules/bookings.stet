@@ -45,6 +45,11 @@ pub fn Bookings.add(edit self, booking: Booking, today: Date) {
   @evenings[booking.date] = booking.evening
 }
 
+// Changes the evening on this date, unless it has been removed.
+pub fn Bookings.change(edit self, date: Date, make_change: pure fn(edit Evening)) {
+  if edit @evenings.get(date) is some(evening) { make_change(edit evening) }
+}
+
 pub fn Bookings.free(edit self, date: Date) {
   claim not @evenings.has(date)
   claim every other: Date {

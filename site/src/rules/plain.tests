@@ -5,10 +5,10 @@ import ./board { Board }
 import ./cards
 import ./crew { DancerId, PartId, Routine, Stage }
 import ./fixtures { march }
-import ./logbook { Outcome }
-import ./planner { Minutes }
+import ./logbook { Outcome, Rehearsal, RehearsalId, Run }
+import ./planner { Call, Evening, Minutes, Plan, Practice, Start }
 import ./readiness
-import ./twists { DaysLater, ShortStory }
+import ./twists { DaysLater, Season, ShortStory }
 
 const to_learn = 25
 const to_brush_up = 10
@@ -120,6 +120,83 @@ pub fn best_gain(board: Board, today: Date) -> Int {
   })
 
   most_gain(practices, board.evening.minutes)
+}
+
+pub fn planned_evening(board: Board, day: Date) -> Evening? {
+  if day > (try board.show.date) { none } else { board.bookings.evenings.get(day) }
+}
+
+fn log_sharp(edit board: Board, day: Date, calls: [Call]) {
+  runs = calls.map(call => Run { dancer: call.dancer, part: call.part.id, outcome: :sharp })
+  id = RehearsalId(board.new_id())
+  board.record(Rehearsal { id, date: day, attended: runs.map(it => it.dancer), runs })
+}
+
+fn start_for(board: Board, day: Date, practice: Practice, edit minutes_left: Int) -> List<Start> {
+  var drills = List<Call>()
+  for minutes in [to_learn, to_brush_up] {
+    for part in practice.routine.parts {
+      call = practice.calls.first_where(it => it.part == part) else continue
+      if drill(board, day, call.dancer, part.id) != minutes or minutes > minutes_left { continue }
+      var drilled = copy board
+      log_sharp(edit drilled, day, drills + [call])
+      if stage(drilled, day, practice.routine) == :ready { continue }
+      drills.push(call)
+      minutes_left -= minutes
+    }
+  }
+
+  if drills.is_empty() { [] } else { [Start { routine: practice.routine, drills }] }
+}
+
+// Checks the plan for a booked evening, and returns what it adds. Where casts or choices of
+// routines are equally good, it goes along with the plan's.
+pub fn checked_gain(take board: Board, day: Date, plan: Plan) -> Int {
+  board.evening = planned_evening(board, day) else panic("no evening is planned")
+  offered = plan.chosen + plan.left_out
+  for routine in board.routines {
+    listed = offered.filter(it => it.routine == routine).map(it => Int(it.minutes))
+    expect listed.size <= 1 and listed.first() == practice_minutes(board, day, routine)
+  }
+
+  for call in offered.flat_map(it => it.calls) {
+    expect board.lineup.available.has(call.dancer) and not board.evening.absent.has(call.dancer)
+    expect call.grip.drill_minutes == drill(board, day, call.dancer, call.part.id)
+  }
+
+  may_start =
+    board.bookings.evenings.keys().any(it => it > day and planned_evening(board, it) is not none)
+  var left: Int = board.evening.minutes, gain = 0, starts = List<Start>()
+  if offered.first_where(it => it.routine.id == board.first_routine) is some(first) {
+    if first.minutes <= left {
+      expect plan.chosen[0] == first
+      left -= first.minutes
+      gain += first.routine.length
+    } else if may_start {
+      starts += start_for(board, day, first, edit left)
+    }
+  }
+
+  others = offered.filter(it => it.routine.id != board.first_routine)
+  gain += most_gain(others.map(it => (Int(it.minutes), Int(it.routine.length))), left)
+  left -= others.filter(it => plan.chosen.has(it)).sum(it => Int(it.minutes))
+  rest = others
+    .filter(it => may_start and not plan.chosen.has(it))
+    .sorted_by(it => it.routine.name.lower_ascii())
+    .sorted_by(it => -it.routine.length)
+    .sorted_by(it => it.minutes)
+  for practice in rest { starts += start_for(board, day, practice, edit left) }
+  expect plan.starts == starts and plan.gain() == gain
+  expect left >= 0 and plan.minutes() == board.evening.minutes - left
+  gain
+}
+
+test "a booked evening's plan agrees with trying every cast and every choice" (season: Season) {
+  board = season.board()
+  for day in board.bookings.evenings.keys() {
+    if planned_evening(board, day) is none { continue }
+    _ = checked_gain(board, day, board.next_plan(board.memory(day)))
+  }
 }
 
 test "the cards, the total and the stakes agree with trying every cast" (

@@ -33,9 +33,9 @@ pub fn Start.minutes(self) -> Int { @drills.sum(drill => Int(drill.grip.drill_mi
 // The practices are in order of what they add, with the most first, unless the captain has put a
 // routine before them. Only a booked evening has starts, each on a practice that's left out.
 pub data Plan {
-  chosen: List<Practice>,
-  left_out: List<Practice>,
-  blocked: List<Blocked>,
+  chosen: List<Practice> = [],
+  left_out: List<Practice> = [],
+  blocked: List<Blocked> = [],
   starts: List<Start> = [],
 }
 
@@ -404,7 +404,7 @@ fn fit(practices: [Practice], minutes: Size) -> Plan {
 
   items = practices.map(practice => practice.item())
   picks = knapsack.choose(items, minutes)
-  var fitted = Plan { chosen: [], left_out: [], blocked: [] }
+  var fitted = Plan {}
   for at, practice in practices {
     invariant fitted.chosen.sum(it => Int(it.minutes)) == knapsack.minutes_of(items, picks[..at])
     invariant fitted.chosen.sum(it => Int(it.routine.length))

@@ -4,7 +4,7 @@ import ./board { Board, changed_elsewhere }
 import ./cards { Card }
 import ./crew { DancerId, PartId, Routine, RoutineId, Stage }
 import ./logbook { Outcome, Rehearsal, RehearsalId, Run }
-import ./planner { Practice }
+import ./planner { Call, Plan, Practice, Start }
 import ./readiness
 
 part proofs/rehearsal_draft
@@ -54,13 +54,13 @@ spec fn Section.follows(self, practice: Practice) -> Bool {
     }
 }
 
-// Today's rehearsal, as it would be if these practices all went to plan.
-pub fn from_plan(board: Board, practices: [Practice], today: Date) -> RehearsalDraft {
+// Today's rehearsal, as it would be if it all went to plan.
+pub fn from_plan(board: Board, plan: Plan, today: Date) -> RehearsalDraft {
   claim result.original is none and result.edition == board.edition
-  claim result.date == today and result.follows(practices, board)
+  claim result.date == today and result.follows(plan.chosen, board)
 
-  attended = board.lineup.available.difference(board.evening.absent)
-  sections = practices.map(planned_section)
+  attended = board.lineup.available.difference(board.next_evening(today).absent)
+  sections = plan.chosen.map(planned_section) + plan.starts.map(started_section)
   RehearsalDraft { edition: board.edition, date: today, attended, sections }
 }
 
@@ -68,12 +68,20 @@ fn planned_section(practice: Practice) -> Section {
   claim result.follows(practice)
 
   routine = practice.routine
-  lines = routine.parts.map(part => {
-    Line { part: part.id, dancer: practice.calls.first_where(call => call.part == part)?.dancer }
-  })
-
+  lines = lines_for(routine, practice.calls)
   move_to: Stage? = if routine.marked == :ready { none } else { :ready }
   Section { title: routine.name, lines, routine: routine.id, move_to }
+}
+
+fn started_section(start: Start) -> Section {
+  routine = start.routine
+  Section { title: routine.name, lines: lines_for(routine, start.drills), routine: routine.id }
+}
+
+fn lines_for(routine: Routine, calls: [Call]) -> List<Line> {
+  routine.parts.map(part => {
+    Line { part: part.id, dancer: calls.first_where(call => call.part == part)?.dancer }
+  })
 }
 
 // Reopens a rehearsal, to correct it.
@@ -229,12 +237,23 @@ pub fn RehearsalDraft.save(self, edit board: Board, today: Date) {
     identical(board.evening, old board.evening)
   }
 
+  // A new rehearsal takes away the booking for its date. Any other stays as it is, ticks and all.
+  claim every day: Date {
+    board.bookings.evenings.get(day)
+      == if @original is none and day == @date {
+        none
+      } else {
+        (old board.bookings).evenings.get(day)
+      }
+  }
+
   claim identical(board.lineup, old board.lineup) and board.show == old board.show
   claim if old board.has_sound_ids() { are_moved(old board.routines, board.routines, @sections) }
 
   spec start = board
   date = @date else panic("a draft with no date can't be saved")
   if @original is none and board.log.all(it => it.date <= date) { board.evening.absent.clear() }
+  if @original is none { board.bookings.free(date) }
   id = @original?.id else RehearsalId(board.new_id())
   attended = @attended.keys().sorted_by(dancer => Int(dancer))
   board.record(Rehearsal { id, date, attended, runs: @runs(), note: @note.trim() })
@@ -261,7 +280,7 @@ pub fn is_promise_kept(before: Board, today: Date) -> Bool {
   promised = readiness.ready_seconds(before.routines, before.lineup, memory) + plan.gain()
   var after = copy before
   if not plan.chosen.is_empty() {
-    draft = from_plan(before, plan.chosen, today)
+    draft = from_plan(before, plan, today)
     proof {
       chosen_are_planned(plan, before, memory)
       the_form_has_the_calls(draft, plan.chosen, before, memory)

@@ -1,17 +1,18 @@
 import ../sample
+import ./booking_draft { booked }
 import ./fixtures { march }
 import ./planner { Minutes }
 import ./readiness
-import ./twists { DaysLater, Story, twisted_sample }
+import ./twists { DaysLater, Season, Story, twisted_sample }
 
 fn ready(board: Board, today: Date) -> Int {
   readiness.ready_seconds(board.routines, board.lineup, board.memory(today))
 }
 
 fn expect_promise_kept(take board: Board, today: Date) {
-  plan = planner.plan(board.routines, board.lineup, board.memory(today), board.evening)
+  plan = board.next_plan(board.memory(today))
   promised = ready(board, today) + plan.gain()
-  if not plan.chosen.is_empty() { from_plan(board, plan.chosen, today).save(edit board, today) }
+  if not plan.is_empty() { from_plan(board, plan, today).save(edit board, today) }
   expect ready(board, today) == promised
 }
 
@@ -23,6 +24,13 @@ test "a rehearsal that goes to plan adds just what was promised" (
   var board = story.board()
   board.evening.minutes = minutes
   expect_promise_kept(board, march(1 + later))
+}
+
+test "a booked evening adds just what was promised, as no start makes a routine ready" (
+  season: Season,
+) {
+  board = season.board()
+  for booking in board.bookings.upcoming(march(1)) { expect_promise_kept(board, booking.date) }
 }
 
 test "the promise holds for a show on either side of a sharp run's last day" {
@@ -38,6 +46,19 @@ test "reopening a rehearsal and saving it changes nothing, even once its people 
   before = copy board
   for rehearsal in before.log { from_log(board, rehearsal).save(edit board, march(1)) }
   expect board == before
+}
+
+test "only a new rehearsal takes away a booking, and only the one for its date" {
+  var board = booked([1, 3, 4])
+  naledi = board.dancers[3].id
+  board.bookings.change(march(4), evening => evening.set_coming(naledi, false))
+  before = board.bookings.upcoming(march(1))
+  correction = RehearsalDraft { ..from_log(board, board.log[0]), date: march(3) }
+  correction.save(edit board, march(3))
+  expect board.bookings.upcoming(march(1)) == before
+
+  RehearsalDraft { ..correction, original: none }.save(edit board, march(4))
+  expect board.bookings.upcoming(march(1)) == [before[0], before[2]]
 }
 
 test "two casts of one routine are two sections" {

@@ -57,6 +57,26 @@ pub data Story { start: Start, twists: List<Twist> }
 // Trying every cast and every plan would take too long on a board that has grown large.
 pub type ShortStory = Story where it.twists.size <= 16
 
+pub type Spacing = Int where 1 <= it <= 4
+
+// A board with a show to come, and evenings that are booked a multiple of `spacing` days from now.
+pub data Season {
+  story: ShortStory,
+  show: DaysLater,
+  first: Which?,
+  slots: [Slot; 5],
+  spacing: Spacing,
+}
+
+pub fn Season.board(self) -> Board {
+  var board = @story.board()
+  board.show.date = none
+  for slot in @slots { book(edit board, slot, march(1 + slot.day * @spacing)) }
+  board.show.date = march(1 + @show)
+  apply(edit board, :put_first(@first))
+  board
+}
+
 pub fn Story.board(self) -> Board {
   var board = @start.board()
   for twist in @twists { apply(edit board, twist) }
@@ -147,16 +167,13 @@ fn book(edit board: Board, slot: Slot, date: Date) {
 pub fn draft_for(board: Board, twist: Twist) -> RehearsalDraft? {
   draft = match twist {
     :log(night) => {
-      var blank = rehearsal_draft.from_plan(board, [], march(1))
+      var blank = rehearsal_draft.from_plan(board, planner.Plan {}, march(1))
       for dancer in board.dancers { blank.set_attended(dancer.id, true) }
       filled_in(blank, board, night)
     }
     :correct(at, night) =>
       filled_in(rehearsal_draft.from_log(board, try pick(board.log, at)), board, night)
-    :log_plan => {
-      plan = planner.plan(board.routines, board.lineup, board.memory(march(1)), board.evening)
-      rehearsal_draft.from_plan(board, plan.chosen, march(1))
-    }
+    :log_plan => rehearsal_draft.from_plan(board, board.next_plan(board.memory(march(1))), march(1))
     else => return none
   }
 

@@ -1,19 +1,23 @@
 import ../rules/crew { DancerId }
-import ../rules/planner { Minutes }
+import ../rules/planner { Evening, Minutes }
 import ../state
 
-fn set_minutes(minutes: Minutes) {
-  state.change("changing the evening", board => board.evening.minutes = minutes)
-}
-
-fn set_coming(dancer: DancerId, is_coming: Bool) {
+// It goes to the evening that's on show, even if another tab has just booked or removed tonight's.
+fn change_evening(make_change: pure fn(edit Evening)) {
+  (is_booked, today) = (state.is_tonight_booked, state.today)
   state.change("changing the evening", board => {
-    if is_coming {
-      board.evening.absent.swap_remove(dancer)
+    if is_booked {
+      board.bookings.change(today, make_change)
     } else {
-      board.evening.absent.add(dancer)
+      make_change(edit board.evening)
     }
   })
+}
+
+fn set_minutes(minutes: Minutes) { change_evening(evening => evening.minutes = minutes) }
+
+fn set_coming(dancer: DancerId, is_coming: Bool) {
+  change_evening(evening => evening.set_coming(dancer, is_coming))
 }
 
 // How long the evening is, and who of the lineup can come to it.
@@ -21,7 +25,7 @@ pub view EveningControls() {
   // While the slider is held, its number follows it. The whole drag is saved as one step.
   var dragged_to: Minutes? = none
 
-  live evening = state.board.evening
+  live evening = state.evening
   live minutes: Minutes = @dragged_to else @evening.minutes
 
   <label>

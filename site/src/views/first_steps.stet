@@ -26,7 +26,7 @@ pub view FirstSteps(on.add_dancers) {
       number={3}
       label="Log your last rehearsal"
       is_done={@has_rehearsed}
-      on.start={rehearsal_form.open_new([])}
+      on.start={rehearsal_form.open_new()}
     >
       "That’s how the board learns who knows what."
     </Step>

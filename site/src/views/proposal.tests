@@ -1,5 +1,8 @@
+import json
 import test_tabs { BrowserTab, css, open_tab }
-import ./reading { planned, ready_total }
+import ../rules/booking_draft { booked }
+import ../rules/fixtures { march }
+import ./reading { open_with, planned, ready_total, saved_board }
 
 with test_tabs
 
@@ -65,4 +68,83 @@ test "a routine that one more dancer would unblock doesn't ask for three" {
 
   tab.click("Kagiso can come")
   expect tab.texts(css(".waiting p")).has("Kwaito Sunday (+3:00) needs 60 min")
+}
+
+test "tonight's booking is shown with its start, which is logged only for the dancer drilled" {
+  tab = open_with(booked([1, 3, 4]))
+  expect planned(tab) == ["S’parapara", "Taxi Rank", "Kwaito Sunday", "All Stars Finale"]
+  expect tab.texts(css(".practices li:has(.start) .step")) == ["10 min Sipho brushes up Left"]
+  expect tab.is_visible("Uses 90 of your 90 minutes") and tab.count(css(".waiting p")) == 0
+  expect tab.texts(css("#planned-total")) == ["18:35"]
+
+  for target in ["Log this rehearsal", "Save rehearsal"] { tab.click(target) }
+  saved = saved_board(tab)
+  finale = saved.routines[6]
+  expect ready_total(tab) == "18:35" and finale.marked == :learning
+  expect saved.log[4].runs
+      .filter(it => finale.has_part(it.part))
+      .map(it => saved.name_of(it.dancer))
+    == ["Sipho"]
+  expect saved.bookings.upcoming(march(1)).map(it => it.date) == [march(3), march(4)]
+  expect tab.is_visible("Nothing fits. The shortest practice takes 120 minutes.")
+
+  tab.click("Undo")
+  expect ready_total(tab) == "8:05" and saved_board(tab) == booked([1, 3, 4])
+}
+
+test "the panel edits tonight's booking, and keeps its own time and ticks for later" {
+  var board = booked([1, 3])
+  board.evening.minutes = 50
+  tab = open_with(board)
+  expect tab.texts(css("#hall-minutes")) == ["90 min"]
+  set_minutes(tab, 35)
+  tab.click("Naledi can come")
+  expect tab.is_visible("Uses 35 of your 35 minutes")
+    and tab.is_visible("Booked for tonight, in the run-up.")
+  expect tab.texts(css(".set .planned")) == ["S’parapara"]
+  saved = saved_board(tab)
+  expect saved.evening == board.evening
+  expect saved.bookings.upcoming(march(1))
+      .map(it => (Int(it.evening.minutes), it.evening.absent.size))
+    == [(35, 1), (90, 0)]
+
+  for opener in ["Log this rehearsal", "Log a rehearsal"] {
+    tab.click(opener)
+    expect tab.is_checked("Thabo came") and not tab.is_checked("Naledi came")
+    tab.click("Cancel")
+  }
+}
+
+test "the panel is as it was while no evening is planned for today" {
+  var board = booked([each(1, 2), 3])
+  if board.bookings.evenings.has(march(1)) { board.show.date = each(none, march(1).plus_days(-1)) }
+  board.put_first(board.routines[6].id)
+  tab = open_with(board)
+  expect planned(tab) == ["S’parapara", "Taxi Rank", "Kwaito Sunday"]
+  set_minutes(tab, 50)
+  expect saved_board(tab).evening.minutes == 50 and saved_board(tab).bookings == board.bookings
+  expect not tab.is_visible("Booked for tonight, in the run-up.")
+}
+
+test "the first routine leads the list, and the largest gain still adds most" {
+  var board = booked([1])
+  board.put_first(board.routines[5].id)
+  tab = open_with(board)
+  expect planned(tab) == ["Kwaito Sunday", "S’parapara", "Taxi Rank"]
+  expect tab.texts(css(".practices li:has(.tag) h3")) == ["S’parapara"]
+}
+
+test "of two equal gains, the one listed first adds most" {
+  var board = booked([])
+  board.save_routine(Routine { ..board.routines[4], length: 250 })
+  tab = open_with(board)
+  expect planned(tab)[..2] == ["S’parapara", "Taxi Rank"]
+  expect tab.texts(css(".practices li:has(.tag) h3")) == ["S’parapara"]
+}
+
+test "a tick does nothing if another tab has just removed tonight's booking" {
+  tab = open_with(booked([1, 3]))
+  tab.store(:local, "readiness-board", json.encode(booked([3])), is_heard: false)
+  tab.click("Naledi can come")
+  expect saved_board(tab) == booked([3])
 }

@@ -2,15 +2,15 @@ import icons { Icon }
 import widgets/toasts
 import ../rules/crew { DancerId, Stage, clock_text }
 import ../rules/logbook { Outcome, Rehearsal }
-import ../rules/planner { Practice }
+import ../rules/planner { Plan }
 import ../rules/rehearsal_draft { Line, RehearsalDraft, Section }
 import ../state
 import ./form_dialog { FormDialog }
 
 var opened: RehearsalDraft? = none
 
-pub fn open_new(practices: [Practice]) {
-  @opened = rehearsal_draft.from_plan(state.board, practices, state.today)
+pub fn open_new(plan: Plan = Plan {}) {
+  @opened = rehearsal_draft.from_plan(state.board, plan, state.today)
 }
 
 pub fn open(rehearsal: Rehearsal) { @opened = rehearsal_draft.from_log(state.board, rehearsal) }
