@@ -107,6 +107,11 @@ fn can_practice_with(comers: [DancerId], board: Board, today: Date, routine: Rou
   practice_minutes(fuller, today, routine) is not none
 }
 
+pub fn minutes_with_everyone(take board: Board, today: Date, routine: Routine) -> Int? {
+  board.evening.absent.clear()
+  practice_minutes(board, today, routine)
+}
+
 fn most_gain(practices: [(Int, Int)], minutes_left: Int) -> Int {
   (minutes, gain) = practices.first() else return 0
   without = most_gain(practices[1..], minutes_left)
@@ -130,6 +135,16 @@ fn log_sharp(edit board: Board, day: Date, calls: [Call]) {
   runs = calls.map(call => Run { dancer: call.dancer, part: call.part.id, outcome: :sharp })
   id = RehearsalId(board.new_id())
   board.record(Rehearsal { id, date: day, attended: runs.map(it => it.dancer), runs })
+}
+
+// A start moves no mark.
+pub fn go_sharp(edit board: Board, day: Date, plan: Plan) {
+  log_sharp(
+    edit board,
+    day,
+    plan.chosen.flat_map(it => it.calls) + plan.starts.flat_map(it => it.drills),
+  )
+  for practice in plan.chosen { board.mark(practice.routine.id, :ready) }
 }
 
 fn start_for(board: Board, day: Date, practice: Practice, edit minutes_left: Int) -> List<Start> {
