@@ -6,7 +6,9 @@ import widgets/toasts
 import widgets/tooltips
 import ./state
 import ./views/backups { Backups, SampleNotice, UnreadWarning }
+import ./views/booking_form { BookingDialog }
 import ./views/columns { Columns }
+import ./views/evenings { Evenings }
 import ./views/first_steps { FirstSteps }
 import ./views/history { History }
 import ./views/marquee { Marquee }
@@ -51,6 +53,7 @@ claim before state.discard_unread(_) { dialog.confirm returned true }
 
 table Screen | label: Str {
   board      | "Board"
+  run_up     | "Run-up"
   crew       | "Crew"
   logbook    | "Logbook"
 }
@@ -78,6 +81,7 @@ view Page() {
             </a>
             <div class="workspace"><Columns/><Proposal/></div>
           }
+          :run_up => <Evenings/>
           :crew => <div class="stack"><Roster/><SkillGrid/></div>
           :logbook => <History/>
         }
@@ -87,6 +91,7 @@ view Page() {
     <RoutineDialog/>
     <RehearsalDialog/>
     <ShowDialog/>
+    <BookingDialog/>
     <dialog.ConfirmDialog/>
     <toasts.ToastList/>
     <tooltips.Tooltips/>

@@ -108,7 +108,7 @@ fn signed(seconds: Int) -> Text {
 test "every screen fits a small phone" {
   tab = open_tab("/")
   tab.resize(340, 700)
-  for name in ["Board", "Crew", "Logbook"] {
+  for name in ["Board", "Run-up", "Crew", "Logbook"] {
     tab.click(name)
     expect not tab.overflows_horizontally(css("html"))
   }

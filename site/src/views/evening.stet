@@ -20,13 +20,20 @@ fn set_coming(dancer: DancerId, is_coming: Bool) {
   change_evening(evening => evening.set_coming(dancer, is_coming))
 }
 
-// How long the evening is, and who of the lineup can come to it.
 pub view EveningControls() {
+  <EveningFields
+    evening={state.evening}
+    on.minutes={set_minutes(value)}
+    on.coming={set_coming(value.0, value.1)}
+  />
+}
+
+// How long an evening is, and who of the lineup can come to it.
+pub view EveningFields(evening: Evening, on.minutes: Minutes, on.coming: (DancerId, Bool)) {
   // While the slider is held, its number follows it. The whole drag is saved as one step.
   var dragged_to: Minutes? = none
 
-  live evening = state.evening
-  live minutes: Minutes = @dragged_to else @evening.minutes
+  live minutes: Minutes = @dragged_to else evening.minutes
 
   <label>
     <span class="reading">"Time in the hall" <b id="hall-minutes">"{@minutes} min"</b></span>
@@ -39,7 +46,7 @@ pub view EveningControls() {
       value={@minutes}
       on.input={@dragged_to = value}
       on.change={
-        set_minutes(value)
+        on.minutes(value)
         @dragged_to = none
       }
       on.blur={@dragged_to = none}
@@ -54,8 +61,8 @@ pub view EveningControls() {
         <input
           type="checkbox"
           aria-label="{dancer.name} can come"
-          checked={not @evening.absent.has(dancer.id)}
-          on.change={set_coming(dancer.id, checked)}
+          checked={not evening.absent.has(dancer.id)}
+          on.change={on.coming((dancer.id, checked))}
         />
         {dancer.name}
       </label>

@@ -1,0 +1,78 @@
+// The Run-up tab, which has every booked evening.
+import icons { Icon }
+import locale
+import time { Date }
+import widgets/dialog
+import ../rules/board { Board }
+import ../rules/bookings { Booking }
+import ../rules/cards { join }
+import ../rules/planner { Evening }
+import ../state
+import ./booking_form
+import ./removing
+
+fn day_text(date: Date, today: Date) -> Text {
+  day = locale.date(date, if date.year == today.year { :month_and_day } else { :medium })
+  "{locale.date(date, :short_weekday)}, {day}"
+}
+
+fn who_text(board: Board, evening: Evening) -> Text {
+  missing = board.lineup.dancers().filter(id => evening.absent.has(id)).map(id => board.name_of(id))
+  if missing.is_empty() { "everyone can come" } else { "without {join(missing, "and")}" }
+}
+
+action ask_to_remove(booking: Booking) {
+  skip if running
+
+  question = "Remove the evening of {locale.date(booking.date)}?"
+  detail = "The other evenings will be planned without it."
+  if await dialog.confirm(question, detail, accept: "Remove", is_destructive: true) {
+    removing.warn_unless(
+      state.change("removing a booking", board => board.bookings.cancel(booking))
+    )
+  }
+}
+
+pub view Evenings() {
+  live bookings = state.board.bookings.upcoming(state.today)
+
+  <section class="run-up">
+    <header>
+      <h2>"Evenings"</h2>
+      <button class="primary" on.click={booking_form.open_new()}>
+        <Icon name={icons.calendar_plus}/>"Book an evening"
+      </button>
+    </header>
+    if @bookings.is_empty() {
+      <p class="muted">"No evenings are booked. Book those that you have before the show."</p>
+    }
+    <ol class="evenings bare" tabindex="-1">
+      for booking in @bookings { <EveningCard booking={booking}/> }
+    </ol>
+  </section>
+}
+
+view EveningCard(booking: Booking) {
+  live date = locale.date(booking.date)
+  live is_after_show = state.board.show.date is some(show) and booking.date > show
+
+  <li class="evening" data-date="{booking.date}">
+    <header>
+      <h3>{day_text(booking.date, state.today)}</h3>
+      if @is_after_show { <span class="tag tone-learning">"after the show"</span> }
+      <button
+        class="ghost icon end"
+        aria-label="Change {@date}"
+        on.click={booking_form.open(booking)}
+      >
+        <Icon name={icons.pencil}/>
+      </button>
+      <button class="ghost icon" aria-label="Remove {@date}" on.click={ask_to_remove(booking)}>
+        <Icon name={icons.trash_2}/>
+      </button>
+    </header>
+    <p class="terms muted">
+      "{booking.evening.minutes} min, {who_text(state.board, booking.evening)}"
+    </p>
+  </li>
+}
