@@ -5,13 +5,13 @@ import ./reading { cast, column, ready_total }
 
 with test_tabs
 
-fn download_from(tab: BrowserTab) -> Text {
+pub fn download_from(tab: BrowserTab) -> Text {
   tab.click(css("button[aria-label=Backup]"))
   tab.click("Download a backup")
   tab.downloads()[0].text()
 }
 
-fn choose_file(tab: BrowserTab, text: Str) {
+pub fn choose_file(tab: BrowserTab, text: Str) {
   tab.add_file("backup.json", "application/json", text.bytes)
   tab.click(css("button[aria-label=Backup]"))
   tab.type(css("input[type=file]"), "backup.json")

@@ -1,4 +1,4 @@
-// The Run-up tab, which has every booked evening.
+// The Run-up tab, which has every booked evening and its plan.
 import icons { Icon }
 import locale
 import time { Date }
@@ -6,9 +6,12 @@ import widgets/dialog
 import ../rules/board { Board }
 import ../rules/bookings { Booking }
 import ../rules/cards { join }
-import ../rules/planner { Evening }
+import ../rules/planner { Evening, Plan }
+import ../rules/run_up
 import ../state
 import ./booking_form
+import ./outlook { DateWanted, Outlook }
+import ./plan_steps { PlanSteps, idle_text }
 import ./removing
 
 fn day_text(date: Date, today: Date) -> Text {
@@ -36,7 +39,11 @@ action ask_to_remove(booking: Booking) {
 pub view Evenings() {
   live bookings = state.board.bookings.upcoming(state.today)
 
+  // It's here and not in state.stet, so that no other screen waits for it.
+  live planned = run_up.plan(state.board, state.today)
+
   <section class="run-up">
+    if @planned is some(planned) { <Outlook planned={planned}/> } else { <DateWanted/> }
     <header>
       <h2>"Evenings"</h2>
       <button class="primary" on.click={booking_form.open_new()}>
@@ -47,12 +54,15 @@ pub view Evenings() {
       <p class="muted">"No evenings are booked. Book those that you have before the show."</p>
     }
     <ol class="evenings bare" tabindex="-1">
-      for booking in @bookings { <EveningCard booking={booking}/> }
+      for booking in @bookings {
+        plan = @planned?.evenings.first_where(it => it.booking == booking)?.plan
+        <EveningCard booking={booking} plan={plan}/>
+      }
     </ol>
   </section>
 }
 
-view EveningCard(booking: Booking) {
+view EveningCard(booking: Booking, plan: Plan?) {
   live date = locale.date(booking.date)
   live is_after_show = state.board.show.date is some(show) and booking.date > show
 
@@ -74,5 +84,27 @@ view EveningCard(booking: Booking) {
     <p class="terms muted">
       "{booking.evening.minutes} min, {who_text(state.board, booking.evening)}"
     </p>
+    if plan is some(planned) {
+      <EveningPlan booking={booking} plan={planned}/>
+    } else if @is_after_show {
+      <p class="outcome">"Not planned. Move it, or move the show."</p>
+    } else {
+      <p class="outcome">"Not planned until the show has a date."</p>
+    }
   </li>
+}
+
+view EveningPlan(booking: Booking, plan: Plan) {
+  if plan.is_empty() {
+    <p class="outcome">{idle_text(state.board, plan, booking.date)}</p>
+    return
+  }
+
+  <PlanSteps plan={plan} names_casts/>
+  <p class="outcome">
+    <b>"Uses {plan.minutes()} of your {booking.evening.minutes} minutes"</b>
+    if state.board.show.is_far_off(booking.date) {
+      <small>"These runs will be rusty again by the show."</small>
+    }
+  </p>
 }

@@ -23,7 +23,7 @@ fn when_text(show: Show, today: Date) -> Text {
   "{locale.date(date, :weekday)}, {locale.date(date, :month_and_day)} · {countdown}"
 }
 
-fn gap_text(ready: Int, slot: Int) -> Text {
+pub fn gap_text(ready: Int, slot: Int) -> Text {
   if ready < slot { return "{clock_text(slot - ready)} short of" }
   if ready > slot { return "{clock_text(ready - slot)} more than" }
   "exactly"

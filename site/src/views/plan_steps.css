@@ -6,3 +6,4 @@ h3 { font-size: 1.05rem; }
 
 .step { display: flex; font-size: 0.82rem; }
 .minutes { flex: 0 0 3.3rem; color: var(--muted-foreground); font-variant-numeric: tabular-nums; }
+.runners { margin-left: 3.3rem; color: var(--muted-foreground); font-size: 0.82rem; }

@@ -1,14 +1,18 @@
 // Who does what in one evening.
+import time { Date }
 import ../rules/board { Board }
+import ../rules/cards { join }
 import ../rules/crew { clock_text }
 import ../rules/planner { Call, Plan, Practice, Start }
 import ../state
 
-// Says why a plan is empty.
-pub fn idle_text(board: Board, plan: Plan) -> Text {
+// Says why the plan for a day is empty.
+pub fn idle_text(board: Board, plan: Plan, day: Date) -> Text {
   if board.routines.is_empty() { return "Add a routine, and a plan will appear here." }
   if plan.left_out.map(it => it.minutes).min() is some(least) {
-    return "Nothing fits. The shortest practice takes {least} minutes."
+    is_last = board.planned_evening(day) is not none and not board.has_planned_evening_after(day)
+    no_starts = if is_last { ", and the last evening has no starts" } else { "" }
+    return "Nothing fits. The shortest practice takes {least} minutes{no_starts}."
   }
 
   if plan.blocked.is_empty() {
@@ -18,7 +22,7 @@ pub fn idle_text(board: Board, plan: Plan) -> Text {
   }
 }
 
-pub view PlanSteps(plan: Plan) {
+pub view PlanSteps(plan: Plan, names_casts: Bool = false) {
   live best = plan.chosen.max_by(it => it.routine.length)?.routine.id
   live first = state.board.first_routine
 
@@ -30,6 +34,7 @@ pub view PlanSteps(plan: Plan) {
       <PracticeItem
         practice={practice}
         is_best={practice.routine.id == @best and plan.chosen.size > 1}
+        names_cast={names_casts}
       />
     }
     for start in plan.starts key start.routine.id {
@@ -38,7 +43,7 @@ pub view PlanSteps(plan: Plan) {
   </ol>
 }
 
-view PracticeItem(practice: Practice, is_best: Bool) {
+view PracticeItem(practice: Practice, is_best: Bool, names_cast: Bool) {
   live routine = practice.routine
 
   <li>
@@ -52,6 +57,11 @@ view PracticeItem(practice: Practice, is_best: Bool) {
       "{planner.run_throughs(@routine.marked)} run-throughs"
       if @routine.marked != :ready { ", then on to Ready" }
     </Step>
+    if names_cast {
+      <p class="runners">
+        "with {join(practice.calls.map(it => state.board.name_of(it.dancer)), "and")}"
+      </p>
+    }
   </li>
 }
 

@@ -36,7 +36,7 @@ pub view Proposal() {
       </p>
     }
     if @plan.is_empty() {
-      <p class="idle">{idle_text(state.board, @plan)}</p>
+      <p class="idle">{idle_text(state.board, @plan, state.today)}</p>
     } else {
       <PlanSteps plan={@plan}/>
       <Payoff plan={@plan}/>

@@ -3,7 +3,7 @@ import ./reading { column, planned, problems, ready_total }
 
 with test_tabs
 
-fn edit_show(tab: BrowserTab, field: Str, text: Str) {
+pub fn edit_show(tab: BrowserTab, field: Str, text: Str) {
   tab.click("Edit show")
   tab.type(field, text)
   tab.click("Save show")
