@@ -234,11 +234,17 @@ pub fn Board.next_evening(self, today: Date) -> Evening { @planned_evening(today
 
 // What "Next rehearsal" shows on the memory's day.
 pub fn Board.next_plan(self, memory: Memory) -> Plan {
+  spec tonight = @next_evening(memory.today)
+  claim booked_plan.keeps_to(result, tonight, @lineup)
+  claim booked_plan.is_workable(result, @routines, @lineup, memory, tonight)
+
   if @planned_evening(memory.today) is some(evening) {
     is_last = not @has_planned_evening_after(memory.today)
     booked_plan.plan(@routines, @first_routine, @lineup, memory, evening, is_last)
   } else {
-    planner.plan(@routines, @lineup, memory, @evening)
+    whole = planner.plan(@routines, @lineup, memory, @evening)
+    proof booked_plan.offers_are_workable(whole, @routines, @lineup, memory, @evening)
+    whole
   }
 }
 

@@ -4,8 +4,53 @@ import ./lineup { Lineup }
 import ./matching
 import ./memory { Memory }
 import ./names { name_key }
-import ./planner { Call, Evening, Plan, Practice, Start }
+import ./planner { Call, Evening, Plan, Practice, Start, drill_time }
 import ./readiness
+
+part proofs/booked_plan
+
+// It doesn't run over, and calls nobody who can't come or isn't in the show.
+pub spec fn keeps_to(planned: Plan, evening: Evening, lineup: Lineup) -> Bool {
+  planned.time_taken() <= evening.minutes
+    and (every practice in planned.chosen { can_all_come(practice.calls, evening, lineup) })
+    and every start in planned.starts { can_all_come(start.drills, evening, lineup) }
+}
+
+pub spec fn can_all_come(calls: [Call], evening: Evening, lineup: Lineup) -> Bool {
+  every call in calls {
+    lineup.available.has(call.dancer) and not evening.absent.has(call.dancer)
+  }
+}
+
+// Each practice gets a different routine ready, and no start does.
+pub spec fn is_workable(
+  planned: Plan,
+  routines: [Routine],
+  lineup: Lineup,
+  memory: Memory,
+  evening: Evening,
+) -> Bool {
+  (if routines.all_distinct(it => it.id) {
+    planned.chosen.all_distinct(it => it.routine) and planned.starts.all_distinct(it => it.routine)
+  })
+    and (every practice in planned.chosen {
+      routines.has(practice.routine)
+        and not readiness.can_perform(practice.routine, lineup, memory)
+        and practice.is_workable(lineup, memory, evening)
+    })
+    and every start in planned.starts {
+      routines.has(start.routine)
+        and not start.drills.is_empty()
+        and (every drill in start.drills { start.routine.parts.has(drill.part) })
+        and not makes_ready(start, lineup, memory)
+    }
+}
+
+// It has only drills of this practice, and none for a dancer who is fresh.
+spec fn is_part_of(start: Start, practice: Practice) -> Bool {
+  start.routine == practice.routine
+    and every drill in start.drills { practice.calls.has(drill) and drill.grip != :fresh }
+}
 
 pub fn plan(
   routines: [Routine],
@@ -15,20 +60,16 @@ pub fn plan(
   evening: Evening,
   is_last: Bool,
 ) -> Plan {
-  claim result.minutes() <= evening.minutes
+  claim keeps_to(result, evening, lineup)
+  claim is_workable(result, routines, lineup, memory, evening)
   claim if is_last { result.starts.is_empty() }
-
-  var lead = planner.plan(routines.filter(it => it.id == first), lineup, memory, evening)
-  if not is_last {
-    lead.starts = starts_on(lead.left_out, lineup, memory, evening.minutes - lead.minutes())
+  claim every start in result.starts {
+    any practice in result.left_out { is_part_of(start, practice) }
   }
 
-  spent = lead.minutes()
-  var rest = planner.plan(routines.filter(it => it.id != first), lineup, memory, evening, spent)
-  if not is_last {
-    rest.starts = starts_on(rest.left_out, lineup, memory, evening.minutes - spent - rest.minutes())
-  }
-
+  lead = fill(routines.filter(it => it.id == first), lineup, memory, evening, 0, is_last)
+  rest =
+    fill(routines.filter(it => it.id != first), lineup, memory, evening, lead.minutes(), is_last)
   Plan {
     chosen: lead.chosen + rest.chosen,
     left_out: lead.left_out + rest.left_out,
@@ -37,28 +78,72 @@ pub fn plan(
   }
 }
 
+// Gives the minutes that aren't yet spent to whole practices, and any still left to starts.
+fn fill(
+  routines: [Routine],
+  lineup: Lineup,
+  memory: Memory,
+  evening: Evening,
+  spent: Size,
+  is_last: Bool,
+) -> Plan {
+  proved require spent <= evening.minutes
+  claim keeps_to(result, evening, lineup) and 0 <= result.time_taken() <= evening.minutes - spent
+  claim is_workable(result, routines, lineup, memory, evening)
+  claim if is_last { result.starts.is_empty() }
+  claim every start in result.starts {
+    any practice in result.left_out { is_part_of(start, practice) }
+  }
+
+  whole = planner.plan(routines, lineup, memory, evening, spent)
+  proof offers_are_workable(whole, routines, lineup, memory, evening)
+  if is_last { return whole }
+  left = evening.minutes - spent - whole.minutes()
+  Plan { ..whole, starts: starts_on(whole.left_out, lineup, memory, left) }
+}
+
 fn starts_on(practices: [Practice], lineup: Lineup, memory: Memory, minutes: Size) -> List<Start> {
-  claim result.sum(it => it.minutes()) <= minutes
+  claim 0 <= result.sum(it => drill_time(it.drills)) <= minutes
+  claim if practices.all_distinct(it => it.routine) { result.all_distinct(it => it.routine) }
+  claim every start in result {
+    not start.drills.is_empty()
+      and not makes_ready(start, lineup, memory)
+      and any practice in practices { is_part_of(start, practice) }
+  }
 
   in_turn = practices.sorted_by(it => (it.minutes, -it.routine.length, name_key(it.routine.name)))
+  proof permutation_distinct(in_turn, practices, it => it.routine)
   var starts = List<Start>(), left: Size = minutes
-  for practice in in_turn {
+  for at, practice in in_turn {
+    invariant starts.sum(it => drill_time(it.drills)) == minutes - left and left <= minutes
+    invariant if in_turn.all_distinct(it => it.routine) { starts.all_distinct(it => it.routine) }
+    invariant every start in starts {
+      not start.drills.is_empty()
+        and not makes_ready(start, lineup, memory)
+        and any done in 0..at { is_part_of(start, in_turn[done]) }
+    }
+
     start = start_on(practice, lineup, memory, left)
+    if start.drills.is_empty() { continue }
     left -= start.minutes()
-    if not start.drills.is_empty() { starts.push(start) }
+    starts.push(start)
   }
 
   starts
 }
 
 fn start_on(practice: Practice, lineup: Lineup, memory: Memory, minutes: Size) -> Start {
-  claim result.routine == practice.routine and 0 <= result.minutes() <= minutes
+  claim is_part_of(result, practice) and 0 <= drill_time(result.drills) <= minutes
+  claim result.drills.is_empty() or not makes_ready(result, lineup, memory)
 
   routine = practice.routine
   in_turn = practice.calls.filter(it => it.grip == :unknown)
     + practice.calls.filter(it => it.grip == :rusty)
   var start = Start { routine, drills: [] }
   for drill in in_turn {
+    invariant is_part_of(start, practice) and 0 <= drill_time(start.drills) <= minutes
+    invariant start.drills.is_empty() or not makes_ready(start, lineup, memory)
+
     longer = Start { routine, drills: start.drills + [drill] }
     if longer.minutes() <= minutes and not would_be_ready(longer, lineup, memory) { start = longer }
   }

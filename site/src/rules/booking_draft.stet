@@ -59,7 +59,7 @@ pub fn BookingDraft.save(self, edit board: Board, today: Date) {
     }
   }
 
-  // The log and today's total go by nothing else.
+  // Today's total goes by nothing but these.
   claim identical(board.log, old board.log) and identical(board.routines, old board.routines)
   claim identical(board.lineup, old board.lineup) and board.show == old board.show
 

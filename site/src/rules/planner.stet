@@ -28,7 +28,13 @@ pub data Blocked { routine: Routine, obstacle: Obstacle }
 // Some of the drills of a practice that doesn't fit, with no run-throughs.
 pub data Start { routine: Routine, drills: List<Call> }
 
-pub fn Start.minutes(self) -> Int { @drills.sum(drill => Int(drill.grip.drill_minutes)) }
+pub fn Start.minutes(self) -> Int {
+  claim result == drill_time(@drills)
+
+  @drills.sum(drill => Int(drill.grip.drill_minutes))
+}
+
+pub spec fn drill_time(drills: [Call]) -> Int { drills.sum(it => Int(it.grip.drill_minutes)) }
 
 // The practices are in order of what they add, with the most first, unless the captain has put a
 // routine before them. Only a booked evening has starts, each on a practice that's left out.
@@ -41,7 +47,14 @@ pub data Plan {
 
 pub fn Plan.is_empty(self) -> Bool { @chosen.is_empty() and @starts.is_empty() }
 
+// Claims go by this, since a spec's sums can't overflow.
+pub spec fn Plan.time_taken(self) -> Int {
+  @chosen.sum(it => Int(it.minutes)) + @starts.sum(it => drill_time(it.drills))
+}
+
 pub fn Plan.minutes(self) -> Int {
+  claim result == @time_taken()
+
   @chosen.sum(practice => Int(practice.minutes)) + @starts.sum(start => start.minutes())
 }
 
@@ -315,7 +328,7 @@ pub fn plan(
   spent: Size = 0,
 ) -> Plan {
   proved require spent <= evening.minutes
-  claim spent + result.minutes() <= evening.minutes and result.starts.is_empty()
+  claim spent + result.time_taken() <= evening.minutes and result.starts.is_empty()
 
   // No time goes on a routine that's ready, and nobody is called who can't come or can't perform.
   claim every practice in result.chosen {
@@ -395,7 +408,7 @@ fn fit(practices: [Practice], minutes: Size) -> Plan {
   claim every practice in result.chosen { practices.has(practice) }
   claim is_permutation(result.chosen + result.left_out, practices)
   claim if is_longest_first(practices) { is_longest_first(result.chosen) }
-  claim result.minutes() <= minutes and result.starts.is_empty()
+  claim result.time_taken() <= minutes and result.starts.is_empty()
   claim every others: List<Bool> {
     if others.size == offered.size and knapsack.minutes_of(offered, others) <= minutes {
       knapsack.gain_of(offered, others) <= result.gain()

@@ -30,34 +30,43 @@ pub data RehearsalDraft {
   note: Text = "",
 }
 
-// It has those who can come, and a section for each practice.
-spec fn RehearsalDraft.follows(self, practices: [Practice], board: Board) -> Bool {
+// It has those who can come, and a section for each practice and each start.
+spec fn RehearsalDraft.follows(self, plan: Plan, board: Board, today: Date) -> Bool {
   (every dancer: DancerId {
     @attended.has(dancer)
-      == (board.lineup.available.has(dancer) and not board.evening.absent.has(dancer))
+      == (board.lineup.available.has(dancer) and not board.next_evening(today).absent.has(dancer))
   })
-    and @sections.size == practices.size
-    and every at, practice in practices { @sections[at].follows(practice) }
+    and @sections.size == plan.chosen.size + plan.starts.size
+    and (every at, practice in plan.chosen { @sections[at].follows(practice) })
+    and every at, start in plan.starts { @sections[plan.chosen.size + at].follows_start(start) }
 }
 
-// Each part is run sharp by whoever is called for it, and the routine ends up marked ready.
+// The routine ends up marked ready.
 spec fn Section.follows(self, practice: Practice) -> Bool {
-  @routine == practice.routine.id
-    and (if practice.routine.marked == :ready { @move_to is none } else { @move_to == :ready })
-    and @lines.size == practice.routine.parts.size
-    and every at, part in practice.routine.parts {
-      @lines[at] == Line {
-        part: part.id,
-        dancer: practice.calls.first_where(call => call.part == part)?.dancer,
-        outcome: :sharp,
-      }
+  @has_lines_of(practice.routine, practice.calls)
+    and if practice.routine.marked == :ready { @move_to is none } else { @move_to == :ready }
+}
+
+// A start never moves a mark.
+spec fn Section.follows_start(self, start: Start) -> Bool {
+  @has_lines_of(start.routine, start.drills) and @move_to is none
+}
+
+// Each part is run sharp by whoever is called for it, or else by nobody.
+spec fn Section.has_lines_of(self, routine: Routine, calls: [Call]) -> Bool {
+  @routine == routine.id and @lines.size == routine.parts.size and every at, part in routine.parts {
+    @lines[at] == Line {
+      part: part.id,
+      dancer: calls.first_where(call => call.part == part)?.dancer,
+      outcome: :sharp,
     }
+  }
 }
 
 // Today's rehearsal, as it would be if it all went to plan.
 pub fn from_plan(board: Board, plan: Plan, today: Date) -> RehearsalDraft {
   claim result.original is none and result.edition == board.edition
-  claim result.date == today and result.follows(plan.chosen, board)
+  claim result.date == today and result.follows(plan, board, today)
 
   attended = board.lineup.available.difference(board.next_evening(today).absent)
   sections = plan.chosen.map(planned_section) + plan.starts.map(started_section)
@@ -74,6 +83,8 @@ fn planned_section(practice: Practice) -> Section {
 }
 
 fn started_section(start: Start) -> Section {
+  claim result.follows_start(start)
+
   routine = start.routine
   Section { title: routine.name, lines: lines_for(routine, start.drills), routine: routine.id }
 }
@@ -276,26 +287,15 @@ pub fn is_promise_kept(before: Board, today: Date) -> Bool {
   claim result
 
   memory = before.memory(today)
-  plan = planner.plan(before.routines, before.lineup, memory, before.evening)
+  plan = before.next_plan(memory)
   promised = readiness.ready_seconds(before.routines, before.lineup, memory) + plan.gain()
   var after = copy before
-  if not plan.chosen.is_empty() {
+  if not plan.is_empty() {
     draft = from_plan(before, plan, today)
-    proof {
-      chosen_are_planned(plan, before, memory)
-      the_form_has_the_calls(draft, plan.chosen, before, memory)
-    }
-
+    proof the_form_has_the_calls(draft, plan, before, memory)
     if draft.problem(before, today) is not none { return false }
     draft.save(edit after, today)
-    proof practices_add_their_lengths(
-      draft,
-      plan.chosen,
-      before,
-      after,
-      memory,
-      after.memory(today),
-    )
+    proof practices_add_their_lengths(draft, plan, before, after, memory, after.memory(today))
   }
 
   readiness.ready_seconds(after.routines, after.lineup, after.memory(today)) == promised

@@ -1,70 +1,80 @@
 part of rehearsal_draft
 
+import ../booked_plan
+import ../lineup { Lineup }
 import ../memory { Memory, a_sharp_night_refreshes }
+import ../planner { Evening }
 
-// What `plan` claims of the practices that it chooses, on a board whose routines are separate.
-spec fn are_planned(practices: [Practice], board: Board, memory: Memory) -> Bool {
+// What `Board.next_plan` claims, on a board whose routines are separate.
+spec fn is_planned(plan: Plan, board: Board, memory: Memory) -> Bool {
   crew.are_separate(board.routines)
-    and practices.all_distinct(it => it.routine)
-    and every practice in practices { is_planned(practice, board, memory) }
+    and booked_plan.keeps_to(plan, tonight(board, memory), board.lineup)
+    and booked_plan.is_workable(plan, board.routines, board.lineup, memory, tonight(board, memory))
 }
 
-spec fn is_planned(practice: Practice, board: Board, memory: Memory) -> Bool {
-  board.routines.has(practice.routine)
-    and not readiness.can_perform(practice.routine, board.lineup, memory)
-    and practice.is_workable(board.lineup, memory, board.evening)
-}
+spec fn tonight(board: Board, memory: Memory) -> Evening { board.next_evening(memory.today) }
 
-proof fn chosen_are_planned(plan: planner.Plan, board: Board, memory: Memory) {
-  spec offered = plan.chosen + plan.left_out
-  spec listed = offered.map(it => it.routine) + plan.blocked.map(it => it.routine)
-  spec waiting = board.routines.filter(it => not readiness.can_perform(it, board.lineup, memory))
-
-  require crew.are_separate(board.routines) and is_permutation(listed, waiting)
-  require every practice in offered { practice.is_workable(board.lineup, memory, board.evening) }
-
-  claim are_planned(plan.chosen, board, memory)
-
-  permutation_distinct(listed, waiting, it => it)
-
-  prove every practice in plan.chosen { waiting.has(practice.routine) }
-}
-
-// Each call is run sharp, and nothing is run but the practices' own parts.
-spec fn are_runs_of(runs: [Run], practices: [Practice]) -> Bool {
-  (every practice in practices {
+// Each call is run sharp, and nothing is run but the practices' own parts and the starts' drills.
+spec fn are_runs_of(runs: [Run], plan: Plan) -> Bool {
+  (every practice in plan.chosen {
     every call in practice.calls {
       runs.has(Run { dancer: call.dancer, part: call.part.id, outcome: :sharp })
     }
-  })
-    and every run in runs {
-      run.outcome == :sharp and any practice in practices { practice.routine.has_part(run.part) }
-    }
+  }) and every run in runs { is_called_for(run, plan) }
+}
+
+spec fn is_called_for(run: Run, plan: Plan) -> Bool {
+  run.outcome == :sharp
+    and ((any practice in plan.chosen { practice.routine.has_part(run.part) })
+      or any start in plan.starts {
+        start.routine.has_part(run.part) and booked_plan.is_drilled(start, run.dancer, run.part)
+      })
 }
 
 proof fn section_has_each_call(section: Section, practice: Practice, board: Board, memory: Memory) {
-  require section.follows(practice) and practice.is_workable(board.lineup, memory, board.evening)
+  require section.follows(practice)
+    and practice.is_workable(board.lineup, memory, tonight(board, memory))
   require practice.routine.parts.all_distinct(it => it.id)
   claim every call in practice.calls {
     section.lines.has(Line { part: call.part.id, dancer: call.dancer, outcome: :sharp })
       and board.lineup.available.has(call.dancer)
-      and not board.evening.absent.has(call.dancer)
+      and not tonight(board, memory).absent.has(call.dancer)
   }
 
   prove every call in practice.calls { practice.routine.parts.has(call.part) }
 }
 
-proof fn draft_runs_the_calls(
-  draft: RehearsalDraft,
-  practices: [Practice],
-  board: Board,
-  memory: Memory,
-) {
-  require are_planned(practices, board, memory) and draft.follows(practices, board)
-  claim every runs: List<Run> {
-    if are_runs_in(runs, draft) { are_runs_of(runs, practices) }
+proof fn a_line_is_a_call(section: Section, routine: Routine, calls: [Call], run: Run) {
+  require section.has_lines_of(routine, calls)
+  require section.lines.has(Line { part: run.part, dancer: run.dancer, outcome: run.outcome })
+  claim run.outcome == :sharp and routine.has_part(run.part)
+  claim calls.any(call => call.dancer == run.dancer and call.part.id == run.part)
+}
+
+proof fn each_line_is_called_for(draft: RehearsalDraft, plan: Plan, board: Board, today: Date) {
+  require draft.follows(plan, board, today)
+  claim every run: Run {
+    if draft.has_line_for(run) { is_called_for(run, plan) }
   } by {
-    prove every at, practice in practices {
+    line = Line { part: run.part, dancer: run.dancer, outcome: run.outcome }
+    if draft.sections.find_where(it => it.lines.has(line)) is some(at) {
+      if at < plan.chosen.size {
+        a_line_is_a_call(draft.sections[at], plan.chosen[at].routine, plan.chosen[at].calls, run)
+      } else {
+        start = plan.starts[at - plan.chosen.size]
+        a_line_is_a_call(draft.sections[at], start.routine, start.drills, run)
+      }
+    }
+  }
+}
+
+proof fn draft_runs_the_calls(draft: RehearsalDraft, plan: Plan, board: Board, memory: Memory) {
+  require is_planned(plan, board, memory) and draft.follows(plan, board, memory.today)
+  claim every runs: List<Run> {
+    if are_runs_in(runs, draft) { are_runs_of(runs, plan) }
+  } by {
+    each_line_is_called_for(draft, plan, board, memory.today)
+    prove every at, practice in plan.chosen {
       every call in practice.calls {
         runs.has(Run { dancer: call.dancer, part: call.part.id, outcome: :sharp })
       }
@@ -81,42 +91,49 @@ spec fn are_runs_in(runs: [Run], draft: RehearsalDraft) -> Bool {
 }
 
 // If the whole cast could be absent, they'd all be fresh, and the routine would be ready already.
-proof fn somebody_is_called(practice: Practice, board: Board, memory: Memory) {
-  require is_planned(practice, board, memory)
+proof fn somebody_is_called(practice: Practice, lineup: Lineup, memory: Memory, evening: Evening) {
+  require practice.is_workable(lineup, memory, evening)
+  require not readiness.can_perform(practice.routine, lineup, memory)
   claim not practice.calls.is_empty()
 
   prove every dancers: List<DancerId> {
-    if planner.can_practice(dancers, practice.routine, board.lineup, memory, board.evening) {
-      any dancer in dancers { not board.evening.absent.has(dancer) }
+    if planner.can_practice(dancers, practice.routine, lineup, memory, evening) {
+      any dancer in dancers { not evening.absent.has(dancer) }
     }
   }
 }
 
-proof fn the_form_has_the_calls(
-  draft: RehearsalDraft,
-  practices: [Practice],
-  board: Board,
-  memory: Memory,
-) {
-  require are_planned(practices, board, memory) and draft.follows(practices, board)
-  require board.has_only_crew_in_lineup() and not practices.is_empty()
+proof fn somebody_is_drilled(section: Section, start: Start) {
+  require section.follows_start(start) and not start.drills.is_empty()
+  require start.routine.parts.has(start.drills[0].part)
+  claim section.lines.has(Line {
+    part: start.drills[0].part.id,
+    dancer: start.drills[0].dancer,
+    outcome: :sharp,
+  })
+}
+
+proof fn the_form_has_the_calls(draft: RehearsalDraft, plan: Plan, board: Board, memory: Memory) {
+  require is_planned(plan, board, memory) and draft.follows(plan, board, memory.today)
+  require board.has_only_crew_in_lineup() and not plan.is_empty()
   require draft.original is none and draft.edition == board.edition and draft.date == memory.today
   claim draft.is_new_and_complete(board, memory.today)
   claim every runs: List<Run> {
-    if are_runs_in(runs, draft) { are_runs_of(runs, practices) }
+    if are_runs_in(runs, draft) { are_runs_of(runs, plan) }
   }
 
-  draft_runs_the_calls(draft, practices, board, memory)
-  somebody_is_called(practices[0], board, memory)
-  section_has_each_call(draft.sections[0], practices[0], board, memory)
-  call = practices[0].calls[0]
+  draft_runs_the_calls(draft, plan, board, memory)
+  each_line_is_called_for(draft, plan, board, memory.today)
+  if plan.chosen.is_empty() {
+    somebody_is_drilled(draft.sections[0], plan.starts[0])
+  } else {
+    somebody_is_called(plan.chosen[0], board.lineup, memory, tonight(board, memory))
+    section_has_each_call(draft.sections[0], plan.chosen[0], board, memory)
+  }
+
+  call = if plan.chosen.is_empty() { plan.starts[0].drills[0] } else { plan.chosen[0].calls[0] }
   prove draft.attended.has(call.dancer)
     and draft.has_line_for(Run { dancer: call.dancer, part: call.part.id, outcome: :sharp })
-  prove every run: Run {
-    if draft.has_line_for(run) {
-      any practice in practices { practice.routine.has_part(run.part) }
-    }
-  }
 }
 
 // The later memory has these runs fresh, and is otherwise the same.
@@ -141,7 +158,7 @@ proof fn a_practiced_routine_is_ready(
   memory: Memory,
   later: Memory,
 ) {
-  require practice.is_workable(board.lineup, memory, board.evening)
+  require practice.is_workable(board.lineup, memory, tonight(board, memory))
     and is_refreshed(memory, later, runs)
   require every call in practice.calls {
     runs.has(Run { dancer: call.dancer, part: call.part.id, outcome: :sharp })
@@ -151,8 +168,14 @@ proof fn a_practiced_routine_is_ready(
   claim readiness.can_perform(now, board.lineup, later)
 
   prove every dancers: List<DancerId> {
-    if planner.can_practice(dancers, practice.routine, board.lineup, memory, board.evening)
-        and planner.are_calls_of(practice.calls, dancers, practice.routine, memory, board.evening) {
+    if planner.can_practice(dancers, practice.routine, board.lineup, memory, tonight(board, memory))
+        and planner.are_calls_of(
+          practice.calls,
+          dancers,
+          practice.routine,
+          memory,
+          tonight(board, memory),
+        ) {
       readiness.is_cast(dancers, now, board.lineup, later, :fresh)
     }
   } by {
@@ -181,6 +204,22 @@ proof fn any_other_is_unchanged(
   }
 }
 
+proof fn a_started_routine_is_not_ready(
+  start: Start,
+  runs: [Run],
+  lineup: Lineup,
+  memory: Memory,
+  later: Memory,
+) {
+  require is_refreshed(memory, later, runs) and not booked_plan.makes_ready(start, lineup, memory)
+  require every run in runs {
+    not start.routine.has_part(run.part) or booked_plan.is_drilled(start, run.dancer, run.part)
+  }
+
+  claim not readiness.can_perform(start.routine, lineup, memory)
+  claim not readiness.can_perform(start.routine, lineup, later)
+}
+
 spec fn length_if(routine: Routine, does_count: Bool) -> Int {
   if does_count { routine.length } else { 0 }
 }
@@ -189,30 +228,39 @@ proof fn each_routine_adds_its_part(
   at: Int,
   now: [Routine],
   draft: RehearsalDraft,
-  practices: [Practice],
+  plan: Plan,
   runs: [Run],
   board: Board,
   memory: Memory,
   later: Memory,
 ) {
-  require are_planned(practices, board, memory) and draft.follows(practices, board)
-  require are_runs_of(runs, practices) and is_refreshed(memory, later, runs)
+  require is_planned(plan, board, memory) and draft.follows(plan, board, memory.today)
+  require are_runs_of(runs, plan) and is_refreshed(memory, later, runs)
   require are_moved(board.routines, now, draft.sections) and 0 <= at < now.size
 
   spec was = board.routines[at]
   claim length_if(now[at], readiness.can_perform(now[at], board.lineup, later))
     == length_if(was, readiness.can_perform(was, board.lineup, memory))
-      + length_if(was, practices.map(it => it.routine).has(was))
+      + length_if(was, plan.chosen.map(it => it.routine).has(was))
 
-  prove every practice in practices { practice.routine.id != was.id or practice.routine == was }
-  if practices.find_where(it => it.routine == was) is some(found) {
-    a_practiced_routine_is_ready(practices[found], now[at], runs, board, memory, later)
+  prove every practice in plan.chosen { practice.routine.id != was.id or practice.routine == was }
+  if plan.chosen.find_where(it => it.routine == was) is some(found) {
+    a_practiced_routine_is_ready(plan.chosen[found], now[at], runs, board, memory, later)
   } else {
-    prove every practice in practices {
+    prove every practice in plan.chosen {
       every part in was.parts { not practice.routine.has_part(part.id) }
     }
 
-    any_other_is_unchanged(was, runs, board, memory, later)
+    prove every start in plan.starts {
+      start.routine == was or every part in was.parts { not start.routine.has_part(part.id) }
+    }
+
+    prove now[at] == was
+    if plan.starts.first_where(it => it.routine == was) is some(start) {
+      a_started_routine_is_not_ready(start, runs, board.lineup, memory, later)
+    } else {
+      any_other_is_unchanged(was, runs, board, memory, later)
+    }
   }
 }
 
@@ -228,13 +276,13 @@ proof fn chosen_lengths_add_up(chosen: [Routine], routines: [Routine]) {
 
 proof fn practices_add_their_lengths(
   draft: RehearsalDraft,
-  practices: [Practice],
+  plan: Plan,
   before: Board,
   after: Board,
   memory: Memory,
   later: Memory,
 ) {
-  require are_planned(practices, before, memory) and draft.follows(practices, before)
+  require is_planned(plan, before, memory) and draft.follows(plan, before, memory.today)
   require are_moved(before.routines, after.routines, draft.sections)
   require later.log.size > 0
 
@@ -242,16 +290,16 @@ proof fn practices_add_their_lengths(
 
   require later.log == memory.log + [night]
     and night.date == memory.today
-    and are_runs_of(night.runs, practices)
+    and are_runs_of(night.runs, plan)
   require later.today == memory.today
     and later.day == memory.day
     and later.fresh_days == memory.fresh_days
 
   claim readiness.performable_seconds(after.routines, before.lineup, later)
     == readiness.performable_seconds(before.routines, before.lineup, memory)
-      + practices.sum(it => Int(it.routine.length))
+      + plan.chosen.sum(it => Int(it.routine.length))
 
-  chosen = practices.map(it => it.routine)
+  chosen = plan.chosen.map(it => it.routine)
   a_sharp_night_refreshes(memory, later, night)
   prove every count in 0..after.routines.size + 1 {
     readiness.performable_seconds(after.routines[..count], before.lineup, later)
@@ -263,7 +311,7 @@ proof fn practices_add_their_lengths(
         count - 1,
         after.routines,
         draft,
-        practices,
+        plan,
         night.runs,
         before,
         memory,
