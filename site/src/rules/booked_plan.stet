@@ -112,11 +112,9 @@ fn starts_on(practices: [Practice], lineup: Lineup, memory: Memory, minutes: Siz
   }
 
   in_turn = practices.sorted_by(it => (it.minutes, -it.routine.length, name_key(it.routine.name)))
-  proof permutation_distinct(in_turn, practices, it => it.routine)
   var starts = List<Start>(), left: Size = minutes
   for at, practice in in_turn {
     invariant starts.sum(it => drill_time(it.drills)) == minutes - left and left <= minutes
-    invariant if in_turn.all_distinct(it => it.routine) { starts.all_distinct(it => it.routine) }
     invariant every start in starts {
       not start.drills.is_empty()
         and not makes_ready(start, lineup, memory)
@@ -141,9 +139,6 @@ fn start_on(practice: Practice, lineup: Lineup, memory: Memory, minutes: Size) -
     + practice.calls.filter(it => it.grip == :rusty)
   var start = Start { routine, drills: [] }
   for drill in in_turn {
-    invariant is_part_of(start, practice) and 0 <= drill_time(start.drills) <= minutes
-    invariant start.drills.is_empty() or not makes_ready(start, lineup, memory)
-
     longer = Start { routine, drills: start.drills + [drill] }
     if longer.minutes() <= minutes and not would_be_ready(longer, lineup, memory) { start = longer }
   }

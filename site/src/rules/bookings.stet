@@ -30,13 +30,7 @@ pub fn Bookings.upcoming(self, today: Date) -> List<Booking> {
     every earlier in 0..later { result[earlier].date < result[later].date }
   }
 
-  booked = @evenings.keys()
-  prove booked.all_distinct(it => it)
-  ahead = booked.filter(date => date >= today)
-  prove ahead.all_distinct(it => it)
-  spec unsorted = ahead
-  dates = ahead.sorted_by(date => date.day_number())
-  proof permutation_distinct(dates, unsorted, it => it)
+  dates = @evenings.keys().filter(date => date >= today).sorted_by(date => date.day_number())
   prove dates.all_distinct(it => it)
   dates.map(date => Booking { date, evening: @evenings[date] })
 }

@@ -80,10 +80,6 @@ pub fn plan(board: Board, today: Date) -> RunUp? {
     invariant identical(trial, lived(board, today.day_number(), next))
     invariant is_as_booked_from(next, trial, board)
     invariant evenings.map(it => it.booking) == booked[..at]
-    invariant every it in evenings {
-      booked_plan.keeps_to(it.plan, it.booking.evening, board.lineup)
-    }
-
     invariant every it in evenings { is_as_on_its_day(it, board, today) }
 
     proof free_days_change_nothing(

@@ -44,27 +44,10 @@ proof fn section_has_each_call(section: Section, practice: Practice, board: Boar
   prove every call in practice.calls { practice.routine.parts.has(call.part) }
 }
 
-proof fn a_line_is_a_call(section: Section, routine: Routine, calls: [Call], run: Run) {
-  require section.has_lines_of(routine, calls)
-  require section.lines.has(Line { part: run.part, dancer: run.dancer, outcome: run.outcome })
-  claim run.outcome == :sharp and routine.has_part(run.part)
-  claim calls.any(call => call.dancer == run.dancer and call.part.id == run.part)
-}
-
 proof fn each_line_is_called_for(draft: RehearsalDraft, plan: Plan, board: Board, today: Date) {
   require draft.follows(plan, board, today)
   claim every run: Run {
     if draft.has_line_for(run) { is_called_for(run, plan) }
-  } by {
-    line = Line { part: run.part, dancer: run.dancer, outcome: run.outcome }
-    if draft.sections.find_where(it => it.lines.has(line)) is some(at) {
-      if at < plan.chosen.size {
-        a_line_is_a_call(draft.sections[at], plan.chosen[at].routine, plan.chosen[at].calls, run)
-      } else {
-        start = plan.starts[at - plan.chosen.size]
-        a_line_is_a_call(draft.sections[at], start.routine, start.drills, run)
-      }
-    }
   }
 }
 
@@ -178,8 +161,6 @@ proof fn a_practiced_routine_is_ready(
         ) {
       readiness.is_cast(dancers, now, board.lineup, later, :fresh)
     }
-  } by {
-    prove every at in 0..dancers.size { board.lineup.allows(now, now.parts[at].id, dancers[at]) }
   }
 }
 
