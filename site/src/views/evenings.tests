@@ -1,9 +1,12 @@
+import random
 import test_tabs { BrowserTab, css, open_tab, wait }
+import ../rules/crew { clock_text }
 import ../rules/fixtures { march }
+import ../rules/twists { Slot, Twist, twisted_sample }
 import ../sample
 import ./backups { choose_file, download_from }
 import ./booking_form { book, run_up_of }
-import ./reading { ready_total, saved_board, saved_log }
+import ./reading { open_with, ready_total, saved_board, saved_log }
 import ./show_form { edit_show }
 
 with test_tabs
@@ -250,6 +253,35 @@ test "the first routine is saved, goes when it's dropped, and comes back with Un
   expect evening(tab, 3) == ["Every routine is ready. Sharp sharp!"]
   tab.click("Undo")
   expect promise(tab) == "20:15"
+}
+
+// A day takes too long for hundreds of generated run-ups, so this draws a few. Sharp runs last
+// four days, so the show is far off for the first evenings.
+test "whatever is booked, each night's panel has the run-up's steps, and the promise is kept" {
+  set_time_limit(120s)
+  var rng = random.new(each(0..6))
+  var changes: List<Twist> = [:stay_fresh(4), :move_show(6), :put_first(rng.below(7))]
+  for day in 0..7 {
+    if rng.below(4) == 0 { continue }
+    changes.push(:book(Slot { day, fives: 3 + rng.below(30), missing: rng.below(7) }))
+  }
+
+  tab = open_with(twisted_sample(changes))
+  tab.click("Run-up")
+  (promised, nights) = (promise(tab), List.filled_by(7, at => evening(tab, 1 + at)))
+  expect promised != clock_text(0)
+  for at, steps in nights {
+    if at > 0 { wait(24h) }
+    if steps.size < 2 { continue }
+    tab.click("Board")
+    shown = tab.texts(css(".proposal :is(.practices h3, .step, .payoff small)"))
+    expect shown[..shown.size - 1] == steps[..steps.size - 1]
+      and steps[steps.size - 1].starts_with(shown[shown.size - 1])
+    log_tonight(tab)
+    expect promise(tab) == promised
+  }
+
+  expect tab.is_visible("Sunday, Mar 7 · today") and ready_total(tab) == promised
 }
 
 test "a full run-up fits a small phone" {
