@@ -10,6 +10,7 @@ import ./memory { FreshDays, Memory, days_between }
 import ./names { name_key }
 import ./planner { Evening, Plan }
 import ./readiness
+import ./water_break { BreakMinutes }
 
 part proofs/board
 
@@ -23,6 +24,7 @@ pub data Show {
   date: Date? = none,
   slot_minutes: SlotMinutes = 20,
   fresh_days: FreshDays = 14,
+  break_minutes: BreakMinutes = 0,
 }
 
 // Whether even a sharp run today would be rusty again by the show.

@@ -76,6 +76,21 @@ test "a board from before the run-up opens with no bookings and no routine first
   expect expected.bookings.upcoming(march(1)).is_empty() and expected.first_routine is none
 }
 
+test "a board from before the water break opens with none, as the sample and a new board do" {
+  board = sample.crew(march(1))
+  older = json.encode(board).replace(`,"break_minutes":0`, "")
+  expect not older.contains("break") and from_saved(older) == board and from_backup(older) == board
+  expect board.show.break_minutes == 0 and Board().show.break_minutes == 0
+}
+
+test "a board is only read if its water break is from 0 to 30 minutes, in fives" {
+  minutes = each(-5..=40)
+  text = json.encode(Board()).replace(`"break_minutes":0`, "\"break_minutes\":{minutes}")
+  expected: Int? = if [0, 5, 10, 15, 20, 25, 30].has(minutes) { minutes } else { none }
+  expect from_saved(text).map(it => Int(it.show.break_minutes)) == expected
+  expect from_backup(text).map(it => Int(it.show.break_minutes)) == expected
+}
+
 test "a first routine that isn't on the board is let go, or refused in a backup" {
   board = sample.crew(march(1))
   text = json.encode(Board { ..board, first_routine: RoutineId(45) })

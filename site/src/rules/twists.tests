@@ -12,6 +12,7 @@ import ./memory { FreshDays }
 import ./planner
 import ./rehearsal_draft { RehearsalDraft }
 import ./routine_draft { PartDraft, RoutineDraft }
+import ./water_break { BreakMinutes }
 
 // A position among the dancers, routines, parts or rehearsals. It wraps round if there are fewer.
 pub type Which = Int where 0 <= it < 7
@@ -37,6 +38,7 @@ pub type Twist =
   | reorder(Which, before: Which?)
   | move_show(DaysAway?)
   | stay_fresh(FreshDays)
+  | set_break(BreakMinutes)
   | add_dancer
   | rename_dancer(Which)
   | remove_dancer(Which)
@@ -123,6 +125,7 @@ pub fn apply(edit board: Board, twist: Twist) {
     }
     :move_show(away) => board.show.date = away.map(days => after_march_1(days))
     :stay_fresh(days) => board.show.fresh_days = days
+    :set_break(minutes) => board.show.break_minutes = minutes
     :add_dancer => board.add_dancer(new_name(board))
     :rename_dancer(who) => if pick(dancers, who) is some(id) {
       board.rename_dancer(id, new_name(board))

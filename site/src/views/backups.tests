@@ -2,6 +2,7 @@ import test_tabs { BrowserTab, css, open_tab }
 import ../rules/fixtures { march }
 import ../rules/routine_draft { PartDraft, RoutineDraft }
 import ./reading { cast, column, ready_total }
+import ./show_form { set_break }
 
 with test_tabs
 
@@ -32,6 +33,22 @@ test "a file that isn't a backup changes nothing" {
   choose_file(tab, `{"name": "something else"}`)
   expect tab.is_visible("That file isn’t a backup of a board, so nothing was changed.")
   expect ready_total(tab) == "8:05"
+}
+
+test "a backup with a water break of 7 or 35 minutes is refused" {
+  tab = open_tab("/")
+  choose_file(tab, another_crew().replace(`"break_minutes":0`, "\"break_minutes\":{each(7, 35)}"))
+  expect tab.is_visible("That file isn’t a backup of a board, so nothing was changed.")
+  expect ready_total(tab) == "8:05"
+}
+
+test "a backup from before the water break opens with a break of 0" {
+  tab = open_tab("/")
+  set_break(tab, 10)
+  choose_file(tab, another_crew().replace(`,"break_minutes":0`, ""))
+  tab.click("Replace")
+  tab.click("Edit show")
+  expect tab.value("Water break") == "0"
 }
 
 test "starting over asks first, and can be undone" {

@@ -46,5 +46,18 @@ view ShowForm(start: Show) {
       <input id="fresh-days" inputmode="numeric" required value={edit @show.fresh_days}/>
       <small>"A shaky run lasts half as long. A part has to be fresh {@judged_day}."</small>
     </label>
+    <label>
+      "Water break"
+      <input
+        aria-label="Water break"
+        aria-describedby="break-hint"
+        inputmode="numeric"
+        required
+        value={edit @show.break_minutes}
+      />
+      <small id="break-hint">
+        "From 0 to 30 minutes in fives, for a plan of over an hour. 0 means none."
+      </small>
+    </label>
   </FormDialog>
 }

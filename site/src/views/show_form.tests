@@ -1,5 +1,5 @@
 import test_tabs { BrowserTab, css, open_tab, wait }
-import ./reading { column, planned, problems, ready_total }
+import ./reading { column, planned, problems, ready_total, saved_board }
 
 with test_tabs
 
@@ -8,6 +8,8 @@ pub fn edit_show(tab: BrowserTab, field: Str, text: Str) {
   tab.type(field, text)
   tab.click("Save show")
 }
+
+pub fn set_break(tab: BrowserTab, minutes: Int) { edit_show(tab, "Water break", "{minutes}") }
 
 fn headline(tab: BrowserTab) -> Text { tab.texts(css("#ready-total, .total b")).join(" ") }
 
@@ -56,6 +58,27 @@ test "a slot has to be a number of minutes" {
   tab.type("Minutes on stage", "8")
   tab.click("Save show")
   expect tab.is_visible("0:05 more than the 8-minute slot")
+}
+
+test "a water break has to be from 0 to 30 minutes, in fives" {
+  tab = open_tab("/")
+  edit_show(tab, "Water break", each("7", "35", "-5", "", "ten"))
+  expect tab.is_visible("Save show") and tab.stored(:local, "readiness-board") is none
+  tab.type("Water break", "30")
+  tab.click("Save show")
+  expect saved_board(tab).show.break_minutes == 30
+}
+
+test "the water break starts at 0, and is saved and undone" {
+  tab = open_tab("/")
+  tab.click("Edit show")
+  expect tab.value("Water break") == "0"
+  tab.click("Cancel")
+  for minutes in [10, 15] { set_break(tab, minutes) }
+  tab.click("Undo")
+  tab.reload()
+  tab.click("Edit show")
+  expect tab.value("Water break") == "10"
 }
 
 test "with a show three weeks off, logging the plan gives the total that it promised" {
