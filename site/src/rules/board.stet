@@ -240,12 +240,20 @@ pub fn Board.next_plan(self, memory: Memory) -> Plan {
   claim booked_plan.keeps_to(result, tonight, @lineup)
   claim booked_plan.is_workable(result, @routines, @lineup, memory, tonight)
 
-  if @planned_evening(memory.today) is some(evening) {
+  var evening = @next_evening(memory.today)
+  evening.minutes = water_break.time_to_practice(evening.minutes, @show.break_minutes)
+  plan = @plan_without_break(memory, evening)
+  Plan { ..plan, break_minutes: water_break.due(plan.practice_minutes(), @show.break_minutes) }
+}
+
+// It may give all of the evening's minutes to drills and run-throughs.
+fn Board.plan_without_break(self, memory: Memory, evening: Evening) -> Plan {
+  if @planned_evening(memory.today) is not none {
     is_last = not @has_planned_evening_after(memory.today)
     booked_plan.plan(@routines, @first_routine, @lineup, memory, evening, is_last)
   } else {
-    whole = planner.plan(@routines, @lineup, memory, @evening)
-    proof booked_plan.offers_are_workable(whole, @routines, @lineup, memory, @evening)
+    whole = planner.plan(@routines, @lineup, memory, evening)
+    proof booked_plan.offers_are_workable(whole, @routines, @lineup, memory, evening)
     whole
   }
 }

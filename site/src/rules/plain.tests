@@ -9,6 +9,7 @@ import ./logbook { Outcome, Rehearsal, RehearsalId, Run }
 import ./planner { Call, Evening, Minutes, Plan, Practice, Start }
 import ./readiness
 import ./twists { DaysLater, Season, ShortStory }
+import ./water_break { BreakMinutes }
 
 const to_learn = 25
 const to_brush_up = 10
@@ -112,11 +113,18 @@ pub fn minutes_with_everyone(take board: Board, today: Date, routine: Routine) -
   practice_minutes(board, today, routine)
 }
 
-fn most_gain(practices: [(Int, Int)], minutes_left: Int) -> Int {
+// How long that many minutes of drills and run-throughs keep the crew in the hall.
+fn with_break(board: Board, minutes: Int) -> Int {
+  if minutes <= 60 { minutes } else { minutes + board.show.break_minutes }
+}
+
+fn fits(board: Board, minutes: Int) -> Bool { with_break(board, minutes) <= board.evening.minutes }
+
+fn most_gain(board: Board, practices: [(Int, Int)], used: Int) -> Int {
   (minutes, gain) = practices.first() else return 0
-  without = most_gain(practices[1..], minutes_left)
-  if minutes > minutes_left { return without }
-  max(without, gain + most_gain(practices[1..], minutes_left - minutes))
+  without = most_gain(board, practices[1..], used)
+  if not fits(board, used + minutes) { return without }
+  max(without, gain + most_gain(board, practices[1..], used + minutes))
 }
 
 pub fn best_gain(board: Board, today: Date) -> Int {
@@ -124,7 +132,7 @@ pub fn best_gain(board: Board, today: Date) -> Int {
     practice_minutes(board, today, routine).map(minutes => (minutes, Int(routine.length)))
   })
 
-  most_gain(practices, board.evening.minutes)
+  most_gain(board, practices, 0)
 }
 
 pub fn planned_evening(board: Board, day: Date) -> Evening? {
@@ -147,17 +155,20 @@ pub fn go_sharp(edit board: Board, day: Date, plan: Plan) {
   for practice in plan.chosen { board.mark(practice.routine.id, :ready) }
 }
 
-fn start_for(board: Board, day: Date, practice: Practice, edit minutes_left: Int) -> List<Start> {
+fn start_for(board: Board, day: Date, practice: Practice, edit used: Int) -> List<Start> {
   var drills = List<Call>()
   for minutes in [to_learn, to_brush_up] {
     for part in practice.routine.parts {
       call = practice.calls.first_where(it => it.part == part) else continue
-      if drill(board, day, call.dancer, part.id) != minutes or minutes > minutes_left { continue }
+      if drill(board, day, call.dancer, part.id) != minutes or not fits(board, used + minutes) {
+        continue
+      }
+
       var drilled = copy board
       log_sharp(edit drilled, day, drills + [call])
       if stage(drilled, day, practice.routine) == :ready { continue }
       drills.push(call)
-      minutes_left -= minutes
+      used += minutes
     }
   }
 
@@ -181,28 +192,28 @@ pub fn checked_gain(take board: Board, day: Date, plan: Plan) -> Int {
 
   may_start =
     board.bookings.evenings.keys().any(it => it > day and planned_evening(board, it) is not none)
-  var left: Int = board.evening.minutes, gain = 0, starts = List<Start>()
+  var used = 0, gain = 0, starts = List<Start>()
   if offered.first_where(it => it.routine.id == board.first_routine) is some(first) {
-    if first.minutes <= left {
+    if fits(board, first.minutes) {
       expect plan.chosen[0] == first
-      left -= first.minutes
+      used += first.minutes
       gain += first.routine.length
     } else if may_start {
-      starts += start_for(board, day, first, edit left)
+      starts += start_for(board, day, first, edit used)
     }
   }
 
   others = offered.filter(it => it.routine.id != board.first_routine)
-  gain += most_gain(others.map(it => (Int(it.minutes), Int(it.routine.length))), left)
-  left -= others.filter(it => plan.chosen.has(it)).sum(it => Int(it.minutes))
+  gain += most_gain(board, others.map(it => (Int(it.minutes), Int(it.routine.length))), used)
+  used += others.filter(it => plan.chosen.has(it)).sum(it => Int(it.minutes))
   rest = others
     .filter(it => may_start and not plan.chosen.has(it))
     .sorted_by(it => it.routine.name.lower_ascii())
     .sorted_by(it => -it.routine.length)
     .sorted_by(it => it.minutes)
-  for practice in rest { starts += start_for(board, day, practice, edit left) }
+  for practice in rest { starts += start_for(board, day, practice, edit used) }
   expect plan.starts == starts and plan.gain() == gain
-  expect left >= 0 and plan.minutes() == board.evening.minutes - left
+  expect fits(board, used) and plan.minutes() == with_break(board, used)
   gain
 }
 
@@ -240,13 +251,18 @@ test "the cards, the total and the stakes agree with trying every cast" (
 test "the plan agrees with trying every cast and every choice of routines" (
   story: ShortStory,
   minutes: Minutes,
+  break_minutes: BreakMinutes,
   later: DaysLater,
 ) {
   var board = story.board()
   board.evening.minutes = minutes
+  board.show.break_minutes = break_minutes
   today = march(1 + later)
-  plan = planner.plan(board.routines, board.lineup, board.memory(today), board.evening)
+  board.bookings.free(today)
+  plan = board.next_plan(board.memory(today))
   expect plan.gain() == best_gain(board, today)
+  used = plan.chosen.sum(it => Int(it.minutes))
+  expect fits(board, used) and plan.minutes() == with_break(board, used)
 
   for routine in board.routines {
     listed =

@@ -5,6 +5,7 @@ import ./lineup { Lineup }
 import ./matching
 import ./memory { Grip, Memory }
 import ./readiness
+import ./water_break { BreakMinutes }
 
 part proofs/planner
 
@@ -43,19 +44,29 @@ pub data Plan {
   left_out: List<Practice> = [],
   blocked: List<Blocked> = [],
   starts: List<Start> = [],
+  // `Board.next_plan` adds this, once the drills and run-throughs are settled.
+  break_minutes: BreakMinutes = 0,
 }
 
 pub fn Plan.is_empty(self) -> Bool { @chosen.is_empty() and @starts.is_empty() }
 
-// Claims go by this, since a spec's sums can't overflow.
-pub spec fn Plan.time_taken(self) -> Int {
+// Claims go by these two, since a spec's sums can't overflow.
+pub spec fn Plan.time_practicing(self) -> Int {
   @chosen.sum(it => Int(it.minutes)) + @starts.sum(it => drill_time(it.drills))
+}
+
+pub spec fn Plan.time_taken(self) -> Int { @time_practicing() + @break_minutes }
+
+pub fn Plan.practice_minutes(self) -> Int {
+  claim result == @time_practicing()
+
+  @chosen.sum(practice => Int(practice.minutes)) + @starts.sum(start => start.minutes())
 }
 
 pub fn Plan.minutes(self) -> Int {
   claim result == @time_taken()
 
-  @chosen.sum(practice => Int(practice.minutes)) + @starts.sum(start => start.minutes())
+  @practice_minutes() + @break_minutes
 }
 
 pub fn Plan.gain(self) -> Int { @chosen.sum(practice => Int(practice.routine.length)) }

@@ -22,6 +22,19 @@ test "a start on one evening shortens the practice on the next" {
   expect minutes_used(two) == [90, 0] and needs(two) == [("All Stars Finale", :minutes(120))]
 }
 
+test "each evening leaves room for its water break, which can lower the promise" {
+  var board = booked([1, 3, 4])
+  board.show.break_minutes = 10
+  expect minutes_used(from_march(1, board)) == [90, 90, 50]
+  expect clock_text(from_march(1, board).promise) == "23:35"
+
+  // That leaves an hour a night, and the finale still needs 95 minutes on the last.
+  board.show.break_minutes = 30
+  longer = from_march(1, board)
+  expect minutes_used(longer) == [55, 60, 0] and clock_text(longer.promise) == "18:35"
+  expect needs(longer) == [("All Stars Finale", :minutes(95))]
+}
+
 test "an evening that passed without being logged is no longer counted on" {
   late = from_march(2, booked([1, 3, 4]))
   expect late.evenings.map(it => it.booking.date) == [march(3), march(4)]

@@ -68,6 +68,7 @@ pub data Season {
   first: Which?,
   slots: [Slot; 5],
   spacing: Spacing,
+  break_minutes: BreakMinutes,
 }
 
 pub fn Season.board(self) -> Board {
@@ -75,6 +76,7 @@ pub fn Season.board(self) -> Board {
   board.show.date = none
   for slot in @slots { book(edit board, slot, march(1 + slot.day * @spacing)) }
   board.show.date = march(1 + @show)
+  board.show.break_minutes = @break_minutes
   apply(edit board, :put_first(@first))
   board
 }
