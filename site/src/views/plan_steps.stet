@@ -3,7 +3,8 @@ import time { Date }
 import ../rules/board { Board }
 import ../rules/cards { join }
 import ../rules/crew { clock_text }
-import ../rules/planner { Call, Plan, Practice, Start }
+import ../rules/planner { Plan }
+import ../rules/running_order { Step }
 import ../state
 
 // Says why the plan for a day is empty.
@@ -24,67 +25,48 @@ pub fn idle_text(board: Board, plan: Plan, day: Date) -> Text {
 
 pub view PlanSteps(plan: Plan, names_casts: Bool = false) {
   live best = plan.chosen.max_by(it => it.routine.length)?.routine.id
-  live first = state.board.first_routine
 
   <ol class="practices bare">
-    for start in plan.starts key start.routine.id {
-      if start.routine.id == @first { <StartItem start={start}/> }
-    }
-    for practice in plan.chosen key practice.routine.id {
-      <PracticeItem
-        practice={practice}
-        is_best={practice.routine.id == @best and plan.chosen.size > 1}
-        names_cast={names_casts}
-      />
-    }
-    for start in plan.starts key start.routine.id {
-      if start.routine.id != @first { <StartItem start={start}/> }
+    for turn in running_order.turns(plan, state.board.first_routine) key turn.routine.id {
+      <li>
+        <header>
+          <h3>{turn.routine.name}</h3>
+          if turn.routine.id == @best and plan.chosen.size > 1 {
+            <span class="tag tone-ready">"Adds most"</span>
+          }
+          if turn.is_start {
+            <b class="start tone-cleaning">"A start"</b>
+          } else {
+            <b class="gain tone-ready">"+{clock_text(turn.routine.length)}"</b>
+          }
+        </header>
+        for at, step in turn.steps key at { <StepLine step={step} names_cast={names_casts}/> }
+      </li>
     }
   </ol>
 }
 
-view PracticeItem(practice: Practice, is_best: Bool, names_cast: Bool) {
-  live routine = practice.routine
-
-  <li>
-    <header>
-      <h3>{@routine.name}</h3>
-      if is_best { <span class="tag tone-ready">"Adds most"</span> }
-      <b class="gain tone-ready">"+{clock_text(@routine.length)}"</b>
-    </header>
-    <Drills calls={practice.calls}/>
-    <Step minutes={planner.running_minutes(@routine)}>
-      "{planner.run_throughs(@routine.marked)} run-throughs"
-      if @routine.marked != :ready { ", then on to Ready" }
-    </Step>
-    if names_cast {
-      <p class="runners">
-        "with {join(practice.calls.map(it => state.board.name_of(it.dancer)), "and")}"
-      </p>
-    }
-  </li>
-}
-
-view StartItem(start: Start) {
-  <li>
-    <header>
-      <h3>{start.routine.name}</h3>
-      <b class="start tone-cleaning">"A start"</b>
-    </header>
-    <Drills calls={start.drills}/>
-  </li>
-}
-
-view Drills(calls: List<Call>) {
-  for call in calls key call.part.id {
-    if call.grip == :fresh { continue }
-    verb = if call.grip == :rusty { "brushes up" } else { "learns" }
-    <Step minutes={call.grip.drill_minutes}>
-      "{state.board.name_of(call.dancer)} {verb} {call.part.name}"
-    </Step>
+view StepLine(step: Step, names_cast: Bool) {
+  <p class="step">
+    <span class="minutes">"{step.minutes()} min "</span><span>{step_text(state.board, step)}</span>
+  </p>
+  if names_cast and step is :run_throughs(practice) {
+    <p class="runners">
+      "with {join(practice.calls.map(it => state.board.name_of(it.dancer)), "and")}"
+    </p>
   }
 }
 
-view Step(minutes: Int, children: view()) {
-  <p class="step"><span class="minutes">"{minutes} min "</span><span>children()</span></p>
+fn step_text(board: Board, step: Step) -> Text {
+  match step {
+    :drill(call) => {
+      verb = if call.grip == :rusty { "brushes up" } else { "learns" }
+      "{board.name_of(call.dancer)} {verb} {call.part.name}"
+    }
+    :run_throughs(practice) => {
+      marked = practice.routine.marked
+      then = if marked == :ready { "" } else { ", then on to Ready" }
+      "{planner.run_throughs(marked)} run-throughs{then}"
+    }
+  }
 }
