@@ -217,6 +217,31 @@ pub fn checked_gain(take board: Board, day: Date, plan: Plan) -> Int {
   gain
 }
 
+// The minutes of each step of a plan as it's shown, and whether that step is the water break.
+pub fn steps(board: Board, plan: Plan) -> List<(Int, Bool)> {
+  var minutes = List<Int>()
+  for practice in plan.chosen {
+    drills = practice.calls.map(it => Int(it.grip.drill_minutes)).filter(it => it > 0)
+    minutes += drills + [practice.minutes - drills.sum()]
+  }
+
+  for start in plan.starts {
+    drills = start.drills.map(it => Int(it.grip.drill_minutes))
+    minutes = if start.routine.id == board.first_routine { drills + minutes } else { minutes + drills }
+  }
+
+  var listed = minutes.map(it => (it, false))
+  pause = with_break(board, minutes.sum()) - minutes.sum()
+  if pause == 0 { return listed }
+
+  // It moves on by a step for as long as that takes it nearer the middle.
+  off_middle = List.filled_by(minutes.size, at => (F64(minutes[..at].sum()) - F64(minutes.sum()) / 2.0).abs())
+  var gap = 1
+  while gap + 1 < minutes.size and off_middle[gap + 1] < off_middle[gap] { gap += 1 }
+  listed.insert(gap, (pause, true))
+  listed
+}
+
 test "a booked evening's plan agrees with trying every cast and every choice" (season: Season) {
   board = season.board()
   for day in board.bookings.evenings.keys() {

@@ -1,10 +1,20 @@
+import ./plain
 import ./twists { Season }
+
+test "the break is where the plain model has it, among the same steps" (season: Season) {
+  board = season.board()
+  for day in board.bookings.evenings.keys() {
+    plan = board.next_plan(board.memory(day))
+    steps = turns(plan, board.first_routine).flat_map(it => it.steps)
+    expect steps.map(it => (Int(it.minutes()), it is :water_break(_))) == plain.steps(board, plan)
+  }
+}
 
 test "the steps that are shown add up to the minutes that a plan uses" (season: Season) {
   board = season.board()
   for day in board.bookings.evenings.keys() {
     plan = board.next_plan(board.memory(day))
     steps = turns(plan, board.first_routine).flat_map(it => it.steps)
-    expect steps.sum(it => Int(it.minutes())) == plan.practice_minutes()
+    expect steps.sum(it => Int(it.minutes())) == plan.minutes()
   }
 }

@@ -21,3 +21,25 @@ pub fn time_to_practice(minutes: Minutes, setting: BreakMinutes) -> Minutes {
 
   max(min(minutes, longest_without_one), minutes - setting)
 }
+
+// How many steps come before the break, given the minutes of each.
+pub fn place_among(steps: [Size]) -> Size {
+  claim if steps.size < 2 { result == steps.size } else { 1 <= result < steps.size }
+
+  // No gap is nearer the middle, and no earlier one is as near.
+  claim every gap in 1..steps.size { imbalance(steps, result) <= imbalance(steps, gap) }
+  claim every gap in 1..result { imbalance(steps, result) < imbalance(steps, gap) }
+
+  if steps.size < 2 { return steps.size }
+  total = steps.sum(it => Int(it))
+  gaps = List.filled_by(steps.size - 1, at => at + 1)
+  gaps.min_by(gap => (2 * steps[..gap].sum(it => Int(it)) - total).abs()) else panic("no gap")
+}
+
+// How many more minutes there are on one side of a gap than on the other.
+spec fn imbalance(steps: [Size], gap: Int) -> Int {
+  require 0 <= gap <= steps.size
+
+  (before, after) = (steps[..gap].sum(it => Int(it)), steps[gap..].sum(it => Int(it)))
+  max(before - after, after - before)
+}

@@ -23,6 +23,15 @@ test time_to_practice {
   240, 30 => 210
 }
 
+test place_among {
+  [70]              => 1
+  [10, 70]          => 1
+  [70, 10]          => 1
+  [25, 10, 25, 10]  => 2
+  [25, 20, 25]      => 1
+  [10, 10, 10, 100] => 3
+}
+
 test "a practice is left out if the break that it would bring doesn't fit" {
   expect split(planned(90, 10)) == (80, 10)
   expect split(planned(85, 10)) == (55, 0)

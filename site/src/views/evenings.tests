@@ -12,13 +12,13 @@ import ./show_form { edit_show }
 with test_tabs
 
 // What the tab shows for that day of March, below its date and who can come.
-fn evening(tab: BrowserTab, day: Int) -> List<Text> {
+pub fn evening(tab: BrowserTab, day: Int) -> List<Text> {
   tab.texts(css("[data-date='{march(day)}'] :is(.practices h3, .step, .outcome)"))
 }
 
-fn promise(tab: BrowserTab) -> Text { tab.texts(css("#promise")).join("") }
+pub fn promise(tab: BrowserTab) -> Text { tab.texts(css("#promise")).join("") }
 fn left_out(tab: BrowserTab) -> List<Text> { tab.texts(css(".left-out p")) }
-fn put_first(tab: BrowserTab, routine: Str) { tab.type(css(".outlook select"), routine) }
+pub fn put_first(tab: BrowserTab, routine: Str) { tab.type(css(".outlook select"), routine) }
 
 fn log_tonight(tab: BrowserTab) {
   for target in ["Board", "Log this rehearsal", "Save rehearsal", "Run-up"] { tab.click(target) }
@@ -256,11 +256,13 @@ test "the first routine is saved, goes when it's dropped, and comes back with Un
 }
 
 // A day takes too long for hundreds of generated run-ups, so this draws a few. Sharp runs last
-// four days, so the show is far off for the first evenings.
+// four days, so the show is far off for the first evenings. The last three have a water break.
 test "whatever is booked, each night's panel has the run-up's steps, and the promise is kept" {
   set_time_limit(120s)
-  var rng = random.new(each(0..6))
+  seed = each(0..9)
+  var rng = random.new(seed)
   var changes: List<Twist> = [:stay_fresh(4), :move_show(6), :put_first(rng.below(7))]
+  if seed >= 6 { changes.push(:set_break(10 * (seed - 5))) }
   for day in 0..7 {
     if rng.below(4) == 0 { continue }
     changes.push(:book(Slot { day, fives: 3 + rng.below(30), missing: rng.below(7) }))

@@ -1,4 +1,5 @@
 // Who does what in one evening.
+import icons { Icon }
 import time { Date }
 import ../rules/board { Board }
 import ../rules/cards { join }
@@ -47,8 +48,9 @@ pub view PlanSteps(plan: Plan, names_casts: Bool = false) {
 }
 
 view StepLine(step: Step, names_cast: Bool) {
-  <p class="step">
+  <p class="step" class.water-break={step is :water_break(_)}>
     <span class="minutes">"{step.minutes()} min "</span><span>{step_text(state.board, step)}</span>
+    if step is :water_break(_) { <Icon name={icons.glass_water}/> }
   </p>
   if names_cast and step is :run_throughs(practice) {
     <p class="runners">
@@ -68,5 +70,6 @@ fn step_text(board: Board, step: Step) -> Text {
       then = if marked == :ready { "" } else { ", then on to Ready" }
       "{planner.run_throughs(marked)} run-throughs{then}"
     }
+    :water_break(_) => "Water break"
   }
 }

@@ -6,7 +6,7 @@ import ./reading { open_with, planned, ready_total, saved_board }
 
 with test_tabs
 
-fn set_minutes(tab: BrowserTab, minutes: Int) {
+pub fn set_minutes(tab: BrowserTab, minutes: Int) {
   tab.type("Minutes in the hall", "{minutes}")
   tab.press("tab")
 }
