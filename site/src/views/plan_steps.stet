@@ -6,6 +6,7 @@ import ../rules/cards { join }
 import ../rules/crew { clock_text }
 import ../rules/planner { Plan }
 import ../rules/running_order { Step }
+import ../rules/water_break
 import ../state
 
 // Says why the plan for a day is empty.
@@ -14,7 +15,10 @@ pub fn idle_text(board: Board, plan: Plan, day: Date) -> Text {
   if plan.left_out.map(it => it.minutes).min() is some(least) {
     is_last = board.planned_evening(day) is not none and not board.has_planned_evening_after(day)
     no_starts = if is_last { ", and the last evening has no starts" } else { "" }
-    return "Nothing fits. The shortest practice takes {least} minutes{no_starts}."
+    pause = water_break.due(least, board.show.break_minutes)
+    is_break_in_the_way = pause > 0 and least <= board.next_evening(day).minutes
+    plus_break = if is_break_in_the_way { " plus a {pause}-minute water break" } else { "" }
+    return "Nothing fits. The shortest practice takes {least} minutes{plus_break}{no_starts}."
   }
 
   if plan.blocked.is_empty() {

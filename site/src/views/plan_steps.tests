@@ -150,3 +150,20 @@ test "the middle goes by the order shown, where the first routine's start leads"
     "Uses 120 of your 120 minutes",
   ]
 }
+
+test "a practice that would fit but for its break is left out, and the plan says why" {
+  tab = sample_with(10, 125)
+  for target in ["Log this rehearsal", "Save rehearsal"] { tab.click(target) }
+  expect tab.is_visible("Nothing fits. The shortest practice takes 130 minutes.")
+  why = "Nothing fits. The shortest practice takes 130 minutes plus a 10-minute water break"
+  set_minutes(tab, 130)
+  expect tab.is_visible("{why}.")
+  expect tab.texts(css(".waiting p")) == ["All Stars Finale (+5:00) needs 130 min"]
+  set_minutes(tab, 140)
+  expect tab.is_visible("Uses 140 of your 140 minutes")
+
+  tab.click("Run-up")
+  book(tab, "2027-03-03", minutes: 135)
+  expect evening(tab, 3) == ["{why}, and the last evening has no starts."]
+  expect tab.texts(css(".left-out p")) == ["All Stars Finale (+5:00) still needs 130 min"]
+}
