@@ -8,7 +8,7 @@ import ./lineup { Lineup }
 import ./logbook { Rehearsal, RehearsalId, Run }
 import ./memory { FreshDays, Memory, days_between }
 import ./names { name_key }
-import ./planner { Evening, Plan }
+import ./planner { Attempt, Evening, Plan }
 import ./readiness
 import ./water_break { BreakMinutes }
 
@@ -239,6 +239,26 @@ pub fn Board.next_plan(self, memory: Memory) -> Plan {
   spec tonight = @next_evening(memory.today)
   claim booked_plan.keeps_to(result, tonight, @lineup)
   claim booked_plan.is_workable(result, @routines, @lineup, memory, tonight)
+
+  // It has the show's whole break just if it has over an hour of practice, and has room for it.
+  claim result.break_minutes == if result.time_practicing() > 60 { @show.break_minutes } else { 0 }
+  claim result.time_practicing() + result.break_minutes <= tonight.minutes
+
+  // With the break at 0, all of the evening's minutes are planned, and nothing is added.
+  claim if @show.break_minutes == 0 {
+    identical(result, Plan { ..@plan_without_break(memory, tonight), break_minutes: 0 })
+  }
+
+  // If the evening isn't booked, nothing else that fits, with any break of its own, adds more.
+  claim if @planned_evening(memory.today) is none {
+    every rival: List<Attempt> {
+      practicing = rival.sum(it => planner.minutes_with(it.dancers, it.routine, memory))
+      pause = if practicing > 60 { @show.break_minutes } else { 0 }
+      if planner.is_rival(rival, @routines, @lineup, memory, tonight, pause) {
+        rival.sum(it => Int(it.routine.length)) <= result.gain()
+      }
+    }
+  }
 
   var evening = @next_evening(memory.today)
   evening.minutes = water_break.time_to_practice(evening.minutes, @show.break_minutes)

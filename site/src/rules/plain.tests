@@ -227,7 +227,11 @@ pub fn steps(board: Board, plan: Plan) -> List<(Int, Bool)> {
 
   for start in plan.starts {
     drills = start.drills.map(it => Int(it.grip.drill_minutes))
-    minutes = if start.routine.id == board.first_routine { drills + minutes } else { minutes + drills }
+    minutes = if start.routine.id == board.first_routine {
+      drills + minutes
+    } else {
+      minutes + drills
+    }
   }
 
   var listed = minutes.map(it => (it, false))
@@ -235,7 +239,8 @@ pub fn steps(board: Board, plan: Plan) -> List<(Int, Bool)> {
   if pause == 0 { return listed }
 
   // It moves on by a step for as long as that takes it nearer the middle.
-  off_middle = List.filled_by(minutes.size, at => (F64(minutes[..at].sum()) - F64(minutes.sum()) / 2.0).abs())
+  off_middle =
+    List.filled_by(minutes.size, at => (F64(minutes[..at].sum()) - F64(minutes.sum()) / 2.0).abs())
   var gap = 1
   while gap + 1 < minutes.size and off_middle[gap + 1] < off_middle[gap] { gap += 1 }
   listed.insert(gap, (pause, true))

@@ -1,11 +1,12 @@
 // A rehearsal while it's being written up. Nothing reaches the log until it's saved.
 import time { Date }
-import ./board { Board, changed_elsewhere }
+import ./board { Board, Show, changed_elsewhere }
 import ./cards { Card }
 import ./crew { DancerId, PartId, Routine, RoutineId, Stage }
 import ./logbook { Outcome, Rehearsal, RehearsalId, Run }
 import ./planner { Call, Plan, Practice, Start }
 import ./readiness
+import ./water_break { BreakMinutes }
 
 part proofs/rehearsal_draft
 
@@ -71,6 +72,26 @@ pub fn from_plan(board: Board, plan: Plan, today: Date) -> RehearsalDraft {
   attended = board.lineup.available.difference(board.next_evening(today).absent)
   sections = plan.chosen.map(planned_section) + plan.starts.map(started_section)
   RehearsalDraft { edition: board.edition, date: today, attended, sections }
+}
+
+// Whatever the water break, a plan's form is the same, and so is how well anyone knows any part.
+pub proof fn a_break_leaves_no_trace(
+  board: Board,
+  other: Board,
+  plan: Plan,
+  today: Date,
+  minutes: BreakMinutes,
+) {
+  require other.log == board.log and other.show == Show { ..board.show, break_minutes: minutes }
+
+  claim from_plan(board, Plan { ..plan, break_minutes: minutes }, today)
+    == from_plan(board, plan, today)
+
+  claim every dancer: DancerId {
+    every part: PartId {
+      other.memory(today).grip(dancer, part) == board.memory(today).grip(dancer, part)
+    }
+  }
 }
 
 fn planned_section(practice: Practice) -> Section {

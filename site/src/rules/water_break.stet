@@ -31,9 +31,20 @@ pub fn place_among(steps: [Size]) -> Size {
   claim every gap in 1..result { imbalance(steps, result) < imbalance(steps, gap) }
 
   if steps.size < 2 { return steps.size }
-  total = steps.sum(it => Int(it))
-  gaps = List.filled_by(steps.size - 1, at => at + 1)
-  gaps.min_by(gap => (2 * steps[..gap].sum(it => Int(it)) - total).abs()) else panic("no gap")
+  var place = 1
+  for gap in 2..steps.size {
+    if distance(steps, gap) < distance(steps, place) { place = gap }
+  }
+
+  place
+}
+
+// Twice a gap's distance from the middle, which keeps it whole.
+fn distance(steps: [Size], gap: Size) -> Int {
+  require gap <= steps.size
+  claim result == imbalance(steps, gap)
+
+  (2 * steps[..gap].sum(it => Int(it)) - steps.sum(it => Int(it))).abs()
 }
 
 // How many more minutes there are on one side of a gap than on the other.
