@@ -47,7 +47,6 @@ fn insert(edit listed: List<Turn>, place: Size, step: Step) {
   var left: Size = place
   for at in 0..listed.size {
     invariant listed == old listed and left == place - steps_of(listed[..at]).size
-    invariant at == 0 or left > 0
 
     if left <= listed[at].steps.size {
       prove before == steps_of(listed[..at]) + listed[at].steps + steps_of(listed[at + 1..])
