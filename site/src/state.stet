@@ -73,12 +73,20 @@ task guard_unsaved_board {
 fn save<R: Owned>(make_change: pure fn(edit Board) -> R) -> R {
   // The slot doesn't set the same text aside twice, so an older board could pass for the latest.
   if unread.set_aside() is not none and unread.in_place() is not none { unread.erase_set_aside() }
-  outcome = @store.change(make_change)
+  outcome = @store.change(saved => keeping_the_count(edit saved, make_change))
 
   // After a save has failed, the slot stops looking at what others write.
   may_be_in_place = @store.is_unreadable or @store.has_failed
   @unread_text = if may_be_in_place { unread.latest() } else { unread.set_aside() }
   outcome
+}
+
+// An open form or question names things by their ids, so nothing that's saved may hand one back to
+// be given out again. Another edition is another board, with ids of its own.
+fn keeping_the_count<R: Owned>(edit saved: Board, make_change: pure fn(edit Board) -> R) -> R {
+  claim saved.last_id >= old saved.last_id or saved.edition != old saved.edition
+
+  make_change(edit saved)
 }
 
 // Every change that isn't about the log goes through here. `step` says what it is, for Undo and

@@ -1,7 +1,9 @@
 // One tab has a form or a question open, while another puts something else in the place of what it
 // names.
-import test_tabs { BrowserTab, open_tab }
-import ./reading { column, ready_total, saved_board, saved_log }
+import test_tabs { BrowserTab, css, open_tab }
+import ../rules/booking_draft { booked }
+import ./backups { choose_file }
+import ./reading { column, open_with, ready_total, saved_board, saved_log }
 
 with test_tabs
 
@@ -72,4 +74,99 @@ test "a run by a dancer who was undone and redone is saved" {
   driver = saved.log[4].runs[1]
   expect saved.name_of(driver.dancer) == "Mpho" and saved.part_name(driver.part)?.part == "Driver"
   expect ready_total(first) == "11:25"
+}
+
+fn stored(tab: BrowserTab) -> Text { tab.stored(:local, "readiness-board") else "" }
+
+type Thing = routine | part | dancer | rehearsal
+
+// It makes the very same thing each time, so that nothing on the page tells the two apart.
+fn make(tab: BrowserTab, thing: Thing) {
+  match thing {
+    :routine => add_routine(tab, "Gumboot")
+    :dancer => add_dancer(tab, "Mpho")
+    :rehearsal => click_each(tab, ["Log a rehearsal", "Add Two Hats", "Save rehearsal"])
+    :part => {
+      click_each(tab, ["Open Two Hats", "Edit", "Add a part"])
+      tab.type("Part 3", "Echo")
+      click_each(tab, ["Save routine", "Pin Sipho to Echo", "Close"])
+    }
+  }
+}
+
+// Each has what it names, the clicks that open it, and the one that would act on that.
+const openings: List<(Thing, List<Text>, Text)> = [
+  (:routine, ["Open Gumboot", "Edit", "Remove part 3"], "Save routine"),
+  (:routine, ["Open Gumboot", "Drop"], "Drop it"),
+  (:part, ["Log a rehearsal", "Add Two Hats"], "Save rehearsal"),
+  (:part, ["Open Two Hats", "Edit", "Remove part 3"], "Save routine"),
+  (:dancer, ["Log a rehearsal", "Add Two Hats"], "Save rehearsal"),
+  (:dancer, ["Crew", "Remove Mpho"], "Remove"),
+  (:rehearsal, ["Logbook", "Correct Mar 1, 2027", "Thabo came"], "Save rehearsal"),
+  (:rehearsal, ["Logbook", "Delete Mar 1, 2027"], "Delete"),
+]
+
+test "after an Undo, a form or a question acts on what was redone, and not on its double" {
+  set_time_limit(240s)
+  ((thing, clicks, yes), is_redone) = (each(openings), each(false, true))
+  (first, second) = (open_tab("/"), open_tab("/"))
+  make(first, thing)
+  click_each(second, clicks)
+  steps = if thing == :part { 2 } else { 1 }
+  for _ in 0..steps { first.click("Undo") }
+  if is_redone {
+    for _ in 0..steps { first.click("Redo") }
+  } else {
+    make(first, thing)
+  }
+
+  before = stored(first)
+  second.click(yes)
+  expect (stored(first) != before) == is_redone
+}
+
+// Another crew's board may have the same ids, names and dates, since every board counts from 1.
+test "no form or question acts on a board that has replaced its own, however alike they are" {
+  set_time_limit(240s)
+  (clicks, yes): (List<Text>, Text) = each(
+    (["Open Two Hats", "Edit", "Remove part 2"], "Save routine"),
+    (["Open Two Hats", "Drop"], "Drop it"),
+    (["Crew", "Remove Thabo"], "Remove"),
+    (["Log this rehearsal"], "Save rehearsal"),
+    (["Logbook", "Correct Feb 27, 2027", "Thabo came"], "Save rehearsal"),
+    (["Logbook", "Delete Feb 27, 2027"], "Delete"),
+    (["Run-up", "Change Mar 3, 2027", "Thabo can come"], "Save evening"),
+    (["Run-up", "Remove Mar 3, 2027"], "Remove"),
+    (["Edit show"], "Save show"),
+    (["Start your own"], "Replace"),
+  )
+
+  (first, second) = (open_with(booked([3])), open_tab("/"))
+  click_each(second, clicks)
+  if yes == "Save show" { second.type("Name", "Youth Day") }
+  choose_file(first, stored(first))
+  first.click("Replace")
+
+  before = stored(first)
+  second.click(yes)
+  expect stored(first) == before
+  expect second.has_text(css("body"), "The board has changed in another tab")
+}
+
+test "a routine's sheet closes when its board is replaced, even by one with that routine" {
+  (first, second) = (open_with(booked([])), open_tab("/"))
+  second.click("Open Two Hats")
+  expect second.is_visible(css(".routine-sheet"))
+  choose_file(first, stored(first))
+  first.click("Replace")
+  expect not second.is_visible(css(".routine-sheet"))
+}
+
+test "a half-typed name isn't given to a dancer of the board that has replaced its own" {
+  (first, second) = (open_with(booked([])), open_tab("/"))
+  second.click("Crew")
+  second.type("Rename Thabo", "Bra T")
+  second.store(:local, "readiness-board", stored(first).replace(`"edition":0`, `"edition":7`))
+  second.press("tab")
+  expect saved_board(first).edition == 7 and saved_board(first).dancers[0].name == "Thabo"
 }
