@@ -47,8 +47,8 @@ claim never uses state.replace_board except [Backups, SampleNotice]
 claim never uses state.undo_step except [UndoButtons, run_shortcut]
 claim never uses state.redo_step except [UndoButtons, run_shortcut]
 claim never uses state.discard_unread except [UnreadWarning]
-claim before state.delete_rehearsal(_) { dialog.confirm returned true }
-claim before state.replace_board(_) { dialog.confirm returned true }
+claim before state.delete_rehearsal(_, _) { dialog.confirm returned true }
+claim before state.replace_board(_, _) { dialog.confirm returned true }
 claim before state.discard_unread(_) { dialog.confirm returned true }
 
 table Screen | label: Str {

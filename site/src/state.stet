@@ -95,6 +95,11 @@ pub fn change(step: Str, make_change: pure fn(edit Board)) -> ignorable Bool {
   remember(step, save(saved => keeping_the_log(edit saved, make_change)))
 }
 
+// The yes to a question does nothing if the board that it was asked of has been replaced.
+pub fn change_edition(edition: Int, step: Str, make_change: pure fn(edit Board)) -> Bool {
+  change(step, saved => if saved.edition == edition { make_change(edit saved) })
+}
+
 // Returns the board as it was. The claims are proved of each change that any handler passes.
 fn keeping_the_log(edit saved: Board, make_change: pure fn(edit Board)) -> Board {
   claim identical(saved.log, old saved.log)
@@ -129,17 +134,19 @@ pub fn save_rehearsal(draft: RehearsalDraft) {
   rewrite(step, saved => draft.save(edit saved, date))
 }
 
-pub fn delete_rehearsal(rehearsal: Rehearsal) -> Bool {
-  rewrite("deleting a rehearsal", saved => saved.erase(rehearsal))
+pub fn delete_rehearsal(edition: Int, rehearsal: Rehearsal) -> Bool {
+  rewrite("deleting a rehearsal", saved => if saved.edition == edition { saved.erase(rehearsal) })
 }
 
-pub fn replace_board(next: Board) {
+pub fn replace_board(edition: Int, next: Board) -> Bool {
   proved require next.has_sound_ids() and next.has_only_crew_in_lineup()
 
-  edition = 1 + clock.random_id(1 << 48)
+  // At least one bit is flipped, so the new edition is never the old one.
+  flipped = max(1, clock.random_id(1 << 48))
   rewrite("replacing the board", saved => {
+    if saved.edition != edition { return }
     saved = copy next
-    saved.edition = edition
+    saved.edition = edition ^ flipped
   })
 }
 
@@ -148,7 +155,7 @@ fn step_to(next: Board) -> Bool {
   shown = copy @board
   was_current = save(saved => {
     if saved != shown { return false }
-    saved = copy next
+    saved = next.as_successor_of(saved)
     true
   })
 

@@ -209,11 +209,21 @@ pub fn Board.can_name(self, attended: [DancerId], runs: [Run]) -> Bool {
   attended.all(id => @dancer(id) is not none) and runs.all(run => @part_name(run.part) is not none)
 }
 
-// A board never gives out an id twice, so nobody inherits the practice of someone who has left. But
-// after Undo or a restore an id can name something else, so it isn't enough to keep through a wait.
+// A board never gives out an id twice, so nobody inherits the practice of someone who has left.
+// Another edition has the same ids for other things, so to keep an id through a wait, keep both.
 pub fn Board.new_id(edit self) -> Int {
   @last_id += 1
   @last_id
+}
+
+// An earlier version of this board goes on counting from here, since an open form may still name
+// what was undone.
+pub fn Board.as_successor_of(take self, current: Board) -> Board {
+  claim identical(result, Board { ..old self, last_id: result.last_id })
+  claim result.last_id >= old @last_id
+
+  if @edition == current.edition { @last_id = max(@last_id, current.last_id) }
+  self
 }
 
 pub fn Board.memory(self, today: Date) -> Memory {

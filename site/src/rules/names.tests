@@ -37,7 +37,7 @@ fn problems(board: Board, name: Str) -> List<Text?> {
     board.name_problem(name, board.dancers[1].id),
     RoutineDraft { name, parts }.problem(board),
     RoutineDraft { name: "Shoeshine", parts: parts + [PartDraft { name }] }.problem(board),
-    ShowDraft { original: board.show, show: Show { name } }.problem(board),
+    ShowDraft { ..show_draft.from_board(board), show: Show { name } }.problem(board),
   ]
 }
 

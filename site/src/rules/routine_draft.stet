@@ -8,6 +8,8 @@ import ./names { name_key }
 pub data PartDraft { id: PartId? = none, name: Text = "" }
 
 pub data RoutineDraft {
+  // The edition of the board that has the original. A new routine can go on any.
+  edition: Int? = none,
   // The routine as it was when the form was opened, or none for a new one.
   original: Routine? = none,
   name: Text = "",
@@ -19,9 +21,10 @@ pub fn blank() -> RoutineDraft {
   RoutineDraft { parts: ["Left", "Lead", "Right"].map(name => PartDraft { name }) }
 }
 
-pub fn from_routine(routine: Routine) -> RoutineDraft {
+pub fn from_routine(board: Board, routine: Routine) -> RoutineDraft {
   parts = routine.parts.map(part => PartDraft { id: part.id, name: part.name })
   RoutineDraft {
+    edition: board.edition,
     original: routine,
     name: routine.name,
     length: crew.clock_text(routine.length),
@@ -34,7 +37,8 @@ pub fn from_routine(routine: Routine) -> RoutineDraft {
 fn RoutineDraft.is_up_to_date(self, board: Board) -> Bool {
   original = @original else return @parts.all(part => part.id is none)
   routine = board.routine(original.id) else return false
-  routine == Routine { ..original, marked: routine.marked }
+  @edition == board.edition
+    and routine == Routine { ..original, marked: routine.marked }
     and @parts.all(part => if part.id is some(kept) { routine.has_part(kept) } else { true })
 }
 

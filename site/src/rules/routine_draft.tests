@@ -8,7 +8,7 @@ fn add(edit board: Board, name: Str, parts: [Str]) {
 test "an edit that was begun on another board can't take a part from a different routine" {
   var first = Board()
   add(edit first, "Quartet", ["Door", "Whistle", "Roof", "Tail"])
-  var draft = from_routine(first.routines[0])
+  var draft = from_routine(first, first.routines[0])
   _ = draft.parts.remove(2)
 
   var second = Board()

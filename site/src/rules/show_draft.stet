@@ -3,17 +3,25 @@ import unicode
 import ./board { Board, Show, changed_elsewhere }
 import ./names { name_key }
 
-// `original` is the show as it was when the form was opened.
-pub data ShowDraft { original: Show, show: Show }
+// `original` is the show as it was when the form was opened, on the board with this edition.
+pub data ShowDraft { edition: Int, original: Show, show: Show }
+
+pub fn from_board(board: Board) -> ShowDraft {
+  ShowDraft { edition: board.edition, original: board.show, show: board.show }
+}
+
+fn ShowDraft.is_up_to_date(self, board: Board) -> Bool {
+  @edition == board.edition and @original == board.show
+}
 
 // Says what has to be put right before this can be saved.
 pub fn ShowDraft.problem(self, board: Board) -> Text? {
-  if board.show != @original { return changed_elsewhere }
+  if not @is_up_to_date(board) { return changed_elsewhere }
   if name_key(@show.name).is_empty() { "Give the show a name." } else { none }
 }
 
 pub fn ShowDraft.save(self, edit board: Board) {
-  require board.show == @original
+  require @is_up_to_date(board)
 
   board.show = Show { ..@show, name: unicode.trim(@show.name) }
 }

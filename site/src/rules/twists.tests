@@ -137,7 +137,11 @@ pub fn apply(edit board: Board, twist: Twist) {
     }
     :add_routine(number) => add_routine(edit board, number)
     :edit_routine(at, length, dropped_part, adds_part) => if pick(routines, at) is some(routine) {
-      var draft = RoutineDraft { ..routine_draft.from_routine(routine), length: clock_text(length) }
+      var draft = RoutineDraft {
+        ..routine_draft.from_routine(board, routine),
+        length: clock_text(length),
+      }
+
       if dropped_part is some(part) { _ = draft.parts.remove(part % draft.parts.size) }
       if adds_part {
         draft.parts.push(PartDraft { name: unused(draft.parts.map(it => it.name)) })

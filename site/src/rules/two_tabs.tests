@@ -14,8 +14,9 @@ test "a routine's form saves just while nobody has edited it, and undoes nothing
   story: ShortStory,
   which: Which,
 ) {
-  opened = pick(story.start.board().routines, which) else return
-  draft = routine_draft.from_routine(opened)
+  start = story.start.board()
+  opened = pick(start.routines, which) else return
+  draft = routine_draft.from_routine(start, opened)
   var board = story.board()
   before = copy board
   if draft.problem(board) is none { draft.save(edit board) }

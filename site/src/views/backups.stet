@@ -22,9 +22,10 @@ action ask_to_replace(question: Text, next: Board) {
   proved require next.has_sound_ids() and next.has_only_crew_in_lineup()
 
   menus.close_popover()
+  edition = state.board.edition
   detail = "This replaces the dancers, routines and rehearsals that are here now."
   if await dialog.confirm(question, detail, accept: "Replace", is_destructive: true) {
-    state.replace_board(next)
+    removing.warn_unless(state.replace_board(edition, next), verb: "replaced")
   }
 }
 

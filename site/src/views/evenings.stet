@@ -27,11 +27,12 @@ fn who_text(board: Board, evening: Evening) -> Text {
 action ask_to_remove(booking: Booking) {
   skip if running
 
+  edition = state.board.edition
   question = "Remove the evening of {locale.date(booking.date)}?"
   detail = "The other evenings will be planned without it."
   if await dialog.confirm(question, detail, accept: "Remove", is_destructive: true) {
     removing.warn_unless(
-      state.change("removing a booking", board => board.bookings.cancel(booking))
+      state.change_edition(edition, "removing a booking", board => board.bookings.cancel(booking))
     )
   }
 }

@@ -31,6 +31,7 @@ fn entry_for(board: Board, rehearsal: Rehearsal) -> Entry {
 action ask_to_delete(rehearsal: Rehearsal, date: Text) {
   skip if running
 
+  edition = state.board.edition
   detail = "Its runs will stop counting, so routines may slide back."
   if await dialog.confirm(
     "Delete the rehearsal of {date}?",
@@ -38,7 +39,7 @@ action ask_to_delete(rehearsal: Rehearsal, date: Text) {
     accept: "Delete",
     is_destructive: true,
   ) {
-    removing.warn_unless(state.delete_rehearsal(rehearsal))
+    removing.warn_unless(state.delete_rehearsal(edition, rehearsal))
   }
 }
 

@@ -88,8 +88,11 @@ test "tonight's booking is shown with its start, which is logged only for the da
   expect saved.bookings.upcoming(march(1)).map(it => it.date) == [march(3), march(4)]
   expect tab.is_visible("Nothing fits. The shortest practice takes 120 minutes.")
 
+  // The rehearsal's id stays used.
   tab.click("Undo")
-  expect ready_total(tab) == "8:05" and saved_board(tab) == booked([1, 3, 4])
+  var undone = booked([1, 3, 4])
+  _ = undone.new_id()
+  expect ready_total(tab) == "8:05" and saved_board(tab) == undone
 }
 
 test "the panel edits tonight's booking, and keeps its own time and ticks for later" {

@@ -19,6 +19,7 @@ fn rename(id: DancerId, typed: Str) {
 action ask_to_remove(dancer: Dancer) {
   skip if running
 
+  edition = state.board.edition
   detail = "The logbook will keep their rehearsals. If they’re only missing this show, untick them instead."
   if await dialog.confirm(
     "Has {dancer.name} left the crew?",
@@ -26,7 +27,9 @@ action ask_to_remove(dancer: Dancer) {
     accept: "Remove",
     is_destructive: true,
   ) {
-    removing.warn_unless(state.change("removing a dancer", board => board.remove_dancer(dancer)))
+    removing.warn_unless(
+      state.change_edition(edition, "removing a dancer", board => board.remove_dancer(dancer))
+    )
   }
 }
 
@@ -39,7 +42,8 @@ pub view Roster() {
     if state.board.dancers.is_empty() {
       <p class="muted">"Add everyone who dances with the crew."</p>
     }
-    <ul class="roster bare" tabindex="-1">
+    // The key drops a half-typed name, whose dancer's id another edition has for someone else.
+    <ul class="roster bare" tabindex="-1" key={state.board.edition}>
       for dancer in state.board.dancers { <Member dancer={dancer}/> }
     </ul>
   </section>

@@ -7,7 +7,7 @@ import ./form_dialog { FormDialog }
 var opened: RoutineDraft? = none
 
 pub fn open_new() { @opened = routine_draft.blank() }
-pub fn open(routine: Routine) { @opened = routine_draft.from_routine(routine) }
+pub fn open(routine: Routine) { @opened = routine_draft.from_routine(state.board, routine) }
 
 fn save(draft: RoutineDraft) {
   step = if draft.original is none { "adding a routine" } else { "editing a routine" }

@@ -8,13 +8,16 @@ import ./removing
 import ./routine_form
 import ./skills { Skill }
 
-var opened: RoutineId? = none
+// The board's edition, and the routine.
+var opened: (Int, RoutineId)? = none
 
-pub fn open(id: RoutineId) { @opened = id }
+live shown = state.cards.first_where(it => @opened == some((state.board.edition, it.routine.id)))
 
-// The routine may come back, or another may get its id, and neither should open the sheet again.
+pub fn open(id: RoutineId) { @opened = (state.board.edition, id) }
+
+// The routine may come back, and that shouldn't open the sheet again.
 task close_once_gone {
-  run while @opened is some(id) and state.board.routine(id) is none
+  run while @opened is not none and @shown is none
 
   @opened = none
 }
@@ -32,16 +35,19 @@ fn toggle_pin(part: PartId, dancer: DancerId) {
 action ask_to_drop(routine: Routine) {
   skip if running
 
+  edition = state.board.edition
   detail = "It will leave the board. The logbook will keep its rehearsals."
   if await dialog.confirm("Drop {routine.name}?", detail, accept: "Drop it", is_destructive: true) {
     @opened = none
-    removing.warn_unless(state.change("dropping a routine", board => board.remove_routine(routine)))
+    removing.warn_unless(
+      state.change_edition(edition, "dropping a routine", board => board.remove_routine(routine))
+    )
   }
 }
 
 // One routine up close, where the captain can try other dancers in its parts.
 pub view RoutineSheet() {
-  card = state.cards.first_where(it => it.routine.id == @opened) else return
+  card = @shown else return
 
   <dialog.Sheet
     side={:right}

@@ -67,7 +67,6 @@ fn act(tab: BrowserTab, steps: [Text]) {
   }
 }
 
-// Undo hands a routine's id back, so the next one that's added gets it.
 test "however its routine goes and comes back, a sheet is only open once it's been opened" {
   set_time_limit(120s)
   (going, returning): (List<Text>, List<Text>) = each(

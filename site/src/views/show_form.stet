@@ -1,11 +1,10 @@
-import ../rules/board { Show }
 import ../rules/show_draft { ShowDraft }
 import ../state
 import ./form_dialog { FormDialog }
 
-var opened: Show? = none
+var opened: ShowDraft? = none
 
-pub fn open() { @opened = state.board.show }
+pub fn open() { @opened = show_draft.from_board(state.board) }
 
 fn save(draft: ShowDraft) {
   state.change("editing the show", board => draft.save(edit board))
@@ -16,10 +15,10 @@ pub view ShowDialog() {
   if @opened is some(start) { <ShowForm start={start}/> }
 }
 
-view ShowForm(start: Show) {
-  var show = copy start
+view ShowForm(start: ShowDraft) {
+  var show = copy start.show
 
-  live draft = ShowDraft { original: start, show: @show }
+  live draft = ShowDraft { ..start, show: @show }
   live judged_day = if @show.is_judged_on_its_day(state.today) {
     "on the day of the show"
   } else {
@@ -30,7 +29,7 @@ view ShowForm(start: Show) {
     title="The show"
     save_label="Save show"
     problem={@draft.problem(state.board)}
-    is_changed={@show != start}
+    is_changed={@draft != start}
     on.save={save(@draft)}
     on.close={@opened = none}
   >
