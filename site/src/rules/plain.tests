@@ -1,5 +1,5 @@
 // The board's figures, worked out slowly from README.md's rules by trying every cast and every
-// plan. This calls none of the code that it checks, and has to stay that way.
+// plan. It works out no answer with the code that it checks, and has to stay that way.
 import time { Date }
 import ./board { Board }
 import ./cards
@@ -14,8 +14,7 @@ import ./water_break { BreakMinutes }
 const to_learn = 25
 const to_brush_up = 10
 
-// The minutes of drilling that the dancer needs, which are 0 if they're fresh.
-fn drill(board: Board, today: Date, dancer: DancerId, part: PartId) -> Int {
+fn latest_run(board: Board, today: Date, dancer: DancerId, part: PartId) -> (Date, Outcome)? {
   var latest: (Date, Outcome)? = none
   for rehearsal in board.log.sorted_by(it => it.date) {
     if rehearsal.date > today or not rehearsal.attended.has(dancer) { continue }
@@ -24,7 +23,12 @@ fn drill(board: Board, today: Date, dancer: DancerId, part: PartId) -> Int {
     }
   }
 
-  (date, outcome) = latest else return to_learn
+  latest
+}
+
+// The minutes of drilling that the dancer needs, which are 0 if they're fresh.
+fn drill(board: Board, today: Date, dancer: DancerId, part: PartId) -> Int {
+  (date, outcome) = latest_run(board, today, dancer, part) else return to_learn
   span = board.show.fresh_days
   wait = (board.show.date else today).day_number() - today.day_number()
   age = today.day_number() - date.day_number() + if 0 <= wait <= span { wait } else { 0 }
@@ -84,13 +88,17 @@ pub fn effect_of_tick(board: Board, today: Date, dancer: DancerId) -> Int {
   total(ticked, today) - total(board, today)
 }
 
+// For each part, those who may take it and can come, or who needn't.
+fn tonights_options(board: Board, today: Date, routine: Routine) -> List<List<Option>> {
+  options(board, today, routine).map(choices => choices.filter(it => {
+    not board.evening.absent.has(it.dancer) or (routine.marked == :ready and it.drill == 0)
+  }))
+}
+
 // How long the quickest practice of a routine takes, or none if it's ready or can't be got there.
 fn practice_minutes(board: Board, today: Date, routine: Routine) -> Int? {
   if stage(board, today, routine) == :ready { return none }
-  parts = options(board, today, routine).map(choices => choices.filter(it => {
-    not board.evening.absent.has(it.dancer) or (routine.marked == :ready and it.drill == 0)
-  }))
-
+  parts = tonights_options(board, today, routine)
   seconds = routine.length * match routine.marked {
     :ready => 2
     :cleaning => 5
@@ -100,6 +108,59 @@ fn practice_minutes(board: Board, today: Date, routine: Routine) -> Int? {
   var running = 0
   while running * 60 < seconds { running += 5 }
   (try least_drill(parts)) + running
+}
+
+// Whether a part has gone to one dancer, though another of its options ran it on a later day, needs
+// no more drilling, and has no part.
+fn passes_over(
+  board: Board,
+  today: Date,
+  routine: Routine,
+  parts: [List<Option>],
+  cast: [DancerId?],
+) -> Bool {
+  for at, part in routine.parts {
+    holder = cast[at] else continue
+    for other in parts[at] {
+      if cast.has(other.dancer) or other.drill > drill(board, today, holder, part.id) { continue }
+      (theirs, _) = latest_run(board, today, other.dancer, part.id) else continue
+      (holders, _) = latest_run(board, today, holder, part.id) else return true
+      if theirs > holders { return true }
+    }
+  }
+
+  false
+}
+
+fn card_cast(board: Board, today: Date, routine: Routine) -> List<DancerId?> {
+  cards.card(board, board.memory(today), routine).spots.map(spot => spot.dancer?.id)
+}
+
+// A practice doesn't list those who needn't come, so this has every cast that it could stand for.
+fn casts_of(board: Board, practice: Practice, parts: [List<Option>]) -> List<List<DancerId?>> {
+  var casts: List<List<DancerId?>> = [[]]
+  for at, part in practice.routine.parts {
+    called = practice.calls.first_where(it => it.part == part)?.dancer
+    dancers = parts[at]
+      .map(it => it.dancer)
+      .filter(it => if called is none { board.evening.absent.has(it) } else { it == called })
+    casts =
+      casts.flat_map(cast => dancers.filter(it => not cast.has(it)).map(it => cast + [some(it)]))
+  }
+
+  casts
+}
+
+// The card's own cast is checked apart, so this takes it as the page gives it.
+fn expect_ties_settled(board: Board, today: Date, practice: Practice) {
+  routine = practice.routine
+  parts = tonights_options(board, today, routine)
+  casts = casts_of(board, practice, parts)
+  expect casts.any(cast => not passes_over(board, today, routine, parts, cast))
+
+  shown = card_cast(board, today, routine)
+  only_shown = List.filled_by(parts.size, at => parts[at].filter(it => it.dancer == shown[at]))
+  if least_drill(only_shown) == least_drill(parts) { expect casts.has(shown) }
 }
 
 fn can_practice_with(comers: [DancerId], board: Board, today: Date, routine: Routine) -> Bool {
@@ -175,8 +236,8 @@ fn start_for(board: Board, day: Date, practice: Practice, edit used: Int) -> Lis
   if drills.is_empty() { [] } else { [Start { routine: practice.routine, drills }] }
 }
 
-// Checks the plan for a booked evening, and returns what it adds. Where casts or choices of
-// routines are equally good, it goes along with the plan's.
+// Checks the plan for a booked evening, and returns what it adds. Where the rules leave a tie
+// between casts or choices of routines, it goes along with the plan's.
 pub fn checked_gain(take board: Board, day: Date, plan: Plan) -> Int {
   board.evening = planned_evening(board, day) else panic("no evening is planned")
   offered = plan.chosen + plan.left_out
@@ -185,6 +246,7 @@ pub fn checked_gain(take board: Board, day: Date, plan: Plan) -> Int {
     expect listed.size <= 1 and listed.first() == practice_minutes(board, day, routine)
   }
 
+  for practice in offered { expect_ties_settled(board, day, practice) }
   for call in offered.flat_map(it => it.calls) {
     expect board.lineup.available.has(call.dancer) and not board.evening.absent.has(call.dancer)
     expect call.grip.drill_minutes == drill(board, day, call.dancer, call.part.id)
@@ -265,6 +327,8 @@ test "the cards, the total and the stakes agree with trying every cast" (
   for routine in board.routines {
     card = cards.card(board, memory, routine)
     expect card.stage == stage(board, today, routine)
+    cast = card_cast(board, today, routine)
+    expect not passes_over(board, today, routine, options(board, today, routine), cast)
     for spot in card.spots {
       dancer = spot.dancer else continue
       expect spot.grip.drill_minutes == drill(board, today, dancer.id, spot.part.id)
@@ -293,6 +357,7 @@ test "the plan agrees with trying every cast and every choice of routines" (
   expect plan.gain() == best_gain(board, today)
   used = plan.chosen.sum(it => Int(it.minutes))
   expect fits(board, used) and plan.minutes() == with_break(board, used)
+  for practice in plan.chosen + plan.left_out { expect_ties_settled(board, today, practice) }
 
   for routine in board.routines {
     listed =
