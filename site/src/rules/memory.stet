@@ -100,6 +100,13 @@ pub fn Memory.grip(self, dancer: DancerId, part: PartId) -> Grip {
   if lasts_until(last, @day, @fresh_days) { :fresh } else { :rusty }
 }
 
+// Whether the dancer last ran the part on a later day than the other, and needs no more drilling.
+pub fn Memory.comes_before(self, dancer: DancerId, other: DancerId, part: PartId) -> Bool {
+  last = @last_run(dancer, part) else return false
+  if @last_run(other, part) is some(theirs) and theirs.date >= last.date { return false }
+  @grip(dancer, part).drill_minutes <= @grip(other, part).drill_minutes
+}
+
 // A part can be fresh today, and still be rusty on the day that it's judged.
 pub fn Memory.is_fresh_today(self, dancer: DancerId, part: PartId) -> Bool {
   @last_run(dancer, part) is some(last) and lasts_until(last, @today, @fresh_days)

@@ -177,10 +177,7 @@ pub fn practice_for(
     practice.is_workable(lineup, memory, evening) and practice.is_quickest(lineup, memory, evening)
   }
 
-  cast = readiness.quickest_cast(routine, lineup, memory, (dancer, part) => {
-    can_be_counted_on(dancer, part, routine, memory, evening)
-  })
-
+  cast = tonights_cast(routine, lineup, memory, evening)
   proof no_cast_is_quicker(cast, routine, lineup, memory, evening)
 
   var calls = List<Call>()
@@ -203,6 +200,29 @@ pub fn practice_for(
   prove can_practice(dancers, routine, lineup, memory, evening)
     and minutes == minutes_with(dancers, routine, memory)
   Practice { routine, calls, minutes }
+}
+
+// The card's cast if that will do, and otherwise the quickest of those who can be counted on.
+fn tonights_cast(
+  routine: Routine,
+  lineup: Lineup,
+  memory: Memory,
+  evening: Evening,
+) -> List<DancerId?> {
+  quickest = readiness.quickest_cast(routine, lineup, memory, (dancer, part) => {
+    can_be_counted_on(dancer, part, routine, memory, evening)
+  })
+
+  shown = readiness.cast(routine, lineup, memory)
+  var extra_minutes = 0
+  for at, part in routine.parts {
+    (some(dancer), some(other)) = (shown[at], quickest[at]) else return quickest
+    if not can_be_counted_on(dancer, part.id, routine, memory, evening) { return quickest }
+    extra_minutes += memory.grip(dancer, part.id).drill_minutes
+    extra_minutes -= memory.grip(other, part.id).drill_minutes
+  }
+
+  if extra_minutes <= 0 { shown } else { quickest }
 }
 
 fn can_be_counted_on(
@@ -384,7 +404,7 @@ pub fn plan(
 
     invariant every waiting in blocked { waiting.is_true(lineup, memory, evening) }
 
-    if readiness.stage(routine, lineup, memory) == :ready { continue }
+    if readiness.is_ready(routine, lineup, memory) { continue }
     if practice_for(routine, lineup, memory, evening) is some(practice) {
       practices.push(practice)
     } else {

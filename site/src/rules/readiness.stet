@@ -48,7 +48,7 @@ fn candidates(
 
   lineup.dancers()
     .filter(
-      dancer => lineup.allows(routine, part, dancer) and memory.grip(dancer, part).reaches(needed)
+      dancer => memory.grip(dancer, part).reaches(needed) and lineup.allows(routine, part, dancer)
     )
     .sorted_by(dancer => memory.days_since(dancer, part) else 0)
 }
@@ -62,7 +62,7 @@ fn find_cast(routine: Routine, lineup: Lineup, memory: Memory, needed: Grip) -> 
   matching.fill(routine.parts.map(part => candidates(routine, part.id, lineup, memory, needed)))
 }
 
-fn is_ready(routine: Routine, lineup: Lineup, memory: Memory) -> Bool {
+pub fn is_ready(routine: Routine, lineup: Lineup, memory: Memory) -> Bool {
   claim result == can_perform(routine, lineup, memory)
 
   routine.marked == :ready and find_cast(routine, lineup, memory, :fresh) is :filled(_)
@@ -137,7 +137,7 @@ pub fn cast(routine: Routine, lineup: Lineup, memory: Memory) -> List<DancerId?>
   }
 
   if find_cast(routine, lineup, memory, :fresh) is :filled(dancers) {
-    return dancers.map(dancer => some(dancer))
+    return settled(dancers.map(dancer => some(dancer)), routine, lineup, memory, (_, _) => true)
   }
 
   picks = quickest_cast(
@@ -228,7 +228,7 @@ pub fn quickest_cast(
 
   dancers = lineup.dancers()
   costs = routine.parts.map(part => dancers.map(dancer => {
-    can_take = lineup.allows(routine, part.id, dancer) and is_usable(dancer, part.id)
+    can_take = is_usable(dancer, part.id) and lineup.allows(routine, part.id, dancer)
     if can_take { some(memory.grip(dancer, part.id).drill_minutes) } else { none }
   }))
 
@@ -245,7 +245,36 @@ pub fn quickest_cast(
     prove assignment.is_as_good(costs, positions, theirs)
   }
 
-  picks
+  settled(picks, routine, lineup, memory, is_usable)
+}
+
+// Hands parts over to dancers who are free and ran them later, until there are none. It ends, since
+// each change gives one part a later run.
+fn settled(
+  take picks: List<DancerId?>,
+  routine: Routine,
+  lineup: Lineup,
+  memory: Memory,
+  is_usable: fn(DancerId, PartId) -> Bool,
+) -> List<DancerId?> {
+  dancers = lineup.dancers()
+  loop {
+    var is_settled = true
+    for at, part in routine.parts {
+      for dancer in dancers {
+        if picks[at] is some(holder)
+            and not picks.has(dancer)
+            and memory.comes_before(dancer, holder, part.id)
+            and lineup.allows(routine, part.id, dancer)
+            and is_usable(dancer, part.id) {
+          picks[at] = dancer
+          is_settled = false
+        }
+      }
+    }
+
+    if is_settled { return picks }
+  }
 }
 
 pub fn ready_seconds(routines: [Routine], lineup: Lineup, memory: Memory) -> Int {

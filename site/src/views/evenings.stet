@@ -101,7 +101,7 @@ view EveningPlan(booking: Booking, plan: Plan) {
     return
   }
 
-  <PlanSteps plan={plan} names_casts/>
+  <PlanSteps plan={plan}/>
   <p class="outcome">
     <b>"Uses {plan.minutes()} of your {booking.evening.minutes} minutes"</b>
     if state.board.show.is_far_off(booking.date) {

@@ -28,7 +28,7 @@ pub fn idle_text(board: Board, plan: Plan, day: Date) -> Text {
   }
 }
 
-pub view PlanSteps(plan: Plan, names_casts: Bool = false) {
+pub view PlanSteps(plan: Plan) {
   live best = plan.chosen.max_by(it => it.routine.length)?.routine.id
 
   <ol class="practices bare">
@@ -45,18 +45,18 @@ pub view PlanSteps(plan: Plan, names_casts: Bool = false) {
             <b class="gain tone-ready">"+{clock_text(turn.routine.length)}"</b>
           }
         </header>
-        for at, step in turn.steps key at { <StepLine step={step} names_cast={names_casts}/> }
+        for at, step in turn.steps key at { <StepLine step={step}/> }
       </li>
     }
   </ol>
 }
 
-view StepLine(step: Step, names_cast: Bool) {
+view StepLine(step: Step) {
   <p class="step" class.water-break={step is :water_break(_)}>
     <span class="minutes">"{step.minutes()} min "</span><span>{step_text(state.board, step)}</span>
     if step is :water_break(_) { <Icon name={icons.glass_water}/> }
   </p>
-  if names_cast and step is :run_throughs(practice) {
+  if step is :run_throughs(practice) {
     <p class="runners">
       "with {join(practice.calls.map(it => state.board.name_of(it.dancer)), "and")}"
     </p>
