@@ -119,3 +119,52 @@ test "a rehearsal that the browser has no room for isn't called saved, or droppe
   tab.reload()
   expect tab.browser_messages() == ["Leave site?"]
 }
+
+// Kwaito Sunday's cast are all fresh, so only its mark keeps it out of the total.
+fn logging_kwaito_again() -> BrowserTab {
+  tab = open_tab("/")
+  for target in ["Log a rehearsal", "Add Kwaito Sunday", "Save rehearsal", "Log this rehearsal"] {
+    tab.click(target)
+  }
+
+  expect shown_move(tab) == "Move to Ready"
+  tab
+}
+
+fn shown_move(tab: BrowserTab) -> Text {
+  chosen = tab.value("Stage of Kwaito Sunday")
+  tab.texts(css("[aria-label='Stage of Kwaito Sunday'] [value='{chosen}']")).join("")
+}
+
+test "a routine doesn't move to Ready when its cast didn't come" {
+  (missing, total): (List<Text>, Text) =
+    each((["Naledi", "Lerato", "Kagiso"], "11:25"), (["Kagiso"], "15:35"))
+  tab = logging_kwaito_again()
+  for name in missing { tab.click("{name} came") }
+  expect shown_move(tab) == "Keep marked Cleaning"
+  tab.click("Save rehearsal")
+  expect ready_total(tab) == total and column(tab, "cleaning").has("Kwaito Sunday")
+}
+
+test "the move comes back with the cast, or when the captain chooses it" {
+  tab = logging_kwaito_again()
+  tab.click("Kagiso came")
+  if each(true, false) {
+    tab.click("Kagiso came")
+  } else {
+    tab.type("Stage of Kwaito Sunday", "Move to Ready")
+  }
+
+  expect shown_move(tab) == "Move to Ready"
+  tab.click("Save rehearsal")
+  expect ready_total(tab) == "18:35"
+}
+
+test "a stand-in makes the cast whole again" {
+  has_stand_in = each(false, true)
+  tab = logging_the_plan()
+  tab.click("Naledi came")
+  if has_stand_in { tab.type("Who ran Echo in Kwaito Sunday", "Zanele") }
+  tab.click("Save rehearsal")
+  expect ready_total(tab) == if has_stand_in { "14:25" } else { "11:25" }
+}
