@@ -1,9 +1,10 @@
 import ../sample
 import ./booking_draft { booked }
+import ./cards { card }
 import ./fixtures { march }
 import ./planner { Minutes }
 import ./readiness
-import ./twists { DaysLater, Season, Story, twisted_sample }
+import ./twists { DaysLater, Season, Story, Which, twisted_sample }
 
 fn ready(board: Board, today: Date) -> Int {
   readiness.ready_seconds(board.routines, board.lineup, board.memory(today))
@@ -65,4 +66,51 @@ test "two casts of one routine are two sections" {
   board = sample.crew(march(1))
   staff_rider = board.log[1].runs[..4]
   expect sections_of(board, staff_rider + staff_rider[..2]).map(it => it.lines.size) == [4, 2]
+}
+
+// What can happen to a plan's form before it's saved, short of choosing a stage.
+type Touch =
+  | tick(Which, Bool)
+  | recast(section: Which, line: Which, dancer: Which?, Outcome)
+  | run_again(section: Which)
+  | add_part_elsewhere(routine: Which)
+
+fn touch(edit draft: RehearsalDraft, edit board: Board, change: Touch) {
+  match change {
+    :tick(who, did_come) => draft.set_attended(board.dancers[who].id, did_come)
+    :recast(at, line, who, outcome) => {
+      edit lines = draft.sections[at % draft.sections.size].lines
+      edit changed = lines[line % lines.size]
+      changed.dancer = who.map(it => board.dancers[it].id)
+      changed.outcome = outcome
+    }
+    :run_again(at) => {
+      id = draft.sections[at % draft.sections.size].routine
+      routine = board.routines.first_where(it => it.id == id) else return
+      draft.add_routine(card(board, board.memory(march(1)), routine))
+    }
+    :add_part_elsewhere(at) => twists.apply(edit board, :edit_routine(at, 180, none, true))
+  }
+}
+
+// The plan has all four of the sample's routines that aren't ready, and would move two of them.
+fn touched(touches: [Touch]) -> (Board, RehearsalDraft) {
+  var board = sample.crew(march(1))
+  board.evening.minutes = 240
+  var draft = from_plan(board, board.next_plan(board.memory(march(1))), march(1))
+  for change in touches { touch(edit draft, edit board, change) }
+  (board, draft)
+}
+
+test "left to the plan, a routine moves to Ready just if all of its parts are logged" (
+  touches: List<Touch>,
+) {
+  (before, draft) = touched(touches)
+  if draft.problem(before, march(1)) is not none { return }
+  var after = copy before
+  draft.save(edit after, march(1))
+  for at, routine in before.routines {
+    was_run = routine.parts.all(part => after.log[4].runs.any(run => run.part == part.id))
+    expect after.routines[at].marked == if was_run { :ready } else { routine.marked }
+  }
 }
