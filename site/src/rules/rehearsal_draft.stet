@@ -12,12 +12,20 @@ part proofs/rehearsal_draft
 
 pub data Line { part: PartId, dancer: DancerId?, outcome: Outcome = :sharp }
 
-// One cast's go at a routine. `move_to` is the stage that the captain wants to mark it with.
+// One cast's go at a routine. `move_to` is the stage to mark it with, which is only the plan's
+// proposal until the captain has chosen.
 pub data Section {
   title: Text,
   lines: List<Line>,
   routine: RoutineId? = none,
   move_to: Stage? = none,
+  is_chosen: Bool = false,
+}
+
+// None keeps the routine's mark.
+pub fn Section.choose(edit self, move_to: Stage?) {
+  @move_to = move_to
+  @is_chosen = true
 }
 
 pub data RehearsalDraft {
@@ -181,6 +189,25 @@ pub fn RehearsalDraft.runs(self) -> List<Run> {
   @sections.flat_map(section => section.lines).filter_map(line => line.run(@attended))
 }
 
+// The move that the form shows for a section, and saves. The plan's stands only while each part of
+// the routine has a run, by any cast, and the captain has chosen nothing for it.
+pub fn RehearsalDraft.move_of(self, section: Section, board: Board) -> Stage? {
+  stage = try section.move_to
+  if section.is_chosen { return stage }
+  if @sections.any(it => it.routine == section.routine and it.is_chosen) { return none }
+
+  // Another tab may have added a part to the routine, or dropped one.
+  routine = try board.routine(try section.routine)
+  runs = @runs()
+  is_whole = routine.parts.all(part => runs.any(run => run.part == part.id))
+    and section.lines.all(line => runs.any(run => run.part == line.part))
+  if is_whole { stage } else { none }
+}
+
+fn RehearsalDraft.sections_as_shown(self, board: Board) -> List<Section> {
+  @sections.map(section => Section { ..section, move_to: @move_of(section, board) })
+}
+
 // It's dated, somebody ran something, and its dancers and parts are all on the board.
 spec fn RehearsalDraft.is_new_and_complete(self, board: Board, today: Date) -> Bool {
   @original is none
@@ -280,9 +307,12 @@ pub fn RehearsalDraft.save(self, edit board: Board, today: Date) {
   }
 
   claim identical(board.lineup, old board.lineup) and board.show == old board.show
-  claim if old board.has_sound_ids() { are_moved(old board.routines, board.routines, @sections) }
+  claim if old board.has_sound_ids() {
+    are_moved(old board.routines, board.routines, @sections_as_shown(old board))
+  }
 
   spec start = board
+  shown = @sections_as_shown(board)
   date = @date else panic("a draft with no date can't be saved")
   if @original is none and board.log.all(it => it.date <= date) { board.evening.absent.clear() }
   if @original is none { board.bookings.free(date) }
@@ -290,9 +320,9 @@ pub fn RehearsalDraft.save(self, edit board: Board, today: Date) {
   attended = @attended.keys().sorted_by(dancer => Int(dancer))
   board.record(Rehearsal { id, date, attended, runs: @runs(), note: @note.trim() })
 
-  for at, section in @sections {
+  for at, section in shown {
     invariant if start.has_sound_ids() {
-      board.has_sound_ids() and are_moved(start.routines, board.routines, @sections[..at])
+      board.has_sound_ids() and are_moved(start.routines, board.routines, shown[..at])
     }
 
     if section.routine is some(routine) and section.move_to is some(stage) {

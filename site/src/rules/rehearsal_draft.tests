@@ -114,3 +114,19 @@ test "left to the plan, a routine moves to Ready just if all of its parts are lo
     expect after.routines[at].marked == if was_run { :ready } else { routine.marked }
   }
 }
+
+test "a stage that the captain chooses always stands, in whichever cast's section" (
+  touches: List<Touch>,
+  which: Size,
+  choice: Stage?,
+) {
+  var (board, draft) = touched(touches)
+  at = which % draft.sections.size
+  draft.sections[at].choose(choice)
+  if draft.problem(board, march(1)) is not none { return }
+  id = draft.sections[at].routine else panic("a plan's sections all have routines")
+  expected = choice else board.routine(id)?.marked
+  expect draft.move_of(draft.sections[at], board) == choice
+  draft.save(edit board, march(1))
+  expect board.routine(id)?.marked == expected
+}

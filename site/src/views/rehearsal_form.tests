@@ -23,7 +23,7 @@ test "a dancer who didn't come stays rusty, though the plan had them down" {
   expect tab.count(css(".line small", text: "Not logged")) == 2
   tab.click("Save rehearsal")
   expect problems(tab, "cleaning") == ["Naledi is rusty on Heel."]
-  expect ready_total(tab) == "14:25"
+  expect ready_total(tab) == "11:25"
 }
 
 test "a rough run slides a ready routine back" {
@@ -167,4 +167,13 @@ test "a stand-in makes the cast whole again" {
   if has_stand_in { tab.type("Who ran Echo in Kwaito Sunday", "Zanele") }
   tab.click("Save rehearsal")
   expect ready_total(tab) == if has_stand_in { "14:25" } else { "11:25" }
+}
+
+test "the captain's own Keep stands when the cast is whole again" {
+  tab = logging_kwaito_again()
+  tab.type("Stage of Kwaito Sunday", "Keep marked Cleaning")
+  for _ in 0..2 { tab.click("Kagiso came") }
+  expect shown_move(tab) == "Keep marked Cleaning"
+  tab.click("Save rehearsal")
+  expect ready_total(tab) == "15:35"
 }
