@@ -1,4 +1,5 @@
-import test_tabs { BrowserTab, css, open_tab }
+import test_tabs { BrowserTab, css, open_blank_tab, open_tab }
+import ./booking_form { book }
 import ./reading { planned, ready_total }
 
 with test_tabs
@@ -75,4 +76,74 @@ test "canceling the form or deleting a rehearsal leaves the ticks" {
   }
 
   expect not tab.is_checked("Naledi can come")
+}
+
+const slider = "Minutes in the hall"
+
+type Hand = finger | mouse
+
+fn open_for(hand: Hand) -> BrowserTab {
+  tab = open_blank_tab()
+  if hand == :finger { tab.add_touch_screen() }
+  tab.visit("/")
+  tab
+}
+
+// The middle of the thumb when it's at this many minutes.
+fn thumb_at(tab: BrowserTab, minutes: Int) -> (F64, F64) {
+  (box, thumb) = (tab.bounding_box(slider), 16.0)
+  (thumb / 2.0 + (box.width - thumb) * F64(minutes - 15) / 225.0, box.height / 2.0)
+}
+
+// What the slider and its number show.
+fn shown(tab: BrowserTab) -> Int {
+  expect tab.texts(css("#hall-minutes")) == ["{tab.value(slider)} min"]
+  tab.value(slider).to_int() else panic("a slider holds a number")
+}
+
+// Takes the thumb through these minutes, and keeps hold of it.
+fn hold(tab: BrowserTab, hand: Hand, stops: [Int]) {
+  (x, y) = thumb_at(tab, shown(tab))
+  if hand == :finger {
+    tab.finger_down(slider, x, y)
+  } else {
+    tab.point_at(slider, x, y)
+    tab.pointer_down()
+  }
+
+  for minutes in stops { slide(tab, hand, minutes) }
+}
+
+fn slide(tab: BrowserTab, hand: Hand, minutes: Int) {
+  (x, y) = thumb_at(tab, minutes)
+  if hand == :finger { tab.finger_move(slider, x, y) } else { tab.point_at(slider, x, y) }
+  expect shown(tab) == minutes
+}
+
+fn let_go(tab: BrowserTab, hand: Hand) {
+  if hand == :finger { tab.finger_up() } else { tab.pointer_up() }
+}
+
+fn drag(tab: BrowserTab, hand: Hand, stops: [Int]) {
+  hold(tab, hand, stops)
+  let_go(tab, hand)
+}
+
+test "once a booking is logged, a slider that was dragged away and back has the panel's time" {
+  tab = open_for(:finger)
+  tab.click("Run-up")
+  book(tab, "2027-03-01", minutes: 150)
+  tab.click("Board")
+  drag(tab, :finger, [60, 150])
+  for target in ["Log this rehearsal", "Save rehearsal"] { tab.tap(target) }
+  expect ready_total(tab) == "18:35" and shown(tab) == 90
+}
+
+test "Undo moves a slider that was dragged away and back" {
+  (hand, is_tapped) = each((Hand.finger, true), (Hand.finger, false), (Hand.mouse, false))
+  tab = open_for(hand)
+  drag(tab, hand, [200])
+  drag(tab, hand, [100, 200])
+  if is_tapped { tab.tap("Undo") } else { tab.press("ctrl+z") }
+  expect shown(tab) == 90 and tab.is_visible("Uses 80 of your 90 minutes")
 }
