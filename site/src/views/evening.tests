@@ -1,6 +1,8 @@
+import json
 import test_tabs { BrowserTab, css, open_blank_tab, open_tab }
+import ../rules/planner { Minutes }
 import ./booking_form { book }
-import ./reading { planned, ready_total }
+import ./reading { planned, ready_total, saved_board }
 
 with test_tabs
 
@@ -146,4 +148,27 @@ test "Undo moves a slider that was dragged away and back" {
   drag(tab, hand, [100, 200])
   if is_tapped { tab.tap("Undo") } else { tab.press("ctrl+z") }
   expect shown(tab) == 90 and tab.is_visible("Uses 80 of your 90 minutes")
+}
+
+fn set_elsewhere(tab: BrowserTab, minutes: Minutes) {
+  var changed = saved_board(tab)
+  changed.evening.minutes = minutes
+  tab.store(:local, "readiness-board", json.encode(changed))
+}
+
+test "however a drag ends, the slider then has the plan's minutes, and follows them" {
+  set_time_limit(240s)
+  (hand, is_cut_off) = each((Hand.mouse, false), (Hand.finger, false), (Hand.finger, true))
+  (end, is_changed_meanwhile) = (each(90, 120, 200), each(false, true))
+  tab = open_for(hand)
+  tab.click("Zanele can come")
+  hold(tab, hand, [160])
+  if is_changed_meanwhile { set_elsewhere(tab, 120) }
+  slide(tab, hand, end)
+  if is_cut_off { tab.cancel_touch() } else { let_go(tab, hand) }
+  expect shown(tab) == saved_board(tab).evening.minutes and shown(tab) == end
+  expect tab.has_text(css(".payoff small"), "of your {end} minutes")
+
+  set_elsewhere(tab, 45)
+  expect shown(tab) == 45 and tab.has_text(css(".payoff small"), "of your 45 minutes")
 }
