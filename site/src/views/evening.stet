@@ -32,13 +32,29 @@ pub view EveningControls() {
 pub view EveningFields(evening: Evening, on.minutes: Minutes, on.coming: (DancerId, Bool)) {
   // While the slider is held, its number follows it. The whole drag is saved as one step.
   var dragged_to: Minutes? = none
+  var remakes = 0
 
   live minutes: Minutes = @dragged_to else evening.minutes
+
+  // A browser sends no change for a drag that ends where it began. Its change also comes after the
+  // release, so just forgetting the drag here would put the thumb back before it was saved.
+  fn let_go() {
+    if @dragged_to is some(held) and held != evening.minutes { on.minutes(held) }
+    @dragged_to = none
+  }
+
+  // A finger that slants can move the thumb after its pointer has been canceled. With no pointerup
+  // or change, the field would keep that value as if it were still being edited, so it's made anew.
+  fn lift_finger() {
+    if @dragged_to is not none { @remakes += 1 }
+    let_go()
+  }
 
   <label>
     <span class="reading">"Time in the hall" <b id="hall-minutes">"{@minutes} min"</b></span>
     <input
       type="range"
+      key={@remakes}
       aria-label="Minutes in the hall"
       min="15"
       max="240"
@@ -49,6 +65,9 @@ pub view EveningFields(evening: Evening, on.minutes: Minutes, on.coming: (Dancer
         on.minutes(value)
         @dragged_to = none
       }
+      on.pointerup={let_go()}
+      on.touchend={lift_finger()}
+      on.touchcancel={lift_finger()}
       on.blur={@dragged_to = none}
     />
   </label>

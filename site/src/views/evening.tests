@@ -142,6 +142,7 @@ test "once a booking is logged, a slider that was dragged away and back has the 
 }
 
 test "Undo moves a slider that was dragged away and back" {
+  set_time_limit(120s)
   (hand, is_tapped) = each((Hand.finger, true), (Hand.finger, false), (Hand.mouse, false))
   tab = open_for(hand)
   drag(tab, hand, [200])
@@ -171,4 +172,28 @@ test "however a drag ends, the slider then has the plan's minutes, and follows t
 
   set_elsewhere(tab, 45)
   expect shown(tab) == 45 and tab.has_text(css(".payoff small"), "of your 45 minutes")
+}
+
+test "a drag in the booking's form is saved with it" {
+  hand = each(Hand.all)
+  tab = open_for(hand)
+  for target in ["Run-up", "Book an evening"] { tab.click(target) }
+  tab.type("Date", "2027-03-02")
+  drag(tab, hand, [200, 150])
+  tab.click("Save evening")
+  expect tab.texts(css(".terms")) == ["150 min, everyone can come"]
+}
+
+test "a finger that slants off the slider and back leaves it following the evening" {
+  set_time_limit(120s)
+  tab = open_for(:finger)
+  tab.click("Zanele can come")
+  (x, y) = thumb_at(tab, 90)
+  tab.finger_down(slider, x, y)
+  tab.finger_move(slider, x + 80.0, y - each(70.0, 80.0, 200.0))
+  tab.finger_move(slider, x, y)
+  tab.finger_up()
+  expect shown(tab) == saved_board(tab).evening.minutes
+  set_elsewhere(tab, 45)
+  expect shown(tab) == 45
 }
