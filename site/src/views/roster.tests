@@ -64,3 +64,14 @@ test "a yes doesn't remove a different dancer, whom another tab has added meanwh
   expect tab.count(css(".roster li")) == 8 and tab.is_checked("Ayanda is in the show")
   expect tab.is_visible("The board has changed in another tab, so nothing was removed.")
 }
+
+test "a name is taken however its words are spaced, but not once they're joined" {
+  tab = open_crew()
+  for name in ["Thabo M", each("Thabo  M", "Thabo\u{a0}M", "Thabo \u{200b} M"), "ThaboM"] {
+    tab.type("New dancer’s name", name)
+    tab.click("Add dancer")
+  }
+
+  expect tab.count(css(".roster li")) == 9 and tab.is_checked("ThaboM is in the show")
+  expect tab.is_visible("Thabo M is already in the crew. Add an initial or a nickname.")
+}

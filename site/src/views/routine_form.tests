@@ -97,3 +97,16 @@ test "an edit doesn't drop a part that another tab has added" {
   expect cast(other, "Two Hats") == ["Thabo", "Naledi", "Nobody"]
   expect tab.is_visible("The board has changed in another tab, so this can no longer be saved.")
 }
+
+test "a second space doesn't make another routine's name, or another part's" {
+  tab = open_tab("/")
+  tab.click("New routine")
+  tab.type("Name", "Two  Hats")
+  tab.click("Save routine")
+  expect tab.is_visible("Another routine has that name.")
+  tab.type("Name", "Shoeshine")
+  tab.type("Part 1", "Far left")
+  tab.type("Part 2", "Far  left")
+  tab.click("Save routine")
+  expect tab.is_visible("Give each part a different name.")
+}
