@@ -50,6 +50,38 @@ test "invisible characters change nothing that's said of a name" (
   expect problems(board, with_hidden(name, hidden)) == problems(board, name)
 }
 
+// Unicode's White_Space characters, of which those from U+2000 to U+200A are given by their ends.
+table Space    | text: Str {
+  plain        | " "
+  tab          | "\t"
+  line_feed    | "\n"
+  vertical_tab | "\u{b}"
+  form_feed    | "\u{c}"
+  line_return  | "\r"
+  next_line    | "\u{85}"
+  no_break     | "\u{a0}"
+  ogham        | "\u{1680}"
+  en_quad      | "\u{2000}"
+  hair         | "\u{200a}"
+  line         | "\u{2028}"
+  paragraph    | "\u{2029}"
+  narrow       | "\u{202f}"
+  mathematical | "\u{205f}"
+  ideographic  | "\u{3000}"
+}
+
+test "any run of whitespace inside a name counts as one space" (
+  first: Space,
+  more: List<Space>,
+  hidden: List<(Invisible, Size)>,
+) {
+  var board = sample.crew(march(1))
+  board.add_dancer("Two Hats")
+  name = with_hidden("Two{first.text}{more.map(it => it.text).join("")}Hats", hidden)
+  expect problems(board, name) == problems(board, "Two Hats")
+  expect problems(board, name)[..4].all(it => it is not none)
+}
+
 test "a name that's only invisible is refused everywhere, and one that can be seen isn't" {
   board = sample.crew(march(1))
   expect problems(board, " {each(Invisible.all).text} ") == [
@@ -57,20 +89,21 @@ test "a name that's only invisible is refused everywhere, and one that can be se
     "Give each part a name.", "Give the show a name.",
   ]
 
-  for name in ["Tha bo", "Thabó", "🕺\u{200d}♂\u{fe0f}"] {
+  for name in ["Tha bo", "TwoHats", "Thabó", "🕺\u{200d}♂\u{fe0f}"] {
     expect problems(board, name).all(it => it is none)
   }
 }
 
 test "a board that has such names still opens, and neither twin can take the other's" {
+  (name, twin) = each(("Thabo", "Thabo\u{200b}"), ("Thabo M", "Thabo  M"))
   var twins = Board()
-  first = twins.add_dancer("Thabo\u{200b}")
-  second = twins.add_dancer("Thabo")
+  first = twins.add_dancer(twin)
+  second = twins.add_dancer(name)
   twins.add_dancer("\u{200b}")
   RoutineDraft { name: "\u{200b}", parts: [PartDraft { name: "\u{200b}" }] }.save(edit twins)
   text = json.encode(twins)
   expect board.from_saved(text) == twins and board.from_backup(text) == twins
   for id in [first, second] {
-    expect twins.name_problem("Thabo", id) is not none and twins.name_problem("Bra T", id) is none
+    expect twins.name_problem(name, id) is not none and twins.name_problem("Bra T", id) is none
   }
 }
