@@ -3,7 +3,7 @@ import ./crew { DancerId, PartId, Routine, RoutineId }
 import ./lineup { Lineup }
 import ./matching
 import ./memory { Memory }
-import ./names { name_key }
+import ./names { sort_key }
 import ./planner { Call, Evening, Plan, Practice, Start, drill_time }
 import ./readiness
 
@@ -111,7 +111,7 @@ fn starts_on(practices: [Practice], lineup: Lineup, memory: Memory, minutes: Siz
       and any practice in practices { is_part_of(start, practice) }
   }
 
-  in_turn = practices.sorted_by(it => (it.minutes, -it.routine.length, name_key(it.routine.name)))
+  in_turn = practices.sorted_by(it => (it.minutes, -it.routine.length, sort_key(it.routine.name)))
   var starts = List<Start>(), left: Size = minutes
   for at, practice in in_turn {
     invariant starts.sum(it => drill_time(it.drills)) == minutes - left and left <= minutes

@@ -9,7 +9,10 @@ fn is_invisible(letter: Char) -> Bool {
     or letter == blank_braille
 }
 
-// Two names with the same key count as one, and a blank name's key is empty.
-pub fn name_key(name: Str) -> Text {
+// What can be seen of a name, whatever its case.
+pub fn sort_key(name: Str) -> Text {
   unicode.name_key(unicode.split_where(name, is_invisible).join(""))
 }
+
+// Two names with the same key count as one, and a blank name's key is empty.
+pub fn name_key(name: Str) -> Text { unicode.words(sort_key(name)).join(" ") }
