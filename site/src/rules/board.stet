@@ -249,6 +249,9 @@ pub fn Board.next_plan(self, memory: Memory) -> Plan {
   spec tonight = @next_evening(memory.today)
   claim booked_plan.keeps_to(result, tonight, @lineup)
   claim booked_plan.is_workable(result, @routines, @lineup, memory, tonight)
+  claim every practice in result.chosen + result.left_out {
+    practice.settles_ties(@lineup, memory, tonight)
+  }
 
   // It has the show's whole break just if it has over an hour of practice, and has room for it.
   claim result.break_minutes == if result.time_practicing() > 60 { @show.break_minutes } else { 0 }
@@ -273,11 +276,23 @@ pub fn Board.next_plan(self, memory: Memory) -> Plan {
   var evening = @next_evening(memory.today)
   evening.minutes = water_break.time_to_practice(evening.minutes, @show.break_minutes)
   plan = @plan_without_break(memory, evening)
+  prove every practice in plan.chosen + plan.left_out {
+    practice.settles_ties(@lineup, memory, tonight)
+  } by {
+    planner.ties_ignore_the_time(practice, @lineup, memory, evening, tonight)
+  }
+
   Plan { ..plan, break_minutes: water_break.due(plan.practice_minutes(), @show.break_minutes) }
 }
 
 // It may give all of the evening's minutes to drills and run-throughs.
 fn Board.plan_without_break(self, memory: Memory, evening: Evening) -> Plan {
+  claim booked_plan.keeps_to(result, evening, @lineup)
+  claim booked_plan.is_workable(result, @routines, @lineup, memory, evening)
+  claim every practice in result.chosen + result.left_out {
+    practice.settles_ties(@lineup, memory, evening)
+  }
+
   if @planned_evening(memory.today) is not none {
     is_last = not @has_planned_evening_after(memory.today)
     booked_plan.plan(@routines, @first_routine, @lineup, memory, evening, is_last)
@@ -300,15 +315,16 @@ pub proof fn ready_parts_last_until_the_show(
   require 0 <= show.day_number() - today.day_number() <= board.show.fresh_days
   require readiness.stage(routine, board.lineup, board.memory(today)) == :ready
 
-  spec cast = readiness.cast(routine, board.lineup, board.memory(today))
-  claim every at, part in routine.parts {
-    cast[at] is some(dancer)
-      and logbook.last_run(board.log, today, dancer, part.id) is some(run)
-      and match run.outcome {
-        :sharp => show.day_number() - run.date.day_number() <= board.show.fresh_days
-        :shaky => 2 * (show.day_number() - run.date.day_number()) <= board.show.fresh_days
-        :rough => false
-      }
+  claim if readiness.cast(routine, board.lineup, board.memory(today)) returns cast {
+    every at, part in routine.parts {
+      cast[at] is some(dancer)
+        and logbook.last_run(board.log, today, dancer, part.id) is some(run)
+        and match run.outcome {
+          :sharp => show.day_number() - run.date.day_number() <= board.show.fresh_days
+          :shaky => 2 * (show.day_number() - run.date.day_number()) <= board.show.fresh_days
+          :rough => false
+        }
+    }
   }
 }
 

@@ -62,6 +62,10 @@ pub fn plan(
 ) -> Plan {
   claim keeps_to(result, evening, lineup)
   claim is_workable(result, routines, lineup, memory, evening)
+  claim every practice in result.chosen + result.left_out {
+    practice.settles_ties(lineup, memory, evening)
+  }
+
   claim if is_last { result.starts.is_empty() }
   claim every start in result.starts {
     any practice in result.left_out { is_part_of(start, practice) }
@@ -90,6 +94,10 @@ fn fill(
   proved require spent <= evening.minutes
   claim keeps_to(result, evening, lineup) and 0 <= result.time_taken() <= evening.minutes - spent
   claim is_workable(result, routines, lineup, memory, evening)
+  claim every practice in result.chosen + result.left_out {
+    practice.settles_ties(lineup, memory, evening)
+  }
+
   claim if is_last { result.starts.is_empty() }
   claim every start in result.starts {
     any practice in result.left_out { is_part_of(start, practice) }

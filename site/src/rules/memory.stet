@@ -102,6 +102,12 @@ pub fn Memory.grip(self, dancer: DancerId, part: PartId) -> Grip {
 
 // Whether the dancer last ran the part on a later day than the other, and needs no more drilling.
 pub fn Memory.comes_before(self, dancer: DancerId, other: DancerId, part: PartId) -> Bool {
+  spec others = logbook.last_run(@log, @today, other, part)
+  claim result
+    == (logbook.last_run(@log, @today, dancer, part) is some(run)
+      and (others is none or others is some(earlier) and earlier.date < run.date)
+      and @grip(dancer, part).reaches(@grip(other, part)))
+
   last = @last_run(dancer, part) else return false
   if @last_run(other, part) is some(theirs) and theirs.date >= last.date { return false }
   @grip(dancer, part).drill_minutes <= @grip(other, part).drill_minutes

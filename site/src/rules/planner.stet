@@ -151,6 +151,43 @@ pub spec fn Practice.is_quickest(self, lineup: Lineup, memory: Memory, evening: 
   }
 }
 
+// Its cast passes over nobody who could take a part this evening. It's the card's, if that is
+// whole, can practice, and is as quick.
+pub spec fn Practice.settles_ties(self, lineup: Lineup, memory: Memory, evening: Evening) -> Bool {
+  opaque
+
+  any dancers: List<DancerId> {
+    can_practice(dancers, @routine, lineup, memory, evening)
+      and are_calls_of(@calls, dancers, @routine, memory, evening)
+      and passes_over_nobody(dancers.map(it => some(it)), @routine, lineup, memory, evening)
+      and every shown: List<DancerId> {
+        if readiness.cast(@routine, lineup, memory) returns card
+            and shown.map(it => some(it)) == card
+            and can_practice(shown, @routine, lineup, memory, evening)
+            and minutes_with(shown, @routine, memory) <= @minutes {
+          dancers == shown
+        }
+      }
+  }
+}
+
+spec fn passes_over_nobody(
+  picks: [DancerId?],
+  routine: Routine,
+  lineup: Lineup,
+  memory: Memory,
+  evening: Evening,
+) -> Bool {
+  every at, part in routine.parts {
+    every dancer: DancerId {
+      if readiness.is_passed_over(dancer, at, picks, routine, lineup, memory) {
+        evening.absent.has(dancer)
+          and (routine.marked != :ready or memory.grip(dancer, part.id) != :fresh)
+      }
+    }
+  }
+}
+
 pub spec fn is_out_of_reach(
   routine: Routine,
   lineup: Lineup,
@@ -177,6 +214,8 @@ pub fn practice_for(
     practice.is_workable(lineup, memory, evening) and practice.is_quickest(lineup, memory, evening)
   }
 
+  claim if result is some(practice) { practice.settles_ties(lineup, memory, evening) }
+
   cast = tonights_cast(routine, lineup, memory, evening)
   proof no_cast_is_quicker(cast, routine, lineup, memory, evening)
 
@@ -199,6 +238,14 @@ pub fn practice_for(
   proof drilling_of_a_whole_cast(cast, dancers, routine, memory)
   prove can_practice(dancers, routine, lineup, memory, evening)
     and minutes == minutes_with(dancers, routine, memory)
+  proof ties_are_settled(
+    Practice { routine, calls, minutes },
+    cast,
+    dancers,
+    lineup,
+    memory,
+    evening,
+  )
   Practice { routine, calls, minutes }
 }
 
@@ -209,19 +256,58 @@ fn tonights_cast(
   memory: Memory,
   evening: Evening,
 ) -> List<DancerId?> {
+  claim is_tonights_cast(result, routine, lineup, memory, evening)
+  claim every rival: List<DancerId?> {
+    if is_tonights_cast(rival, routine, lineup, memory, evening) {
+      readiness.is_as_quick(result, rival, routine, memory)
+    }
+  }
+
+  claim passes_over_nobody(result, routine, lineup, memory, evening)
+  claim if readiness.cast(routine, lineup, memory) returns card
+      and will_do(card, result, routine, lineup, memory, evening) {
+    result == card
+  }
+
   quickest = readiness.quickest_cast(routine, lineup, memory, (dancer, part) => {
     can_be_counted_on(dancer, part, routine, memory, evening)
   })
 
   shown = readiness.cast(routine, lineup, memory)
+  prove if will_do(shown, quickest, routine, lineup, memory, evening) {
+    readiness.gaps(quickest) == 0
+  }
+
+  prove if will_do(shown, quickest, routine, lineup, memory, evening) {
+    every at, part in routine.parts {
+      quickest[at] is not none
+        and shown[at] is some(dancer)
+        and can_be_counted_on(dancer, part.id, routine, memory, evening)
+    }
+  }
+
   var extra_minutes = 0
   for at, part in routine.parts {
+    invariant every done in 0..at {
+      quickest[done] is not none
+        and shown[done] is some(dancer)
+        and can_be_counted_on(dancer, routine.parts[done].id, routine, memory, evening)
+    }
+
+    invariant extra_minutes
+      == range_list(0, at)
+          .sum(done => readiness.drill_for(shown[done], routine.parts[done].id, memory))
+        - range_list(0, at)
+          .sum(done => readiness.drill_for(quickest[done], routine.parts[done].id, memory))
+
     (some(dancer), some(other)) = (shown[at], quickest[at]) else return quickest
     if not can_be_counted_on(dancer, part.id, routine, memory, evening) { return quickest }
     extra_minutes += memory.grip(dancer, part.id).drill_minutes
     extra_minutes -= memory.grip(other, part.id).drill_minutes
   }
 
+  prove extra_minutes
+    == readiness.drilling(shown, routine, memory) - readiness.drilling(quickest, routine, memory)
   if extra_minutes <= 0 { shown } else { quickest }
 }
 
@@ -384,6 +470,10 @@ pub fn plan(
     practice.is_workable(lineup, memory, evening) and practice.is_quickest(lineup, memory, evening)
   }
 
+  claim every practice in result.chosen + result.left_out {
+    practice.settles_ties(lineup, memory, evening)
+  }
+
   claim every waiting in result.blocked { waiting.is_true(lineup, memory, evening) }
 
   // The first practice is the one that adds the most.
@@ -402,6 +492,7 @@ pub fn plan(
         and practice.is_quickest(lineup, memory, evening)
     }
 
+    invariant every practice in practices { practice.settles_ties(lineup, memory, evening) }
     invariant every waiting in blocked { waiting.is_true(lineup, memory, evening) }
 
     if readiness.is_ready(routine, lineup, memory) { continue }

@@ -90,6 +90,23 @@ pub fn stage(routine: Routine, lineup: Lineup, memory: Memory) -> Stage {
   :learning
 }
 
+// The part at this position has gone to someone, though this dancer comes before them, is allowed
+// there, and has no part.
+pub spec fn is_passed_over(
+  dancer: DancerId,
+  at: Int,
+  picks: [DancerId?],
+  routine: Routine,
+  lineup: Lineup,
+  memory: Memory,
+) -> Bool {
+  0 <= at < min(picks.size, routine.parts.size)
+    and picks[at] is some(holder)
+    and memory.comes_before(dancer, holder, routine.parts[at].id)
+    and lineup.allows(routine, routine.parts[at].id, dancer)
+    and not picks.has(dancer)
+}
+
 // The dancer for each part, or none where a part has to be left empty.
 pub fn cast(routine: Routine, lineup: Lineup, memory: Memory) -> List<DancerId?> {
   claim result.size == routine.parts.size
@@ -133,6 +150,13 @@ pub fn cast(routine: Routine, lineup: Lineup, memory: Memory) -> List<DancerId?>
   claim if stage(routine, lineup, memory) == :cleaning {
     every at in 0..result.size {
       result[at] is some(dancer) and memory.grip(dancer, routine.parts[at].id) != :unknown
+    }
+  }
+
+  claim is_shown_cast(result, routine, lineup, memory)
+  claim every at in 0..result.size {
+    every dancer: DancerId {
+      not is_passed_over(dancer, at, result, routine, lineup, memory)
     }
   }
 
@@ -226,6 +250,13 @@ pub fn quickest_cast(
     }
   }
 
+  claim every at, part in routine.parts {
+    every dancer: DancerId {
+      not (is_usable(dancer, part.id)
+        and is_passed_over(dancer, at, result, routine, lineup, memory))
+    }
+  }
+
   dancers = lineup.dancers()
   costs = routine.parts.map(part => dancers.map(dancer => {
     can_take = is_usable(dancer, part.id) and lineup.allows(routine, part.id, dancer)
@@ -245,7 +276,10 @@ pub fn quickest_cast(
     prove assignment.is_as_good(costs, positions, theirs)
   }
 
-  settled(picks, routine, lineup, memory, is_usable)
+  spec cheapest = picks
+  best = settled(picks, routine, lineup, memory, is_usable)
+  proof no_worse_is_as_quick(best, cheapest, routine, memory)
+  best
 }
 
 // Hands parts over to dancers who are free and ran them later, until there are none. It ends, since
@@ -257,11 +291,45 @@ fn settled(
   memory: Memory,
   is_usable: fn(DancerId, PartId) -> Bool,
 ) -> List<DancerId?> {
+  proved require is_partial_cast(picks, routine, lineup, is_usable)
+  claim is_partial_cast(result, routine, lineup, is_usable)
+  claim is_no_worse(result, old picks, routine, memory)
+  claim every at, part in routine.parts {
+    every dancer: DancerId {
+      not (is_usable(dancer, part.id)
+        and is_passed_over(dancer, at, result, routine, lineup, memory))
+    }
+  }
+
   dancers = lineup.dancers()
   loop {
+    invariant is_partial_cast(picks, routine, lineup, is_usable)
+      and is_no_worse(picks, old picks, routine, memory)
+
     var is_settled = true
     for at, part in routine.parts {
-      for dancer in dancers {
+      invariant is_partial_cast(picks, routine, lineup, is_usable)
+        and is_no_worse(picks, old picks, routine, memory)
+      invariant if is_settled {
+        every done in 0..at {
+          every dancer: DancerId {
+            not (is_usable(dancer, routine.parts[done].id)
+              and is_passed_over(dancer, done, picks, routine, lineup, memory))
+          }
+        }
+      }
+
+      spec (before, was_settled) = (picks, is_settled)
+      for tried, dancer in dancers {
+        invariant is_partial_cast(picks, routine, lineup, is_usable)
+          and is_no_worse(picks, old picks, routine, memory)
+        invariant if is_settled {
+          was_settled and picks == before and every other in dancers[..tried] {
+            not (is_usable(other, part.id)
+              and is_passed_over(other, at, picks, routine, lineup, memory))
+          }
+        }
+
         if picks[at] is some(holder)
             and not picks.has(dancer)
             and memory.comes_before(dancer, holder, part.id)

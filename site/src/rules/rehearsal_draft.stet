@@ -53,12 +53,13 @@ spec fn RehearsalDraft.follows(self, plan: Plan, board: Board, today: Date) -> B
 // The routine ends up marked ready.
 spec fn Section.follows(self, practice: Practice) -> Bool {
   @has_lines_of(practice.routine, practice.calls)
+    and not @is_chosen
     and if practice.routine.marked == :ready { @move_to is none } else { @move_to == :ready }
 }
 
 // A start never moves a mark.
 spec fn Section.follows_start(self, start: Start) -> Bool {
-  @has_lines_of(start.routine, start.drills) and @move_to is none
+  @has_lines_of(start.routine, start.drills) and @move_to is none and not @is_chosen
 }
 
 // Each part is run sharp by whoever is called for it, or else by nobody.
@@ -189,9 +190,26 @@ pub fn RehearsalDraft.runs(self) -> List<Run> {
   @sections.flat_map(section => section.lines).filter_map(line => line.run(@attended))
 }
 
-// The move that the form shows for a section, and saves. The plan's stands only while each part of
-// the routine has a run, by any cast, and the captain has chosen nothing for it.
+spec fn RehearsalDraft.has_run_of(self, part: PartId) -> Bool {
+  any run: Run {
+    run.part == part and @attended.has(run.dancer) and @has_line_for(run)
+  }
+}
+
+// The captain's move always stands. The plan's does only while each part of the routine has a run,
+// by any cast, and the captain has chosen nothing for it.
+spec fn RehearsalDraft.lets_stand(self, section: Section, board: Board) -> Bool {
+  section.is_chosen
+    or ((every other in @sections { other.routine != section.routine or not other.is_chosen })
+      and (every line in section.lines { @has_run_of(line.part) })
+      and board.routines.first_where(it => it.id == section.routine) is some(routine)
+      and every part in routine.parts { @has_run_of(part.id) })
+}
+
+// The move that the form shows for a section, and saves.
 pub fn RehearsalDraft.move_of(self, section: Section, board: Board) -> Stage? {
+  claim result == if @lets_stand(section, board) { section.move_to } else { none }
+
   stage = try section.move_to
   if section.is_chosen { return stage }
   if @sections.any(it => it.routine == section.routine and it.is_chosen) { return none }
@@ -204,8 +222,8 @@ pub fn RehearsalDraft.move_of(self, section: Section, board: Board) -> Stage? {
   if is_whole { stage } else { none }
 }
 
-fn RehearsalDraft.sections_as_shown(self, board: Board) -> List<Section> {
-  @sections.map(section => Section { ..section, move_to: @move_of(section, board) })
+spec fn RehearsalDraft.sections_as_shown(self, board: Board) -> [Section] {
+  @sections.map(it => if @lets_stand(it, board) { it } else { Section { ..it, move_to: none } })
 }
 
 // It's dated, somebody ran something, and its dancers and parts are all on the board.
@@ -311,8 +329,23 @@ pub fn RehearsalDraft.save(self, edit board: Board, today: Date) {
     are_moved(old board.routines, board.routines, @sections_as_shown(old board))
   }
 
+  // No routine moves unless the captain chose that, or all of its parts were run.
+  claim if old board.has_sound_ids() {
+    every at, was in old board.routines {
+      now = board.routines[at].marked
+      now == was.marked
+        or (any section in @sections {
+          section.routine == was.id and section.is_chosen and section.move_to == now
+        })
+        or every part in was.parts {
+          any run in @runs() { run.part == part.id }
+        }
+    }
+  }
+
   spec start = board
-  shown = @sections_as_shown(board)
+  shown = @sections.map(section => Section { ..section, move_to: @move_of(section, board) })
+  prove shown == @sections_as_shown(board)
   date = @date else panic("a draft with no date can't be saved")
   if @original is none and board.log.all(it => it.date <= date) { board.evening.absent.clear() }
   if @original is none { board.bookings.free(date) }
@@ -345,7 +378,9 @@ pub fn is_promise_kept(before: Board, today: Date) -> Bool {
     draft = from_plan(before, plan, today)
     proof the_form_has_the_calls(draft, plan, before, memory)
     if draft.problem(before, today) is not none { return false }
+    proof the_plans_moves_stand(draft, plan, before, memory)
     draft.save(edit after, today)
+    prove are_moved(before.routines, after.routines, draft.sections)
     proof practices_add_their_lengths(draft, plan, before, after, memory, after.memory(today))
   }
 

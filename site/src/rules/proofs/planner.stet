@@ -157,3 +157,66 @@ proof fn the_missed_are_enough(
 
   claim is_in_reach_with(missed, practice.routine, lineup, memory, evening)
 }
+
+// The card's cast is whole, can be counted on, and needs no more drilling than the picks.
+spec fn will_do(
+  card: [DancerId?],
+  picks: [DancerId?],
+  routine: Routine,
+  lineup: Lineup,
+  memory: Memory,
+  evening: Evening,
+) -> Bool {
+  picks.size == routine.parts.size
+    and is_tonights_cast(card, routine, lineup, memory, evening)
+    and readiness.gaps(card) == 0
+    and readiness.drilling(card, routine, memory) <= readiness.drilling(picks, routine, memory)
+}
+
+proof fn ties_are_settled(
+  practice: Practice,
+  picks: [DancerId?],
+  dancers: [DancerId],
+  lineup: Lineup,
+  memory: Memory,
+  evening: Evening,
+) {
+  spec routine = practice.routine
+
+  require can_practice(dancers, routine, lineup, memory, evening)
+  require are_calls_of(practice.calls, dancers, routine, memory, evening)
+  require picks.size == dancers.size and every at in 0..picks.size { picks[at] == dancers[at] }
+  require practice.minutes == readiness.drilling(picks, routine, memory) + running_minutes(routine)
+  require passes_over_nobody(picks, routine, lineup, memory, evening)
+  require if readiness.cast(routine, lineup, memory) returns card
+      and will_do(card, picks, routine, lineup, memory, evening) {
+    picks == card
+  }
+
+  claim practice.settles_ties(lineup, memory, evening)
+
+  prove dancers.map(it => some(it)) == picks
+  prove every shown: List<DancerId> {
+    if readiness.cast(routine, lineup, memory) returns card
+        and shown.map(it => some(it)) == card
+        and can_practice(shown, routine, lineup, memory, evening)
+        and minutes_with(shown, routine, memory) <= practice.minutes {
+      dancers == shown
+    }
+  } by {
+    whole = shown.map(it => some(it))
+    drilling_of_a_whole_cast(whole, shown, routine, memory)
+    prove will_do(whole, picks, routine, lineup, memory, evening)
+  }
+}
+
+pub proof fn ties_ignore_the_time(
+  practice: Practice,
+  lineup: Lineup,
+  memory: Memory,
+  one: Evening,
+  other: Evening,
+) {
+  require practice.settles_ties(lineup, memory, one) and identical(one.absent, other.absent)
+  claim practice.settles_ties(lineup, memory, other)
+}

@@ -172,3 +172,29 @@ proof fn a_whole_cast_is_found(
     prove is_shown_cast(whole, routine, lineup, memory)
   }
 }
+
+// The same parts are filled, and none of them needs more drilling.
+spec fn is_no_worse(now: [DancerId?], was: [DancerId?], routine: Routine, memory: Memory) -> Bool {
+  now.size == was.size == routine.parts.size and every at, part in routine.parts {
+    (now[at] is none) == (was[at] is none)
+      and drill_for(now[at], part.id, memory) <= drill_for(was[at], part.id, memory)
+  }
+}
+
+proof fn no_worse_is_as_quick(
+  now: [DancerId?],
+  was: [DancerId?],
+  routine: Routine,
+  memory: Memory,
+) {
+  require is_no_worse(now, was, routine, memory)
+  claim gaps(now) == gaps(was) and drilling(now, routine, memory) <= drilling(was, routine, memory)
+
+  prove every count in 0..now.size + 1 { gaps(now[..count]) == gaps(was[..count]) }
+
+  sum_le(
+    range_list(0, now.size),
+    at => drill_for(now[at], routine.parts[at].id, memory),
+    at => drill_for(was[at], routine.parts[at].id, memory),
+  )
+}

@@ -303,3 +303,40 @@ proof fn practices_add_their_lengths(
 
   chosen_lengths_add_up(chosen, before.routines)
 }
+
+// A routine that the plan moves needs its whole cast there, so each of its parts has a run.
+proof fn the_plans_moves_stand(draft: RehearsalDraft, plan: Plan, board: Board, memory: Memory) {
+  require is_planned(plan, board, memory) and draft.follows(plan, board, memory.today)
+  claim draft.sections_as_shown(board) == draft.sections
+
+  prove every section in draft.sections { not section.is_chosen }
+  prove every at, section in draft.sections {
+    section.move_to is none or draft.lets_stand(section, board)
+  } by {
+    if at < plan.chosen.size and plan.chosen[at].routine.marked != :ready {
+      each_part_is_run(draft, section, plan.chosen[at], board, memory)
+    }
+  }
+}
+
+proof fn each_part_is_run(
+  draft: RehearsalDraft,
+  section: Section,
+  practice: Practice,
+  board: Board,
+  memory: Memory,
+) {
+  require draft.sections.has(section)
+    and section.follows(practice)
+    and practice.routine.marked != :ready
+  require practice.is_workable(board.lineup, memory, tonight(board, memory))
+  require practice.routine.parts.all_distinct(it => it.id)
+  require every call in practice.calls { draft.attended.has(call.dancer) }
+  claim every part in practice.routine.parts { draft.has_run_of(part.id) } by {
+    section_has_each_call(section, practice, board, memory)
+    prove any call in practice.calls { call.part == part }
+    if practice.calls.first_where(it => it.part == part) is some(call) {
+      prove draft.has_line_for(Run { dancer: call.dancer, part: part.id, outcome: :sharp })
+    }
+  }
+}
