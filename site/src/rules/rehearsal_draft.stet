@@ -380,7 +380,6 @@ pub fn is_promise_kept(before: Board, today: Date) -> Bool {
     if draft.problem(before, today) is not none { return false }
     proof the_plans_moves_stand(draft, plan, before, memory)
     draft.save(edit after, today)
-    prove are_moved(before.routines, after.routines, draft.sections)
     proof practices_add_their_lengths(draft, plan, before, after, memory, after.memory(today))
   }
 

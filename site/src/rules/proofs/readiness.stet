@@ -189,12 +189,4 @@ proof fn no_worse_is_as_quick(
 ) {
   require is_no_worse(now, was, routine, memory)
   claim gaps(now) == gaps(was) and drilling(now, routine, memory) <= drilling(was, routine, memory)
-
-  prove every count in 0..now.size + 1 { gaps(now[..count]) == gaps(was[..count]) }
-
-  sum_le(
-    range_list(0, now.size),
-    at => drill_for(now[at], routine.parts[at].id, memory),
-    at => drill_for(was[at], routine.parts[at].id, memory),
-  )
 }

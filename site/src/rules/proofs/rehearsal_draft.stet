@@ -333,8 +333,6 @@ proof fn each_part_is_run(
   require practice.routine.parts.all_distinct(it => it.id)
   require every call in practice.calls { draft.attended.has(call.dancer) }
   claim every part in practice.routine.parts { draft.has_run_of(part.id) } by {
-    section_has_each_call(section, practice, board, memory)
-    prove any call in practice.calls { call.part == part }
     if practice.calls.first_where(it => it.part == part) is some(call) {
       prove draft.has_line_for(Run { dancer: call.dancer, part: part.id, outcome: :sharp })
     }
