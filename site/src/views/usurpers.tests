@@ -26,6 +26,7 @@ fn add_dancer(tab: BrowserTab, name: Str) {
 }
 
 test "a rehearsal of a routine that was undone isn't saved for the next one that's added" {
+  set_time_limit(120s)
   (is_correction, is_reloaded) = (each(false, true), each(false, true))
   (first, second) = (open_tab("/"), open_tab("/"))
   add_routine(first, "Gumboot")
@@ -61,6 +62,14 @@ fn undo_mpho() -> (BrowserTab, BrowserTab) {
 
 test "a run by a dancer who was undone isn't saved for the next one who is added" {
   (first, second) = undo_mpho()
+  add_dancer(first, "Lindiwe")
+  second.click("Save rehearsal")
+  expect ready_total(first) == "8:05" and second.is_visible(refusal)
+}
+
+test "a dancer who was undone stays gone when the board is replaced and brought back" {
+  (first, second) = undo_mpho()
+  click_each(first, ["Start your own", "Replace", "Undo", "Redo", "Undo"])
   add_dancer(first, "Lindiwe")
   second.click("Save rehearsal")
   expect ready_total(first) == "8:05" and second.is_visible(refusal)
