@@ -1,12 +1,12 @@
-import json
 import test_tabs { css, open_tab }
+import ./helpers/reading { cast, column, ready_total }
+import ./helpers/storing { open_with, saved_text }
 import ./rules/board
 import ./rules/crew { Stage, clock_text }
 import ./rules/fixtures { march }
 import ./rules/plain
 import ./rules/readiness
 import ./rules/twists { ShortStory }
-import ./views/reading { cast, column, ready_total }
 
 with test_tabs
 
@@ -50,9 +50,7 @@ test "on any board, the page shows the plain model's figures and keeps its promi
 ) {
   set_time_limit(120s)
   (saved, today) = (story.board(), march(1))
-  tab = open_tab("/")
-  tab.store(:local, "readiness-board", json.encode(saved))
-  tab.reload()
+  tab = open_with(saved)
 
   total = plain.total(saved, today)
   expect ready_total(tab) == clock_text(total)
@@ -122,5 +120,5 @@ test "random use never panics, and leaves a board that a backup could restore" {
   tab = open_tab("/")
   tab.click("Thabo is in the show")
   tab.run_random_steps(120)
-  expect board.from_backup(tab.stored(:local, "readiness-board") else "") is not none
+  expect board.from_backup(saved_text(tab)) is not none
 }

@@ -1,19 +1,18 @@
 import json
 import test_tabs { BrowserTab, open_tab }
+import ./helpers/reading { cast, offered, ready_total }
+import ./helpers/storing { has_saved, open_with_text, saved_log, saved_text, store }
 import ./rules/fixtures { march }
-import ./views/reading { cast, offered, ready_total, saved_log }
 
 with test_tabs
-
-fn saved_text(tab: BrowserTab) -> Text { tab.stored(:local, "readiness-board") else "" }
 
 // Another tab, with the same board, makes these clicks. This one hasn't heard yet, as when it has
 // just been woken.
 fn miss(tab: BrowserTab, targets: [Str]) {
   other = open_tab("/", browser: "elsewhere")
-  other.store(:local, "readiness-board", tab.stored(:local, "readiness-board"))
+  if has_saved(tab) { store(other, saved_text(tab)) }
   for target in targets { other.click(target) }
-  tab.store(:local, "readiness-board", saved_text(other), is_heard: false)
+  store(tab, saved_text(other), is_heard: false)
 }
 
 test "a dancer who has just left the crew can't be ticked into the show" {
@@ -31,7 +30,7 @@ test "a pin lets go of the dancer's other pin, even on a part that has just been
   for target in ["Open Two Hats", "Edit", "Add a part"] { other.click(target) }
   other.type("Part 3", "Echo")
   for target in ["Save routine", "Pin Thabo to Echo"] { other.click(target) }
-  tab.store(:local, "readiness-board", saved_text(other), is_heard: false)
+  store(tab, saved_text(other), is_heard: false)
 
   tab.click("Pin Thabo to Call")
   expect board.from_backup(saved_text(tab)) is not none
@@ -72,10 +71,7 @@ test "no control that doesn't ask about the log loses a rehearsal that it hasn't
 fn open_damaged(good: Str, bad: Str) -> BrowserTab {
   text = json.encode(sample.crew(march(1)))
   expect text.contains(good)
-  tab = open_tab("/")
-  tab.store(:local, "readiness-board", text.replace(good, bad))
-  tab.reload()
-  tab
+  open_with_text(text.replace(good, bad))
 }
 
 test "a new rehearsal replaces no old one, even if the saved board has lost count of its ids" {

@@ -1,18 +1,12 @@
 import json
 import random
 import test_tabs { BrowserTab, css, open_tab }
+import ./helpers/reading { offered, ready_total }
+import ./helpers/storing { open_with_text, storage_key, store }
 import ./rules/fixtures { march }
 import ./sample
-import ./views/reading { offered, ready_total }
 
 with test_tabs
-
-fn open_with(text: Str) -> BrowserTab {
-  tab = open_tab("/")
-  tab.store(:local, "readiness-board", text)
-  tab.reload()
-  tab
-}
 
 fn discard(tab: BrowserTab) {
   for target in ["Discard it", "Discard"] { tab.click(target) }
@@ -21,7 +15,7 @@ fn discard(tab: BrowserTab) {
 test "a board that can't be read is offered through a change and a reload, until it's discarded" {
   whole = json.encode(sample.crew(march(1)))
   shortened = whole[..whole.size - 20]
-  tab = open_with(shortened)
+  tab = open_with_text(shortened)
   expect ready_total(tab) == "8:05" and tab.has_text(css("main > .alert"), "can’t be read")
   tab.click("Bongani is in the show")
   tab.reload()
@@ -36,7 +30,7 @@ test "a board that can't be read is offered through a change and a reload, until
 }
 
 test "the warning outlasts a new board, and doesn't call that the sample" {
-  tab = open_with("not a board")
+  tab = open_with_text("not a board")
   for target in ["Start your own", "Replace"] { tab.click(target) }
   expect offered(tab) == "not a board" and not tab.has_text(css("main > .alert"), "sample")
 }
@@ -45,10 +39,8 @@ test "the warning outlasts a new board, and doesn't call that the sample" {
 test "of the boards that were already set aside, the latest is offered, and one yes ends it" {
   count = each(1, 2, 11)
   tab = open_tab("/")
-  tab.store(:local, "readiness-board.unread", "board 1")
-  for at in 2..=count {
-    tab.store(:local, "readiness-board.unread.{at}", "board {at}")
-  }
+  tab.store(:local, "{storage_key}.unread", "board 1")
+  for at in 2..=count { tab.store(:local, "{storage_key}.unread.{at}", "board {at}") }
 
   tab.reload()
   expect offered(tab) == "board {count}"
@@ -60,7 +52,7 @@ test "of the boards that were already set aside, the latest is offered, and one 
 test "the latest is offered even if the same text has turned up before" {
   tab = open_tab("/")
   for text in ["first", "second", "first"] {
-    tab.store(:local, "readiness-board", text)
+    store(tab, text)
     expect offered(tab) == text
     tab.click("Bongani is in the show")
     expect offered(tab) == text
@@ -71,23 +63,23 @@ test "a board is still offered after a save that changes nothing, or that fails"
   tab = open_tab("/")
   tab.click("Bongani is in the show")
   (is_heard, is_full, stage) = (each(true, false), each(true, false), each("Ready", "Cleaning"))
-  tab.store(:local, "readiness-board", "not a board", is_heard: is_heard)
+  store(tab, "not a board", is_heard: is_heard)
   tab.set_storage_full(is_full)
   for target in ["Open Two Hats", "Mark as {stage}", "Close"] { tab.click(target) }
   expect offered(tab) == "not a board"
 }
 
 test "a yes doesn't discard a newer board than the one that it was asked about" {
-  tab = open_with("first")
+  tab = open_with_text("first")
   tab.click("Discard it")
-  tab.store(:local, "readiness-board", "second", is_heard: each(true, false))
+  store(tab, "second", is_heard: each(true, false))
   tab.click("Discard")
   expect offered(tab) == "second"
   expect tab.is_visible("The board has changed in another tab, so nothing was removed.")
 }
 
 test "a yes keeps what another tab has saved meanwhile, and ends the warning in both" {
-  (tab, other) = (open_with("not a board"), open_tab("/"))
+  (tab, other) = (open_with_text("not a board"), open_tab("/"))
   tab.click("Discard it")
   other.click("Bongani is in the show")
   expect offered(other) == "not a board"
@@ -100,7 +92,7 @@ test "a yes keeps what another tab has saved meanwhile, and ends the warning in 
 // A browser has room for about 5 MB. Taking a measurement moves the test to a real one.
 test "a board that's too large to set aside is kept, and discarding it saves the one on show" {
   large = "x".repeat(3_000_000)
-  tab = open_with(large)
+  tab = open_with_text(large)
   tab.resize(340, 700)
   expect not tab.overflows_horizontally(css("html"))
   tab.click("Bongani is in the show")
@@ -137,7 +129,7 @@ test "whatever is done, the latest unreadable board is offered exactly, until a 
     match step {
       :damage_heard | :damage_then_save | :damage_then_load => if not is_full {
         latest = rng.choice(damaged)
-        tab.store(:local, "readiness-board", latest, is_heard: step == :damage_heard)
+        tab.store(:local, storage_key, latest, is_heard: step == :damage_heard)
         if step == :damage_then_save { tab.click("Thabo is in the show") }
         if step == :damage_then_load { tab.reload() }
       }

@@ -1,7 +1,8 @@
 import test_tabs { BrowserTab, css, open_tab }
+import ../helpers/reading { cast, column, ready_total }
+import ../helpers/storing { open_with_text, saved_text, store }
 import ../rules/fixtures { march }
 import ../rules/routine_draft { PartDraft, RoutineDraft }
-import ./reading { cast, column, ready_total }
 import ./show_form { set_break }
 
 with test_tabs
@@ -64,9 +65,7 @@ test "starting over asks first, and can be undone" {
 }
 
 test "the page says so if what was saved can't be read" {
-  tab = open_tab("/")
-  tab.store(:local, "readiness-board", "not a board")
-  tab.reload()
+  tab = open_with_text("not a board")
   expect tab.has_text(css("main > .alert"), "can’t be read")
 }
 
@@ -78,7 +77,7 @@ test "a dancer who is pinned twice, in the saved board or a backup, keeps the fi
 
   tab = open_tab("/")
   if each(true, false) {
-    tab.store(:local, "readiness-board", json.encode(pinned))
+    store(tab, json.encode(pinned))
     tab.reload()
   } else {
     choose_file(tab, json.encode(pinned))
@@ -131,9 +130,9 @@ test "however the board is swapped, a rehearsal is only saved into the one that 
   for target in ["Log a rehearsal", "Add {routine}"] { tab.click(target) }
   click_each(other, next)
 
-  before = tab.stored(:local, "readiness-board")
+  before = saved_text(tab)
   tab.click("Save rehearsal")
-  expect (tab.stored(:local, "readiness-board") != before) == is_same_board
+  expect (saved_text(tab) != before) == is_same_board
 }
 
 fn click_each(tab: BrowserTab, targets: Str) {

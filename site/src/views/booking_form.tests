@@ -1,6 +1,6 @@
 import test_tabs { BrowserTab, css, open_tab, wait }
+import ../helpers/storing { open_with, saved_board }
 import ../rules/booking_draft { booked }
-import ./reading { open_with, saved_board }
 
 with test_tabs
 

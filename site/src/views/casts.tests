@@ -1,8 +1,9 @@
 // Of two casts that are as good, the page keeps to the one that the crew has been running.
 import test_tabs { BrowserTab, css, open_tab }
+import ../helpers/reading { cast, planned, ready_total }
+import ../helpers/storing { saved_board }
 import ../rules/crew { DancerId }
 import ./proposal { set_minutes }
-import ./reading { cast, planned, ready_total, saved_board }
 import ./show_form { edit_show }
 
 with test_tabs

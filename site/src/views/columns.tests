@@ -1,5 +1,5 @@
 import test_tabs { css, open_tab, wait }
-import ./reading { cast, column, problems }
+import ../helpers/reading { cast, column, problems, ready_total }
 
 with test_tabs
 
@@ -49,7 +49,7 @@ test "a routine that's moved too far slides back, and the page says why" {
 test "dragging a routine out of Ready takes it off the total" {
   tab = open_tab("/")
   tab.drag("Move Staff Rider", "Move S’parapara")
-  expect column(tab, "cleaning").has("Staff Rider") and reading.ready_total(tab) == "4:35"
+  expect column(tab, "cleaning").has("Staff Rider") and ready_total(tab) == "4:35"
 }
 
 test "a move that's canceled changes nothing" {

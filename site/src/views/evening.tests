@@ -1,8 +1,9 @@
 import json
 import test_tabs { BrowserTab, css, open_blank_tab, open_tab }
+import ../helpers/reading { planned, ready_total }
+import ../helpers/storing { saved_board, store }
 import ../rules/planner { Minutes }
 import ./booking_form { book }
-import ./reading { planned, ready_total, saved_board }
 
 with test_tabs
 
@@ -154,7 +155,7 @@ test "Undo moves a slider that was dragged away and back" {
 fn set_elsewhere(tab: BrowserTab, minutes: Minutes) {
   var changed = saved_board(tab)
   changed.evening.minutes = minutes
-  tab.store(:local, "readiness-board", json.encode(changed))
+  store(tab, json.encode(changed))
 }
 
 test "however a drag ends, the slider then has the plan's minutes, and follows them" {

@@ -1,12 +1,13 @@
 import random
 import test_tabs { BrowserTab, css, open_tab, wait }
+import ../helpers/reading { ready_total }
+import ../helpers/storing { open_with, saved_board, saved_log }
 import ../rules/crew { clock_text }
 import ../rules/fixtures { march }
 import ../rules/twists { Slot, Twist, twisted_sample }
 import ../sample
 import ./backups { choose_file, download_from }
 import ./booking_form { book, run_up_of }
-import ./reading { open_with, ready_total, saved_board, saved_log }
 import ./show_form { edit_show }
 
 with test_tabs

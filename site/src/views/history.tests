@@ -1,6 +1,7 @@
 import test_tabs { BrowserTab, css, open_tab }
 import unicode
-import ./reading { ready_total, saved_log }
+import ../helpers/reading { ready_total }
+import ../helpers/storing { saved_log }
 
 with test_tabs
 

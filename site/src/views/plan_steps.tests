@@ -1,9 +1,10 @@
 import test_tabs { BrowserTab, css, open_tab }
+import ../helpers/reading { planned, ready_total }
+import ../helpers/storing { saved_log }
 import ./backups { choose_file, download_from }
 import ./booking_form { book, run_up_of }
 import ./evenings { evening, promise, put_first }
 import ./proposal { set_minutes }
-import ./reading { planned, ready_total, saved_log }
 import ./show_form { set_break }
 
 with test_tabs

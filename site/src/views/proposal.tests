@@ -1,8 +1,9 @@
 import json
 import test_tabs { BrowserTab, css, open_tab }
+import ../helpers/reading { planned, ready_total }
+import ../helpers/storing { open_with, saved_board, store }
 import ../rules/booking_draft { booked }
 import ../rules/fixtures { march }
-import ./reading { open_with, planned, ready_total, saved_board }
 
 with test_tabs
 
@@ -147,7 +148,7 @@ test "of two equal gains, the one listed first adds most" {
 
 test "a tick does nothing if another tab has just removed tonight's booking" {
   tab = open_with(booked([1, 3]))
-  tab.store(:local, "readiness-board", json.encode(booked([3])), is_heard: false)
+  store(tab, json.encode(booked([3])), is_heard: false)
   tab.click("Naledi can come")
   expect saved_board(tab) == booked([3])
 }

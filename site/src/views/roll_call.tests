@@ -1,5 +1,5 @@
 import test_tabs { css, open_tab }
-import ./reading { cast, column, ready_total }
+import ../helpers/reading { cast, column, ready_total }
 
 with test_tabs
 

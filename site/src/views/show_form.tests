@@ -1,5 +1,6 @@
 import test_tabs { BrowserTab, css, open_tab, wait }
-import ./reading { column, planned, problems, ready_total, saved_board }
+import ../helpers/reading { column, planned, problems, ready_total }
+import ../helpers/storing { has_saved, saved_board, saved_text }
 
 with test_tabs
 
@@ -63,7 +64,7 @@ test "a slot has to be a number of minutes" {
 test "a water break has to be from 0 to 30 minutes, in fives" {
   tab = open_tab("/")
   edit_show(tab, "Water break", each("7", "35", "-5", "", "ten"))
-  expect tab.is_visible("Save show") and tab.stored(:local, "readiness-board") is none
+  expect tab.is_visible("Save show") and not has_saved(tab)
   tab.type("Water break", "30")
   tab.click("Save show")
   expect saved_board(tab).show.break_minutes == 30
@@ -129,11 +130,11 @@ test "a page that's left open starts judging on the day of the show, and keeps i
   tab = open_tab("/")
   edit_show(tab, "Date", "2027-03-16")
   expect headline(tab) == "8:05 minutes ready today"
-  saved = tab.stored(:local, "readiness-board")
+  saved = saved_text(tab)
   wait(24h)
   expect headline(tab) == "0:00 minutes ready to perform"
   expect tab.count(css(".proposal .alert")) == 0
-  expect saved is not none and tab.stored(:local, "readiness-board") == saved
+  expect has_saved(tab) and saved_text(tab) == saved
 }
 
 test "the fresh days decide whether a show is far off" {

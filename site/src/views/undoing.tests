@@ -1,5 +1,5 @@
 import test_tabs { open_tab }
-import ./reading { column, ready_total }
+import ../helpers/reading { ready_total }
 
 with test_tabs
 

@@ -1,9 +1,10 @@
 // One tab has a form or a question open, while another puts something else in the place of what it
 // names.
 import test_tabs { BrowserTab, css, open_tab }
+import ../helpers/reading { column, ready_total }
+import ../helpers/storing { open_with, saved_board, saved_log, saved_text, store }
 import ../rules/booking_draft { booked }
 import ./backups { choose_file }
-import ./reading { column, open_with, ready_total, saved_board, saved_log }
 
 with test_tabs
 
@@ -85,8 +86,6 @@ test "a run by a dancer who was undone and redone is saved" {
   expect ready_total(first) == "11:25"
 }
 
-fn stored(tab: BrowserTab) -> Text { tab.stored(:local, "readiness-board") else "" }
-
 type Thing = routine | part | dancer | rehearsal
 
 // It makes the very same thing each time, so that nothing on the page tells the two apart.
@@ -129,9 +128,9 @@ test "after an Undo, a form or a question acts on what was redone, and not on it
     make(first, thing)
   }
 
-  before = stored(first)
+  before = saved_text(first)
   second.click(yes)
-  expect (stored(first) != before) == is_redone
+  expect (saved_text(first) != before) == is_redone
 }
 
 // Another crew's board may have the same ids, names and dates, since every board counts from 1.
@@ -153,12 +152,12 @@ test "no form or question acts on a board that has replaced its own, however ali
   (first, second) = (open_with(booked([3])), open_tab("/"))
   click_each(second, clicks)
   if yes == "Save show" { second.type("Name", "Youth Day") }
-  choose_file(first, stored(first))
+  choose_file(first, saved_text(first))
   first.click("Replace")
 
-  before = stored(first)
+  before = saved_text(first)
   second.click(yes)
-  expect stored(first) == before
+  expect saved_text(first) == before
   expect second.has_text(css("body"), "The board has changed in another tab")
 }
 
@@ -166,7 +165,7 @@ test "a routine's sheet closes when its board is replaced, even by one with that
   (first, second) = (open_with(booked([])), open_tab("/"))
   second.click("Open Two Hats")
   expect second.is_visible(css(".routine-sheet"))
-  choose_file(first, stored(first))
+  choose_file(first, saved_text(first))
   first.click("Replace")
   expect not second.is_visible(css(".routine-sheet"))
 }
@@ -175,7 +174,7 @@ test "a half-typed name isn't given to a dancer of the board that has replaced i
   (first, second) = (open_with(booked([])), open_tab("/"))
   second.click("Crew")
   second.type("Rename Thabo", "Bra T")
-  second.store(:local, "readiness-board", stored(first).replace(`"edition":0`, `"edition":7`))
+  store(second, saved_text(first).replace(`"edition":0`, `"edition":7`))
   second.press("tab")
   expect saved_board(first).edition == 7 and saved_board(first).dancers[0].name == "Thabo"
 }

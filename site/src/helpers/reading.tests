@@ -1,19 +1,5 @@
 // Reads the page back, for the page tests. They all start from the crew in sample.stet.
-import json
-import test_tabs { BrowserTab, becomes_true, css, open_tab }
-import ../rules/board { Board }
-import ../rules/logbook { Rehearsal }
-
-pub fn open_with(saved: Board) -> BrowserTab {
-  tab = open_tab("/")
-  tab.store(:local, "readiness-board", json.encode(saved))
-  tab.reload()
-  tab
-}
-
-pub fn saved_board(tab: BrowserTab) -> Board {
-  board.from_backup(tab.stored(:local, "readiness-board") else "") else panic("no board is saved")
-}
+import test_tabs { BrowserTab, becomes_true, css }
 
 pub fn column(tab: BrowserTab, stage: Str) -> List<Text> { tab.texts(css("#stage-{stage} h3")) }
 
@@ -28,8 +14,6 @@ pub fn problems(tab: BrowserTab, stage: Str) -> List<Text> {
 pub fn planned(tab: BrowserTab) -> List<Text> { tab.texts(css(".practices h3")) }
 
 pub fn ready_total(tab: BrowserTab) -> Text { tab.texts(css("#ready-total")).join("") }
-
-pub fn saved_log(tab: BrowserTab) -> List<Rehearsal> { saved_board(tab).log }
 
 // What the warning about an unreadable board downloads, or none if there's no warning.
 pub fn offered(tab: BrowserTab) -> Text? {
