@@ -1,5 +1,5 @@
 import test_tabs { css, open_tab }
-import ./helpers/reading { cast, column, ready_total }
+import ./helpers/reading { cast, column, planned_total, ready_total }
 import ./helpers/storing { open_with, saved_text }
 import ./rules/board
 import ./rules/crew { Stage, clock_text }
@@ -83,7 +83,7 @@ test "on any board, the page shows the plain model's figures and keeps its promi
   has_steps = gain > 0 or (is_booked and not plan.starts.is_empty())
   expect tab.is_visible("Log this rehearsal") == has_steps
   if has_steps {
-    expect tab.texts(css("#planned-total")) == [clock_text(total + gain)]
+    expect planned_total(tab) == clock_text(total + gain)
     tab.click("Log this rehearsal")
     tab.click("Save rehearsal")
     expect ready_total(tab) == clock_text(total + gain)

@@ -1,6 +1,7 @@
 import json
 import random
 import test_tabs { BrowserTab, css, open_tab }
+import ./helpers/acting { backup_menu }
 import ./helpers/reading { offered, ready_total }
 import ./helpers/storing { open_with_text, storage_key, store }
 import ./rules/fixtures { march }
@@ -136,7 +137,7 @@ test "whatever is done, the latest unreadable board is offered exactly, until a 
       :tick => tab.click("Bongani is in the show")
       :undo => if tab.is_enabled("Undo") { tab.click("Undo") }
       :replace => {
-        tab.click(css("button[aria-label=Backup]"))
+        tab.click(backup_menu())
         for target in ["Load the sample crew", "Replace"] { tab.click(target) }
       }
       :reload => tab.reload()

@@ -1,8 +1,6 @@
 import ./crew { Length, Part, Stage }
-import ./fixtures { duet, lead, lerato, memory_of, rusty, sipho, thabo, wing }
+import ./fixtures { duet, everyone, lead, lerato, memory_of, rusty, sipho, thabo, wing }
 import ./planner { Minutes }
-
-fn everyone() -> Lineup { Lineup { available: Set.of([thabo, lerato, sipho]) } }
 
 // Nobody has run its two parts.
 fn new_duet(id: Int, name: Str, length: Length, marked: Stage = :learning) -> Routine {

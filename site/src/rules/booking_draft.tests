@@ -1,15 +1,6 @@
-import ../sample
-import ./fixtures { march }
+import ./fixtures { booked, march }
 
 fn on(board: Board, date: Date?) -> BookingDraft { BookingDraft { ..blank(board), date } }
-
-// The sample crew on March 1, with its show and its evenings on these days of March.
-pub fn booked(days: [Int], show: Int = 5) -> Board {
-  var board = sample.crew(march(1))
-  board.show.date = march(show)
-  for day in days { on(board, march(day)).save(edit board, march(1)) }
-  board
-}
 
 fn days_from(board: Board, today: Int) -> List<Int> {
   board.bookings.upcoming(march(today)).map(it => Int(it.date.day))

@@ -1,7 +1,6 @@
 import ./crew { RoutineId }
-import ./fixtures { duet, fresh, lead, lerato, memory_of, rusty, sipho, thabo, wing }
+import ./fixtures { duet, everyone, fresh, lead, lerato, memory_of, rusty, sipho, thabo, wing }
 
-fn everyone() -> Lineup { Lineup { available: Set.of([thabo, lerato, sipho]) } }
 fn without(dancers: [DancerId]) -> Evening { Evening { absent: Set.of(dancers) } }
 fn rusty_wing() -> Memory { memory_of([fresh(thabo, lead), rusty(lerato, wing)]) }
 

@@ -1,6 +1,4 @@
-import ./fixtures { duet, fresh, lead, lerato, memory_of, rusty, sipho, thabo, wing }
-
-fn everyone() -> Lineup { Lineup { available: Set.of([thabo, lerato, sipho]) } }
+import ./fixtures { duet, everyone, fresh, lead, lerato, memory_of, rusty, sipho, thabo, wing }
 
 test "a fresh cast is only as far on as the captain has marked it" {
   memory = memory_of([fresh(thabo, lead), fresh(lerato, wing)])

@@ -1,7 +1,6 @@
 import ../sample
-import ./booking_draft { booked }
 import ./cards { card }
-import ./fixtures { march }
+import ./fixtures { booked, march }
 import ./planner { Minutes }
 import ./readiness
 import ./twists { DaysLater, Season, Story, Which, twisted_sample }

@@ -1,6 +1,5 @@
-import ./booking_draft { booked }
 import ./crew { clock_text }
-import ./fixtures { march }
+import ./fixtures { booked, march }
 import ./logbook { Rehearsal, RehearsalId, Run }
 import ./plain
 import ./twists { Season, Which }

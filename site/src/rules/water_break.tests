@@ -1,5 +1,4 @@
-import ./booking_draft { booked }
-import ./fixtures { march }
+import ./fixtures { booked, march }
 import ./planner { Plan }
 
 // The sample's practices take 20, 35, 25 and 130 minutes.

@@ -1,23 +1,11 @@
 import test_tabs { BrowserTab, css, open_tab }
-import ../helpers/reading { cast, column, ready_total }
+import ../helpers/acting { backup_menu, choose_file, download_from, set_break }
+import ../helpers/reading { cast, column, ready_total, refusal }
 import ../helpers/storing { open_with_text, saved_text, store }
 import ../rules/fixtures { march }
 import ../rules/routine_draft { PartDraft, RoutineDraft }
-import ./show_form { set_break }
 
 with test_tabs
-
-pub fn download_from(tab: BrowserTab) -> Text {
-  tab.click(css("button[aria-label=Backup]"))
-  tab.click("Download a backup")
-  tab.downloads()[0].text()
-}
-
-pub fn choose_file(tab: BrowserTab, text: Str) {
-  tab.add_file("backup.json", "application/json", text.bytes)
-  tab.click(css("button[aria-label=Backup]"))
-  tab.type(css("input[type=file]"), "backup.json")
-}
 
 test "a backup carries the board to another browser" {
   laptop = open_tab("/")
@@ -109,7 +97,7 @@ test "a rehearsal isn't logged for the dancers of a backup that another tab has 
   tab.click("Save rehearsal")
   other.click("Logbook")
   expect other.is_visible("No rehearsals have been logged yet.")
-  expect tab.is_visible("The board has changed in another tab, so this can no longer be saved.")
+  expect tab.is_visible(refusal)
 }
 
 // Each case has what the other tab does first, the routine that's then run, and what it does next.
@@ -138,7 +126,7 @@ test "however the board is swapped, a rehearsal is only saved into the one that 
 fn click_each(tab: BrowserTab, targets: Str) {
   for target in targets.split(',') {
     if target.is_empty() { continue }
-    if target == "Load the sample crew" { tab.click(css("button[aria-label=Backup]")) }
+    if target == "Load the sample crew" { tab.click(backup_menu()) }
     tab.click(target)
   }
 }

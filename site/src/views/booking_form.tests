@@ -1,24 +1,10 @@
 import test_tabs { BrowserTab, css, open_tab, wait }
-import ../helpers/storing { open_with, saved_board }
-import ../rules/booking_draft { booked }
+import ../helpers/acting { book, run_up_of }
+import ../helpers/reading { refusal }
+import ../helpers/storing { saved_board }
+import ../rules/fixtures { booked }
 
 with test_tabs
-
-const refusal = "The board has changed in another tab, so this can no longer be saved."
-
-pub fn book(tab: BrowserTab, date: Str, minutes: Int? = none, without: Str? = none) {
-  tab.click("Book an evening")
-  tab.type("Date", date)
-  if minutes is some(length) { tab.type("Minutes in the hall", "{length}") }
-  if without is some(name) { tab.click("{name} can come") }
-  tab.click("Save evening")
-}
-
-pub fn run_up_of(days: [Int], show: Int = 5) -> BrowserTab {
-  tab = open_with(booked(days, show))
-  tab.click("Run-up")
-  tab
-}
 
 fn listed(tab: BrowserTab) -> List<Text> { tab.texts(css(".evening > header h3, .terms")) }
 

@@ -1,10 +1,9 @@
 // Of two casts that are as good, the page keeps to the one that the crew has been running.
 import test_tabs { BrowserTab, css, open_tab }
-import ../helpers/reading { cast, planned, ready_total }
+import ../helpers/acting { edit_show, set_minutes }
+import ../helpers/reading { cast, planned, planned_total, ready_total }
 import ../helpers/storing { saved_board }
 import ../rules/crew { DancerId }
-import ./proposal { set_minutes }
-import ./show_form { edit_show }
 
 with test_tabs
 
@@ -31,7 +30,7 @@ test "the plan has the card's cast and names it, unless one of them can't come" 
     expect filled_in(tab, "Kwaito Sunday", ["Echo", "Lead", "Anchor"]) == [echo, "Lerato", "Kagiso"]
     expect runners(tab, "Kwaito Sunday") == "with {echo}, Lerato and Kagiso"
     expect tab.is_visible("Uses 70 of your 90 minutes")
-    expect tab.texts(css("#planned-total")) == ["18:35"]
+    expect planned_total(tab) == "18:35"
   }
 }
 
@@ -44,5 +43,5 @@ test "when everyone is rusty, each part goes to whoever ran it last" {
   expect runners(tab, "Dice Game") == "with Kagiso, Sipho and Zanele"
   expect runners(tab, "Two Hats") == "with Thabo and Naledi"
   expect ready_total(tab) == "0:00" and tab.is_visible("Uses 240 of your 240 minutes")
-  expect tab.texts(css("#planned-total")) == ["15:35"]
+  expect planned_total(tab) == "15:35"
 }

@@ -1,9 +1,9 @@
 import json
 import test_tabs { BrowserTab, css, open_blank_tab, open_tab }
-import ../helpers/reading { planned, ready_total }
+import ../helpers/acting { book }
+import ../helpers/reading { planned, planned_total, ready_total }
 import ../helpers/storing { saved_board, store }
 import ../rules/planner { Minutes }
-import ./booking_form { book }
 
 with test_tabs
 
@@ -25,7 +25,7 @@ test "logging the plan ticks everyone again, and one Undo takes back both" {
   tab = without_naledi()
   for target in ["Log this rehearsal", "Save rehearsal"] { tab.click(target) }
   expect ready_total(tab) == "15:35" and in_the_show.all(name => tab.is_checked("{name} can come"))
-  expect planned(tab) == ["Kwaito Sunday"] and tab.texts(css("#planned-total")) == ["18:35"]
+  expect planned(tab) == ["Kwaito Sunday"] and planned_total(tab) == "18:35"
   expect tab.is_visible("Uses 25 of your 90 minutes")
 
   tab.click("Logbook")
@@ -36,7 +36,7 @@ test "logging the plan ticks everyone again, and one Undo takes back both" {
 
   for target in ["Cancel", "Undo"] { tab.click(target) }
   expect ready_total(tab) == "8:05" and not tab.is_checked("Naledi can come")
-  expect tab.texts(css("#planned-total")) == ["15:35"]
+  expect planned_total(tab) == "15:35"
   expect tab.is_visible("Uses 70 of your 90 minutes")
 }
 

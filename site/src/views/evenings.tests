@@ -1,25 +1,16 @@
 import random
 import test_tabs { BrowserTab, css, open_tab, wait }
-import ../helpers/reading { ready_total }
+import ../helpers/acting {
+  book, choose_file, download_from, edit_show, put_first, run_up_of, set_break,
+}
+import ../helpers/reading { evening, left_out, panel, promise, ready_total }
 import ../helpers/storing { open_with, saved_board, saved_log }
 import ../rules/crew { clock_text }
 import ../rules/fixtures { march }
 import ../rules/twists { Slot, Twist, twisted_sample }
 import ../sample
-import ./backups { choose_file, download_from }
-import ./booking_form { book, run_up_of }
-import ./show_form { edit_show }
 
 with test_tabs
-
-// What the tab shows for that day of March, below its date and who can come.
-pub fn evening(tab: BrowserTab, day: Int) -> List<Text> {
-  tab.texts(css("[data-date='{march(day)}'] :is(.practices h3, .step, .outcome)"))
-}
-
-pub fn promise(tab: BrowserTab) -> Text { tab.texts(css("#promise")).join("") }
-fn left_out(tab: BrowserTab) -> List<Text> { tab.texts(css(".left-out p")) }
-pub fn put_first(tab: BrowserTab, routine: Str) { tab.type(css(".outlook select"), routine) }
 
 fn log_tonight(tab: BrowserTab) {
   for target in ["Board", "Log this rehearsal", "Save rehearsal", "Run-up"] { tab.click(target) }
@@ -135,7 +126,7 @@ test "putting the finale first gets it ready in two evenings" {
   expect promise(tab) == "20:15" and left_out(tab) == ["Taxi Rank (+3:20) still needs 35 min"]
 
   tab.click("Board")
-  expect tab.texts(css(".proposal :is(.practices h3, .step, .payoff small)")) == tonight
+  expect panel(tab) == tonight
   log_tonight(tab)
   expect ready_total(tab) == "8:05" and promise(tab) == "20:15"
 }
@@ -277,7 +268,7 @@ test "whatever is booked, each night's panel has the run-up's steps, and the pro
     if at > 0 { wait(24h) }
     if steps.size < 2 { continue }
     tab.click("Board")
-    shown = tab.texts(css(".proposal :is(.practices h3, .step, .payoff small)"))
+    shown = panel(tab)
     expect shown[..shown.size - 1] == steps[..steps.size - 1]
       and steps[steps.size - 1].starts_with(shown[shown.size - 1])
     log_tonight(tab)

@@ -1,6 +1,6 @@
 import test_tabs { BrowserTab, css, open_tab }
 import unicode
-import ../helpers/reading { ready_total }
+import ../helpers/reading { ready_total, refusal }
 import ../helpers/storing { saved_log }
 
 with test_tabs
@@ -124,10 +124,9 @@ test "a correction doesn't bring back a dancer whom another tab has marked as ab
   tab.type("Note", "Short night")
   tab.click("Save rehearsal")
   expect other.texts(css(".came"))[0] == "Thabo, Lerato, Sipho" and ready_total(other) == "2:45"
-  expect tab.is_visible("The board has changed in another tab, so this can no longer be saved.")
+  expect tab.is_visible(refusal)
 }
 
-// Undo hands the first rehearsal's id back, so the second one gets it.
 test "a yes doesn't delete a different rehearsal, which another tab has logged meanwhile" {
   (tab, other) = (open_logbook(), open_tab("/"))
   for target in ["Log this rehearsal", "Save rehearsal"] { other.click(target) }

@@ -1,11 +1,11 @@
 import test_tabs { BrowserTab, css, open_tab }
-import ../helpers/reading { planned, ready_total }
+import ../helpers/acting {
+  book, choose_file, download_from, put_first, run_up_of, set_break, set_minutes,
+}
+import ../helpers/reading {
+  evening, left_out, panel, planned, planned_total, promise, ready_total, waiting,
+}
 import ../helpers/storing { saved_log }
-import ./backups { choose_file, download_from }
-import ./booking_form { book, run_up_of }
-import ./evenings { evening, promise, put_first }
-import ./proposal { set_minutes }
-import ./show_form { set_break }
 
 with test_tabs
 
@@ -15,12 +15,6 @@ fn sample_with(break_minutes: Int, hall_minutes: Int) -> BrowserTab {
   set_minutes(tab, hall_minutes)
   tab
 }
-
-fn panel(tab: BrowserTab) -> List<Text> {
-  tab.texts(css(".proposal :is(.practices h3, .step, .payoff small)"))
-}
-
-fn planned_total(tab: BrowserTab) -> Text { tab.texts(css("#planned-total")).join("") }
 
 const three_routines: List<Text> = [
   "S’parapara",
@@ -38,7 +32,7 @@ const three_routines: List<Text> = [
 
 fn expect_three_routines(tab: BrowserTab) {
   expect panel(tab) == three_routines and planned_total(tab) == "18:35"
-  expect tab.texts(css(".waiting p")) == ["All Stars Finale (+5:00) needs 130 min"]
+  expect waiting(tab) == ["All Stars Finale (+5:00) needs 130 min"]
 }
 
 test "a long plan has a water break, through a reload, a restore and an Undo" {
@@ -159,12 +153,12 @@ test "a practice that would fit but for its break is left out, and the plan says
   why = "Nothing fits. The shortest practice takes 130 minutes plus a 10-minute water break"
   set_minutes(tab, 130)
   expect tab.is_visible("{why}.")
-  expect tab.texts(css(".waiting p")) == ["All Stars Finale (+5:00) needs 130 min"]
+  expect waiting(tab) == ["All Stars Finale (+5:00) needs 130 min"]
   set_minutes(tab, 140)
   expect tab.is_visible("Uses 140 of your 140 minutes")
 
   tab.click("Run-up")
   book(tab, "2027-03-03", minutes: 135)
   expect evening(tab, 3) == ["{why}, and the last evening has no starts."]
-  expect tab.texts(css(".left-out p")) == ["All Stars Finale (+5:00) still needs 130 min"]
+  expect left_out(tab) == ["All Stars Finale (+5:00) still needs 130 min"]
 }

@@ -1,16 +1,11 @@
 import json
 import test_tabs { BrowserTab, css, open_tab }
-import ../helpers/reading { planned, ready_total }
+import ../helpers/acting { set_minutes }
+import ../helpers/reading { planned, planned_total, ready_total, waiting }
 import ../helpers/storing { open_with, saved_board, store }
-import ../rules/booking_draft { booked }
-import ../rules/fixtures { march }
+import ../rules/fixtures { booked, march }
 
 with test_tabs
-
-pub fn set_minutes(tab: BrowserTab, minutes: Int) {
-  tab.type("Minutes in the hall", "{minutes}")
-  tab.press("tab")
-}
 
 test "the plan lists each step, and totals what would be ready" {
   tab = open_tab("/")
@@ -26,8 +21,8 @@ test "the plan lists each step, and totals what would be ready" {
     "15 min 5 run-throughs, then on to Ready",
   ]
   expect tab.is_visible("Uses 80 of your 90 minutes")
-  expect tab.texts(css("#planned-total")) == ["18:35"]
-  expect tab.texts(css(".waiting p")) == ["All Stars Finale (+5:00) needs 130 min"]
+  expect planned_total(tab) == "18:35"
+  expect waiting(tab) == ["All Stars Finale (+5:00) needs 130 min"]
 }
 
 test "a shorter evening gets the best plan that fits" {
@@ -47,7 +42,7 @@ test "the plan works around a dancer who can't come, and leaves them in the show
   tab.click("Naledi can come")
   expect tab.texts(css(".step"))[0] == "25 min Zanele learns Heel"
   tab.click("Zanele can come")
-  expect tab.texts(css(".waiting p")).has("S’parapara (+4:10) needs Naledi to come")
+  expect waiting(tab).has("S’parapara (+4:10) needs Naledi to come")
   expect ready_total(tab) == "8:05"
 }
 
@@ -55,20 +50,20 @@ test "no practice makes up for too few dancers" {
   tab = open_tab("/")
   tab.click("Thabo is in the show")
   tab.click("Sipho is in the show")
-  expect tab.texts(css(".waiting p")).has("S’parapara (+4:10) needs 5 in the show")
+  expect waiting(tab).has("S’parapara (+4:10) needs 5 in the show")
 }
 
 // Kwaito Sunday has three parts, and Sipho and Zanele can come.
 test "a routine that one more dancer would unblock doesn't ask for three" {
   tab = open_tab("/")
   for name in ["Thabo", "Lerato", "Naledi", "Kagiso"] { tab.click("{name} can come") }
-  expect tab.texts(css(".waiting p")) == [
+  expect waiting(tab) == [
     "Kwaito Sunday (+3:00) needs Kagiso to come",
     "All Stars Finale (+5:00) needs Thabo, Lerato and Kagiso to come",
   ]
 
   tab.click("Kagiso can come")
-  expect tab.texts(css(".waiting p")).has("Kwaito Sunday (+3:00) needs 60 min")
+  expect waiting(tab).has("Kwaito Sunday (+3:00) needs 60 min")
 }
 
 test "tonight's booking is shown with its start, which is logged only for the dancer drilled" {
@@ -76,7 +71,7 @@ test "tonight's booking is shown with its start, which is logged only for the da
   expect planned(tab) == ["S’parapara", "Taxi Rank", "Kwaito Sunday", "All Stars Finale"]
   expect tab.texts(css(".practices li:has(.start) .step")) == ["10 min Sipho brushes up Left"]
   expect tab.is_visible("Uses 90 of your 90 minutes") and tab.count(css(".waiting p")) == 0
-  expect tab.texts(css("#planned-total")) == ["18:35"]
+  expect planned_total(tab) == "18:35"
 
   for target in ["Log this rehearsal", "Save rehearsal"] { tab.click(target) }
   saved = saved_board(tab)

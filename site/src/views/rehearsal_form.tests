@@ -1,5 +1,5 @@
 import test_tabs { BrowserTab, css, open_tab }
-import ../helpers/reading { cast, column, problems, ready_total }
+import ../helpers/reading { cast, column, problems, ready_total, refusal }
 
 with test_tabs
 
@@ -80,7 +80,7 @@ test "a rehearsal isn't saved into a board that another tab has replaced" {
   other.click("Start your own")
   other.click("Replace")
   tab.click("Save rehearsal")
-  expect tab.is_visible("The board has changed in another tab, so this can no longer be saved.")
+  expect tab.is_visible(refusal)
 }
 
 test "a lineup that's changed in another tab doesn't change what's being logged" {

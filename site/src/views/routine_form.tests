@@ -1,5 +1,5 @@
 import test_tabs { css, open_tab }
-import ../helpers/reading { cast, column, problems, ready_total }
+import ../helpers/reading { cast, column, problems, ready_total, refusal }
 
 with test_tabs
 
@@ -70,7 +70,7 @@ test "an edit doesn't bring back a routine that another tab has dropped" {
   for target in ["Open Two Hats", "Edit"] { tab.click(target) }
   for target in ["Open Two Hats", "Drop", "Drop it"] { other.click(target) }
   tab.click("Save routine")
-  expect tab.is_visible("The board has changed in another tab, so this can no longer be saved.")
+  expect tab.is_visible(refusal)
 }
 
 test "an edit doesn't bring back a part that another tab has dropped, with its old pin" {
@@ -82,7 +82,7 @@ test "an edit doesn't bring back a part that another tab has dropped, with its o
 
   tab.click("Save routine")
   expect cast(other, "Two Hats") == ["Thabo"]
-  expect tab.is_visible("The board has changed in another tab, so this can no longer be saved.")
+  expect tab.is_visible(refusal)
 }
 
 test "an edit doesn't drop a part that another tab has added" {
@@ -95,7 +95,7 @@ test "an edit doesn't drop a part that another tab has added" {
   tab.type("Length (m:ss)", "2:00")
   tab.click("Save routine")
   expect cast(other, "Two Hats") == ["Thabo", "Naledi", "Nobody"]
-  expect tab.is_visible("The board has changed in another tab, so this can no longer be saved.")
+  expect tab.is_visible(refusal)
 }
 
 test "a second space doesn't make another routine's name, or another part's" {

@@ -1,16 +1,9 @@
 import test_tabs { BrowserTab, css, open_tab, wait }
-import ../helpers/reading { column, planned, problems, ready_total }
+import ../helpers/acting { edit_show, set_break }
+import ../helpers/reading { column, planned, planned_total, problems, ready_total, refusal }
 import ../helpers/storing { has_saved, saved_board, saved_text }
 
 with test_tabs
-
-pub fn edit_show(tab: BrowserTab, field: Str, text: Str) {
-  tab.click("Edit show")
-  tab.type(field, text)
-  tab.click("Save show")
-}
-
-pub fn set_break(tab: BrowserTab, minutes: Int) { edit_show(tab, "Water break", "{minutes}") }
 
 fn headline(tab: BrowserTab) -> Text { tab.texts(css("#ready-total, .total b")).join(" ") }
 
@@ -87,7 +80,7 @@ test "with a show three weeks off, logging the plan gives the total that it prom
   edit_show(tab, "Date", "2027-03-22")
   expect planned(tab) == ["S’parapara", "Taxi Rank", "Kwaito Sunday"]
   expect tab.is_visible("Uses 70 of your 90 minutes")
-  expect tab.texts(css("#planned-total")) == ["18:35"]
+  expect planned_total(tab) == "18:35"
   tab.click("Log this rehearsal")
   tab.click("Save rehearsal")
   expect ready_total(tab) == "18:35"
@@ -100,7 +93,7 @@ test "with a show just in a sharp run's reach, the plan brushes up what would we
   expect headline(tab) == "0:00 minutes ready to perform"
   expect tab.is_visible("Monday, Mar 15 · in 14 days")
   expect planned(tab) == ["Staff Rider", "Dice Game"]
-  expect tab.texts(css("#planned-total")) == ["6:15"]
+  expect planned_total(tab) == "6:15"
   tab.click("Log this rehearsal")
   tab.click("Save rehearsal")
   expect ready_total(tab) == "6:15"
@@ -181,5 +174,5 @@ test "renaming the show doesn't put back a date that another tab has changed" {
   tab.type("Name", "Street Jam")
   tab.click("Save show")
   expect other.is_visible("Friday, Mar 12 · in 11 days")
-  expect tab.is_visible("The board has changed in another tab, so this can no longer be saved.")
+  expect tab.is_visible(refusal)
 }

@@ -1,29 +1,15 @@
 // One tab has a form or a question open, while another puts something else in the place of what it
 // names.
 import test_tabs { BrowserTab, css, open_tab }
-import ../helpers/reading { column, ready_total }
+import ../helpers/acting { add_dancer, add_routine, choose_file }
+import ../helpers/reading { column, ready_total, refusal }
 import ../helpers/storing { open_with, saved_board, saved_log, saved_text, store }
-import ../rules/booking_draft { booked }
-import ./backups { choose_file }
+import ../rules/fixtures { booked }
 
 with test_tabs
 
-const refusal = "The board has changed in another tab, so this can no longer be saved."
-
 fn click_each(tab: BrowserTab, targets: [Str]) {
   for target in targets { tab.click(target) }
-}
-
-fn add_routine(tab: BrowserTab, name: Str) {
-  tab.click("New routine")
-  tab.type("Name", name)
-  tab.click("Save routine")
-}
-
-fn add_dancer(tab: BrowserTab, name: Str) {
-  tab.click("Crew")
-  tab.type("New dancer’s name", name)
-  tab.click("Add dancer")
 }
 
 test "a rehearsal of a routine that was undone isn't saved for the next one that's added" {
