@@ -1,4 +1,5 @@
 import test_tabs { css, open_tab }
+import ./helpers/acting { set_minutes }
 import ./helpers/reading { cast, column, planned_total, ready_total }
 import ./helpers/storing { open_with, saved_text }
 import ./rules/board
@@ -33,8 +34,7 @@ test "a captain takes a new crew from an empty board to a ready routine" {
 
   // That's three parts to learn, and ten runs of three minutes.
   expect tab.is_visible("Nothing fits. The shortest practice takes 105 minutes.")
-  tab.type("Minutes in the hall", "105")
-  tab.press("tab")
+  set_minutes(tab, 105)
   tab.click("Log this rehearsal")
   tab.click("Save rehearsal")
   tab.reload()

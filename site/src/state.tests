@@ -1,5 +1,6 @@
 import json
 import test_tabs { BrowserTab, open_tab }
+import ./helpers/acting { click_each }
 import ./helpers/reading { cast, offered, ready_total }
 import ./helpers/storing { has_saved, open_with_text, saved_log, saved_text, store }
 import ./rules/fixtures { march }
@@ -8,10 +9,10 @@ with test_tabs
 
 // Another tab, with the same board, makes these clicks. This one hasn't heard yet, as when it has
 // just been woken.
-fn miss(tab: BrowserTab, targets: [Str]) {
+fn miss(tab: BrowserTab, targets: [Text]) {
   other = open_tab("/", browser: "elsewhere")
   if has_saved(tab) { store(other, saved_text(tab)) }
-  for target in targets { other.click(target) }
+  click_each(other, targets)
   store(tab, saved_text(other), is_heard: false)
 }
 
@@ -27,9 +28,9 @@ test "a pin lets go of the dancer's other pin, even on a part that has just been
   tab = open_tab("/")
   tab.click("Open Two Hats")
   other = open_tab("/", browser: "elsewhere")
-  for target in ["Open Two Hats", "Edit", "Add a part"] { other.click(target) }
+  click_each(other, ["Open Two Hats", "Edit", "Add a part"])
   other.type("Part 3", "Echo")
-  for target in ["Save routine", "Pin Thabo to Echo"] { other.click(target) }
+  click_each(other, ["Save routine", "Pin Thabo to Echo"])
   store(tab, saved_text(other), is_heard: false)
 
   tab.click("Pin Thabo to Call")
@@ -61,10 +62,10 @@ test "no control that doesn't ask about the log loses a rehearsal that it hasn't
   )
 
   tab = open_tab("/")
-  for target in ["Bongani is in the show", "Zanele can come", "Undo"] { tab.click(target) }
+  click_each(tab, ["Bongani is in the show", "Zanele can come", "Undo"])
   miss(tab, ["Log a rehearsal", "Add Dice Game", "Save rehearsal"])
   theirs = saved_log(tab)
-  for target in targets { tab.click(target) }
+  click_each(tab, targets)
   expect theirs.size == 5 and saved_log(tab).starts_with(theirs)
 }
 
@@ -76,7 +77,7 @@ fn open_damaged(good: Str, bad: Str) -> BrowserTab {
 
 test "a new rehearsal replaces no old one, even if the saved board has lost count of its ids" {
   tab = open_damaged(`"last_id":44`, `"last_id":43`)
-  for target in ["Log this rehearsal", "Save rehearsal"] { tab.click(target) }
+  click_each(tab, ["Log this rehearsal", "Save rehearsal"])
   expect saved_log(tab).size == 5
 }
 
@@ -90,7 +91,7 @@ test "a saved lineup that has someone from outside the crew still gives a backup
 test "a saved board in which two rehearsals share an id is offered as unreadable" {
   tab = open_damaged(`"id":44,`, `"id":43,`)
   expect ready_total(tab) == "8:05" and offered(tab) == saved_text(tab)
-  for target in ["Discard it", "Discard"] { tab.click(target) }
+  click_each(tab, ["Discard it", "Discard"])
   tab.reload()
   expect offered(tab) is none and ready_total(tab) == "8:05"
 }

@@ -1,7 +1,7 @@
 import json
 import random
 import test_tabs { BrowserTab, css, open_tab }
-import ./helpers/acting { backup_menu }
+import ./helpers/acting { backup_menu, click_each }
 import ./helpers/reading { offered, ready_total }
 import ./helpers/storing { open_with_text, storage_key, store }
 import ./rules/fixtures { march }
@@ -9,9 +9,7 @@ import ./sample
 
 with test_tabs
 
-fn discard(tab: BrowserTab) {
-  for target in ["Discard it", "Discard"] { tab.click(target) }
-}
+fn discard(tab: BrowserTab) { click_each(tab, ["Discard it", "Discard"]) }
 
 test "a board that can't be read is offered through a change and a reload, until it's discarded" {
   whole = json.encode(sample.crew(march(1)))
@@ -22,7 +20,7 @@ test "a board that can't be read is offered through a change and a reload, until
   tab.reload()
   expect ready_total(tab) == "15:35" and offered(tab) == shortened
 
-  for target in ["Discard it", "Cancel"] { tab.click(target) }
+  click_each(tab, ["Discard it", "Cancel"])
   expect offered(tab) == shortened
   discard(tab)
   expect offered(tab) is none and ready_total(tab) == "15:35"
@@ -32,7 +30,7 @@ test "a board that can't be read is offered through a change and a reload, until
 
 test "the warning outlasts a new board, and doesn't call that the sample" {
   tab = open_with_text("not a board")
-  for target in ["Start your own", "Replace"] { tab.click(target) }
+  click_each(tab, ["Start your own", "Replace"])
   expect offered(tab) == "not a board" and not tab.has_text(css("main > .alert"), "sample")
 }
 
@@ -66,7 +64,7 @@ test "a board is still offered after a save that changes nothing, or that fails"
   (is_heard, is_full, stage) = (each(true, false), each(true, false), each("Ready", "Cleaning"))
   store(tab, "not a board", is_heard: is_heard)
   tab.set_storage_full(is_full)
-  for target in ["Open Two Hats", "Mark as {stage}", "Close"] { tab.click(target) }
+  click_each(tab, ["Open Two Hats", "Mark as {stage}", "Close"])
   expect offered(tab) == "not a board"
 }
 
@@ -136,18 +134,13 @@ test "whatever is done, the latest unreadable board is offered exactly, until a 
       }
       :tick => tab.click("Bongani is in the show")
       :undo => if tab.is_enabled("Undo") { tab.click("Undo") }
-      :replace => {
-        tab.click(backup_menu())
-        for target in ["Load the sample crew", "Replace"] { tab.click(target) }
-      }
+      :replace => click_each(tab, [backup_menu(), "Load the sample crew", "Replace"])
       :reload => tab.reload()
       :fill_or_free_storage => {
         is_full = not is_full
         tab.set_storage_full(is_full)
       }
-      :no => if latest is not none {
-        for target in ["Discard it", "Cancel"] { tab.click(target) }
-      }
+      :no => if latest is not none { click_each(tab, ["Discard it", "Cancel"]) }
       :yes => if latest is not none {
         before = (tab.texts(css(".stages")), tab.is_enabled("Undo"))
         discard(tab)

@@ -3,6 +3,10 @@ import test_tabs { BrowserTab, css }
 import ../rules/fixtures { booked }
 import ./storing { open_with }
 
+pub fn click_each(tab: BrowserTab, targets: [Text]) {
+  for target in targets { tab.click(target) }
+}
+
 pub fn set_minutes(tab: BrowserTab, minutes: Int) {
   tab.type("Minutes in the hall", "{minutes}")
   tab.press("tab")

@@ -1,5 +1,5 @@
 import test_tabs { BrowserTab, css, open_tab }
-import ../helpers/acting { backup_menu, choose_file, download_from, set_break }
+import ../helpers/acting { backup_menu, choose_file, click_each, download_from, set_break }
 import ../helpers/reading { cast, column, ready_total, refusal }
 import ../helpers/storing { open_with_text, saved_text, store }
 import ../rules/fixtures { march }
@@ -90,7 +90,7 @@ fn another_crew() -> Text {
 
 test "a rehearsal isn't logged for the dancers of a backup that another tab has restored" {
   (tab, other) = (open_tab("/"), open_tab("/"))
-  for target in ["Log a rehearsal", "Add Staff Rider"] { tab.click(target) }
+  click_each(tab, ["Log a rehearsal", "Add Staff Rider"])
   choose_file(other, another_crew())
   other.click("Replace")
 
@@ -102,31 +102,23 @@ test "a rehearsal isn't logged for the dancers of a backup that another tab has 
 
 // Each case has what the other tab does first, the routine that's then run, and what it does next.
 test "however the board is swapped, a rehearsal is only saved into the one that it was begun on" {
-  (first, routine, next, is_same_board) = each(
-    ("", "Shoeshine", "Undo", false),
-    ("", "Shoeshine", "Load the sample crew,Replace", false),
-    ("Undo", "Staff Rider", "Redo", false),
-    ("", "Shoeshine", "Undo,Load the sample crew,Replace", false),
-    ("", "Shoeshine", "Undo,Redo", true),
-    ("Busi is in the show", "Shoeshine", "Undo", true),
+  (first, routine, next, is_same_board): (List<Text>, Text, List<Text>, Bool) = each(
+    ([], "Shoeshine", ["Undo"], false),
+    ([], "Shoeshine", [backup_menu(), "Load the sample crew", "Replace"], false),
+    (["Undo"], "Staff Rider", ["Redo"], false),
+    ([], "Shoeshine", ["Undo", backup_menu(), "Load the sample crew", "Replace"], false),
+    ([], "Shoeshine", ["Undo", "Redo"], true),
+    (["Busi is in the show"], "Shoeshine", ["Undo"], true),
   )
 
   (tab, other) = (open_tab("/"), open_tab("/"))
   choose_file(other, another_crew())
   other.click("Replace")
   click_each(other, first)
-  for target in ["Log a rehearsal", "Add {routine}"] { tab.click(target) }
+  click_each(tab, ["Log a rehearsal", "Add {routine}"])
   click_each(other, next)
 
   before = saved_text(tab)
   tab.click("Save rehearsal")
   expect (saved_text(tab) != before) == is_same_board
-}
-
-fn click_each(tab: BrowserTab, targets: Str) {
-  for target in targets.split(',') {
-    if target.is_empty() { continue }
-    if target == "Load the sample crew" { tab.click(backup_menu()) }
-    tab.click(target)
-  }
 }

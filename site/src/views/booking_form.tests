@@ -1,5 +1,5 @@
 import test_tabs { BrowserTab, css, open_tab, wait }
-import ../helpers/acting { book, run_up_of }
+import ../helpers/acting { book, click_each, run_up_of }
 import ../helpers/reading { refusal }
 import ../helpers/storing { saved_board }
 import ../rules/fixtures { booked }
@@ -20,9 +20,7 @@ test "evenings are booked, changed and removed, and each step can be undone" {
   tab.click("Change Mar 2, 2027")
   expect not tab.is_checked("Naledi can come") and tab.is_checked("Thabo can come")
   tab.type("Date", "2027-03-05")
-  for target in ["Sipho can come", "Save evening", "Remove Mar 4, 2027", "Remove"] {
-    tab.click(target)
-  }
+  click_each(tab, ["Sipho can come", "Save evening", "Remove Mar 4, 2027", "Remove"])
 
   expect listed(tab) == ["Fri, Mar 5", "90 min, without Sipho and Naledi"]
 
@@ -63,7 +61,7 @@ test "a form is refused once another tab has changed, removed or logged its even
     ["Log this rehearsal", "Save rehearsal"],
     ["Start your own", "Replace"],
   )
-  for target in targets { other.click(target) }
+  click_each(other, targets)
   theirs = saved_board(other)
   tab.click("Save evening")
   expect tab.is_visible(refusal) and saved_board(tab) == theirs

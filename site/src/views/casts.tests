@@ -1,6 +1,6 @@
 // Of two casts that are as good, the page keeps to the one that the crew has been running.
 import test_tabs { BrowserTab, css, open_tab }
-import ../helpers/acting { edit_show, set_minutes }
+import ../helpers/acting { click_each, edit_show, set_minutes }
 import ../helpers/reading { cast, planned, planned_total, ready_total }
 import ../helpers/storing { saved_board }
 import ../rules/crew { DancerId }
@@ -21,7 +21,7 @@ fn runners(tab: BrowserTab, routine: Str) -> Text? {
 
 test "the plan has the card's cast and names it, unless one of them can't come" {
   tab = open_tab("/")
-  for target in ["Log a rehearsal", "Add Kwaito Sunday"] { tab.click(target) }
+  click_each(tab, ["Log a rehearsal", "Add Kwaito Sunday"])
   tab.type("Who ran Echo in Kwaito Sunday", "Zanele")
   tab.click("Save rehearsal")
   for echo in ["Zanele", "Naledi"] {

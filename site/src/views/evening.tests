@@ -1,6 +1,6 @@
 import json
 import test_tabs { BrowserTab, css, open_blank_tab, open_tab }
-import ../helpers/acting { book }
+import ../helpers/acting { book, click_each }
 import ../helpers/reading { planned, planned_total, ready_total }
 import ../helpers/storing { saved_board, store }
 import ../rules/planner { Minutes }
@@ -16,14 +16,14 @@ fn without_naledi() -> BrowserTab {
 }
 
 fn log_two_hats(tab: BrowserTab, date: Str) {
-  for target in ["Log a rehearsal", "Add Two Hats"] { tab.click(target) }
+  click_each(tab, ["Log a rehearsal", "Add Two Hats"])
   tab.type("Date", date)
   tab.click("Save rehearsal")
 }
 
 test "logging the plan ticks everyone again, and one Undo takes back both" {
   tab = without_naledi()
-  for target in ["Log this rehearsal", "Save rehearsal"] { tab.click(target) }
+  click_each(tab, ["Log this rehearsal", "Save rehearsal"])
   expect ready_total(tab) == "15:35" and in_the_show.all(name => tab.is_checked("{name} can come"))
   expect planned(tab) == ["Kwaito Sunday"] and planned_total(tab) == "18:35"
   expect tab.is_visible("Uses 25 of your 90 minutes")
@@ -31,10 +31,10 @@ test "logging the plan ticks everyone again, and one Undo takes back both" {
   tab.click("Logbook")
   expect tab.texts(css(".day"))[0] == "Mar 1, 2027"
   expect tab.texts(css(".came"))[0] == "Thabo, Lerato, Sipho, Kagiso, Zanele"
-  for target in ["Board", "Log a rehearsal"] { tab.click(target) }
+  click_each(tab, ["Board", "Log a rehearsal"])
   expect in_the_show.all(name => tab.is_checked("{name} came"))
 
-  for target in ["Cancel", "Undo"] { tab.click(target) }
+  click_each(tab, ["Cancel", "Undo"])
   expect ready_total(tab) == "8:05" and not tab.is_checked("Naledi can come")
   expect planned_total(tab) == "15:35"
   expect tab.is_visible("Uses 70 of your 90 minutes")
@@ -47,9 +47,9 @@ test "a late entry or a correction leaves the ticks, but a second one for the la
   tab.click("Save rehearsal")
   expect not tab.is_checked("Naledi can come")
 
-  for target in ["Logbook", "Correct Feb 27, 2027"] { tab.click(target) }
+  click_each(tab, ["Logbook", "Correct Feb 27, 2027"])
   tab.type("Note", "Short night")
-  for target in ["Save rehearsal", "Board"] { tab.click(target) }
+  click_each(tab, ["Save rehearsal", "Board"])
   expect not tab.is_checked("Naledi can come")
 
   log_two_hats(tab, "2027-02-27")
@@ -67,16 +67,14 @@ test "a dancer who is out of the show is ticked again too, and stays out of it" 
 
 test "canceling the form or deleting a rehearsal leaves the ticks" {
   tab = without_naledi()
-  for target in [
+  click_each(tab, [
     "Log this rehearsal",
     "Cancel",
     "Logbook",
     "Delete Feb 27, 2027",
     "Delete",
     "Board",
-  ] {
-    tab.click(target)
-  }
+  ])
 
   expect not tab.is_checked("Naledi can come")
 }
@@ -178,7 +176,7 @@ test "however a drag ends, the slider then has the plan's minutes, and follows t
 test "a drag in the booking's form is saved with it" {
   hand = each(Hand.all)
   tab = open_for(hand)
-  for target in ["Run-up", "Book an evening"] { tab.click(target) }
+  click_each(tab, ["Run-up", "Book an evening"])
   tab.type("Date", "2027-03-02")
   drag(tab, hand, [200, 150])
   tab.click("Save evening")

@@ -1,7 +1,7 @@
 import random
 import test_tabs { BrowserTab, css, open_tab, wait }
 import ../helpers/acting {
-  book, choose_file, download_from, edit_show, put_first, run_up_of, set_break,
+  book, choose_file, click_each, download_from, edit_show, put_first, run_up_of, set_break,
 }
 import ../helpers/reading { evening, left_out, panel, promise, ready_total }
 import ../helpers/storing { open_with, saved_board, saved_log }
@@ -13,7 +13,7 @@ import ../sample
 with test_tabs
 
 fn log_tonight(tab: BrowserTab) {
-  for target in ["Board", "Log this rehearsal", "Save rehearsal", "Run-up"] { tab.click(target) }
+  click_each(tab, ["Board", "Log this rehearsal", "Save rehearsal", "Run-up"])
 }
 
 const first_night: List<Text> = [
@@ -67,7 +67,7 @@ test "three evenings get the finale ready, and are the same after a reload or a 
 
   phone = open_tab("/", browser: "phone")
   choose_file(phone, download_from(tab))
-  for target in ["Replace", "Run-up"] { phone.click(target) }
+  click_each(phone, ["Replace", "Run-up"])
   expect_three_evenings(phone)
 }
 
@@ -240,7 +240,7 @@ test "the first routine is saved, goes when it's dropped, and comes back with Un
   tab = run_up_of([1, 3])
   put_first(tab, "All Stars Finale")
   tab.reload()
-  for target in ["Open All Stars Finale", "Drop", "Drop it", "Run-up"] { tab.click(target) }
+  click_each(tab, ["Open All Stars Finale", "Drop", "Drop it", "Run-up"])
   expect saved_board(tab).first_routine is none and tab.value(css(".outlook select")) == ""
   expect evening(tab, 3) == ["Every routine is ready. Sharp sharp!"]
   tab.click("Undo")

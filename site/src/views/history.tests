@@ -1,5 +1,6 @@
 import test_tabs { BrowserTab, css, open_tab }
 import unicode
+import ../helpers/acting { click_each }
 import ../helpers/reading { ready_total, refusal }
 import ../helpers/storing { saved_log }
 
@@ -119,7 +120,7 @@ test "each word that the logbook shows finds just the rehearsals that show it" {
 test "a correction doesn't bring back a dancer whom another tab has marked as absent" {
   (tab, other) = (open_logbook(), open_logbook())
   tab.click("Correct Feb 27, 2027")
-  for target in ["Correct Feb 27, 2027", "Naledi came", "Save rehearsal"] { other.click(target) }
+  click_each(other, ["Correct Feb 27, 2027", "Naledi came", "Save rehearsal"])
 
   tab.type("Note", "Short night")
   tab.click("Save rehearsal")
@@ -129,9 +130,9 @@ test "a correction doesn't bring back a dancer whom another tab has marked as ab
 
 test "a yes doesn't delete a different rehearsal, which another tab has logged meanwhile" {
   (tab, other) = (open_logbook(), open_tab("/"))
-  for target in ["Log this rehearsal", "Save rehearsal"] { other.click(target) }
+  click_each(other, ["Log this rehearsal", "Save rehearsal"])
   tab.click("Delete Mar 1, 2027")
-  for target in ["Undo", "Log this rehearsal"] { other.click(target) }
+  click_each(other, ["Undo", "Log this rehearsal"])
   other.type("Date", "2027-02-28")
   other.click("Save rehearsal")
 

@@ -1,4 +1,5 @@
 import test_tabs { css, open_tab }
+import ../helpers/acting { set_minutes }
 
 test "the bar draws each ready routine as its share of the slot" with test_tabs {
   tab = open_tab("/")
@@ -16,8 +17,7 @@ test "the bar draws each ready routine as its share of the slot" with test_tabs 
 test "a set that would overrun shows where the slot ends" with test_tabs {
   tab = open_tab("/")
   expect tab.count(css(".slot-end")) == 0
-  tab.type("Minutes in the hall", "240")
-  tab.press("tab")
+  set_minutes(tab, 240)
 
   // All seven routines come to 23:35.
   (bar, mark) = (tab.bounding_box(css(".set")), tab.bounding_box(css(".slot-end")))

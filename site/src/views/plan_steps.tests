@@ -1,6 +1,6 @@
 import test_tabs { BrowserTab, css, open_tab }
 import ../helpers/acting {
-  book, choose_file, download_from, put_first, run_up_of, set_break, set_minutes,
+  book, choose_file, click_each, download_from, put_first, run_up_of, set_break, set_minutes,
 }
 import ../helpers/reading {
   evening, left_out, panel, planned, planned_total, promise, ready_total, waiting,
@@ -90,7 +90,7 @@ test "a booked evening has its break in both places, and is logged without it" {
 
 test "a start can have a break, and so can a plan of one step" {
   tab = sample_with(10, 120)
-  for target in ["Log this rehearsal", "Save rehearsal", "Run-up"] { tab.click(target) }
+  click_each(tab, ["Log this rehearsal", "Save rehearsal", "Run-up"])
   book(tab, "2027-03-03", minutes: 120)
   book(tab, "2027-03-04", minutes: 90)
   expect evening(tab, 3) == [
@@ -110,7 +110,7 @@ test "a start can have a break, and so can a plan of one step" {
   ]
   expect promise(tab) == "23:35"
 
-  for target in ["Board", "Open All Stars Finale", "Edit"] { tab.click(target) }
+  click_each(tab, ["Board", "Open All Stars Finale", "Edit"])
   tab.type("Length (m:ss)", "7:00")
   tab.click("Save routine")
   tab.press("escape")
@@ -148,7 +148,7 @@ test "the middle goes by the order shown, where the first routine's start leads"
 
 test "a practice that would fit but for its break is left out, and the plan says why" {
   tab = sample_with(10, 125)
-  for target in ["Log this rehearsal", "Save rehearsal"] { tab.click(target) }
+  click_each(tab, ["Log this rehearsal", "Save rehearsal"])
   expect tab.is_visible("Nothing fits. The shortest practice takes 130 minutes.")
   why = "Nothing fits. The shortest practice takes 130 minutes plus a 10-minute water break"
   set_minutes(tab, 130)

@@ -1,6 +1,6 @@
 import json
 import test_tabs { BrowserTab, css, open_tab }
-import ../helpers/acting { set_minutes }
+import ../helpers/acting { click_each, set_minutes }
 import ../helpers/reading { planned, planned_total, ready_total, waiting }
 import ../helpers/storing { open_with, saved_board, store }
 import ../rules/fixtures { booked, march }
@@ -73,7 +73,7 @@ test "tonight's booking is shown with its start, which is logged only for the da
   expect tab.is_visible("Uses 90 of your 90 minutes") and tab.count(css(".waiting p")) == 0
   expect planned_total(tab) == "18:35"
 
-  for target in ["Log this rehearsal", "Save rehearsal"] { tab.click(target) }
+  click_each(tab, ["Log this rehearsal", "Save rehearsal"])
   saved = saved_board(tab)
   finale = saved.routines[6]
   expect ready_total(tab) == "18:35" and finale.marked == :learning

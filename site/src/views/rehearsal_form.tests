@@ -1,4 +1,5 @@
 import test_tabs { BrowserTab, css, open_tab }
+import ../helpers/acting { click_each }
 import ../helpers/reading { cast, column, problems, ready_total, refusal }
 
 with test_tabs
@@ -123,9 +124,7 @@ test "a rehearsal that the browser has no room for isn't called saved, or droppe
 // Kwaito Sunday's cast are all fresh, so only its mark keeps it out of the total.
 fn logging_kwaito_again() -> BrowserTab {
   tab = open_tab("/")
-  for target in ["Log a rehearsal", "Add Kwaito Sunday", "Save rehearsal", "Log this rehearsal"] {
-    tab.click(target)
-  }
+  click_each(tab, ["Log a rehearsal", "Add Kwaito Sunday", "Save rehearsal", "Log this rehearsal"])
 
   expect shown_move(tab) == "Move to Ready"
   tab

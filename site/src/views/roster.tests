@@ -1,4 +1,5 @@
 import test_tabs { BrowserTab, css, open_tab }
+import ../helpers/acting { add_dancer }
 import ../helpers/reading { ready_total }
 
 with test_tabs
@@ -53,12 +54,10 @@ test "a dancer who leaves is out of every cast, and still in the logbook" {
 
 test "a yes doesn't remove a different dancer, whom another tab has added meanwhile" {
   (tab, other) = (open_crew(), open_crew())
-  other.type("New dancer’s name", "Palesa")
-  other.click("Add dancer")
+  add_dancer(other, "Palesa")
   tab.click("Remove Palesa")
   other.click("Undo")
-  other.type("New dancer’s name", "Ayanda")
-  other.click("Add dancer")
+  add_dancer(other, "Ayanda")
 
   tab.click("Remove")
   expect tab.count(css(".roster li")) == 8 and tab.is_checked("Ayanda is in the show")

@@ -1,4 +1,5 @@
 import test_tabs { css, open_tab }
+import ../helpers/acting { click_each }
 import ../helpers/reading { cast, column, problems, ready_total, refusal }
 
 with test_tabs
@@ -67,18 +68,22 @@ test "a routine that's dropped stays in the logbook" {
 
 test "an edit doesn't bring back a routine that another tab has dropped" {
   (tab, other) = (open_tab("/"), open_tab("/"))
-  for target in ["Open Two Hats", "Edit"] { tab.click(target) }
-  for target in ["Open Two Hats", "Drop", "Drop it"] { other.click(target) }
+  click_each(tab, ["Open Two Hats", "Edit"])
+  click_each(other, ["Open Two Hats", "Drop", "Drop it"])
   tab.click("Save routine")
   expect tab.is_visible(refusal)
 }
 
 test "an edit doesn't bring back a part that another tab has dropped, with its old pin" {
   (tab, other) = (open_tab("/"), open_tab("/"))
-  for target in ["Open Two Hats", "Pin Thabo to Call", "Edit"] { tab.click(target) }
-  for target in ["Open Two Hats", "Edit", "Remove part 1", "Save routine", "Pin Thabo to Answer"] {
-    other.click(target)
-  }
+  click_each(tab, ["Open Two Hats", "Pin Thabo to Call", "Edit"])
+  click_each(other, [
+    "Open Two Hats",
+    "Edit",
+    "Remove part 1",
+    "Save routine",
+    "Pin Thabo to Answer",
+  ])
 
   tab.click("Save routine")
   expect cast(other, "Two Hats") == ["Thabo"]
@@ -87,8 +92,8 @@ test "an edit doesn't bring back a part that another tab has dropped, with its o
 
 test "an edit doesn't drop a part that another tab has added" {
   (tab, other) = (open_tab("/"), open_tab("/"))
-  for target in ["Open Two Hats", "Edit"] { tab.click(target) }
-  for target in ["Open Two Hats", "Edit", "Add a part"] { other.click(target) }
+  click_each(tab, ["Open Two Hats", "Edit"])
+  click_each(other, ["Open Two Hats", "Edit", "Add a part"])
   other.type("Part 3", "Echo")
   other.click("Save routine")
 

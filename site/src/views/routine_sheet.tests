@@ -1,4 +1,5 @@
 import test_tabs { BrowserTab, css, open_tab }
+import ../helpers/acting { add_routine, click_each }
 import ../helpers/reading { cast, column, ready_total }
 
 with test_tabs
@@ -36,8 +37,8 @@ test "a routine that the captain marks down stays down when its dancers return" 
 
 test "a yes doesn't drop a routine that another tab has changed meanwhile" {
   (tab, other) = (open_tab("/"), open_tab("/"))
-  for target in ["Open Two Hats", "Drop"] { tab.click(target) }
-  for target in ["Open Two Hats", "Edit"] { other.click(target) }
+  click_each(tab, ["Open Two Hats", "Drop"])
+  click_each(other, ["Open Two Hats", "Edit"])
   other.type("Name", "Shoeshine")
   other.click("Save routine")
 
@@ -52,18 +53,14 @@ test "a sheet stays closed when another tab drops its routine and undoes that" {
   expect tab.is_visible(css(".routine-sheet"))
   is_hidden = each(false, true)
   if is_hidden { tab.hide() }
-  for target in ["Open Two Hats", "Drop", "Drop it", "Undo"] { other.click(target) }
+  click_each(other, ["Open Two Hats", "Drop", "Drop it", "Undo"])
   if is_hidden { tab.show() }
   expect column(tab, "ready").has("Two Hats") and not tab.is_visible(css(".routine-sheet"))
 }
 
 fn act(tab: BrowserTab, steps: [Text]) {
   for step in steps {
-    tab.click(step)
-    if step == "New routine" {
-      tab.type("Name", "Shoeshine")
-      tab.click("Save routine")
-    }
+    if step == "New routine" { add_routine(tab, "Shoeshine") } else { tab.click(step) }
   }
 }
 

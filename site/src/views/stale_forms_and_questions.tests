@@ -1,16 +1,12 @@
 // One tab has a form or a question open, while another puts something else in the place of what it
 // names.
 import test_tabs { BrowserTab, css, open_tab }
-import ../helpers/acting { add_dancer, add_routine, choose_file }
+import ../helpers/acting { add_dancer, add_routine, choose_file, click_each }
 import ../helpers/reading { column, ready_total, refusal }
 import ../helpers/storing { open_with, saved_board, saved_log, saved_text, store }
 import ../rules/fixtures { booked }
 
 with test_tabs
-
-fn click_each(tab: BrowserTab, targets: [Str]) {
-  for target in targets { tab.click(target) }
-}
 
 test "a rehearsal of a routine that was undone isn't saved for the next one that's added" {
   set_time_limit(120s)
