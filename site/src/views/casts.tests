@@ -45,3 +45,16 @@ test "when everyone is rusty, each part goes to whoever ran it last" {
   expect ready_total(tab) == "0:00" and tab.is_visible("Uses 240 of your 240 minutes")
   expect planned_total(tab) == "15:35"
 }
+
+test "a fresh dancer who can't come misses the run-throughs, and keeps their part" {
+  tab = open_tab("/")
+  tab.click("Zanele can come")
+  expect runners(tab, "Taxi Rank") == "with Sipho, Thabo and Lerato"
+  tab.click("Log this rehearsal")
+  hawker = "Who ran Hawker in Taxi Rank"
+  expect tab.value(hawker) == ""
+  expect tab.texts(css("[aria-label='{hawker}'] + small")) == ["Not logged"]
+  tab.click("Save rehearsal")
+  expect ready_total(tab) == "18:35"
+  expect cast(tab, "Taxi Rank") == ["Zanele", "Sipho", "Thabo", "Lerato"]
+}

@@ -286,3 +286,10 @@ test "a full run-up fits a small phone" {
   tab.click("Change Mar 3, 2027")
   expect not tab.overflows_horizontally(css("dialog"))
 }
+
+test "an evening's heading has its year only if that isn't this one" {
+  tab = run_up_of([])
+  edit_show(tab, "Date", "2028-01-08")
+  for date in ["2027-12-30", "2028-01-04"] { book(tab, date) }
+  expect tab.texts(css(".evening > header h3")) == ["Thu, Dec 30", "Tue, Jan 4, 2028"]
+}

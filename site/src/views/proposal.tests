@@ -1,6 +1,6 @@
 import json
 import test_tabs { BrowserTab, css, open_tab }
-import ../helpers/acting { click_each, set_minutes }
+import ../helpers/acting { book, click_each, set_minutes }
 import ../helpers/reading { planned, planned_total, ready_total, waiting }
 import ../helpers/storing { open_with, saved_board, store }
 import ../rules/fixtures { booked, march }
@@ -146,4 +146,24 @@ test "a tick does nothing if another tab has just removed tonight's booking" {
   store(tab, json.encode(booked([3])), is_heard: false)
   tab.click("Naledi can come")
   expect saved_board(tab) == booked([3])
+}
+
+test "a booked evening keeps for another night only what gets no time at all" {
+  tab = open_tab("/")
+  tab.click("Run-up")
+  book(tab, "2027-03-01", minutes: 120)
+  click_each(tab, ["Board", "Naledi can come", "Kagiso can come"])
+  expect tab.is_visible("Uses 120 of your 120 minutes") and planned_total(tab) == "18:35"
+  expect waiting(tab) == ["All Stars Finale (+5:00) needs Kagiso to come"]
+}
+
+test "when nobody can come, there's nothing to log, and every routine that isn't ready waits" {
+  tab = open_tab("/")
+  for name in ["Thabo", "Lerato", "Sipho", "Naledi", "Kagiso", "Zanele"] {
+    tab.click("{name} can come")
+  }
+
+  expect tab.is_visible("No practice can add to the show with these dancers.")
+  expect not tab.is_visible("Log this rehearsal") and ready_total(tab) == "8:05"
+  expect waiting(tab).size == 4 and waiting(tab).has("S’parapara (+4:10) needs Naledi to come")
 }

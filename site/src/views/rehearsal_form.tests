@@ -1,6 +1,7 @@
 import test_tabs { BrowserTab, css, open_tab }
 import ../helpers/acting { click_each }
 import ../helpers/reading { cast, column, problems, ready_total, refusal }
+import ../helpers/storing { saved_board }
 
 with test_tabs
 
@@ -175,4 +176,16 @@ test "the captain's own Keep stands when the cast is whole again" {
   expect shown_move(tab) == "Keep marked Cleaning"
   tab.click("Save rehearsal")
   expect ready_total(tab) == "15:35"
+}
+
+test "of two stages that are chosen for one routine, the later in the form counts" {
+  (first, second, marked, total) =
+    each(("Learning", "Ready", Stage.ready, "11:05"), ("Ready", "Learning", Stage.learning, "8:05"))
+  tab = open_tab("/")
+  click_each(tab, ["Log a rehearsal", "Add Kwaito Sunday", "Add Kwaito Sunday"])
+  tab.type(css(".chips + .section header select"), "Move to {first}")
+  tab.type(css(".section + .section header select"), "Move to {second}")
+  tab.click("Save rehearsal")
+  expect saved_board(tab).routines[5].marked == marked and ready_total(tab) == total
+  expect column(tab, marked.name).has("Kwaito Sunday")
 }

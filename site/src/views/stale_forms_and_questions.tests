@@ -1,7 +1,7 @@
 // One tab has a form or a question open, while another puts something else in the place of what it
 // names.
 import test_tabs { BrowserTab, css, open_tab }
-import ../helpers/acting { add_dancer, add_routine, choose_file, click_each }
+import ../helpers/acting { add_dancer, add_routine, book, choose_file, click_each, run_up_of }
 import ../helpers/reading { column, ready_total, refusal }
 import ../helpers/storing { open_with, saved_board, saved_log, saved_text, store }
 import ../rules/fixtures { booked }
@@ -159,4 +159,24 @@ test "a half-typed name isn't given to a dancer of the board that has replaced i
   store(second, saved_text(first).replace(`"edition":0`, `"edition":7`))
   second.press("tab")
   expect saved_board(first).edition == 7 and saved_board(first).dancers[0].name == "Thabo"
+}
+
+test "a new routine's form still saves once its board has been replaced" {
+  (first, second) = (open_tab("/"), open_tab("/"))
+  first.click("New routine")
+  first.type("Name", "Gumboot")
+  click_each(second, ["Start your own", "Replace"])
+  first.click("Save routine")
+  expect saved_board(first).routines.map(it => it.name) == ["Gumboot"]
+  expect column(second, "learning") == ["Gumboot"]
+}
+
+test "an evening that's removed and booked again just as it was counts as the same" {
+  (first, second) = (run_up_of([]), open_tab("/"))
+  book(first, "2027-03-03", minutes: 90)
+  click_each(second, ["Run-up", "Change Mar 3, 2027", "Sipho can come"])
+  click_each(first, ["Remove Mar 3, 2027", "Remove"])
+  book(first, "2027-03-03", minutes: 90)
+  second.click("Save evening")
+  for tab in [first, second] { expect tab.texts(css(".terms")) == ["90 min, without Sipho"] }
 }

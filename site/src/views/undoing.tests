@@ -23,3 +23,12 @@ test "Undo can't erase what another tab has done" {
   second.click("Thabo is in the show")
   expect first.is_disabled("Undo")
 }
+
+test "the keys undo and redo" {
+  tab = open_tab("/")
+  tab.click("Bongani is in the show")
+  tab.press("ctrl+z")
+  expect ready_total(tab) == "8:05"
+  tab.press("ctrl+shift+z")
+  expect ready_total(tab) == "15:35" and tab.is_visible("Redid changing the lineup.")
+}
