@@ -7,6 +7,7 @@ import time { Date }
 import extra/undo { History }
 import ./rules/board { Board, from_saved }
 import ./rules/cards { card }
+import ./rules/edition { Edition }
 import ./rules/logbook { Rehearsal }
 import ./rules/readiness
 import ./rules/rehearsal_draft { RehearsalDraft }
@@ -95,9 +96,13 @@ pub fn change(step: Str, make_change: pure fn(edit Board)) -> ignorable Bool {
   remember(step, save(saved => keeping_the_log(edit saved, make_change)))
 }
 
-// The yes to a question does nothing if the board that it was asked of has been replaced.
-pub fn change_edition(edition: Int, step: Str, make_change: pure fn(edit Board)) -> Bool {
-  change(step, saved => if saved.edition == edition { make_change(edit saved) })
+// The edition is checked as the board is saved, since this tab may not have heard of a new one.
+pub fn change_unless_replaced(
+  edition: Edition,
+  step: Str,
+  make_change: pure fn(edit Board),
+) -> Bool {
+  change(step, saved => edition.apply(edit saved, make_change))
 }
 
 // Returns the board as it was. The claims are proved of each change that any handler passes.
@@ -134,20 +139,19 @@ pub fn save_rehearsal(draft: RehearsalDraft) {
   rewrite(step, saved => draft.save(edit saved, date))
 }
 
-pub fn delete_rehearsal(edition: Int, rehearsal: Rehearsal) -> Bool {
-  rewrite("deleting a rehearsal", saved => if saved.edition == edition { saved.erase(rehearsal) })
+pub fn delete_rehearsal(edition: Edition, rehearsal: Rehearsal) -> Bool {
+  rewrite("deleting a rehearsal", saved => edition.apply(edit saved, it => it.erase(rehearsal)))
 }
 
-pub fn replace_board(edition: Int, next: Board) -> Bool {
+pub fn replace_board(edition: Edition, next: Board) -> Bool {
   proved require next.has_sound_ids() and next.has_only_crew_in_lineup()
 
   // At least one bit is flipped, so the new edition is never the old one.
   flipped = max(1, clock.random_id(1 << 48))
-  rewrite("replacing the board", saved => {
-    if saved.edition != edition { return }
-    saved = copy next
-    saved.edition = edition ^ flipped
-  })
+  rewrite("replacing the board", saved => edition.apply(edit saved, it => {
+    it = copy next
+    it.edition = edition.number ^ flipped
+  }))
 }
 
 // Saves an earlier or later board, unless another tab has saved one that this tab hadn't heard of.

@@ -14,9 +14,6 @@ import ./water_break { BreakMinutes }
 
 part proofs/board
 
-pub const changed_elsewhere =
-  "The board has changed in another tab, so this can no longer be saved."
-
 pub type SlotMinutes = Int where 1 <= it <= 240, "Give a number of minutes from 1 to 240."
 
 pub data Show {
@@ -210,7 +207,7 @@ pub fn Board.can_name(self, attended: [DancerId], runs: [Run]) -> Bool {
 }
 
 // A board never gives out an id twice, so nobody inherits the practice of someone who has left.
-// Another edition has the same ids for other things, so to keep an id through a wait, keep both.
+// Another edition has the same ids for other things (edition.stet).
 pub fn Board.new_id(edit self) -> Int {
   @last_id += 1
   @last_id

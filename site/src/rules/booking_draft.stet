@@ -1,34 +1,37 @@
 // An evening while it's being booked or changed.
 import time { Date }
-import ./board { Board, changed_elsewhere }
+import ./board { Board }
 import ./bookings { Booking, max_bookings }
+import ./edition { Edition, changed_elsewhere }
 import ./planner { Evening }
 
 pub data BookingDraft {
   // The edition of the board whose dancers it names.
-  edition: Int,
+  edition: Edition,
   // The booking as it was when the form was opened, or none for a new one.
   original: Booking? = none,
   date: Date? = none,
   evening: Evening = Evening {},
 }
 
-pub fn blank(board: Board) -> BookingDraft { BookingDraft { edition: board.edition } }
+pub fn blank(board: Board) -> BookingDraft { BookingDraft { edition: Edition(board) } }
 
 pub fn from_booking(board: Board, booking: Booking) -> BookingDraft {
   BookingDraft {
-    edition: board.edition,
+    edition: Edition(board),
     original: booking,
     date: booking.date,
     evening: booking.evening,
   }
 }
 
+fn BookingDraft.is_up_to_date(self, board: Board) -> Bool {
+  @edition.matches(board) and (@original.map(it => board.bookings.has(it)) else true)
+}
+
 // Says what has to be put right before this can be saved.
 pub fn BookingDraft.problem(self, board: Board, today: Date) -> Text? {
-  is_stale =
-    @edition != board.edition or (@original is some(original) and not board.bookings.has(original))
-  if is_stale { return changed_elsewhere }
+  if not @is_up_to_date(board) { return changed_elsewhere }
 
   date = @date else return "Give the date of the evening."
   if date < today { return "That date has passed." }

@@ -1,8 +1,9 @@
 // A rehearsal while it's being written up. Nothing reaches the log until it's saved.
 import time { Date }
-import ./board { Board, Show, changed_elsewhere }
+import ./board { Board, Show }
 import ./cards { Card }
 import ./crew { DancerId, PartId, Routine, RoutineId, Stage }
+import ./edition { Edition, changed_elsewhere }
 import ./logbook { Outcome, Rehearsal, RehearsalId, Run }
 import ./planner { Call, Plan, Practice, Start }
 import ./readiness
@@ -30,7 +31,7 @@ pub fn Section.choose(edit self, move_to: Stage?) {
 
 pub data RehearsalDraft {
   // The edition of the board whose dancers and parts it names.
-  edition: Int,
+  edition: Edition,
   // The rehearsal that's being corrected, as it was when the form was opened.
   original: Rehearsal? = none,
   date: Date?,
@@ -75,12 +76,12 @@ spec fn Section.has_lines_of(self, routine: Routine, calls: [Call]) -> Bool {
 
 // Today's rehearsal, as it would be if it all went to plan.
 pub fn from_plan(board: Board, plan: Plan, today: Date) -> RehearsalDraft {
-  claim result.original is none and result.edition == board.edition
+  claim result.original is none and result.edition.number == board.edition
   claim result.date == today and result.follows(plan, board, today)
 
   attended = board.lineup.available.difference(board.next_evening(today).absent)
   sections = plan.chosen.map(planned_section) + plan.starts.map(started_section)
-  RehearsalDraft { edition: board.edition, date: today, attended, sections }
+  RehearsalDraft { edition: Edition(board), date: today, attended, sections }
 }
 
 // Whatever the water break, a plan's form is the same, and so is how well anyone knows any part.
@@ -128,7 +129,7 @@ fn lines_for(routine: Routine, calls: [Call]) -> List<Line> {
 // Reopens a rehearsal, to correct it.
 pub fn from_log(board: Board, rehearsal: Rehearsal) -> RehearsalDraft {
   RehearsalDraft {
-    edition: board.edition,
+    edition: Edition(board),
     original: rehearsal,
     date: rehearsal.date,
     attended: Set.of(rehearsal.attended),
@@ -229,7 +230,7 @@ spec fn RehearsalDraft.sections_as_shown(self, board: Board) -> [Section] {
 // It's dated, somebody ran something, and its dancers and parts are all on the board.
 spec fn RehearsalDraft.is_new_and_complete(self, board: Board, today: Date) -> Bool {
   @original is none
-    and @edition == board.edition
+    and @edition.number == board.edition
     and (@date is some(date) and date <= today)
     and (any run: Run { @attended.has(run.dancer) and @has_line_for(run) })
     and (every id in @attended {
@@ -242,18 +243,23 @@ spec fn RehearsalDraft.is_new_and_complete(self, board: Board, today: Date) -> B
     }
 }
 
+// Another tab's Undo may have taken away a dancer or a part that it names.
+fn RehearsalDraft.is_up_to_date(self, board: Board) -> Bool {
+  @edition.matches(board)
+    and (@original.map(it => board.log.has(it)) else true)
+    and board.can_name(@attended.keys(), @runs())
+}
+
 // Says what has to be put right before this can be saved.
 pub fn RehearsalDraft.problem(self, board: Board, today: Date) -> Text? {
   // A rehearsal can't be logged ahead of its day.
   claim if result is none { @date is some(date) and date <= today }
-  claim if result is none { @edition == board.edition }
+  claim if result is none { @edition.number == board.edition }
   claim if result is none and @original is some(original) { board.log.has(original) }
 
   claim if @is_new_and_complete(board, today) { result is none }
 
-  is_stale =
-    @edition != board.edition or (@original is some(original) and not board.log.has(original))
-  if is_stale or not board.can_name(@attended.keys(), @runs()) { return changed_elsewhere }
+  if not @is_up_to_date(board) { return changed_elsewhere }
 
   date = @date else return "Give the date of the rehearsal."
   if date > today {

@@ -1,7 +1,8 @@
 // A routine while it's being added or edited.
 import unicode
-import ./board { Board, changed_elsewhere }
+import ./board { Board }
 import ./crew { Part, PartId, Routine, RoutineId, Stage }
+import ./edition { Edition, changed_elsewhere }
 import ./names { name_key }
 
 // A part that has an id keeps it through a change of name, and so keeps its rehearsals.
@@ -9,7 +10,7 @@ pub data PartDraft { id: PartId? = none, name: Text = "" }
 
 pub data RoutineDraft {
   // The edition of the board that has the original. A new routine can go on any.
-  edition: Int? = none,
+  edition: Edition? = none,
   // The routine as it was when the form was opened, or none for a new one.
   original: Routine? = none,
   name: Text = "",
@@ -24,7 +25,7 @@ pub fn blank() -> RoutineDraft {
 pub fn from_routine(board: Board, routine: Routine) -> RoutineDraft {
   parts = routine.parts.map(part => PartDraft { id: part.id, name: part.name })
   RoutineDraft {
-    edition: board.edition,
+    edition: Edition(board),
     original: routine,
     name: routine.name,
     length: crew.clock_text(routine.length),
@@ -37,7 +38,8 @@ pub fn from_routine(board: Board, routine: Routine) -> RoutineDraft {
 fn RoutineDraft.is_up_to_date(self, board: Board) -> Bool {
   original = @original else return @parts.all(part => part.id is none)
   routine = board.routine(original.id) else return false
-  @edition == board.edition
+  @edition is some(opened_on)
+    and opened_on.matches(board)
     and routine == Routine { ..original, marked: routine.marked }
     and @parts.all(part => if part.id is some(kept) { routine.has_part(kept) } else { true })
 }

@@ -1,17 +1,18 @@
 // The show while it's being edited.
 import unicode
-import ./board { Board, Show, changed_elsewhere }
+import ./board { Board, Show }
+import ./edition { Edition, changed_elsewhere }
 import ./names { name_key }
 
 // `original` is the show as it was when the form was opened, on the board with this edition.
-pub data ShowDraft { edition: Int, original: Show, show: Show }
+pub data ShowDraft { edition: Edition, original: Show, show: Show }
 
 pub fn from_board(board: Board) -> ShowDraft {
-  ShowDraft { edition: board.edition, original: board.show, show: board.show }
+  ShowDraft { edition: Edition(board), original: board.show, show: board.show }
 }
 
 fn ShowDraft.is_up_to_date(self, board: Board) -> Bool {
-  @edition == board.edition and @original == board.show
+  @edition.matches(board) and @original == board.show
 }
 
 // Says what has to be put right before this can be saved.

@@ -3,30 +3,32 @@ import browser
 import icons { Icon }
 import json
 import uploads
-import widgets/dialog
 import widgets/menus
 import widgets/toasts
 import ../rules/board { Board }
 import ../sample
 import ../state
-import ./removing
+import ./other_tabs { Question, ask_first }
 
 fn download() {
   Files.download(File([json.encode(state.board)], "sharp-sharp-{state.today}.json"))
   menus.close_popover()
 }
 
-action ask_to_replace(question: Text, next: Board) {
+action ask_to_replace(title: Text, next: Board) {
   skip if running
 
   proved require next.has_sound_ids() and next.has_only_crew_in_lineup()
 
   menus.close_popover()
-  edition = state.board.edition
-  detail = "This replaces the dancers, routines and rehearsals that are here now."
-  if await dialog.confirm(question, detail, accept: "Replace", is_destructive: true) {
-    removing.warn_unless(state.replace_board(edition, next), verb: "replaced")
+  question = Question {
+    title,
+    detail: "This replaces the dancers, routines and rehearsals that are here now.",
+    accept: "Replace",
+    verb: "replaced",
   }
+
+  await ask_first(question, edition => state.replace_board(edition, next))
 }
 
 fn start_empty() { ask_to_replace("Start an empty board?", Board()) }
@@ -82,15 +84,14 @@ pub view SampleNotice() {
 action ask_to_discard(text: Text) {
   skip if running
 
-  detail = "Undo won’t bring it back, so download it first if you may need it. The board on show stays as it is."
-  if await dialog.confirm(
-    "Discard the board that can’t be read?",
-    detail,
+  question = Question {
+    title: "Discard the board that can’t be read?",
+    detail: "Undo won’t bring it back, so download it first if you may need it. The board on show stays as it is.",
     accept: "Discard",
-    is_destructive: true,
-  ) {
-    removing.warn_unless(state.discard_unread(text))
   }
+
+  // This isn't about the board on show, so that one's edition doesn't matter.
+  await ask_first(question, _ => state.discard_unread(text))
 }
 
 pub view UnreadWarning() {

@@ -2,7 +2,6 @@
 import icons { Icon }
 import locale
 import time { Date }
-import widgets/dialog
 import ../rules/board { Board }
 import ../rules/bookings { Booking }
 import ../rules/cards { join }
@@ -10,9 +9,9 @@ import ../rules/planner { Evening, Plan }
 import ../rules/run_up
 import ../state
 import ./booking_form
+import ./other_tabs { Question, ask_first }
 import ./outlook { DateWanted, Outlook }
 import ./plan_steps { PlanSteps, idle_text }
-import ./removing
 
 fn day_text(date: Date, today: Date) -> Text {
   day = locale.date(date, if date.year == today.year { :month_and_day } else { :medium })
@@ -27,14 +26,19 @@ fn who_text(board: Board, evening: Evening) -> Text {
 action ask_to_remove(booking: Booking) {
   skip if running
 
-  edition = state.board.edition
-  question = "Remove the evening of {locale.date(booking.date)}?"
-  detail = "The other evenings will be planned without it."
-  if await dialog.confirm(question, detail, accept: "Remove", is_destructive: true) {
-    removing.warn_unless(
-      state.change_edition(edition, "removing a booking", board => board.bookings.cancel(booking))
-    )
+  question = Question {
+    title: "Remove the evening of {locale.date(booking.date)}?",
+    detail: "The other evenings will be planned without it.",
+    accept: "Remove",
   }
+
+  await ask_first(question, edition => {
+    state.change_unless_replaced(
+      edition,
+      "removing a booking",
+      board => board.bookings.cancel(booking),
+    )
+  })
 }
 
 pub view Evenings() {

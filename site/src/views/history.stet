@@ -3,13 +3,12 @@ import icons { Icon }
 import locale
 import time { Date }
 import extra/data_table { DataTable }
-import widgets/dialog
 import ../rules/board { Board }
 import ../rules/logbook { Rehearsal }
 import ../rules/rehearsal_draft { sections_of }
 import ../state
+import ./other_tabs { Question, ask_first }
 import ./rehearsal_form
-import ./removing
 
 // A rehearsal as text, for the table to search and sort.
 data Entry { id: Int, date: Date, came: Text, runs: Text, note: Text }
@@ -31,16 +30,13 @@ fn entry_for(board: Board, rehearsal: Rehearsal) -> Entry {
 action ask_to_delete(rehearsal: Rehearsal, date: Text) {
   skip if running
 
-  edition = state.board.edition
-  detail = "Its runs will stop counting, so routines may slide back."
-  if await dialog.confirm(
-    "Delete the rehearsal of {date}?",
-    detail,
+  question = Question {
+    title: "Delete the rehearsal of {date}?",
+    detail: "Its runs will stop counting, so routines may slide back.",
     accept: "Delete",
-    is_destructive: true,
-  ) {
-    removing.warn_unless(state.delete_rehearsal(edition, rehearsal))
   }
+
+  await ask_first(question, edition => state.delete_rehearsal(edition, rehearsal))
 }
 
 pub view History() {

@@ -1,11 +1,10 @@
 import icons { Icon }
 import unicode
-import widgets/dialog
 import widgets/toasts
 import ../rules/crew { Dancer, DancerId }
 import ../state
 import ./figure { Figure }
-import ./removing
+import ./other_tabs { Question, ask_first }
 
 fn rename(id: DancerId, typed: Str) {
   name = unicode.trim(typed)
@@ -19,18 +18,15 @@ fn rename(id: DancerId, typed: Str) {
 action ask_to_remove(dancer: Dancer) {
   skip if running
 
-  edition = state.board.edition
-  detail = "The logbook will keep their rehearsals. If they’re only missing this show, untick them instead."
-  if await dialog.confirm(
-    "Has {dancer.name} left the crew?",
-    detail,
+  question = Question {
+    title: "Has {dancer.name} left the crew?",
+    detail: "The logbook will keep their rehearsals. If they’re only missing this show, untick them instead.",
     accept: "Remove",
-    is_destructive: true,
-  ) {
-    removing.warn_unless(
-      state.change_edition(edition, "removing a dancer", board => board.remove_dancer(dancer))
-    )
   }
+
+  await ask_first(question, edition => {
+    state.change_unless_replaced(edition, "removing a dancer", board => board.remove_dancer(dancer))
+  })
 }
 
 pub view Roster() {

@@ -2,18 +2,18 @@ import icons { Icon }
 import widgets/dialog
 import ../rules/cards { Card, Spot }
 import ../rules/crew { Dancer, DancerId, PartId, Routine, RoutineId, Stage, clock_text }
+import ../rules/edition { Edition }
 import ../state
 import ./floor { Floor, Problems }
-import ./removing
+import ./other_tabs { Question, ask_first }
 import ./routine_form
 import ./skills { Skill }
 
-// The board's edition, and the routine.
-var opened: (Int, RoutineId)? = none
+var opened: (Edition, RoutineId)? = none
 
-live shown = state.cards.first_where(it => @opened == some((state.board.edition, it.routine.id)))
+live shown = state.cards.first_where(it => @opened == some((Edition(state.board), it.routine.id)))
 
-pub fn open(id: RoutineId) { @opened = (state.board.edition, id) }
+pub fn open(id: RoutineId) { @opened = (Edition(state.board), id) }
 
 // The routine may come back, and that shouldn't open the sheet again.
 task close_once_gone {
@@ -35,14 +35,20 @@ fn toggle_pin(part: PartId, dancer: DancerId) {
 action ask_to_drop(routine: Routine) {
   skip if running
 
-  edition = state.board.edition
-  detail = "It will leave the board. The logbook will keep its rehearsals."
-  if await dialog.confirm("Drop {routine.name}?", detail, accept: "Drop it", is_destructive: true) {
-    @opened = none
-    removing.warn_unless(
-      state.change_edition(edition, "dropping a routine", board => board.remove_routine(routine))
-    )
+  question = Question {
+    title: "Drop {routine.name}?",
+    detail: "It will leave the board. The logbook will keep its rehearsals.",
+    accept: "Drop it",
   }
+
+  await ask_first(question, edition => {
+    @opened = none
+    state.change_unless_replaced(
+      edition,
+      "dropping a routine",
+      board => board.remove_routine(routine),
+    )
+  })
 }
 
 // One routine up close, where the captain can try other dancers in its parts.

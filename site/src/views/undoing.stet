@@ -2,6 +2,7 @@ import icons { Icon }
 import widgets/shortcuts { Command }
 import widgets/toasts
 import ../state
+import ./other_tabs { warn_nothing_was }
 
 pub type Direction = undo | redo
 
@@ -19,11 +20,7 @@ pub fn run(direction: Direction) {
 }
 
 fn report(step: Text?, did: Str, done: Str) {
-  if step is some(change) {
-    toasts.show("{did} {change}.")
-  } else {
-    toasts.show("The board has changed in another tab, so nothing was {done}.", kind: :warning)
-  }
+  if step is some(change) { toasts.show("{did} {change}.") } else { warn_nothing_was(done) }
 }
 
 pub view UndoButtons() {

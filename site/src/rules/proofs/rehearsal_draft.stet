@@ -99,7 +99,9 @@ proof fn somebody_is_drilled(section: Section, start: Start) {
 proof fn the_form_has_the_calls(draft: RehearsalDraft, plan: Plan, board: Board, memory: Memory) {
   require is_planned(plan, board, memory) and draft.follows(plan, board, memory.today)
   require board.has_only_crew_in_lineup() and not plan.is_empty()
-  require draft.original is none and draft.edition == board.edition and draft.date == memory.today
+  require draft.original is none
+    and draft.edition.number == board.edition
+    and draft.date == memory.today
   claim draft.is_new_and_complete(board, memory.today)
   claim every runs: List<Run> {
     if are_runs_in(runs, draft) { are_runs_of(runs, plan) }
