@@ -1,8 +1,9 @@
 // A made-up crew for the first visit, four days before a show.
 import time { Date }
-import ./rules/board { Board, Show }
+import ./rules/board { Board }
 import ./rules/crew { DancerId, Length, Part, PartId, Routine, RoutineId, Stage }
 import ./rules/logbook { Outcome, Rehearsal, RehearsalId, Run }
+import ./rules/show { Show }
 
 const names: List<Text> = ["Thabo", "Lerato", "Sipho", "Naledi", "Kagiso", "Zanele", "Bongani"]
 

@@ -1,10 +1,11 @@
 // Plans one booked evening. Unlike any other, it can have a routine first, and starts.
 import ./crew { DancerId, PartId, Routine, RoutineId }
+import ./evening { Evening }
 import ./lineup { Lineup }
 import ./matching
 import ./memory { Memory }
 import ./names { sort_key }
-import ./planner { Call, Evening, Plan, Practice, Start, drill_time }
+import ./planner { Call, Plan, Practice, Start, drill_time }
 import ./readiness
 
 part proofs/booked_plan

@@ -1,6 +1,6 @@
 import ./crew { Length, Part, Stage }
+import ./evening { Minutes }
 import ./fixtures { duet, everyone, lead, lerato, memory_of, rusty, sipho, thabo, wing }
-import ./planner { Minutes }
 
 // Nobody has run its two parts.
 fn new_duet(id: Int, name: Str, length: Length, marked: Stage = :learning) -> Routine {

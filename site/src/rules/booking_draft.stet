@@ -3,7 +3,7 @@ import time { Date }
 import ./board { Board }
 import ./bookings { Booking, max_bookings }
 import ./edition { Edition, changed_elsewhere }
-import ./planner { Evening }
+import ./evening { Evening }
 
 pub data BookingDraft {
   // The edition of the board whose dancers it names.

@@ -1,7 +1,7 @@
 // The evenings that the captain has booked, by their dates.
 import json { Json }
 import time { Date }
-import ./planner { Evening }
+import ./evening { Evening }
 
 pub const max_bookings = 20
 

@@ -1,9 +1,10 @@
 // Wherever a name is checked, it counts as it looks.
 import json
 import ../sample
-import ./board { Board, Show }
+import ./board { Board }
 import ./fixtures { march }
 import ./routine_draft { PartDraft, RoutineDraft }
+import ./show { Show }
 import ./show_draft { ShowDraft }
 import ./twists { Which }
 

@@ -4,9 +4,10 @@ import time { Date }
 import ./board { Board }
 import ./cards
 import ./crew { DancerId, PartId, Routine, Stage }
+import ./evening { Evening, Minutes }
 import ./fixtures { march }
 import ./logbook { Outcome, Rehearsal, RehearsalId, Run }
-import ./planner { Call, Evening, Minutes, Plan, Practice, Start }
+import ./planner { Call, Plan, Practice, Start }
 import ./readiness
 import ./twists { DaysLater, Season, ShortStory }
 import ./water_break { BreakMinutes }

@@ -1,5 +1,6 @@
 // Proposes the rehearsal that would add the most to the show, and still fits the evening.
 import ./crew { DancerId, Part, PartId, Routine, Stage }
+import ./evening { Evening }
 import ./knapsack { Item }
 import ./lineup { Lineup }
 import ./matching
@@ -8,14 +9,6 @@ import ./readiness
 import ./water_break { BreakMinutes }
 
 part proofs/planner
-
-pub type Minutes = Int where 15 <= it <= 240
-
-pub data Evening { minutes: Minutes = 90, absent: Set<DancerId> = Set() }
-
-pub fn Evening.set_coming(edit self, dancer: DancerId, is_coming: Bool) {
-  if is_coming { @absent.swap_remove(dancer) } else { @absent.add(dancer) }
-}
 
 pub data Call { part: Part, dancer: DancerId, grip: Grip }
 

@@ -1,12 +1,13 @@
 // A rehearsal while it's being written up. Nothing reaches the log until it's saved.
 import time { Date }
-import ./board { Board, Show }
+import ./board { Board }
 import ./cards { Card }
 import ./crew { DancerId, PartId, Routine, RoutineId, Stage }
 import ./edition { Edition, changed_elsewhere }
 import ./logbook { Outcome, Rehearsal, RehearsalId, Run }
 import ./planner { Call, Plan, Practice, Start }
 import ./readiness
+import ./show { Show }
 import ./water_break { BreakMinutes }
 
 part proofs/rehearsal_draft

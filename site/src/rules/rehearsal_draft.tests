@@ -1,7 +1,7 @@
 import ../sample
 import ./cards { card }
+import ./evening { Minutes }
 import ./fixtures { booked, march }
-import ./planner { Minutes }
 import ./readiness
 import ./twists { DaysLater, Season, Story, Which, twisted_sample }
 

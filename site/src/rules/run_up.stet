@@ -5,8 +5,9 @@ import ./booked_plan
 import ./board { Board }
 import ./bookings { Booking }
 import ./crew { Routine }
+import ./evening { Evening }
 import ./memory { Memory }
-import ./planner { Evening, Plan }
+import ./planner { Plan }
 import ./readiness
 import ./rehearsal_draft
 

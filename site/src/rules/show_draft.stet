@@ -1,8 +1,9 @@
 // The show while it's being edited.
 import unicode
-import ./board { Board, Show }
+import ./board { Board }
 import ./edition { Edition, changed_elsewhere }
 import ./names { name_key }
+import ./show { Show }
 
 // `original` is the show as it was when the form was opened, on the board with this edition.
 pub data ShowDraft { edition: Edition, original: Show, show: Show }

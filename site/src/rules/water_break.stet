@@ -1,5 +1,5 @@
 // The stop for water in a long evening.
-import ./planner { Minutes }
+import ./evening { Minutes }
 
 // 0 means that there's none.
 pub type BreakMinutes = Int

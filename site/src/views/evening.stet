@@ -1,5 +1,5 @@
 import ../rules/crew { DancerId }
-import ../rules/planner { Evening, Minutes }
+import ../rules/evening { Evening, Minutes }
 import ../state
 
 // It goes to the evening that's on show, even if another tab has just booked or removed tonight's.

@@ -3,7 +3,7 @@ import test_tabs { BrowserTab, css, open_blank_tab, open_tab }
 import ../helpers/acting { book, click_each }
 import ../helpers/reading { planned, planned_total, ready_total }
 import ../helpers/storing { saved_board, store }
-import ../rules/planner { Minutes }
+import ../rules/evening { Minutes }
 
 with test_tabs
 

@@ -5,7 +5,8 @@ import time { Date }
 import ../rules/board { Board }
 import ../rules/bookings { Booking }
 import ../rules/cards { join }
-import ../rules/planner { Evening, Plan }
+import ../rules/evening { Evening }
+import ../rules/planner { Plan }
 import ../rules/run_up
 import ../state
 import ./booking_form

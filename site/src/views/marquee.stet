@@ -1,9 +1,9 @@
 import icons { Icon }
 import locale
 import time { Date }
-import ../rules/board { Show }
 import ../rules/crew { Routine, clock_text }
 import ../rules/memory { days_between }
+import ../rules/show { Show }
 import ../state
 import ./show_form
 

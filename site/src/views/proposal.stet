@@ -1,9 +1,10 @@
 import locale
 import time { Date }
-import ../rules/board { Board, Show }
+import ../rules/board { Board }
 import ../rules/cards { join }
 import ../rules/crew { Routine, clock_text }
 import ../rules/planner { Blocked, Plan }
+import ../rules/show { Show }
 import ../state
 import ./evening { EveningControls }
 import ./plan_steps { PlanSteps, idle_text }

@@ -1,9 +1,9 @@
 part of rehearsal_draft
 
 import ../booked_plan
+import ../evening { Evening }
 import ../lineup { Lineup }
 import ../memory { Memory, a_sharp_night_refreshes }
-import ../planner { Evening }
 
 // What `Board.next_plan` claims, on a board whose routines are separate.
 spec fn is_planned(plan: Plan, board: Board, memory: Memory) -> Bool {
