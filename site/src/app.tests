@@ -5,6 +5,7 @@ import ./helpers/storing { open_with, saved_text }
 import ./rules/board
 import ./rules/crew { Stage, clock_text }
 import ./rules/fixtures { march }
+import ./rules/next_plan { next_plan }
 import ./rules/plain
 import ./rules/readiness
 import ./rules/twists { ShortStory }
@@ -72,7 +73,7 @@ test "on any board, the page shows the plain model's figures and keeps its promi
     )
   })
 
-  plan = saved.next_plan(saved.memory(today))
+  plan = next_plan(saved, saved.memory(today))
   is_booked = plain.planned_evening(saved, today) is not none
   gain = if is_booked {
     plain.checked_gain(saved, today, plan)

@@ -6,9 +6,11 @@ import storage
 import time { Date }
 import extra/undo { History }
 import ./rules/board { Board, from_saved }
+import ./rules/calendar { next_evening, planned_evening }
 import ./rules/cards { card }
 import ./rules/edition { Edition }
 import ./rules/logbook { Rehearsal }
+import ./rules/next_plan { next_plan }
 import ./rules/readiness
 import ./rules/rehearsal_draft { RehearsalDraft }
 import ./sample
@@ -38,9 +40,9 @@ pub live board: Board = @store.value
 pub live memory = @board.memory(@today)
 pub live cards = @board.routines.map(routine => card(@board, @memory, routine))
 pub live ready_seconds = readiness.ready_seconds(@board.routines, @board.lineup, @memory)
-pub live evening = @board.next_evening(@today)
-pub live is_tonight_booked = @board.planned_evening(@today) is not none
-pub live plan = @board.next_plan(@memory)
+pub live evening = next_evening(@board, @today)
+pub live is_tonight_booked = planned_evening(@board, @today) is not none
+pub live plan = next_plan(@board, @memory)
 pub live is_unsaved = @store.has_failed
 pub live can_undo = @history.can_undo()
 pub live can_redo = @history.can_redo()

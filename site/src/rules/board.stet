@@ -1,7 +1,6 @@
 // Everything that the page saves, and every way to change it.
 import json { Json }
 import time { Date }
-import ./booked_plan
 import ./bookings { Bookings }
 import ./crew { Dancer, DancerId, PartId, Routine, RoutineId, Stage }
 import ./evening { Evening }
@@ -9,10 +8,7 @@ import ./lineup { Lineup }
 import ./logbook { Rehearsal, RehearsalId, Run }
 import ./memory { Memory }
 import ./names { name_key }
-import ./planner { Attempt, Plan }
-import ./readiness
 import ./show { Show }
-import ./water_break
 
 part board_reading, proofs/board_reading
 
@@ -103,101 +99,6 @@ pub fn Board.memory(self, today: Date) -> Memory {
   claim result.day == @show.day(today) and result.fresh_days == @show.fresh_days
 
   Memory(@log, today, @show.day(today), @show.fresh_days)
-}
-
-// An evening is only planned if it's on or before the day of the show.
-pub fn Board.planned_evening(self, day: Date) -> Evening? {
-  if @show.date is some(show) and day <= show { @bookings.evenings.get(day) } else { none }
-}
-
-pub fn Board.has_planned_evening_after(self, day: Date) -> Bool {
-  @bookings.evenings.any((date, _) => date > day and @planned_evening(date) is not none)
-}
-
-pub fn Board.next_evening(self, today: Date) -> Evening { @planned_evening(today) else @evening }
-
-// What "Next rehearsal" shows on the memory's day.
-pub fn Board.next_plan(self, memory: Memory) -> Plan {
-  spec tonight = @next_evening(memory.today)
-  claim booked_plan.keeps_to(result, tonight, @lineup)
-  claim booked_plan.is_workable(result, @routines, @lineup, memory, tonight)
-  claim every practice in result.chosen + result.left_out {
-    practice.settles_ties(@lineup, memory, tonight)
-  }
-
-  // It has the show's whole break just if it has over an hour of practice, and has room for it.
-  claim result.break_minutes == if result.time_practicing() > 60 { @show.break_minutes } else { 0 }
-  claim result.time_practicing() + result.break_minutes <= tonight.minutes
-
-  // With the break at 0, all of the evening's minutes are planned, and nothing is added.
-  claim if @show.break_minutes == 0 {
-    identical(result, Plan { ..@plan_without_break(memory, tonight), break_minutes: 0 })
-  }
-
-  // If the evening isn't booked, nothing else that fits, with any break of its own, adds more.
-  claim if @planned_evening(memory.today) is none {
-    every rival: List<Attempt> {
-      practicing = rival.sum(it => planner.minutes_with(it.dancers, it.routine, memory))
-      pause = if practicing > 60 { @show.break_minutes } else { 0 }
-      if planner.is_rival(rival, @routines, @lineup, memory, tonight, pause) {
-        rival.sum(it => Int(it.routine.length)) <= result.gain()
-      }
-    }
-  }
-
-  var evening = @next_evening(memory.today)
-  evening.minutes = water_break.time_to_practice(evening.minutes, @show.break_minutes)
-  plan = @plan_without_break(memory, evening)
-  prove every practice in plan.chosen + plan.left_out {
-    practice.settles_ties(@lineup, memory, tonight)
-  } by {
-    planner.ties_ignore_the_time(practice, @lineup, memory, evening, tonight)
-  }
-
-  Plan { ..plan, break_minutes: water_break.due(plan.practice_minutes(), @show.break_minutes) }
-}
-
-// It may give all of the evening's minutes to drills and run-throughs.
-fn Board.plan_without_break(self, memory: Memory, evening: Evening) -> Plan {
-  claim booked_plan.keeps_to(result, evening, @lineup)
-  claim booked_plan.is_workable(result, @routines, @lineup, memory, evening)
-  claim every practice in result.chosen + result.left_out {
-    practice.settles_ties(@lineup, memory, evening)
-  }
-
-  if @planned_evening(memory.today) is not none {
-    is_last = not @has_planned_evening_after(memory.today)
-    booked_plan.plan(@routines, @first_routine, @lineup, memory, evening, is_last)
-  } else {
-    whole = planner.plan(@routines, @lineup, memory, evening)
-    proof booked_plan.offers_are_workable(whole, @routines, @lineup, memory, evening)
-    whole
-  }
-}
-
-// Once a sharp run today would last until the show, no routine is ready with a part that will be
-// rusty by then. This goes by the log and the show's own date.
-pub proof fn ready_parts_last_until_the_show(
-  board: Board,
-  routine: Routine,
-  today: Date,
-  show: Date,
-) {
-  require board.show.date == show
-  require 0 <= show.day_number() - today.day_number() <= board.show.fresh_days
-  require readiness.stage(routine, board.lineup, board.memory(today)) == :ready
-
-  claim if readiness.cast(routine, board.lineup, board.memory(today)) returns cast {
-    every at, part in routine.parts {
-      cast[at] is some(dancer)
-        and logbook.last_run(board.log, today, dancer, part.id) is some(run)
-        and match run.outcome {
-          :sharp => show.day_number() - run.date.day_number() <= board.show.fresh_days
-          :shaky => 2 * (show.day_number() - run.date.day_number()) <= board.show.fresh_days
-          :rough => false
-        }
-    }
-  }
 }
 
 pub fn Board.dancer(self, id: DancerId) -> Dancer? {

@@ -7,6 +7,7 @@ import ./crew { DancerId, PartId, Routine, Stage }
 import ./evening { Evening, Minutes }
 import ./fixtures { march }
 import ./logbook { Outcome, Rehearsal, RehearsalId, Run }
+import ./next_plan { next_plan }
 import ./planner { Call, Plan, Practice, Start }
 import ./readiness
 import ./twists { DaysLater, Season, ShortStory }
@@ -314,7 +315,7 @@ test "a booked evening's plan agrees with trying every cast and every choice" (s
   board = season.board()
   for day in board.bookings.evenings.keys() {
     if planned_evening(board, day) is none { continue }
-    _ = checked_gain(board, day, board.next_plan(board.memory(day)))
+    _ = checked_gain(board, day, next_plan(board, board.memory(day)))
   }
 }
 
@@ -354,7 +355,7 @@ test "the plan agrees with trying every cast and every choice of routines" (
   board.show.break_minutes = break_minutes
   today = march(1 + later)
   board.bookings.free(today)
-  plan = board.next_plan(board.memory(today))
+  plan = next_plan(board, board.memory(today))
   expect plan.gain() == best_gain(board, today)
   used = plan.chosen.sum(it => Int(it.minutes))
   expect fits(board, used) and plan.minutes() == with_break(board, used)

@@ -37,7 +37,7 @@ pub data Plan {
   left_out: List<Practice> = [],
   blocked: List<Blocked> = [],
   starts: List<Start> = [],
-  // `Board.next_plan` adds this, once the drills and run-throughs are settled.
+  // `next_plan` adds this, once the drills and run-throughs are settled.
   break_minutes: BreakMinutes = 0,
 }
 

@@ -1,10 +1,12 @@
 // A rehearsal while it's being written up. Nothing reaches the log until it's saved.
 import time { Date }
 import ./board { Board }
+import ./calendar { next_evening }
 import ./cards { Card }
 import ./crew { DancerId, PartId, Routine, RoutineId, Stage }
 import ./edition { Edition, changed_elsewhere }
 import ./logbook { Outcome, Rehearsal, RehearsalId, Run }
+import ./next_plan { next_plan }
 import ./planner { Call, Plan, Practice, Start }
 import ./readiness
 import ./show { Show }
@@ -45,7 +47,7 @@ pub data RehearsalDraft {
 spec fn RehearsalDraft.follows(self, plan: Plan, board: Board, today: Date) -> Bool {
   (every dancer: DancerId {
     @attended.has(dancer)
-      == (board.lineup.available.has(dancer) and not board.next_evening(today).absent.has(dancer))
+      == (board.lineup.available.has(dancer) and not next_evening(board, today).absent.has(dancer))
   })
     and @sections.size == plan.chosen.size + plan.starts.size
     and (every at, practice in plan.chosen { @sections[at].follows(practice) })
@@ -80,7 +82,7 @@ pub fn from_plan(board: Board, plan: Plan, today: Date) -> RehearsalDraft {
   claim result.original is none and result.edition.number == board.edition
   claim result.date == today and result.follows(plan, board, today)
 
-  attended = board.lineup.available.difference(board.next_evening(today).absent)
+  attended = board.lineup.available.difference(next_evening(board, today).absent)
   sections = plan.chosen.map(planned_section) + plan.starts.map(started_section)
   RehearsalDraft { edition: Edition(board), date: today, attended, sections }
 }
@@ -378,7 +380,7 @@ pub fn is_promise_kept(before: Board, today: Date) -> Bool {
   claim result
 
   memory = before.memory(today)
-  plan = before.next_plan(memory)
+  plan = next_plan(before, memory)
   promised = readiness.ready_seconds(before.routines, before.lineup, memory) + plan.gain()
   var after = copy before
   if not plan.is_empty() {

@@ -10,7 +10,7 @@ fn ready(board: Board, today: Date) -> Int {
 }
 
 fn expect_promise_kept(take board: Board, today: Date) {
-  plan = board.next_plan(board.memory(today))
+  plan = next_plan(board, board.memory(today))
   promised = ready(board, today) + plan.gain()
   if not plan.is_empty() { from_plan(board, plan, today).save(edit board, today) }
   expect ready(board, today) == promised
@@ -96,7 +96,7 @@ fn touch(edit draft: RehearsalDraft, edit board: Board, change: Touch) {
 fn touched(touches: [Touch]) -> (Board, RehearsalDraft) {
   var board = sample.crew(march(1))
   board.evening.minutes = 240
-  var draft = from_plan(board, board.next_plan(board.memory(march(1))), march(1))
+  var draft = from_plan(board, next_plan(board, board.memory(march(1))), march(1))
   for change in touches { touch(edit draft, edit board, change) }
   (board, draft)
 }

@@ -4,9 +4,11 @@ import time { Date, DayNumber }
 import ./booked_plan
 import ./board { Board }
 import ./bookings { Booking }
+import ./calendar { planned_evening }
 import ./crew { Routine }
 import ./evening { Evening }
 import ./memory { Memory }
+import ./next_plan { next_plan }
 import ./planner { Plan }
 import ./readiness
 import ./rehearsal_draft
@@ -91,7 +93,7 @@ pub fn plan(board: Board, today: Date) -> RunUp? {
       booking.date.day_number(),
     )
     spec next = booking.date.day_number() + 1
-    prove trial.planned_evening(booking.date) == booking.evening
+    prove planned_evening(trial, booking.date) == booking.evening
     night = night_of(trial, booking.date) else panic("logging one evening took away another")
     evenings.push(PlannedEvening { booking, plan: night.plan })
     trial = take night.after
@@ -109,8 +111,8 @@ data Night { plan: Plan, after: Board }
 // Returns none if no evening is planned for that day. An empty plan has nothing to log.
 fn night_of(take board: Board, day: Date) -> Night? {
   spec was = old board
-  claim (result is none) == (was.planned_evening(day) is none)
-  claim if result is some(night) and was.planned_evening(day) is some(evening) {
+  claim (result is none) == (planned_evening(was, day) is none)
+  claim if result is some(night) and planned_evening(was, day) is some(evening) {
     booked_plan.keeps_to(night.plan, evening, was.lineup)
   }
 
@@ -122,8 +124,8 @@ fn night_of(take board: Board, day: Date) -> Night? {
       }
   }
 
-  if board.planned_evening(day) is none { return none }
-  planned = board.next_plan(board.memory(day))
+  if planned_evening(board, day) is none { return none }
+  planned = next_plan(board, board.memory(day))
   if not planned.is_empty() {
     rehearsal_draft.from_plan(board, planned, day).save(edit board, day)
   }

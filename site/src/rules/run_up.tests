@@ -110,8 +110,8 @@ test "on each day, tonight's plan, the later ones and the promise are as they we
   for today in march(1).through(show) {
     ahead = first.evenings.filter(it => it.booking.date >= today)
     expect plan(board, today) == RunUp { ..first, evenings: ahead }
-    if board.planned_evening(today) is none { continue }
-    tonight = board.next_plan(board.memory(today))
+    if planned_evening(board, today) is none { continue }
+    tonight = next_plan(board, board.memory(today))
     expect tonight == ahead[0].plan
     if not tonight.is_empty() {
       rehearsal_draft.from_plan(board, tonight, today).save(edit board, today)

@@ -9,6 +9,7 @@ import ./crew { Length, Stage, clock_text }
 import ./fixtures { march }
 import ./logbook { Outcome }
 import ./memory { FreshDays }
+import ./next_plan { next_plan }
 import ./planner
 import ./rehearsal_draft { RehearsalDraft }
 import ./routine_draft { PartDraft, RoutineDraft }
@@ -182,7 +183,8 @@ pub fn draft_for(board: Board, twist: Twist) -> RehearsalDraft? {
     }
     :correct(at, night) =>
       filled_in(rehearsal_draft.from_log(board, try pick(board.log, at)), board, night)
-    :log_plan => rehearsal_draft.from_plan(board, board.next_plan(board.memory(march(1))), march(1))
+    :log_plan =>
+      rehearsal_draft.from_plan(board, next_plan(board, board.memory(march(1))), march(1))
     else => return none
   }
 

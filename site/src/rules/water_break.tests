@@ -1,4 +1,5 @@
 import ./fixtures { booked, march }
+import ./next_plan { next_plan }
 import ./planner { Plan }
 
 // The sample's practices take 20, 35, 25 and 130 minutes.
@@ -7,7 +8,7 @@ fn planned(minutes: Minutes, setting: BreakMinutes, days: [Int] = []) -> Plan {
   board.show.break_minutes = setting
   board.evening.minutes = minutes
   board.bookings.change(march(1), evening => evening.minutes = minutes)
-  board.next_plan(board.memory(march(1)))
+  next_plan(board, board.memory(march(1)))
 }
 
 fn split(plan: Plan) -> (Int, Int) { (plan.practice_minutes(), plan.break_minutes) }
@@ -47,7 +48,8 @@ test "the first routine only gets a start if its practice fits but its break doe
   board.put_first(board.routines[6].id)
   board.bookings.change(march(1), evening => evening.minutes = 135)
   board.show.break_minutes = 5
-  expect board.next_plan(board.memory(march(1))).chosen.map(it => it.routine) == [board.routines[6]]
+  expect next_plan(board, board.memory(march(1))).chosen.map(it => it.routine)
+    == [board.routines[6]]
   board.show.break_minutes = 10
-  expect board.next_plan(board.memory(march(1))).starts[0].routine == board.routines[6]
+  expect next_plan(board, board.memory(march(1))).starts[0].routine == board.routines[6]
 }

@@ -5,14 +5,14 @@ import ../evening { Evening }
 import ../lineup { Lineup }
 import ../memory { Memory, a_sharp_night_refreshes }
 
-// What `Board.next_plan` claims, on a board whose routines are separate.
+// What `next_plan` claims, on a board whose routines are separate.
 spec fn is_planned(plan: Plan, board: Board, memory: Memory) -> Bool {
   crew.are_separate(board.routines)
     and booked_plan.keeps_to(plan, tonight(board, memory), board.lineup)
     and booked_plan.is_workable(plan, board.routines, board.lineup, memory, tonight(board, memory))
 }
 
-spec fn tonight(board: Board, memory: Memory) -> Evening { board.next_evening(memory.today) }
+spec fn tonight(board: Board, memory: Memory) -> Evening { next_evening(board, memory.today) }
 
 // Each call is run sharp, and nothing is run but the practices' own parts and the starts' drills.
 spec fn are_runs_of(runs: [Run], plan: Plan) -> Bool {

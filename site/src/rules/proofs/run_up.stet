@@ -11,7 +11,7 @@ spec fn is_as_booked_from(day: Int, trial: Board, board: Board) -> Bool {
 proof fn free_days_change_nothing(board: Board, trial: Board, first: Int, from: Int, until: Int) {
   require first <= from <= until and identical(trial, lived(board, first, from))
   require every date: Date {
-    if from <= date.day_number() < until { trial.planned_evening(date) is none }
+    if from <= date.day_number() < until { planned_evening(trial, date) is none }
   }
 
   claim identical(trial, lived(board, first, until))
