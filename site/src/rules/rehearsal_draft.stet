@@ -16,20 +16,16 @@ part proofs/rehearsal_draft
 
 pub data Line { part: PartId, dancer: DancerId?, outcome: Outcome = :sharp }
 
-// One cast's go at a routine. `move_to` is the stage to mark it with, which is only the plan's
-// proposal until the captain has chosen.
+// The stage that a section asks to mark its routine with, and who asked. The plan proposes, and the
+// captain chooses, which may be to keep the mark. `move_of` says whether it stands.
+pub type Move = unasked | proposed(Stage) | chosen(Stage?)
+
+// One cast's go at a routine.
 pub data Section {
   title: Text,
   lines: List<Line>,
   routine: RoutineId? = none,
-  move_to: Stage? = none,
-  is_chosen: Bool = false,
-}
-
-// None keeps the routine's mark.
-pub fn Section.choose(edit self, move_to: Stage?) {
-  @move_to = move_to
-  @is_chosen = true
+  move: Move = :unasked,
 }
 
 pub data RehearsalDraft {
@@ -57,13 +53,16 @@ spec fn RehearsalDraft.follows(self, plan: Plan, board: Board, today: Date) -> B
 // The routine ends up marked ready.
 spec fn Section.follows(self, practice: Practice) -> Bool {
   @has_lines_of(practice.routine, practice.calls)
-    and not @is_chosen
-    and if practice.routine.marked == :ready { @move_to is none } else { @move_to == :ready }
+    and if practice.routine.marked == :ready {
+      @move == :unasked
+    } else {
+      @move == :proposed(:ready)
+    }
 }
 
 // A start never moves a mark.
 spec fn Section.follows_start(self, start: Start) -> Bool {
-  @has_lines_of(start.routine, start.drills) and @move_to is none and not @is_chosen
+  @has_lines_of(start.routine, start.drills) and @move == :unasked
 }
 
 // Each part is run sharp by whoever is called for it, or else by nobody.
@@ -112,8 +111,8 @@ fn planned_section(practice: Practice) -> Section {
 
   routine = practice.routine
   lines = lines_for(routine, practice.calls)
-  move_to: Stage? = if routine.marked == :ready { none } else { :ready }
-  Section { title: routine.name, lines, routine: routine.id, move_to }
+  move: Move = if routine.marked == :ready { :unasked } else { :proposed(:ready) }
+  Section { title: routine.name, lines, routine: routine.id, move }
 }
 
 fn started_section(start: Start) -> Section {
@@ -202,32 +201,45 @@ spec fn RehearsalDraft.has_run_of(self, part: PartId) -> Bool {
 
 // The captain's move always stands. The plan's does only while each part of the routine has a run,
 // by any cast, and the captain has chosen nothing for it.
-spec fn RehearsalDraft.lets_stand(self, section: Section, board: Board) -> Bool {
-  section.is_chosen
-    or ((every other in @sections { other.routine != section.routine or not other.is_chosen })
-      and (every line in section.lines { @has_run_of(line.part) })
-      and board.routines.first_where(it => it.id == section.routine) is some(routine)
-      and every part in routine.parts { @has_run_of(part.id) })
+spec fn RehearsalDraft.standing_move(self, section: Section, routines: [Routine]) -> Stage? {
+  match section.move {
+    :chosen(stage) => stage
+    :proposed(stage) if @lets_stand(section, routines) => stage
+    :proposed(_) | :unasked => none
+  }
 }
 
-// The move that the form shows for a section, and saves.
+spec fn RehearsalDraft.lets_stand(self, section: Section, routines: [Routine]) -> Bool {
+  (every other in @sections {
+    other.routine != section.routine or other.move is not :chosen(_)
+  })
+    and (every line in section.lines { @has_run_of(line.part) })
+    and routines.first_where(it => it.id == section.routine) is some(routine)
+    and every part in routine.parts { @has_run_of(part.id) }
+}
+
+// The move that the form shows for a section, and saves. None keeps the routine's mark.
 pub fn RehearsalDraft.move_of(self, section: Section, board: Board) -> Stage? {
-  claim result == if @lets_stand(section, board) { section.move_to } else { none }
+  claim result == @standing_move(section, board.routines)
 
-  stage = try section.move_to
-  if section.is_chosen { return stage }
-  if @sections.any(it => it.routine == section.routine and it.is_chosen) { return none }
-
-  // Another tab may have added a part to the routine, or dropped one.
-  routine = try board.routine(try section.routine)
-  runs = @runs()
-  is_whole = routine.parts.all(part => runs.any(run => run.part == part.id))
-    and section.lines.all(line => runs.any(run => run.part == line.part))
-  if is_whole { stage } else { none }
+  match section.move {
+    :chosen(stage) => stage
+    :proposed(stage) if not @is_overruled(section) and @is_all_run(section, board) => stage
+    :proposed(_) | :unasked => none
+  }
 }
 
-spec fn RehearsalDraft.sections_as_shown(self, board: Board) -> [Section] {
-  @sections.map(it => if @lets_stand(it, board) { it } else { Section { ..it, move_to: none } })
+fn RehearsalDraft.is_overruled(self, section: Section) -> Bool {
+  @sections.any(it => it.routine == section.routine and it.move is :chosen(_))
+}
+
+// Another tab may have added a part to the routine, or dropped one that still has a line.
+fn RehearsalDraft.is_all_run(self, section: Section, board: Board) -> Bool {
+  id = section.routine else return false
+  routine = board.routine(id) else return false
+  runs = @runs()
+  routine.parts.all(part => runs.any(run => run.part == part.id))
+    and section.lines.all(line => runs.any(run => run.part == line.part))
 }
 
 // It's dated, somebody ran something, and its dancers and parts are all on the board.
@@ -274,14 +286,22 @@ pub fn RehearsalDraft.problem(self, board: Board, today: Date) -> Text? {
   none
 }
 
-// Only a routine's mark changes, and it does just if a section moves it.
-spec fn are_moved(before: [Routine], after: [Routine], sections: [Section]) -> Bool {
+// Only a routine's mark changes, and it does just if one of these sections has a move that stands.
+spec fn RehearsalDraft.has_moved(
+  self,
+  before: [Routine],
+  after: [Routine],
+  sections: [Section],
+) -> Bool {
   after.size == before.size and every at, was in before {
     now = after[at]
     now == Routine { ..was, marked: now.marked }
-      and ((any section in sections { section.routine == was.id and section.move_to == now.marked })
-        or (now == was
-          and every section in sections { section.routine != was.id or section.move_to is none }))
+      and ((any section in sections {
+        section.routine == was.id and @standing_move(section, before) == now.marked
+      })
+        or (now == was and every section in sections {
+          section.routine != was.id or @standing_move(section, before) is none
+        }))
   }
 }
 
@@ -334,42 +354,48 @@ pub fn RehearsalDraft.save(self, edit board: Board, today: Date) {
   }
 
   claim identical(board.lineup, old board.lineup) and board.show == old board.show
-  claim if old board.has_sound_ids() {
-    are_moved(old board.routines, board.routines, @sections_as_shown(old board))
-  }
+  claim if old board.has_sound_ids() { @has_moved(old board.routines, board.routines, @sections) }
 
   // No routine moves unless the captain chose that, or all of its parts were run.
   claim if old board.has_sound_ids() {
     every at, was in old board.routines {
       now = board.routines[at].marked
       now == was.marked
-        or (any section in @sections {
-          section.routine == was.id and section.is_chosen and section.move_to == now
-        })
+        or (any section in @sections { section.routine == was.id and section.move == :chosen(now) })
         or every part in was.parts {
           any run in @runs() { run.part == part.id }
         }
     }
   }
 
-  spec start = board
-  shown = @sections.map(section => Section { ..section, move_to: @move_of(section, board) })
-  prove shown == @sections_as_shown(board)
   date = @date else panic("a draft with no date can't be saved")
-  if @original is none and board.log.all(it => it.date <= date) { board.evening.absent.clear() }
-  if @original is none { board.bookings.free(date) }
+  if @original is none { close_evening(edit board, date) }
+  @write_to_log(edit board, date)
+  @move_marks(edit board)
+}
+
+// A new rehearsal uses up its day's booking, and the panel's own ticks unless it's a late entry.
+fn close_evening(edit board: Board, date: Date) {
+  board.bookings.free(date)
+  if board.log.all(it => it.date <= date) { board.evening.absent.clear() }
+}
+
+fn RehearsalDraft.write_to_log(self, edit board: Board, date: Date) {
   id = @original?.id else RehearsalId(board.new_id())
   attended = @attended.keys().sorted_by(dancer => Int(dancer))
   board.record(Rehearsal { id, date, attended, runs: @runs(), note: @note.trim() })
+}
 
-  for at, section in shown {
+// Of two moves for one routine, the later in the form counts.
+fn RehearsalDraft.move_marks(self, edit board: Board) {
+  spec start = board
+  stages = @sections.map(section => @move_of(section, board))
+  for at, section in @sections {
     invariant if start.has_sound_ids() {
-      board.has_sound_ids() and are_moved(start.routines, board.routines, shown[..at])
+      board.has_sound_ids() and @has_moved(start.routines, board.routines, @sections[..at])
     }
 
-    if section.routine is some(routine) and section.move_to is some(stage) {
-      board.mark(routine, stage)
-    }
+    if section.routine is some(routine) and stages[at] is some(stage) { board.mark(routine, stage) }
   }
 }
 

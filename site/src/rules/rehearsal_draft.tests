@@ -121,7 +121,7 @@ test "a stage that the captain chooses always stands, in whichever cast's sectio
 ) {
   var (board, draft) = touched(touches)
   at = which % draft.sections.size
-  draft.sections[at].choose(choice)
+  draft.sections[at].move = :chosen(choice)
   if draft.problem(board, march(1)) is not none { return }
   id = draft.sections[at].routine else panic("a plan's sections all have routines")
   expected = choice else board.routine(id)?.marked

@@ -197,7 +197,7 @@ fn filled_in(take draft: RehearsalDraft, board: Board, night: Night) -> Rehearsa
     routine = pick(board.routines, go.routine) else continue
     draft.add_routine(cards.card(board, board.memory(march(1)), routine))
     edit section = draft.sections[draft.sections.size - 1]
-    if go.move_to is not none { section.choose(go.move_to) }
+    if go.move_to is not none { section.move = :chosen(go.move_to) }
     for at in 0..section.lines.size {
       section.lines[at].dancer = pick(board.dancers, (go.first + at) % 7)?.id
       section.lines[at].outcome = go.outcome

@@ -75,7 +75,7 @@ view RehearsalForm(start: RehearsalDraft) {
     for at in 0..@draft.sections.size {
       <SectionFields
         section={edit @draft.sections[at]}
-        move_to={@draft.move_of(@draft.sections[at], state.board)}
+        standing_move={@draft.move_of(@draft.sections[at], state.board)}
         attended={@dancers.filter(it => @draft.attended.has(it))}
         on.remove={_ = @draft.sections.remove(at)}
       />
@@ -96,15 +96,20 @@ view RehearsalForm(start: RehearsalDraft) {
   </FormDialog>
 }
 
-view SectionFields(edit section: Section, move_to: Stage?, attended: List<DancerId>, on.remove) {
+view SectionFields(
+  edit section: Section,
+  standing_move: Stage?,
+  attended: List<DancerId>,
+  on.remove,
+) {
   <div class="section" role="group" aria-label={@section.title}>
     <header>
       <h3>{@section.title}</h3>
       if @section.routine is some(id) and state.board.routine(id) is some(routine) {
         <select
           aria-label="Stage of {@section.title}"
-          value={move_to}
-          on.change={@section.choose(value)}
+          value={standing_move}
+          on.change={@section.move = :chosen(value)}
         >
           <option value="">"Keep marked {routine.marked.label}"</option>
           for stage in Stage.all if stage != routine.marked {

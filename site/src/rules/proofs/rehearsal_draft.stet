@@ -219,7 +219,8 @@ proof fn each_routine_adds_its_part(
 ) {
   require is_planned(plan, board, memory) and draft.follows(plan, board, memory.today)
   require are_runs_of(runs, plan) and is_refreshed(memory, later, runs)
-  require are_moved(board.routines, now, draft.sections) and 0 <= at < now.size
+  require lets_all_stand(draft, board.routines)
+  require draft.has_moved(board.routines, now, draft.sections) and 0 <= at < now.size
 
   spec was = board.routines[at]
   claim length_if(now[at], readiness.can_perform(now[at], board.lineup, later))
@@ -266,7 +267,8 @@ proof fn practices_add_their_lengths(
   later: Memory,
 ) {
   require is_planned(plan, before, memory) and draft.follows(plan, before, memory.today)
-  require are_moved(before.routines, after.routines, draft.sections)
+  require lets_all_stand(draft, before.routines)
+  require draft.has_moved(before.routines, after.routines, draft.sections)
   require later.log.size > 0
 
   spec night = later.log[later.log.size - 1]
@@ -306,14 +308,20 @@ proof fn practices_add_their_lengths(
   chosen_lengths_add_up(chosen, before.routines)
 }
 
+spec fn lets_all_stand(draft: RehearsalDraft, routines: [Routine]) -> Bool {
+  every section in draft.sections {
+    section.move == :unasked or draft.lets_stand(section, routines)
+  }
+}
+
 // A routine that the plan moves needs its whole cast there, so each of its parts has a run.
 proof fn the_plans_moves_stand(draft: RehearsalDraft, plan: Plan, board: Board, memory: Memory) {
   require is_planned(plan, board, memory) and draft.follows(plan, board, memory.today)
-  claim draft.sections_as_shown(board) == draft.sections
+  claim lets_all_stand(draft, board.routines)
 
-  prove every section in draft.sections { not section.is_chosen }
+  prove every section in draft.sections { section.move is not :chosen(_) }
   prove every at, section in draft.sections {
-    section.move_to is none or draft.lets_stand(section, board)
+    section.move == :unasked or draft.lets_stand(section, board.routines)
   } by {
     if at < plan.chosen.size and plan.chosen[at].routine.marked != :ready {
       each_part_is_run(draft, section, plan.chosen[at], board, memory)
