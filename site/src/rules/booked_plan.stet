@@ -32,7 +32,8 @@ pub spec fn is_workable(
   evening: Evening,
 ) -> Bool {
   (if routines.all_distinct(it => it.id) {
-    planned.chosen.all_distinct(it => it.routine) and planned.starts.all_distinct(it => it.routine)
+    planned.chosen.all_distinct(it => it.routine)
+      and planned.starts.all_distinct(it => it.practice.routine)
   })
     and (every practice in planned.chosen {
       routines.has(practice.routine)
@@ -40,17 +41,16 @@ pub spec fn is_workable(
         and practice.is_workable(lineup, memory, evening)
     })
     and every start in planned.starts {
-      routines.has(start.routine)
+      routines.has(start.practice.routine)
         and not start.drills.is_empty()
-        and (every drill in start.drills { start.routine.parts.has(drill.part) })
+        and (every drill in start.drills { start.practice.routine.parts.has(drill.part) })
         and not makes_ready(start, lineup, memory)
     }
 }
 
-// It has only drills of this practice, and none for a dancer who is fresh.
-spec fn is_part_of(start: Start, practice: Practice) -> Bool {
-  start.routine == practice.routine
-    and every drill in start.drills { practice.calls.has(drill) and drill.grip != :fresh }
+// It has only drills of its practice, and none for a dancer who is fresh.
+spec fn keeps_to_its_practice(start: Start) -> Bool {
+  every drill in start.drills { start.practice.calls.has(drill) and drill.grip != :fresh }
 }
 
 pub fn plan(
@@ -63,23 +63,20 @@ pub fn plan(
 ) -> Plan {
   claim keeps_to(result, evening, lineup)
   claim is_workable(result, routines, lineup, memory, evening)
-  claim every practice in result.chosen + result.left_out {
-    practice.settles_ties(lineup, memory, evening)
-  }
+  claim every practice in result.practices() { practice.settles_ties(lineup, memory, evening) }
 
   claim if is_last { result.starts.is_empty() }
-  claim every start in result.starts {
-    any practice in result.left_out { is_part_of(start, practice) }
-  }
+  claim every start in result.starts { keeps_to_its_practice(start) }
 
   lead = fill(routines.filter(it => it.id == first), lineup, memory, evening, 0, is_last)
   rest =
     fill(routines.filter(it => it.id != first), lineup, memory, evening, lead.minutes(), is_last)
   Plan {
     chosen: lead.chosen + rest.chosen,
-    left_out: lead.left_out + rest.left_out,
-    blocked: lead.blocked + rest.blocked,
     starts: lead.starts + rest.starts,
+    waiting: lead.waiting + rest.waiting,
+    blocked: lead.blocked + rest.blocked,
+    is_last_evening: is_last,
   }
 }
 
@@ -95,29 +92,31 @@ fn fill(
   proved require spent <= evening.minutes
   claim keeps_to(result, evening, lineup) and 0 <= result.time_taken() <= evening.minutes - spent
   claim is_workable(result, routines, lineup, memory, evening)
-  claim every practice in result.chosen + result.left_out {
-    practice.settles_ties(lineup, memory, evening)
-  }
+  claim every practice in result.practices() { practice.settles_ties(lineup, memory, evening) }
 
   claim if is_last { result.starts.is_empty() }
-  claim every start in result.starts {
-    any practice in result.left_out { is_part_of(start, practice) }
-  }
+  claim every start in result.starts { keeps_to_its_practice(start) }
 
   whole = planner.plan(routines, lineup, memory, evening, spent)
   proof offers_are_workable(whole, routines, lineup, memory, evening)
   if is_last { return whole }
   left = evening.minutes - spent - whole.minutes()
-  Plan { ..whole, starts: starts_on(whole.left_out, lineup, memory, left) }
+  starts = starts_on(whole.waiting, lineup, memory, left)
+  waiting = whole.waiting.filter(it => starts.all(start => start.practice != it))
+  Plan { ..whole, starts, waiting }
 }
 
 fn starts_on(practices: [Practice], lineup: Lineup, memory: Memory, minutes: Size) -> List<Start> {
   claim 0 <= result.sum(it => drill_time(it.drills)) <= minutes
-  claim if practices.all_distinct(it => it.routine) { result.all_distinct(it => it.routine) }
+  claim if practices.all_distinct(it => it.routine) {
+    result.all_distinct(it => it.practice.routine)
+  }
+
   claim every start in result {
     not start.drills.is_empty()
       and not makes_ready(start, lineup, memory)
-      and any practice in practices { is_part_of(start, practice) }
+      and keeps_to_its_practice(start)
+      and practices.has(start.practice)
   }
 
   in_turn = practices.sorted_by(it => (it.minutes, -it.routine.length, sort_key(it.routine.name)))
@@ -127,7 +126,8 @@ fn starts_on(practices: [Practice], lineup: Lineup, memory: Memory, minutes: Siz
     invariant every start in starts {
       not start.drills.is_empty()
         and not makes_ready(start, lineup, memory)
-        and any done in 0..at { is_part_of(start, in_turn[done]) }
+        and keeps_to_its_practice(start)
+        and any done in 0..at { start.practice == in_turn[done] }
     }
 
     start = start_on(practice, lineup, memory, left)
@@ -140,16 +140,16 @@ fn starts_on(practices: [Practice], lineup: Lineup, memory: Memory, minutes: Siz
 }
 
 fn start_on(practice: Practice, lineup: Lineup, memory: Memory, minutes: Size) -> Start {
-  claim is_part_of(result, practice) and 0 <= drill_time(result.drills) <= minutes
+  claim result.practice == practice and keeps_to_its_practice(result)
+  claim 0 <= drill_time(result.drills) <= minutes
   claim result.drills.is_empty() or not makes_ready(result, lineup, memory)
 
-  routine = practice.routine
   in_turn = practice.calls.filter(it => it.grip == :unknown)
     + practice.calls.filter(it => it.grip == :rusty)
-  var start = Start { routine, drills: [] }
+  var start = Start { practice, drills: [] }
   for drill in in_turn {
-    longer = Start { routine, drills: start.drills + [drill] }
-    if longer.minutes() <= minutes and not would_be_ready(longer, lineup, memory) { start = longer }
+    start.drills.push(drill)
+    if start.minutes() > minutes or would_be_ready(start, lineup, memory) { _ = start.drills.pop() }
   }
 
   start
@@ -161,10 +161,10 @@ pub fn is_drilled(start: Start, dancer: DancerId, part: PartId) -> Bool {
 
 // The routine is marked ready, and has a cast who are each fresh or drilled.
 pub spec fn makes_ready(start: Start, lineup: Lineup, memory: Memory) -> Bool {
-  start.routine.marked == :ready and any dancers: List<DancerId> {
-    readiness.is_cast(dancers, start.routine, lineup, memory, :unknown)
+  start.practice.routine.marked == :ready and any dancers: List<DancerId> {
+    readiness.is_cast(dancers, start.practice.routine, lineup, memory, :unknown)
       and every at, dancer in dancers {
-        part = start.routine.parts[at].id
+        part = start.practice.routine.parts[at].id
         memory.grip(dancer, part) == :fresh or is_drilled(start, dancer, part)
       }
   }
@@ -173,7 +173,7 @@ pub spec fn makes_ready(start: Start, lineup: Lineup, memory: Memory) -> Bool {
 fn would_be_ready(start: Start, lineup: Lineup, memory: Memory) -> Bool {
   claim result == makes_ready(start, lineup, memory)
 
-  routine = start.routine
+  routine = start.practice.routine
   if routine.marked != :ready { return false }
   options = routine.parts.map(part => lineup.dancers().filter(dancer => {
     lineup.allows(routine, part.id, dancer)

@@ -23,7 +23,7 @@ fn planned(
 
 fn drills(planned_evening: Plan) -> List<Text> {
   planned_evening.starts.flat_map(
-    start => start.drills.map(it => "{start.routine.name} {it.part.name}")
+    start => start.drills.map(it => "{start.practice.routine.name} {it.part.name}")
   )
 }
 
@@ -46,7 +46,7 @@ test "starts go to the quickest practice, then the longer routine, then by name"
     new_duet(60, "Long", 1200),
   ]
   started = planned(routines, 180)
-  expect started.starts.map(it => it.routine.name) == ["Long", "apple", "Zebra", "Slow"]
+  expect started.starts.map(it => it.practice.routine.name) == ["Long", "apple", "Zebra", "Slow"]
   expect started.minutes() == 175
 }
 

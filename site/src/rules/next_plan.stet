@@ -13,7 +13,7 @@ pub fn next_plan(board: Board, memory: Memory) -> Plan {
   spec tonight = next_evening(board, memory.today)
   claim booked_plan.keeps_to(result, tonight, board.lineup)
   claim booked_plan.is_workable(result, board.routines, board.lineup, memory, tonight)
-  claim every practice in result.chosen + result.left_out {
+  claim every practice in result.practices() {
     practice.settles_ties(board.lineup, memory, tonight)
   }
 
@@ -41,7 +41,7 @@ pub fn next_plan(board: Board, memory: Memory) -> Plan {
   var evening = next_evening(board, memory.today)
   evening.minutes = water_break.time_to_practice(evening.minutes, board.show.break_minutes)
   plan = plan_without_break(board, memory, evening)
-  prove every practice in plan.chosen + plan.left_out {
+  prove every practice in plan.practices() {
     practice.settles_ties(board.lineup, memory, tonight)
   } by {
     planner.ties_ignore_the_time(practice, board.lineup, memory, evening, tonight)
@@ -54,7 +54,7 @@ pub fn next_plan(board: Board, memory: Memory) -> Plan {
 fn plan_without_break(board: Board, memory: Memory, evening: Evening) -> Plan {
   claim booked_plan.keeps_to(result, evening, board.lineup)
   claim booked_plan.is_workable(result, board.routines, board.lineup, memory, evening)
-  claim every practice in result.chosen + result.left_out {
+  claim every practice in result.practices() {
     practice.settles_ties(board.lineup, memory, evening)
   }
 

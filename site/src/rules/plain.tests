@@ -235,14 +235,14 @@ fn start_for(board: Board, day: Date, practice: Practice, edit used: Int) -> Lis
     }
   }
 
-  if drills.is_empty() { [] } else { [Start { routine: practice.routine, drills }] }
+  if drills.is_empty() { [] } else { [Start { practice, drills }] }
 }
 
 // Checks the plan for a booked evening, and returns what it adds. Where the rules leave a tie
 // between casts or choices of routines, it goes along with the plan's.
 pub fn checked_gain(take board: Board, day: Date, plan: Plan) -> Int {
   board.evening = planned_evening(board, day) else panic("no evening is planned")
-  offered = plan.chosen + plan.left_out
+  offered = plan.chosen + plan.starts.map(it => it.practice) + plan.waiting
   for routine in board.routines {
     listed = offered.filter(it => it.routine == routine).map(it => Int(it.minutes))
     expect listed.size <= 1 and listed.first() == practice_minutes(board, day, routine)
@@ -291,7 +291,7 @@ pub fn steps(board: Board, plan: Plan) -> List<(Int, Bool)> {
 
   for start in plan.starts {
     drills = start.drills.map(it => Int(it.grip.drill_minutes))
-    minutes = if start.routine.id == board.first_routine {
+    minutes = if start.practice.routine.id == board.first_routine {
       drills + minutes
     } else {
       minutes + drills
@@ -359,11 +359,11 @@ test "the plan agrees with trying every cast and every choice of routines" (
   expect plan.gain() == best_gain(board, today)
   used = plan.chosen.sum(it => Int(it.minutes))
   expect fits(board, used) and plan.minutes() == with_break(board, used)
-  for practice in plan.chosen + plan.left_out { expect_ties_settled(board, today, practice) }
+  for practice in plan.chosen + plan.waiting { expect_ties_settled(board, today, practice) }
 
   for routine in board.routines {
     listed =
-      (plan.chosen + plan.left_out).filter(it => it.routine == routine).map(it => Int(it.minutes))
+      (plan.chosen + plan.waiting).filter(it => it.routine == routine).map(it => Int(it.minutes))
     obstacles = plan.blocked.filter(it => it.routine == routine).map(it => it.obstacle)
     if practice_minutes(board, today, routine) is some(quickest) {
       expect listed == [quickest] and obstacles.is_empty()

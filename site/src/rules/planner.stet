@@ -20,7 +20,7 @@ pub type Obstacle = too_few_dancers | absent(List<DancerId>)
 pub data Blocked { routine: Routine, obstacle: Obstacle }
 
 // Some of the drills of a practice that doesn't fit, with no run-throughs.
-pub data Start { routine: Routine, drills: List<Call> }
+pub data Start { practice: Practice, drills: List<Call> }
 
 pub fn Start.minutes(self) -> Int {
   claim result == drill_time(@drills)
@@ -30,15 +30,24 @@ pub fn Start.minutes(self) -> Int {
 
 pub spec fn drill_time(drills: [Call]) -> Int { drills.sum(it => Int(it.grip.drill_minutes)) }
 
-// The practices are in order of what they add, with the most first, unless the captain has put a
-// routine before them. Only a booked evening has starts, each on a practice that's left out.
+// Each routine that isn't ready is in one of these four lists.
 pub data Plan {
+  // In order of what they add, with the most first, unless the captain has put a routine first.
   chosen: List<Practice> = [],
-  left_out: List<Practice> = [],
-  blocked: List<Blocked> = [],
+  // Only a booked evening has these.
   starts: List<Start> = [],
+  // The practices that get no time at all.
+  waiting: List<Practice> = [],
+  blocked: List<Blocked> = [],
+  // It's the last evening that's planned before the show, which is why it has no starts.
+  is_last_evening: Bool = false,
   // `next_plan` adds this, once the drills and run-throughs are settled.
   break_minutes: BreakMinutes = 0,
+}
+
+// Every practice that was worked out, whether it gets all of its time, some or none.
+pub spec fn Plan.practices(self) -> [Practice] {
+  @chosen + @starts.map(it => it.practice) + @waiting
 }
 
 pub fn Plan.is_empty(self) -> Bool { @chosen.is_empty() and @starts.is_empty() }
@@ -456,14 +465,14 @@ pub fn plan(
 
   // Each routine that isn't ready is listed once: with its quickest practice, or as out of reach.
   claim is_permutation(
-    (result.chosen + result.left_out).map(it => it.routine) + result.blocked.map(it => it.routine),
+    (result.chosen + result.waiting).map(it => it.routine) + result.blocked.map(it => it.routine),
     routines.filter(it => not readiness.can_perform(it, lineup, memory)),
   )
-  claim every practice in result.chosen + result.left_out {
+  claim every practice in result.chosen + result.waiting {
     practice.is_workable(lineup, memory, evening) and practice.is_quickest(lineup, memory, evening)
   }
 
-  claim every practice in result.chosen + result.left_out {
+  claim every practice in result.chosen + result.waiting {
     practice.settles_ties(lineup, memory, evening)
   }
 
@@ -501,7 +510,7 @@ pub fn plan(
   fitted = fit(practices, evening.minutes - spent)
   proof {
     permutation_map(practices, unsorted, it => it.routine)
-    permutation_map(fitted.chosen + fitted.left_out, practices, it => it.routine)
+    permutation_map(fitted.chosen + fitted.waiting, practices, it => it.routine)
     prove is_permutation(
       practices.map(it => it.routine) + blocked.map(it => it.routine),
       routines.filter(it => not readiness.can_perform(it, lineup, memory)),
@@ -521,7 +530,7 @@ fn Practice.item(self) -> Item {
 fn fit(practices: [Practice], minutes: Size) -> Plan {
   spec offered = practices.map(practice => practice.item())
   claim every practice in result.chosen { practices.has(practice) }
-  claim is_permutation(result.chosen + result.left_out, practices)
+  claim is_permutation(result.chosen + result.waiting, practices)
   claim if is_longest_first(practices) { is_longest_first(result.chosen) }
   claim result.time_taken() <= minutes and result.starts.is_empty()
   claim every others: List<Bool> {
@@ -537,7 +546,7 @@ fn fit(practices: [Practice], minutes: Size) -> Plan {
     invariant fitted.chosen.sum(it => Int(it.minutes)) == knapsack.minutes_of(items, picks[..at])
     invariant fitted.chosen.sum(it => Int(it.routine.length))
       == knapsack.gain_of(items, picks[..at])
-    invariant is_permutation(fitted.chosen + fitted.left_out, practices[..at])
+    invariant is_permutation(fitted.chosen + fitted.waiting, practices[..at])
     invariant if is_longest_first(practices) {
       is_longest_first(fitted.chosen) and every taken in fitted.chosen {
         every later in at..practices.size {
@@ -546,7 +555,7 @@ fn fit(practices: [Practice], minutes: Size) -> Plan {
       }
     }
 
-    if picks[at] { fitted.chosen.push(practice) } else { fitted.left_out.push(practice) }
+    if picks[at] { fitted.chosen.push(practice) } else { fitted.waiting.push(practice) }
   }
 
   fitted

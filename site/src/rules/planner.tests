@@ -40,5 +40,5 @@ test "the practice that adds the most comes first, and the rest wait for a longe
   expect (both.minutes(), both.gain()) == (35, 450)
 
   one = plan([duet(:ready), long], everyone(), rusty_wing(), Evening { minutes: 34 })
-  expect (one.minutes(), one.gain(), one.left_out.size) == (20, 300, 1)
+  expect (one.minutes(), one.gain(), one.waiting.size) == (20, 300, 1)
 }

@@ -62,7 +62,7 @@ spec fn Section.follows(self, practice: Practice) -> Bool {
 
 // A start never moves a mark.
 spec fn Section.follows_start(self, start: Start) -> Bool {
-  @has_lines_of(start.routine, start.drills) and @move == :unasked
+  @has_lines_of(start.practice.routine, start.drills) and @move == :unasked
 }
 
 // Each part is run sharp by whoever is called for it, or else by nobody.
@@ -118,7 +118,7 @@ fn planned_section(practice: Practice) -> Section {
 fn started_section(start: Start) -> Section {
   claim result.follows_start(start)
 
-  routine = start.routine
+  routine = start.practice.routine
   Section { title: routine.name, lines: lines_for(routine, start.drills), routine: routine.id }
 }
 

@@ -62,9 +62,9 @@ fn insert(edit listed: List<Turn>, place: Size, step: Step) {
 
 // Starts come after the whole practices, except for one on the routine that's put first.
 fn turns_without_break(plan: Plan, first: RoutineId?) -> List<Turn> {
-  plan.starts.filter(it => it.routine.id == first).map(start_turn)
+  plan.starts.filter(it => it.practice.routine.id == first).map(start_turn)
     + plan.chosen.map(practice_turn)
-    + plan.starts.filter(it => it.routine.id != first).map(start_turn)
+    + plan.starts.filter(it => it.practice.routine.id != first).map(start_turn)
 }
 
 fn practice_turn(practice: Practice) -> Turn {
@@ -73,7 +73,7 @@ fn practice_turn(practice: Practice) -> Turn {
 }
 
 fn start_turn(start: Start) -> Turn {
-  Turn { routine: start.routine, is_start: true, steps: drills_of(start.drills) }
+  Turn { routine: start.practice.routine, is_start: true, steps: drills_of(start.drills) }
 }
 
 fn drills_of(calls: [Call]) -> List<Step> {

@@ -51,5 +51,5 @@ test "the first routine only gets a start if its practice fits but its break doe
   expect next_plan(board, board.memory(march(1))).chosen.map(it => it.routine)
     == [board.routines[6]]
   board.show.break_minutes = 10
-  expect next_plan(board, board.memory(march(1))).starts[0].routine == board.routines[6]
+  expect next_plan(board, board.memory(march(1))).starts[0].practice.routine == board.routines[6]
 }

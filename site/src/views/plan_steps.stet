@@ -2,7 +2,7 @@
 import icons { Icon }
 import time { Date }
 import ../rules/board { Board }
-import ../rules/calendar { has_planned_evening_after, next_evening, planned_evening }
+import ../rules/calendar { next_evening }
 import ../rules/cards { join }
 import ../rules/crew { clock_text }
 import ../rules/planner { Plan }
@@ -13,9 +13,8 @@ import ../state
 // Says why the plan for a day is empty.
 pub fn idle_text(board: Board, plan: Plan, day: Date) -> Text {
   if board.routines.is_empty() { return "Add a routine, and a plan will appear here." }
-  if plan.left_out.map(it => it.minutes).min() is some(least) {
-    is_last = planned_evening(board, day) is not none and not has_planned_evening_after(board, day)
-    no_starts = if is_last { ", and the last evening has no starts" } else { "" }
+  if plan.waiting.map(it => it.minutes).min() is some(least) {
+    no_starts = if plan.is_last_evening { ", and the last evening has no starts" } else { "" }
     pause = water_break.due(least, board.show.break_minutes)
     is_break_in_the_way = pause > 0 and least <= next_evening(board, day).minutes
     plus_break = if is_break_in_the_way { " plus a {pause}-minute water break" } else { "" }

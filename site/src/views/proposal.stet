@@ -62,12 +62,10 @@ view Payoff(plan: Plan) {
 }
 
 view Waiting(plan: Plan) {
-  live left_out = plan.left_out.filter(it => plan.starts.all(start => start.routine != it.routine))
-
-  if @left_out.size + plan.blocked.size > 0 {
+  if plan.waiting.size + plan.blocked.size > 0 {
     <div class="waiting">
       <h4>"For another night"</h4>
-      for practice in @left_out key practice.routine.id {
+      for practice in plan.waiting key practice.routine.id {
         <WaitingItem routine={practice.routine} reason="needs {practice.minutes} min"/>
       }
       for blocked in plan.blocked key blocked.routine.id {

@@ -8,23 +8,23 @@ pub proof fn offers_are_workable(
   memory: Memory,
   evening: Evening,
 ) {
-  spec offered = whole.chosen + whole.left_out
+  spec offered = whole.chosen + whole.waiting
   spec listed = offered.map(it => it.routine) + whole.blocked.map(it => it.routine)
-  spec waiting = routines.filter(it => not readiness.can_perform(it, lineup, memory))
+  spec not_ready = routines.filter(it => not readiness.can_perform(it, lineup, memory))
 
-  require is_permutation(listed, waiting) and whole.starts.is_empty()
+  require is_permutation(listed, not_ready) and whole.starts.is_empty()
   require every practice in offered { practice.is_workable(lineup, memory, evening) }
 
   claim is_workable(whole, routines, lineup, memory, evening)
-  claim if routines.all_distinct(it => it.id) { whole.left_out.all_distinct(it => it.routine) }
-  claim every practice in whole.left_out {
+  claim if routines.all_distinct(it => it.id) { whole.waiting.all_distinct(it => it.routine) }
+  claim every practice in whole.waiting {
     routines.has(practice.routine) and has_sound_calls(practice, lineup, evening)
   }
 
-  permutation_distinct(listed, waiting, it => it)
+  permutation_distinct(listed, not_ready, it => it)
 
-  prove every practice in offered { waiting.has(practice.routine) }
-  prove every practice in whole.left_out { has_sound_calls(practice, lineup, evening) } by {
+  prove every practice in offered { not_ready.has(practice.routine) }
+  prove every practice in whole.waiting { has_sound_calls(practice, lineup, evening) } by {
     calls_are_sound(practice, lineup, memory, evening)
   }
 }

@@ -27,7 +27,8 @@ spec fn is_called_for(run: Run, plan: Plan) -> Bool {
   run.outcome == :sharp
     and ((any practice in plan.chosen { practice.routine.has_part(run.part) })
       or any start in plan.starts {
-        start.routine.has_part(run.part) and booked_plan.is_drilled(start, run.dancer, run.part)
+        start.practice.routine.has_part(run.part)
+          and booked_plan.is_drilled(start, run.dancer, run.part)
       })
 }
 
@@ -88,7 +89,7 @@ proof fn somebody_is_called(practice: Practice, lineup: Lineup, memory: Memory, 
 
 proof fn somebody_is_drilled(section: Section, start: Start) {
   require section.follows_start(start) and not start.drills.is_empty()
-  require start.routine.parts.has(start.drills[0].part)
+  require start.practice.routine.parts.has(start.drills[0].part)
   claim section.lines.has(Line {
     part: start.drills[0].part.id,
     dancer: start.drills[0].dancer,
@@ -196,11 +197,12 @@ proof fn a_started_routine_is_not_ready(
 ) {
   require is_refreshed(memory, later, runs) and not booked_plan.makes_ready(start, lineup, memory)
   require every run in runs {
-    not start.routine.has_part(run.part) or booked_plan.is_drilled(start, run.dancer, run.part)
+    not start.practice.routine.has_part(run.part)
+      or booked_plan.is_drilled(start, run.dancer, run.part)
   }
 
-  claim not readiness.can_perform(start.routine, lineup, memory)
-  claim not readiness.can_perform(start.routine, lineup, later)
+  claim not readiness.can_perform(start.practice.routine, lineup, memory)
+  claim not readiness.can_perform(start.practice.routine, lineup, later)
 }
 
 spec fn length_if(routine: Routine, does_count: Bool) -> Int {
@@ -236,11 +238,12 @@ proof fn each_routine_adds_its_part(
     }
 
     prove every start in plan.starts {
-      start.routine == was or every part in was.parts { not start.routine.has_part(part.id) }
+      start.practice.routine == was
+        or every part in was.parts { not start.practice.routine.has_part(part.id) }
     }
 
     prove now[at] == was
-    if plan.starts.first_where(it => it.routine == was) is some(start) {
+    if plan.starts.first_where(it => it.practice.routine == was) is some(start) {
       a_started_routine_is_not_ready(start, runs, board.lineup, memory, later)
     } else {
       any_other_is_unchanged(was, runs, board, memory, later)
