@@ -8,7 +8,6 @@ import ./state
 import ./views/backups { Backups, SampleNotice, UnreadWarning }
 import ./views/booking_form { BookingDialog }
 import ./views/columns { Columns }
-import ./views/evenings { Evenings }
 import ./views/first_steps { FirstSteps }
 import ./views/history { History }
 import ./views/marquee { Marquee }
@@ -18,6 +17,7 @@ import ./views/roll_call { RollCall }
 import ./views/roster { Roster }
 import ./views/routine_form { RoutineDialog }
 import ./views/routine_sheet { RoutineSheet }
+import ./views/run_up_tab { RunUpTab }
 import ./views/show_form { ShowDialog }
 import ./views/skills { SkillGrid }
 import ./views/undoing { UndoButtons }
@@ -81,7 +81,7 @@ view Page() {
             </a>
             <div class="workspace"><Columns/><Proposal/></div>
           }
-          :run_up => <Evenings/>
+          :run_up => <RunUpTab/>
           :crew => <div class="stack"><Roster/><SkillGrid/></div>
           :logbook => <History/>
         }

@@ -12,6 +12,11 @@ pub fn due(practicing: Int, setting: BreakMinutes) -> BreakMinutes {
   if practicing > longest_without_one { setting } else { 0 }
 }
 
+// Whether a practice would fit the evening but for the break that it would bring.
+pub fn keeps_out(practicing: Size, minutes: Minutes, setting: BreakMinutes) -> Bool {
+  practicing <= minutes < practicing + due(practicing, setting)
+}
+
 // The most that an evening can spend on drills and run-throughs, and still have any break that's
 // due.
 pub fn time_to_practice(minutes: Minutes, setting: BreakMinutes) -> Minutes {

@@ -1,7 +1,7 @@
 import ../rules/booking_draft { BookingDraft }
 import ../rules/bookings { Booking }
 import ../state
-import ./evening { EveningFields }
+import ./evening_fields { EveningFields }
 import ./form_dialog { FormDialog }
 
 var opened: BookingDraft? = none

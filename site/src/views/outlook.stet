@@ -1,20 +1,14 @@
 // What the booked evenings would have ready on the day of the show.
 import locale
 import ../rules/crew { RoutineId, clock_text }
-import ../rules/run_up { Need, RunUp }
+import ../rules/run_up { RunUp }
 import ../state
 import ./marquee { gap_text }
+import ./plan_text { need_text }
 import ./show_form
 
 fn put_first(id: RoutineId?) {
   state.change("changing which routine goes first", board => board.put_first(id))
-}
-
-fn need_text(need: Need) -> Text {
-  match need {
-    :minutes(minutes) => "still needs {minutes} min"
-    :dancers(count) => "needs {count} in the show"
-  }
 }
 
 pub view Outlook(planned: RunUp) {

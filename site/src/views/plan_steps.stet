@@ -1,32 +1,11 @@
 // Who does what in one evening.
 import icons { Icon }
-import time { Date }
 import ../rules/board { Board }
-import ../rules/calendar { next_evening }
 import ../rules/cards { join }
 import ../rules/crew { clock_text }
 import ../rules/planner { Plan }
 import ../rules/running_order { Step }
-import ../rules/water_break
 import ../state
-
-// Says why the plan for a day is empty.
-pub fn idle_text(board: Board, plan: Plan, day: Date) -> Text {
-  if board.routines.is_empty() { return "Add a routine, and a plan will appear here." }
-  if plan.waiting.map(it => it.minutes).min() is some(least) {
-    no_starts = if plan.is_last_evening { ", and the last evening has no starts" } else { "" }
-    pause = water_break.due(least, board.show.break_minutes)
-    is_break_in_the_way = pause > 0 and least <= next_evening(board, day).minutes
-    plus_break = if is_break_in_the_way { " plus a {pause}-minute water break" } else { "" }
-    return "Nothing fits. The shortest practice takes {least} minutes{plus_break}{no_starts}."
-  }
-
-  if plan.blocked.is_empty() {
-    "Every routine is ready. Sharp sharp!"
-  } else {
-    "No practice can add to the show with these dancers."
-  }
-}
 
 pub view PlanSteps(plan: Plan) {
   live best = plan.chosen.max_by(it => it.routine.length)?.routine.id

@@ -1,26 +1,18 @@
 import locale
 import time { Date }
-import ../rules/board { Board }
-import ../rules/cards { join }
 import ../rules/crew { Routine, clock_text }
-import ../rules/planner { Blocked, Plan }
+import ../rules/planner { Plan }
 import ../rules/show { Show }
 import ../state
-import ./evening { EveningControls }
-import ./plan_steps { PlanSteps, idle_text }
+import ./evening_fields { EveningControls }
+import ./plan_steps { PlanSteps }
+import ./plan_text { idle_text, obstacle_text, time_used_text }
 import ./rehearsal_form
 
 // The first day on which a sharp run would last until the show, if that's still to come.
 fn earliest_useful_day(show: Show, today: Date) -> Date? {
   date = try show.date
   if show.is_far_off(today) { date.plus_days(-show.fresh_days) } else { none }
-}
-
-fn obstacle_text(board: Board, blocked: Blocked) -> Text {
-  match blocked.obstacle {
-    :too_few_dancers => "needs {blocked.routine.parts.size} in the show"
-    :absent(dancers) => "needs {join(dancers.map(id => board.name_of(id)), "and")} to come"
-  }
 }
 
 pub view Proposal() {
@@ -37,7 +29,7 @@ pub view Proposal() {
       </p>
     }
     if @plan.is_empty() {
-      <p class="idle">{idle_text(state.board, @plan, state.today)}</p>
+      <p class="idle">{idle_text(state.board, @plan, state.evening)}</p>
     } else {
       <PlanSteps plan={@plan}/>
       <Payoff plan={@plan}/>
@@ -56,7 +48,7 @@ view Payoff(plan: Plan) {
     </strong>
     <span>
       <b>"ready if it all goes sharp"</b>
-      <small>"Uses {plan.minutes()} of your {state.evening.minutes} minutes"</small>
+      <small>{time_used_text(plan, state.evening)}</small>
     </span>
   </p>
 }

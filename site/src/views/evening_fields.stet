@@ -1,3 +1,4 @@
+// The slider and the ticks of an evening, in "Next rehearsal" and in the booking's form.
 import ../rules/crew { DancerId }
 import ../rules/evening { Evening, Minutes }
 import ../state

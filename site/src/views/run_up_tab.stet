@@ -12,7 +12,8 @@ import ../state
 import ./booking_form
 import ./other_tabs { Question, ask_first }
 import ./outlook { DateWanted, Outlook }
-import ./plan_steps { PlanSteps, idle_text }
+import ./plan_steps { PlanSteps }
+import ./plan_text { idle_text, time_used_text }
 
 fn day_text(date: Date, today: Date) -> Text {
   day = locale.date(date, if date.year == today.year { :month_and_day } else { :medium })
@@ -42,7 +43,7 @@ action ask_to_remove(booking: Booking) {
   })
 }
 
-pub view Evenings() {
+pub view RunUpTab() {
   live bookings = state.board.bookings.upcoming(state.today)
 
   // It's here and not in state.stet, so that no other screen waits for it.
@@ -102,13 +103,13 @@ view EveningCard(booking: Booking, plan: Plan?) {
 
 view EveningPlan(booking: Booking, plan: Plan) {
   if plan.is_empty() {
-    <p class="outcome">{idle_text(state.board, plan, booking.date)}</p>
+    <p class="outcome">{idle_text(state.board, plan, booking.evening)}</p>
     return
   }
 
   <PlanSteps plan={plan}/>
   <p class="outcome">
-    <b>"Uses {plan.minutes()} of your {booking.evening.minutes} minutes"</b>
+    <b>{time_used_text(plan, booking.evening)}</b>
     if state.board.show.is_far_off(booking.date) {
       <small>"These runs will be rusty again by the show."</small>
     }
