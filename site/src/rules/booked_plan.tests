@@ -66,3 +66,8 @@ test "the last evening has no starts, even on the first routine" {
   last = planned([slow, duet(:ready)], 90, first: slow.id, is_last: true)
   expect last.starts.is_empty() and last.minutes() == 40
 }
+
+test "starts that tie go by the spacing inside their names too" {
+  started = planned([new_duet(30, "A B", 1200), new_duet(40, "A  Z", 1200)], 100)
+  expect started.starts.map(it => it.practice.routine.name) == ["A  Z", "A B"]
+}

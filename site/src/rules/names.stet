@@ -9,10 +9,13 @@ fn is_invisible(letter: Char) -> Bool {
     or letter == blank_braille
 }
 
-// What can be seen of a name, whatever its case.
+// A name without its case or its invisible characters. Starts that tie are sorted by this and not
+// by `name_key`, which also evens out the spacing between words. That could swap two starts, and so
+// change the plan and the promise of a board that's already saved.
 pub fn sort_key(name: Str) -> Text {
   unicode.name_key(unicode.split_where(name, is_invisible).join(""))
 }
 
-// Two names with the same key count as one, and a blank name's key is empty.
+// This decides whether a name is taken or blank. Two names with the same key count as one, and a
+// blank name's key is empty.
 pub fn name_key(name: Str) -> Text { unicode.words(sort_key(name)).join(" ") }

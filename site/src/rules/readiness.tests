@@ -65,3 +65,14 @@ test "a pin in one routine leaves its dancer free for the others" {
   expect stage(duet(:ready), lineup, memory) == :ready
   expect cast(duet(:ready), lineup, memory) == [thabo, lerato]
 }
+
+// Naledi takes over the second part from Lerato, who ran both of the others later than their
+// dancers.
+test "a dancer who is freed by a tie takes the next part that they can, before an earlier one" {
+  (naledi, tail) = (DancerId(4), crew.Part { id: PartId(12), name: "Tail" })
+  trio = Routine { ..duet(:ready), parts: duet(:ready).parts + [tail] }
+  lineup = Lineup { available: Set.of([thabo, lerato, sipho, naledi]) }
+  memory = memory_of([fresh(naledi, wing), fresh(lerato, lead), fresh(lerato, tail.id)])
+  expect settled([thabo, lerato, sipho], trio, lineup, memory, (_, _) => true)
+    == [thabo, naledi, lerato]
+}
