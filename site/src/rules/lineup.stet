@@ -100,9 +100,6 @@ pub fn Lineup.pinned(self, part: PartId) -> DancerId? {
 
 // Whether the dancer may be cast in the part, however well they know it.
 pub fn Lineup.allows(self, routine: Routine, part: PartId, dancer: DancerId) -> Bool {
-  claim if result { @available.has(dancer) }
-  claim if @pins.is_empty() { result == @available.has(dancer) }
-
   // A part that's pinned to someone in the show is theirs alone. Any other is open to everyone in
   // the show who isn't pinned to a part of this routine.
   claim if @pins.get(part) is some(holder) and @available.has(holder) {

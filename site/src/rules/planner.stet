@@ -276,41 +276,37 @@ fn tonights_cast(
   })
 
   shown = readiness.cast(routine, lineup, memory)
-  prove if will_do(shown, quickest, routine, lineup, memory, evening) {
-    readiness.gaps(quickest) == 0
-  }
+  will_card_do = can_all_be_counted_on(shown, routine, memory, evening)
+    and minutes_to_drill(shown, routine, memory) <= minutes_to_drill(quickest, routine, memory)
+  proof a_whole_card_can_practice(shown, routine, lineup, memory, evening)
+  if will_card_do { shown } else { quickest }
+}
 
-  prove if will_do(shown, quickest, routine, lineup, memory, evening) {
-    every at, part in routine.parts {
-      quickest[at] is not none
-        and shown[at] is some(dancer)
-        and can_be_counted_on(dancer, part.id, routine, memory, evening)
-    }
+// False if a part is empty.
+fn can_all_be_counted_on(
+  picks: [DancerId?],
+  routine: Routine,
+  memory: Memory,
+  evening: Evening,
+) -> Bool {
+  every at, part in routine.parts {
+    picks[at] is some(dancer) and can_be_counted_on(dancer, part.id, routine, memory, evening)
   }
+}
 
-  var extra_minutes = 0
+fn minutes_to_drill(picks: [DancerId?], routine: Routine, memory: Memory) -> Int {
+  proved require picks.size == routine.parts.size
+  claim result == readiness.drilling(picks, routine, memory)
+
+  var minutes = 0
   for at, part in routine.parts {
-    invariant every done in 0..at {
-      quickest[done] is not none
-        and shown[done] is some(dancer)
-        and can_be_counted_on(dancer, routine.parts[done].id, routine, memory, evening)
-    }
+    invariant minutes == range_list(0, at)
+      .sum(done => readiness.drill_for(picks[done], routine.parts[done].id, memory))
 
-    invariant extra_minutes
-      == range_list(0, at)
-          .sum(done => readiness.drill_for(shown[done], routine.parts[done].id, memory))
-        - range_list(0, at)
-          .sum(done => readiness.drill_for(quickest[done], routine.parts[done].id, memory))
-
-    (some(dancer), some(other)) = (shown[at], quickest[at]) else return quickest
-    if not can_be_counted_on(dancer, part.id, routine, memory, evening) { return quickest }
-    extra_minutes += memory.grip(dancer, part.id).drill_minutes
-    extra_minutes -= memory.grip(other, part.id).drill_minutes
+    if picks[at] is some(dancer) { minutes += memory.grip(dancer, part.id).drill_minutes }
   }
 
-  prove extra_minutes
-    == readiness.drilling(shown, routine, memory) - readiness.drilling(quickest, routine, memory)
-  if extra_minutes <= 0 { shown } else { quickest }
+  minutes
 }
 
 fn can_be_counted_on(

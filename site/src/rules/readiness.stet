@@ -236,13 +236,6 @@ pub fn quickest_cast(
   memory: Memory,
   is_usable: fn(DancerId, PartId) -> Bool,
 ) -> List<DancerId?> {
-  claim result.size == routine.parts.size
-  claim every at in 0..result.size {
-    if result[at] is some(dancer) {
-      lineup.available.has(dancer) and every other in 0..at { result[other] != dancer }
-    }
-  }
-
   claim is_partial_cast(result, routine, lineup, is_usable)
   claim every rival: List<DancerId?> {
     if is_partial_cast(rival, routine, lineup, is_usable) {
@@ -282,8 +275,8 @@ pub fn quickest_cast(
   best
 }
 
-// Hands parts over to dancers who are free and ran them later, until there are none. It ends, since
-// each change gives one part a later run.
+// Goes round the parts, handing each over to a dancer who is free and ran it later, until a whole
+// round has kept its dancers. It ends, since each change gives one part a later run.
 fn settled(
   take picks: List<DancerId?>,
   routine: Routine,
@@ -302,47 +295,48 @@ fn settled(
   }
 
   dancers = lineup.dancers()
-  loop {
+  var at = 0, kept_in_a_row = 0
+  while kept_in_a_row < picks.size {
     invariant is_partial_cast(picks, routine, lineup, is_usable)
-      and is_no_worse(picks, old picks, routine, memory)
-
-    var is_settled = true
-    for at, part in routine.parts {
-      invariant is_partial_cast(picks, routine, lineup, is_usable)
-        and is_no_worse(picks, old picks, routine, memory)
-      invariant if is_settled {
-        every done in 0..at {
-          every dancer: DancerId {
-            not (is_usable(dancer, routine.parts[done].id)
-              and is_passed_over(dancer, done, picks, routine, lineup, memory))
-          }
-        }
-      }
-
-      spec (before, was_settled) = (picks, is_settled)
-      for tried, dancer in dancers {
-        invariant is_partial_cast(picks, routine, lineup, is_usable)
-          and is_no_worse(picks, old picks, routine, memory)
-        invariant if is_settled {
-          was_settled and picks == before and every other in dancers[..tried] {
-            not (is_usable(other, part.id)
-              and is_passed_over(other, at, picks, routine, lineup, memory))
-          }
-        }
-
-        if picks[at] is some(holder)
-            and not picks.has(dancer)
-            and memory.comes_before(dancer, holder, part.id)
-            and lineup.allows(routine, part.id, dancer)
-            and is_usable(dancer, part.id) {
-          picks[at] = dancer
-          is_settled = false
+    invariant is_no_worse(picks, old picks, routine, memory) and 0 <= at < picks.size
+    invariant every kept, part in routine.parts {
+      every dancer: DancerId {
+        if steps_back(at, kept, picks.size) <= kept_in_a_row and is_usable(dancer, part.id) {
+          not is_passed_over(dancer, kept, picks, routine, lineup, memory)
         }
       }
     }
 
-    if is_settled { return picks }
+    successor = dancers.first_where(dancer => {
+      should_take_over(dancer, at, picks, routine, lineup, memory)
+        and is_usable(dancer, routine.parts[at].id)
+    })
+
+    if successor is some(dancer) {
+      picks[at] = dancer
+      kept_in_a_row = 0
+    } else {
+      kept_in_a_row += 1
+      at = if at + 1 < picks.size { at + 1 } else { 0 }
+    }
   }
+
+  picks
+}
+
+fn should_take_over(
+  dancer: DancerId,
+  at: Int,
+  picks: [DancerId?],
+  routine: Routine,
+  lineup: Lineup,
+  memory: Memory,
+) -> Bool {
+  part = routine.parts[at].id
+  picks[at] is some(holder)
+    and not picks.has(dancer)
+    and memory.comes_before(dancer, holder, part)
+    and lineup.allows(routine, part, dancer)
 }
 
 pub fn ready_seconds(routines: [Routine], lineup: Lineup, memory: Memory) -> Int {

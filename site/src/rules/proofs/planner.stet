@@ -173,6 +173,18 @@ spec fn will_do(
     and readiness.drilling(card, routine, memory) <= readiness.drilling(picks, routine, memory)
 }
 
+proof fn a_whole_card_can_practice(
+  card: [DancerId?],
+  routine: Routine,
+  lineup: Lineup,
+  memory: Memory,
+  evening: Evening,
+) {
+  require readiness.is_partial_cast(card, routine, lineup, (_, _) => true)
+  claim can_all_be_counted_on(card, routine, memory, evening)
+    == (is_tonights_cast(card, routine, lineup, memory, evening) and readiness.gaps(card) == 0)
+}
+
 proof fn ties_are_settled(
   practice: Practice,
   picks: [DancerId?],

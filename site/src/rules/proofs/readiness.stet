@@ -173,6 +173,11 @@ proof fn a_whole_cast_is_found(
   }
 }
 
+// How many steps ago a walk round the parts, which is now at one position, last left another.
+spec fn steps_back(now: Int, other: Int, parts: Int) -> Int {
+  if other < now { now - other } else { now - other + parts }
+}
+
 // The same parts are filled, and none of them needs more drilling.
 spec fn is_no_worse(now: [DancerId?], was: [DancerId?], routine: Routine, memory: Memory) -> Bool {
   now.size == was.size == routine.parts.size and every at, part in routine.parts {
