@@ -1,6 +1,6 @@
 import test_tabs { css, open_tab }
-import ./helpers/acting { set_minutes }
-import ./helpers/reading { cast, column, planned_total, ready_total }
+import ./helpers/acting { backup_menu, click_each, set_minutes }
+import ./helpers/reading { cast, column, panel, planned, planned_total, ready_total }
 import ./helpers/storing { open_with, saved_text }
 import ./rules/board
 import ./rules/crew { Stage, clock_text }
@@ -42,6 +42,42 @@ test "a captain takes a new crew from an empty board to a ready routine" {
   expect column(tab, "ready") == ["Shoeshine"] and ready_total(tab) == "3:00"
   expect tab.is_visible("Every routine is ready. Sharp sharp!")
     and not tab.is_visible("Add your dancers")
+}
+
+test "the example in README.md runs as it's shown" {
+  tab = open_tab("/")
+  if each(false, true) {
+    click_each(tab, [backup_menu(), "Load the sample crew", "Replace"])
+  }
+
+  expect ready_total(tab) == "8:05"
+    and column(tab, "ready") == ["Staff Rider", "Dice Game", "Two Hats"]
+  tab.click("Bongani is in the show")
+  expect ready_total(tab) == "15:35" and column(tab, "ready")[3..] == ["S’parapara", "Taxi Rank"]
+  tab.click("Thabo is in the show")
+  expect ready_total(tab) == "6:15" and column(tab, "cleaning").has("Two Hats")
+  expect column(tab, "learning")[..2] == ["S’parapara", "Taxi Rank"]
+
+  expect planned_total(tab) == "15:35"
+    and panel(tab) == [
+      "S’parapara",
+      "25 min Naledi learns Lead",
+      "10 min 2 run-throughs",
+      "Taxi Rank",
+      "25 min Sipho learns Marshal",
+      "10 min 2 run-throughs",
+      "Two Hats",
+      "10 min Bongani brushes up Call",
+      "5 min 2 run-throughs",
+      "Uses 85 of your 90 minutes",
+    ]
+  set_minutes(tab, 120)
+  expect planned(tab).has("Kwaito Sunday") and planned_total(tab) == "18:35"
+  expect tab.is_visible("Uses 110 of your 120 minutes")
+
+  click_each(tab, ["Log this rehearsal", "Save rehearsal"])
+  expect ready_total(tab) == "18:35"
+  expect column(tab, "learning") + column(tab, "cleaning") == ["All Stars Finale"]
 }
 
 // The claims stop at the rules. This checks that the page hands them the right things, and draws
