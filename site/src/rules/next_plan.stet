@@ -41,6 +41,8 @@ pub fn next_plan(board: Board, memory: Memory) -> Plan {
   var evening = next_evening(board, memory.today)
   evening.minutes = water_break.time_to_practice(evening.minutes, board.show.break_minutes)
   plan = plan_without_break(board, memory, evening)
+
+  // The plan was made for a shorter evening than tonight's, which makes no difference to a tie.
   prove every practice in plan.practices() {
     practice.settles_ties(board.lineup, memory, tonight)
   } by {

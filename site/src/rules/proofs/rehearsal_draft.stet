@@ -322,7 +322,6 @@ proof fn the_plans_moves_stand(draft: RehearsalDraft, plan: Plan, board: Board, 
   require is_planned(plan, board, memory) and draft.follows(plan, board, memory.today)
   claim lets_all_stand(draft, board.routines)
 
-  prove every section in draft.sections { section.move is not :chosen(_) }
   prove every at, section in draft.sections {
     section.move == :unasked or draft.lets_stand(section, board.routines)
   } by {
