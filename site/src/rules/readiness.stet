@@ -275,8 +275,8 @@ pub fn quickest_cast(
   best
 }
 
-// Goes round the parts, handing each over to a dancer who is free and ran it later, until a whole
-// round has kept its dancers. It ends, since each change gives one part a later run.
+// Goes round the parts, handing each over to a dancer who is free and ran it later, until every
+// part has been seen since the last change. It ends, since each change gives one part a later run.
 fn settled(
   take picks: List<DancerId?>,
   routine: Routine,
@@ -295,48 +295,61 @@ fn settled(
   }
 
   dancers = lineup.dancers()
-  var at = 0, kept_in_a_row = 0
-  while kept_in_a_row < picks.size {
+  var at = 0, settled_in_a_row = 0
+  while settled_in_a_row < picks.size {
     invariant is_partial_cast(picks, routine, lineup, is_usable)
     invariant is_no_worse(picks, old picks, routine, memory) and 0 <= at < picks.size
     invariant every kept, part in routine.parts {
       every dancer: DancerId {
-        if steps_back(at, kept, picks.size) <= kept_in_a_row and is_usable(dancer, part.id) {
+        if steps_back(at, kept, picks.size) <= settled_in_a_row and is_usable(dancer, part.id) {
           not is_passed_over(dancer, kept, picks, routine, lineup, memory)
         }
       }
     }
 
-    successor = dancers.first_where(dancer => {
-      should_take_over(dancer, at, picks, routine, lineup, memory)
-        and is_usable(dancer, routine.parts[at].id)
-    })
+    if picks[at] is some(holder) {
+      part = routine.parts[at].id
+      best = foremost(holder, dancers, picks, part, memory, dancer => {
+        lineup.allows(routine, part, dancer) and is_usable(dancer, part)
+      })
 
-    if successor is some(dancer) {
-      picks[at] = dancer
-      kept_in_a_row = 0
-    } else {
-      kept_in_a_row += 1
-      at = if at + 1 < picks.size { at + 1 } else { 0 }
+      if best != holder {
+        picks[at] = best
+        settled_in_a_row = 0
+      }
     }
+
+    settled_in_a_row += 1
+    at = if at + 1 < picks.size { at + 1 } else { 0 }
   }
 
   picks
 }
 
-fn should_take_over(
-  dancer: DancerId,
-  at: Int,
+// The part's holder, or else a dancer who is free, can take it, and comes before them. No other
+// such dancer comes before the result.
+fn foremost(
+  holder: DancerId,
+  dancers: [DancerId],
   picks: [DancerId?],
-  routine: Routine,
-  lineup: Lineup,
+  part: PartId,
   memory: Memory,
-) -> Bool {
-  part = routine.parts[at].id
-  picks[at] is some(holder)
-    and not picks.has(dancer)
-    and memory.comes_before(dancer, holder, part)
-    and lineup.allows(routine, part, dancer)
+  can_take: fn(DancerId) -> Bool,
+) -> DancerId {
+  var best = holder
+  for tried, dancer in dancers {
+    invariant best == holder
+      or (not picks.has(best) and can_take(best) and memory.comes_before(best, holder, part))
+    invariant every other in dancers[..tried] {
+      picks.has(other) or not can_take(other) or not memory.comes_before(other, best, part)
+    }
+
+    if not picks.has(dancer) and memory.comes_before(dancer, best, part) and can_take(dancer) {
+      best = dancer
+    }
+  }
+
+  best
 }
 
 pub fn ready_seconds(routines: [Routine], lineup: Lineup, memory: Memory) -> Int {

@@ -1,6 +1,10 @@
 import test_tabs { BrowserTab, css, open_tab }
-import ../helpers/acting { book, choose_file, click_each, download_from, put_first, run_up_of, set_break, set_minutes }
-import ../helpers/reading { evening, left_out, panel, planned, planned_total, promise, ready_total, waiting }
+import ../helpers/acting {
+  book, choose_file, click_each, download_from, put_first, run_up_of, set_break, set_minutes,
+}
+import ../helpers/reading {
+  evening, left_out, panel, planned, planned_total, promise, ready_total, waiting,
+}
 import ../helpers/storing { saved_log }
 
 with test_tabs

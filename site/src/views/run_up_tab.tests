@@ -1,6 +1,8 @@
 import random
 import test_tabs { BrowserTab, css, open_tab, wait }
-import ../helpers/acting { book, choose_file, click_each, download_from, edit_show, put_first, run_up_of, set_break }
+import ../helpers/acting {
+  book, choose_file, click_each, download_from, edit_show, put_first, run_up_of, set_break,
+}
 import ../helpers/reading { evening, left_out, panel, promise, ready_total }
 import ../helpers/storing { open_with, saved_board, saved_log }
 import ../rules/crew { clock_text }
